@@ -1,0 +1,25 @@
+# Notes
+
+## Open questions about the spec
+Where the spec is silent, the program takes the reading that gives the higher count, so that a
+certificate is safe under either one.
+
+- **Does "mutually exclusive" mean "not at the same time", or "never the same reader"?**
+  `exclusive a b` means the first, so a week can hold the end of one and the start of the other.
+  `exclusive a b forever` means the second.
+- **Can a reader leave one campaign and enter an exclusive one on the same day?** Yes, unless a
+  cooling-off period of a day or more forbids it.
+- **Is an opt-out permanent, and does it cover every campaign?** The count assumes neither. A reader
+  may leave one campaign by opting out, and still get messages from the next.
+- **How long does an opt-out check last?** Until the next wait, since a reader can opt out during it.
+- **Can a reader go through a campaign twice?** Each campaign has to say. A reader is never in the
+  same campaign twice at once.
+
+## Rules that must always hold
+1. No reader can get more messages in any window than the bound says.
+2. The path that's shown could really happen, and has exactly as many messages as the bound.
+3. Mutually exclusive campaigns are never counted as running together, and a cooling-off period is
+   never cut short.
+4. A sending loop with no wait is rejected.
+5. Every send that a reader can reach without a fresh opt-out check is flagged, and no other is.
+6. The limit is certified only if the bound is within it.
