@@ -1,0 +1,33 @@
+// A campaign, as the graph that a reader moves through.
+
+// A century is longer than anyone subscribes, and keeps sums of days far from overflowing.
+pub const max_days = 36_500
+
+pub type Days = Int where 0 <= it <= max_days
+
+// How long a reader has to stay out of a campaign after leaving another, or the same one.
+pub type Pause = days(Days) | forever
+
+pub type Action =
+  | send(message: Text)
+  | wait(Days)
+  | check(is_opted_out: Bool)
+  | answer(question: Text, is_yes: Bool)
+  | jump
+
+// One way of taking the step on `line`. A branch or an opt-out check has two edges, and any other
+// step has one.
+pub data Edge { from: Size, to: Size, line: Size, action: Action }
+
+pub fn Edge.days(self) -> Days {
+  if @action is :wait(days) { days } else { 0 }
+}
+
+pub fn Edge.messages(self) -> Size {
+  if @action is :send(_) { 1 } else { 0 }
+}
+
+// Steps are numbered in the order they're written. A reader enters at step 0, and has left the
+// campaign on reaching `exit`, which is one past the last step.
+pub data Campaign { name: Text, line: Size, again: Pause, exit: Size, edges: List<Edge> }
+  where every edge in edges { edge.from < exit and edge.to <= exit }

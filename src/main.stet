@@ -1,0 +1,46 @@
+// at-worst [FILE]
+//
+// Reads a plan of campaigns from the file, or from standard input, and reports on it.
+import cli
+import io
+import system
+import ./parser
+import ./plans { Plan, Rejection }
+
+const exit_rejected: u8 = 2
+const exit_output_lost: u8 = 3
+
+// Finds the most messages that a reader could get in any window of days, and any send that ignores
+// an opt-out.
+data Options {
+  file: cli.FileOrDash?,  // the plan, which is read from standard input if there's no file
+}
+
+Options is cli.Cli { file as "FILE" }
+
+fn read_plan(options: Options) -> Plan {
+  bytes = io.reader_or_stdin(options.file?.path()).read_all()
+  parser.parse(bytes.utf8() else fail Rejection { line: none, reason: "the plan isn't UTF-8" })
+}
+
+// Prints the message on standard error, with any control characters escaped, and returns the code.
+fn report_error(exit_code: u8, message: Str) -> u8 {
+  io.report(exit_code, "at-worst: {system.unquoted_line(message)}")
+}
+
+fn main() -> u8 {
+  options = cli.read<Options>("at-worst") catch e { return cli.report(e) }
+  plan = read_plan(options) catch e {
+    return report_error(exit_rejected, match e {
+      Rejection { line: some(line), reason } => "line {line}: {reason}"
+      Rejection { reason, .. } => reason
+      io.Error(error) => "{error}"
+    })
+  }
+
+  io.with_stdout(add => add("Read {plan.campaigns.size.with_noun("campaign")}.\n")) catch e {
+    return report_error(exit_output_lost, "the output is incomplete: {e.text()}")
+  }
+
+  0
+}

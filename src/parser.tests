@@ -1,0 +1,61 @@
+const limit = "limit 3 messages in 7 days\n"
+
+// Lists a campaign's edges as "from>to action".
+fn edges_of(steps: Str) -> List<Text> {
+  plan = parse("{limit}campaign a once\n{steps}")
+  plan.campaigns[0].edges.map(edge => "{edge.from}>{edge.to} {edge.action}")
+}
+
+fn rejection_of(text: Str) -> Text {
+  _ = parse(text) catch e { return "{e.line else 0}: {e.reason}" }
+  "accepted"
+}
+
+test "reads the limit and each campaign's heading" {
+  plan = parse("# Ours\r\ncampaign a once\r\n\r\n{limit}campaign b again after 1 day # yearly")
+  expect plan.limit == 3 and plan.window == 7
+  expect plan.campaigns.map(campaign => (campaign.name, campaign.line, campaign.again))
+    == [("a", 2, :forever), ("b", 5, :days(1))]
+}
+
+test "turns each step into edges" {
+  expect edges_of("send issue#1  today # note\nwait 2 days\nend\nwait 1 day")
+    == ["0>1 send(\"issue#1 today\")", "1>2 wait(2)", "2>4 jump", "3>4 wait(1)"]
+  expect edges_of("top:\nif has paid goto last\ngoto top\nlast:")
+    == ["0>1 answer(\"has paid\", false)", "0>2 answer(\"has paid\", true)", "1>0 jump"]
+}
+
+test "knows the three ways to check for an opt-out" {
+  expect edges_of("check opt-out\nend") == ["0>1 check(false)", "0>2 check(true)", "1>2 jump"]
+  expect edges_of("a:\nif opted-out goto a") == ["0>1 check(false)", "0>0 check(true)"]
+  expect edges_of("a:\nif not opted-out goto a") == ["0>0 check(false)", "0>1 check(true)"]
+}
+
+test "rejects a plan with a missing or repeated part" {
+  expect rejection_of("campaign a once") == "0: there's no `limit` line"
+  expect rejection_of(limit) == "0: there are no campaigns"
+  expect rejection_of(limit + limit) == "2: there's already a limit"
+  expect rejection_of("{limit}campaign a once\ncampaign a once")
+    == "3: there's already a campaign named `a`"
+  expect rejection_of("campaign a once\n{limit}send x").starts_with("3: expected `limit`")
+  expect rejection_of("{limit}campaign a").starts_with("2: expected `campaign NAME once`")
+}
+
+test "rejects a number that's out of range" {
+  expect rejection_of("limit -1 messages in 7 days") == "1: `-1` isn't a count"
+  days = each("0", "36501", "1.5", "99999999999999999999")
+  expected = "expected a number of days from 1 to 36500, and found `{days}`"
+  expect rejection_of("limit 1 message in {days} days") == "1: {expected}"
+  expect rejection_of("campaign a once\nwait {days} days") == "2: {expected}"
+}
+
+test "rejects a bad step or label" {
+  start = "{limit}campaign a once\n"
+  expect rejection_of("{start}wait 2 hours") == "3: expected `wait N days`"
+  expect rejection_of("{start}send") == "3: expected `send MESSAGE`"
+  expect rejection_of("{start}if goto end") == "3: expected `if QUESTION goto LABEL`"
+  expect rejection_of("{start}top: send x").starts_with("3: expected `send`, `wait`")
+  expect rejection_of("{start}x:\nx:") == "4: the label `x` is taken"
+  expect rejection_of("{start}end:") == "3: the label `end` is taken"
+  expect rejection_of("{start}goto x\ncampaign b once\nx:") == "3: this campaign has no label `x`"
+}
