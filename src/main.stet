@@ -4,6 +4,7 @@
 import cli
 import io
 import system
+import ./analysis
 import ./parser
 import ./plans { Plan, Rejection }
 
@@ -23,6 +24,12 @@ fn read_plan(options: Options) -> Plan {
   parser.parse(bytes.utf8() else fail Rejection { line: none, reason: "the plan isn't UTF-8" })
 }
 
+fn run(options: Options) -> Plan {
+  plan = read_plan(options)
+  analysis.analyze(plan)
+  plan
+}
+
 // Prints the message on standard error, with any control characters escaped, and returns the code.
 fn report_error(exit_code: u8, message: Str) -> u8 {
   io.report(exit_code, "at-worst: {system.unquoted_line(message)}")
@@ -30,7 +37,7 @@ fn report_error(exit_code: u8, message: Str) -> u8 {
 
 fn main() -> u8 {
   options = cli.read<Options>("at-worst") catch e { return cli.report(e) }
-  plan = read_plan(options) catch e {
+  plan = run(options) catch e {
     return report_error(exit_rejected, match e {
       Rejection { line: some(line), reason } => "line {line}: {reason}"
       Rejection { reason, .. } => reason

@@ -31,6 +31,13 @@ test "exits with 2 for a plan that can't be read" with scenarios {
   })
 }
 
+test "rejects a sending loop with no wait" with scenarios {
+  with_tool(() => {
+    expect run_command("", input: one_message + "top:\nsend again\ngoto top")
+      == rejected("line 6: `a` has a sending loop with no wait, through lines 6 -> 7 -> 6")
+  })
+}
+
 test "a reader that goes away ends the tool with 141" with scenarios {
   with_tool(() => {
     process = start_command("plan")

@@ -1,0 +1,31 @@
+import ./helpers { campaign_of }
+
+fn loop_in(steps: Str, again: Str = "once") -> List<Size>? {
+  find_sending_loop(campaign_of(steps, again))?.lines
+}
+
+test "finds a sending loop with no wait" {
+  expect loop_in("top:; check opt-out; send a; goto top") == [4, 5, 3]
+}
+
+test "finds one whose wait can be skipped" {
+  expect loop_in("top:; send a; if keen goto top; wait 1 day; goto top") == [3, 4]
+}
+
+test "finds one that nobody can reach yet" {
+  expect loop_in("end; top:; send a; goto top") == [4, 5]
+}
+
+test "finds one that leaves the campaign and enters it again" {
+  expect loop_in("send a", "again after 0 days") == [2, 1]
+  expect loop_in("send a; check opt-out; wait 1 day", "again after 0 days") == [2, 3, 1]
+}
+
+test "allows a loop that waits, or that doesn't send" {
+  expect loop_in("top:; send a; wait 1 day; goto top") is none
+  expect loop_in("send a; top:; if busy goto top; send b") is none
+  expect loop_in("top:; goto top") is none
+  expect loop_in("send a", "again after 1 day") is none
+  expect loop_in("send a; wait 1 day", "again after 0 days") is none
+  expect loop_in("", "again after 0 days") is none
+}
