@@ -27,6 +27,16 @@ pub fn Edge.messages(self) -> Size {
   if @action is :send(_) { 1 } else { 0 }
 }
 
+// A reader is cleared for messages by a check that finds no opt-out. That lasts until the next
+// wait, during which they may opt out.
+pub fn Edge.leaves_cleared(self, was_cleared: Bool) -> Bool {
+  match @action {
+    :check(is_opted_out) => not is_opted_out
+    :wait(_) => false
+    :send(_) | :answer(_, _) | :jump => was_cleared
+  }
+}
+
 // Steps are numbered in the order they're written. A reader enters at step 0, and has left the
 // campaign on reaching `exit`, which is one past the last step.
 pub data Campaign { name: Text, line: Size, again: Pause, exit: Size, edges: List<Edge> }

@@ -4,10 +4,12 @@
 import cli
 import io
 import system
-import ./analysis
+import ./analysis { Analysis }
 import ./parser
 import ./plans { Plan, Rejection }
+import ./report
 
+const exit_flagged: u8 = 1
 const exit_rejected: u8 = 2
 const exit_output_lost: u8 = 3
 
@@ -24,10 +26,9 @@ fn read_plan(options: Options) -> Plan {
   parser.parse(bytes.utf8() else fail Rejection { line: none, reason: "the plan isn't UTF-8" })
 }
 
-fn run(options: Options) -> Plan {
+fn run(options: Options) -> (Plan, Analysis) {
   plan = read_plan(options)
-  analysis.analyze(plan)
-  plan
+  (plan, analysis.analyze(plan))
 }
 
 // Prints the message on standard error, with any control characters escaped, and returns the code.
@@ -37,7 +38,7 @@ fn report_error(exit_code: u8, message: Str) -> u8 {
 
 fn main() -> u8 {
   options = cli.read<Options>("at-worst") catch e { return cli.report(e) }
-  plan = run(options) catch e {
+  (plan, results) = run(options) catch e {
     return report_error(exit_rejected, match e {
       Rejection { line: some(line), reason } => "line {line}: {reason}"
       Rejection { reason, .. } => reason
@@ -45,9 +46,9 @@ fn main() -> u8 {
     })
   }
 
-  io.with_stdout(add => add("Read {plan.campaigns.size.with_noun("campaign")}.\n")) catch e {
+  io.with_stdout(add => add(report.render(plan, results))) catch e {
     return report_error(exit_output_lost, "the output is incomplete: {e.text()}")
   }
 
-  0
+  if results.unchecked_send_count() == 0 { 0 } else { exit_flagged }
 }

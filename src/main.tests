@@ -14,7 +14,7 @@ fn rejected(message: Str) -> CommandResult {
 test "reads a file or standard input" with scenarios {
   with_tool(() => {
     from_file = run_command("plan")
-    expect from_file == CommandResult { stdout: "Read 1 campaign.\n" }
+    expect from_file == CommandResult { stdout: "Opt-outs: every send is checked.\n" }
     expect run_command("", input: one_message) == from_file
     expect run_command("-", input: one_message) == from_file
   })
@@ -35,6 +35,44 @@ test "rejects a sending loop with no wait" with scenarios {
   with_tool(() => {
     expect run_command("", input: one_message + "top:\nsend again\ngoto top")
       == rejected("line 6: `a` has a sending loop with no wait, through lines 6 -> 7 -> 6")
+  })
+}
+
+test "shows the path to each unchecked send, and exits with 1" with scenarios {
+  plan = """
+    limit 9 messages in 7 days
+    campaign a once
+      send hello
+      if opted-out goto bye
+      wait 2 days
+      send tips
+      end
+    bye:
+      send sorry
+    """
+  expected = """
+    Opt-outs: 3 sends can reach a reader who has opted out.
+
+    Line 3: a sends "hello" before any opt-out check.
+      day 1  a  line 2  begins
+             a  line 3  sends "hello"
+
+    Line 6: a sends "tips" with no check since the wait on line 5.
+      day 1  a  line 2  begins
+             a  line 3  sends "hello"
+             a  line 4  finds no opt-out
+             a  line 5  waits 2 days
+      day 3  a  line 6  sends "tips"
+
+    Line 9: a sends "sorry" after the check on line 4 finds an opt-out.
+      day 1  a  line 2  begins
+             a  line 3  sends "hello"
+             a  line 4  finds an opt-out
+             a  line 9  sends "sorry"
+
+    """
+  with_tool(() => {
+    expect run_command("", input: plan) == CommandResult { exit_code: 1, stdout: expected }
   })
 }
 

@@ -20,7 +20,7 @@ expect_text() {
 
 printf 'limit 3 messages in 7 days\ncampaign a once\ncheck opt-out\nsend hello\n' > plan
 expect_exit 0 "$PROGRAM" plan
-expect_text out 'Read 1 campaign.'
+expect_text out 'every send is checked'
 
 expect_exit 2 "$PROGRAM" missing
 expect_text err 'no such file or folder'

@@ -1,0 +1,37 @@
+import ./helpers { campaign_of }
+
+// Returns the lines of the path to each flagged send, ending with its own. Steps begin on line 2.
+fn flagged(steps: Str) -> List<List<Size>> {
+  campaign = campaign_of(steps)
+  find_unchecked_sends(campaign, Reach(campaign))
+    .map(found => (found.path + [found.send]).map(edge => edge.line))
+}
+
+test "one check covers every send until the next wait" {
+  expect flagged("check opt-out; send a; send b; wait 1 day; check opt-out; send c") == []
+  expect flagged("check opt-out; send a; wait 1 day; send b") == [[2, 3, 4, 5]]
+}
+
+test "flags each send with no check before it" {
+  expect flagged("send a; send b; check opt-out; send c") == [[2], [2, 3]]
+}
+
+test "flags a send whose check can be jumped over" {
+  expect flagged("if vip goto offer; check opt-out; offer:; send a") == [[2, 5]]
+}
+
+test "flags a send that's only checked on a loop's first turn" {
+  expect flagged("check opt-out; top:; send a; wait 1 day; goto top") == [[2, 4, 5, 6, 4]]
+}
+
+test "flags a send to a reader who was found to have opted out" {
+  expect flagged("if opted-out goto bye; send a; end; bye:; send sorry") == [[2, 6]]
+  expect flagged("if not opted-out goto end; send a") == [[2, 3]]
+  expect flagged("check opt-out; if opted-out goto x; x:; send a") == [[2, 3, 5]]
+}
+
+test "an ordinary branch isn't a check" {
+  expect flagged("if unsubscribed goto end; send a") == [[2, 3]]
+}
+
+test "doesn't flag a send that nobody can reach" { expect flagged("end; send a") == [] }
