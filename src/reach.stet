@@ -31,3 +31,9 @@ pub fn Reach.path_to(self, campaign: Campaign, step: Size, is_cleared: Bool) -> 
   path = @paths.path(node(step, is_cleared)) else panic("the caller asked `has` first")
   path.edges.map(link => campaign.edges[link / 2])
 }
+
+pub fn Reach.has_step(self, step: Size) -> Bool { @has(step, true) or @has(step, false) }
+
+pub fn Reach.path_to_step(self, campaign: Campaign, step: Size) -> List<Edge> {
+  @path_to(campaign, step, is_cleared: @has(step, true))
+}

@@ -1,0 +1,50 @@
+import ./helpers { campaign_of }
+
+const late_burst = "send a; wait 30 days; send b; wait 2 days; send c; wait 4 days; send d"
+
+// Returns the messages and the last day of each stretch.
+fn stretches_of(steps: Str, window: Window, ready_day: Int) -> List<(Size, Size)> {
+  campaign = campaign_of(steps)
+  Profile(campaign, Reach(campaign), window)
+    .stretches(ready_day)
+    .map(stretch => (stretch.messages, stretch.last_day))
+}
+
+test "the busiest stretch may be in the middle of a campaign" {
+  expect stretches_of(late_burst, 7, under_way) == [(1, 0), (2, 4), (3, 6)]
+  expect stretches_of(late_burst, 7, 0) == [(1, 7)]
+}
+
+test "sends that are a whole window apart aren't in the same one" {
+  expect stretches_of("send a; wait 6 days; send b", 7, 0) == [(2, 6)]
+  expect stretches_of("send a; wait 6 days; send b", 7, 1) == [(1, 7)]
+  expect stretches_of("send a; wait 7 days; send b", 7, under_way) == [(1, 0)]
+}
+
+test "only one side of a branch is counted" {
+  expect stretches_of("if x goto b; send a; end; b:; wait 1 day; send b; send c", 7, 0)
+    == [(1, 0), (2, 1)]
+}
+
+test "a loop is followed until the window ends" {
+  expect stretches_of("top:; send a; wait 2 days; goto top", 7, 0) == [(4, 7)]
+  expect stretches_of("top:; if busy goto top; send a", 7, 0) == [(1, 0)]
+}
+
+test "jumps may lead backward" {
+  expect stretches_of("goto c; a:; send a; end; b:; send b; goto a; c:; send c; goto b", 1, 0)
+    == [(3, 0)]
+}
+
+test "steps that nobody can reach aren't counted" {
+  expect stretches_of("end; send a; send b", 7, under_way) == []
+}
+
+test "a stretch is traced back to the day on which the reader entered" {
+  campaign = campaign_of(late_burst)
+  reach = Reach(campaign)
+  profile = Profile(campaign, reach, 7)
+  expect profile.trace(campaign, reach, under_way, profile.stretches(under_way)[2])
+    == (-30, campaign.edges)
+  expect profile.trace(campaign, reach, 3, profile.stretches(3)[0]) == (3, campaign.edges[..1])
+}
