@@ -8,6 +8,10 @@ pub type Days = Int where 0 <= it <= max_days
 // How long a reader has to stay out of a campaign after leaving another, or the same one.
 pub type Pause = days(Days) | forever
 
+pub fn Pause.longer(self, other: Pause) -> Pause {
+  if self is :days(a) and other is :days(b) { :days(max(a, b)) } else { :forever }
+}
+
 pub type Action =
   | send(message: Text)
   | wait(Days)

@@ -1,6 +1,6 @@
 // Reads a plan from its text. README.md describes the format.
 import ./campaigns { Action, Campaign, Days, Edge, Pause, max_days }
-import ./plans { Limit, Plan, Rejection, Window }
+import ./plans { Exclusions, Limit, Plan, Rejection, Window }
 
 // A line that isn't blank, without its comment.
 type Line { number: Size, words: List<Text> }
@@ -9,13 +9,14 @@ type Line { number: Size, words: List<Text> }
 type Section { heading: Line, body: List<Line> }
 
 pub fn parse(text: Str) -> Plan {
+  sections = split_sections(text)
   var promise: (Limit, Window)? = none, campaigns = List<Campaign>()
-  for section in split_sections(text) {
+  for section in sections {
     line = section.heading
     if line.words[0] == "limit" {
       if promise is not none { fail line.rejection("there's already a limit") }
       promise = parse_limit(line)
-    } else {
+    } else if line.words[0] == "campaign" {
       campaign = parse_campaign(section)
       if campaigns.any(other => other.name == campaign.name) {
         fail line.rejection("there's already a campaign named `{campaign.name}`")
@@ -25,12 +26,26 @@ pub fn parse(text: Str) -> Plan {
     }
   }
 
+  // A rule may come before the campaigns that it names, and a cool-off before its `exclusive`.
+  var exclusions: Exclusions = Map()
+  for section in sections {
+    if section.heading.words[0] == "exclusive" {
+      add_exclusive(edit exclusions, section.heading, campaigns)
+    }
+  }
+
+  for section in sections {
+    if section.heading.words[0] == "cool-off" {
+      add_cool_off(edit exclusions, section.heading, campaigns)
+    }
+  }
+
   (limit, window) = promise else fail Rejection { line: none, reason: "there's no `limit` line" }
   if campaigns.is_empty() {
     fail Rejection { line: none, reason: "there are no campaigns" }
   }
 
-  Plan { limit, window, campaigns }
+  Plan { limit, window, campaigns, exclusions }
 }
 
 fn Line.rejection(self, reason: Str) -> Rejection { Rejection { line: @number, reason } }
@@ -45,12 +60,12 @@ fn split_sections(text: Str) -> List<Section> {
     }
 
     if line.words.is_empty() { continue }
-    if line.words[0] is "limit" | "campaign" {
+    if line.words[0] is "limit" | "campaign" | "exclusive" | "cool-off" {
       sections.push(Section { heading: line, body: [] })
     } else if sections.last() is some(last) and last.heading.words[0] == "campaign" {
       sections[sections.size - 1].body.push(line)
     } else {
-      fail line.rejection("expected `limit` or `campaign`")
+      fail line.rejection("expected `limit`, `campaign`, `exclusive` or `cool-off`")
     }
   }
 
@@ -70,8 +85,54 @@ fn parse_days(line: Line, digits: Str, least: Days) -> Days {
   fail line.rejection("expected a number of days from {least} to {max_days}, and found `{digits}`")
 }
 
+fn add_exclusive(edit exclusions: Exclusions, line: Line, campaigns: [Campaign]) {
+  is_forever = line.words.last() == "forever"
+  names = line.words[1..line.words.size - if is_forever { 1 } else { 0 }]
+  if names.size < 2 {
+    fail line.rejection("`exclusive` needs at least two campaigns")
+  }
+
+  members = names.map(name => find_campaign(line, name, campaigns))
+  for at, first in members {
+    if members[..at].has(first) { fail line.rejection("`{names[at]}` is listed twice") }
+    for second in members {
+      if second == first { continue }
+      edit pause = exclusions.get_or_insert((first, second), :days(0))
+      if is_forever { pause = :forever }
+    }
+  }
+}
+
+fn add_cool_off(edit exclusions: Exclusions, line: Line, campaigns: [Campaign]) {
+  (length, first, second): (Pause, Text, Text) = match line.words {
+    [_, "forever", "from", from, "to", to] => (:forever, from, to)
+    [_, days, "day" | "days", "from", from, "to", to] =>
+      (:days(parse_days(line, days, least: 0)), from, to)
+    else => fail line.rejection("expected `cool-off N days from CAMPAIGN to CAMPAIGN`")
+  }
+
+  pair = (find_campaign(line, first, campaigns), find_campaign(line, second, campaigns))
+  if first == second {
+    fail line.rejection("write `again after N days` in the campaign's heading")
+  }
+
+  // Assuming that the two are exclusive could hide the messages of a reader who is in both.
+  edit pause = exclusions.get(pair)
+    else fail line.rejection("this cool-off needs the line `exclusive {first} {second}`")
+  pause = pause.longer(length)
+}
+
+fn find_campaign(line: Line, name: Str, campaigns: [Campaign]) -> Size {
+  campaigns.find_where(campaign => campaign.name == name)
+    else fail line.rejection("there's no campaign named `{name}`")
+}
+
 fn parse_campaign(section: Section) -> Campaign {
   heading = section.heading
+  if heading.words.get(1) == "forever" {
+    fail heading.rejection("a campaign can't be named `forever`")
+  }
+
   again: Pause = match heading.words {
     [_, _, "once"] => :forever
     [_, _, "again", "after", days, "day" | "days"] => :days(parse_days(heading, days, least: 0))

@@ -59,3 +59,37 @@ test "rejects a bad step or label" {
   expect rejection_of("{start}end:") == "3: the label `end` is taken"
   expect rejection_of("{start}goto x\ncampaign b once\nx:") == "3: this campaign has no label `x`"
 }
+
+const three = "{limit}campaign a once\ncampaign b once\ncampaign c again after 9 days\n"
+
+test "an exclusion holds between each pair, in both directions" {
+  plan = parse("exclusive c a\n{three}")
+  expect plan.pause(0, 2) == :days(0) and plan.pause(2, 0) == :days(0)
+  expect plan.pause(0, 1) is none and plan.pause(1, 2) is none
+  expect plan.pause(0, 0) == :forever and plan.pause(2, 2) == :days(9)
+  expect parse("{three}exclusive a b c forever\nexclusive a b").exclusions.values()
+    == List.filled(6, Pause.forever)
+}
+
+test "a cool-off holds in one direction, and the longest wins" {
+  plan = parse("""
+    {three}cool-off 5 days from a to b
+    cool-off 1 day from a to b
+    cool-off forever from c to a
+    cool-off 2 days from c to a
+    exclusive a b c
+    """)
+  expect plan.pause(0, 1) == :days(5) and plan.pause(1, 0) == :days(0)
+  expect plan.pause(2, 0) == :forever and plan.pause(0, 2) == :days(0)
+}
+
+test "rejects a bad rule" {
+  expect rejection_of("{three}exclusive a forever") == "5: `exclusive` needs at least two campaigns"
+  expect rejection_of("{three}exclusive a b a") == "5: `a` is listed twice"
+  expect rejection_of("{three}exclusive a d") == "5: there's no campaign named `d`"
+  expect rejection_of("{three}campaign forever once") == "5: a campaign can't be named `forever`"
+  expect rejection_of("{three}cool-off 3 days").starts_with("5: expected `cool-off N days")
+  expect rejection_of("{three}cool-off 3 days from a to a").starts_with("5: write `again after")
+  expect rejection_of("{three}cool-off 3 days from a to b")
+    == "5: this cool-off needs the line `exclusive a b`"
+}

@@ -1,11 +1,21 @@
 // All that a subscriptions desk runs, and the promise that it makes to its readers.
-import ./campaigns { Campaign, max_days }
+import ./campaigns { Campaign, Pause, max_days }
 
 pub type Limit = Int where it >= 0, "can't be negative"
 pub type Window = Int where 1 <= it <= max_days
 
 // The desk promises at most `limit` messages in any `window` days in a row.
-pub data Plan { limit: Limit, window: Window, campaigns: List<Campaign> }
+pub data Plan { limit: Limit, window: Window, campaigns: List<Campaign>, exclusions: Exclusions }
+
+// For two exclusive campaigns, given by their positions, this has the pause between leaving the
+// first and entering the second. Each pair is there in both orders.
+pub type Exclusions = Map<(Size, Size), Pause>
+
+// Returns how long a reader who leaves `first` has to stay out of `second`, or none if a reader can
+// be in both at once.
+pub fn Plan.pause(self, first: Size, second: Size) -> Pause? {
+  if first == second { @campaigns.get(first)?.again } else { @exclusions.get((first, second)) }
+}
 
 // Why a plan can't be analyzed. There's no line if the fault is in the file as a whole.
 pub data Rejection { line: Size?, reason: Text }
