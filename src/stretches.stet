@@ -18,17 +18,18 @@ type Row = List<Arrival?>
 type Table { rows: List<Row>, busiest_steps: List<Size> }
 
 // One table is for a reader who begins at the first step, and one for a reader who begins anywhere.
-pub type Profile { from_start: Table, from_anywhere: Table }
+pub type Profile { reach: Reach, from_start: Table, from_anywhere: Table }
 
 // A part of one run that's worth trying. The reader leaves the campaign on `last_day`, or stays to
 // the end if that's past the window. `step` is where they've got to.
 pub data Stretch { messages: Size, last_day: Size, step: Size }
 
 // The campaign mustn't have a sending loop with no wait, or this won't end.
-pub fn Profile.new(campaign: Campaign, reach: Reach, window: Window) -> Profile {
+pub fn Profile.new(campaign: Campaign, take reach: Reach, window: Window) -> Profile {
   Profile {
     from_start: fill_table(campaign, window, step => step == 0),
     from_anywhere: fill_table(campaign, window, step => reach.has_step(step)),
+    reach,
   }
 }
 
@@ -99,7 +100,6 @@ pub fn Profile.stretches(self, ready_day: Int) -> List<Stretch> {
 pub fn Profile.trace(
   self,
   campaign: Campaign,
-  reach: Reach,
   ready_day: Int,
   stretch: Stretch,
 ) -> (Int, List<Edge>) {
@@ -114,6 +114,6 @@ pub fn Profile.trace(
     days = day - edge.days()
   }
 
-  lead_in = if ready_day == under_way { reach.path_to_step(campaign, step) } else { [] }
+  lead_in = if ready_day == under_way { @reach.path_to_step(campaign, step) } else { [] }
   (first_day - lead_in.sum(edge => edge.days()), lead_in + path.reversed())
 }

@@ -42,9 +42,8 @@ test "steps that nobody can reach aren't counted" {
 
 test "a stretch is traced back to the day on which the reader entered" {
   campaign = campaign_of(late_burst)
-  reach = Reach(campaign)
-  profile = Profile(campaign, reach, 7)
-  expect profile.trace(campaign, reach, under_way, profile.stretches(under_way)[2])
+  profile = Profile(campaign, Reach(campaign), 7)
+  expect profile.trace(campaign, under_way, profile.stretches(under_way)[2])
     == (-30, campaign.edges)
-  expect profile.trace(campaign, reach, 3, profile.stretches(3)[0]) == (3, campaign.edges[..1])
+  expect profile.trace(campaign, 3, profile.stretches(3)[0]) == (3, campaign.edges[..1])
 }
