@@ -1,23 +1,43 @@
 // Runs every check on a plan.
 import ./campaigns { Campaign }
+import ./histories { Run }
 import ./loops
 import ./opt_outs { UncheckedSend }
 import ./plans { Plan, Rejection }
 import ./reach { Reach }
+import ./search { Search, opening_slot }
+import ./stretches { Profile }
 
-pub data CampaignFindings { unchecked_sends: List<UncheckedSend> }
+// `bound_alone` is the bound for a reader who is in no other campaign.
+pub data CampaignFindings { bound_alone: Size, unchecked_sends: List<UncheckedSend> }
 
-// `campaigns` is in the plan's order.
-pub data Analysis { campaigns: List<CampaignFindings> }
+// `busiest_history` has `bound` messages in its window, and `campaigns` is in the plan's order.
+pub data Analysis {
+  bound: Size,
+  is_certified: Bool,
+  busiest_history: List<Run>,
+  campaigns: List<CampaignFindings>,
+}
 
 pub fn analyze(plan: Plan) -> Analysis {
   for campaign in plan.campaigns { reject_sending_loop(campaign) }
-  Analysis {
-    campaigns: plan.campaigns.map(campaign => CampaignFindings {
+
+  profiles = plan.campaigns.map(campaign => Profile(campaign, Reach(campaign), plan.window))
+  slots = List.filled_by(plan.campaigns.size, campaign => opening_slot(campaign))
+  var search = Search(plan, profiles), campaigns = List<CampaignFindings>()
+  for at, campaign in plan.campaigns {
+    campaigns.push(CampaignFindings {
+      bound_alone: search.most_messages([slots[at]]),
       unchecked_sends: opt_outs.find_unchecked_sends(campaign, Reach(campaign)),
-    }),
+    })
   }
+
+  bound = search.most_messages(slots)
+  busiest_history = search.busiest_history(slots)
+  Analysis { bound, is_certified: bound <= plan.limit, busiest_history, campaigns }
 }
+
+pub fn Analysis.passes(self) -> Bool { @is_certified and @unchecked_send_count() == 0 }
 
 pub fn Analysis.unchecked_send_count(self) -> Int {
   @campaigns.sum(findings => findings.unchecked_sends.size)

@@ -6,7 +6,7 @@ import io
 import system
 import ./analysis { Analysis }
 import ./parser
-import ./plans { Plan, Rejection }
+import ./plans { Limit, Plan, Rejection, Window }
 import ./report
 
 const exit_flagged: u8 = 1
@@ -17,13 +17,18 @@ const exit_output_lost: u8 = 3
 // an opt-out.
 data Options {
   file: cli.FileOrDash?,  // the plan, which is read from standard input if there's no file
+  limit: Limit?,          // try this limit in place of the plan's
+  days: Window?,          // try a window of this many days in place of the plan's
+  path: Bool,             // show the busiest path even if it's within the limit
 }
 
 Options is cli.Cli { file as "FILE" }
 
 fn read_plan(options: Options) -> Plan {
   bytes = io.reader_or_stdin(options.file?.path()).read_all()
-  parser.parse(bytes.utf8() else fail Rejection { line: none, reason: "the plan isn't UTF-8" })
+  plan =
+    parser.parse(bytes.utf8() else fail Rejection { line: none, reason: "the plan isn't UTF-8" })
+  Plan { ..plan, limit: options.limit else plan.limit, window: options.days else plan.window }
 }
 
 fn run(options: Options) -> (Plan, Analysis) {
@@ -46,9 +51,9 @@ fn main() -> u8 {
     })
   }
 
-  io.with_stdout(add => add(report.render(plan, results))) catch e {
+  io.with_stdout(add => add(report.render(plan, results, options.path))) catch e {
     return report_error(exit_output_lost, "the output is incomplete: {e.text()}")
   }
 
-  if results.unchecked_send_count() == 0 { 0 } else { exit_flagged }
+  if results.passes() { 0 } else { exit_flagged }
 }

@@ -3,6 +3,16 @@ import server/scenarios { CommandResult, run_command, start_command, write_file 
 
 const one_message = "limit 3 messages in 7 days\ncampaign a once\ncheck opt-out\nsend hello\n"
 
+const certified = """
+  Limit certified: a reader can get at most 1 message in 7 days. The limit is 3.
+
+  The most from each campaign alone:
+    a  1
+
+  Opt-outs: every send is checked.
+
+  """
+
 fn with_tool(scene: fn()) {
   scenarios.run(main, autostart: false, files: [("plan", one_message)], scene)
 }
@@ -14,7 +24,7 @@ fn rejected(message: Str) -> CommandResult {
 test "reads a file or standard input" with scenarios {
   with_tool(() => {
     from_file = run_command("plan")
-    expect from_file == CommandResult { stdout: "Opt-outs: every send is checked.\n" }
+    expect from_file == CommandResult { stdout: certified }
     expect run_command("", input: one_message) == from_file
     expect run_command("-", input: one_message) == from_file
   })
@@ -51,6 +61,11 @@ test "shows the path to each unchecked send, and exits with 1" with scenarios {
       send sorry
     """
   expected = """
+    Limit certified: a reader can get at most 2 messages in 7 days. The limit is 9.
+
+    The most from each campaign alone:
+      a  2
+
     Opt-outs: 3 sends can reach a reader who has opted out.
 
     Line 3: a sends "hello" before any opt-out check.
@@ -69,10 +84,86 @@ test "shows the path to each unchecked send, and exits with 1" with scenarios {
              a  line 3  sends "hello"
              a  line 4  finds an opt-out
              a  line 9  sends "sorry"
+             a          ends
 
     """
   with_tool(() => {
     expect run_command("", input: plan) == CommandResult { exit_code: 1, stdout: expected }
+  })
+}
+
+test "shows a day-by-day path that breaks the limit, and exits with 1" with scenarios {
+  plan = """
+    limit 2 messages in 7 days
+    exclusive renewal win-back
+    cool-off 4 days from renewal to win-back
+    cool-off forever from win-back to renewal
+    campaign renewal once
+      check opt-out
+      send notice
+      wait 20 days
+      if paid goto end
+      check opt-out
+      send last call
+    campaign win-back once
+      check opt-out
+      send miss you
+      wait 2 days
+      check opt-out
+      send offer
+      wait 1 day
+    """
+  expected = """
+    Limit broken: a reader can get 3 messages in 7 days. The limit is 2.
+
+    The most from each campaign alone:
+      renewal   1
+      win-back  2
+
+    The busiest path, counting days 21 to 27:
+      day 1   renewal   line 5   begins
+              renewal   line 6   finds no opt-out
+              renewal   line 7   sends "notice"
+              renewal   line 8   waits 20 days
+      day 21  renewal   line 9   paid? no
+              renewal   line 10  finds no opt-out
+              renewal   line 11  sends "last call"  <- 1
+              renewal            ends
+      day 25  win-back  line 12  begins
+              win-back  line 13  finds no opt-out
+              win-back  line 14  sends "miss you"   <- 2
+              win-back  line 15  waits 2 days
+      day 27  win-back  line 16  finds no opt-out
+              win-back  line 17  sends "offer"      <- 3
+
+    Opt-outs: every send is checked.
+
+    """
+  with_tool(() => {
+    expect run_command("", input: plan) == CommandResult { exit_code: 1, stdout: expected }
+    expect run_command("--limit 3", input: plan).exit_code == 0
+    expect run_command("--days 6", input: plan).exit_code == 0
+  })
+}
+
+test "--path shows the busiest path of a certified plan, if it has any messages" with scenarios {
+  with_tool(() => {
+    expect run_command("plan --path --days 1").stdout.contains("busiest path, counting day 1:")
+    silent = run_command("--path", input: "limit 0 messages in 7 days\ncampaign a once")
+    expect silent.exit_code == 0 and not silent.stdout.contains("busiest path")
+  })
+}
+
+test "refuses an option that's out of range" with scenarios {
+  options = each("--days 0", "--days 36501", "--limit -1")
+  with_tool(() => { expect run_command("plan {options}").exit_code == 2 })
+}
+
+test "a name can't put control characters on the terminal" with scenarios {
+  plan = "limit 0 messages in 7 days\ncampaign \u{1b}a once\nif \u{1b} goto end\nsend \u{1b}"
+  with_tool(() => {
+    result = run_command("", input: plan)
+    expect result.exit_code == 1 and not result.stdout.contains("\u{1b}")
   })
 }
 

@@ -118,5 +118,18 @@ pub fn Search.busiest_history(edit self, slots: [Slot]) -> List<Run> {
   }
 
   // The sort is stable, so a handover within one day stays in order.
-  history.sorted_by(run => run.start)
+  history.sort_by(run => run.start)
+  drop_needless_endings(@plan, edit history)
+  history
+}
+
+// The quickest way out of a campaign is often to opt out. That would only distract from the path,
+// unless it makes room for a later run.
+fn drop_needless_endings(plan: Plan, edit history: [Run]) {
+  for at in 0..history.size {
+    campaign = history[at].campaign
+    if history[at + 1..].any(later => plan.pause(campaign, later.campaign) is not none) { continue }
+    edit path = history[at].path
+    while path.last() is some(edge) and edge.messages() == 0 { path.pop() }
+  }
 }
