@@ -1,0 +1,55 @@
+import tasks
+import ./campaigns { Action }
+import ./model { Model }
+import ./parser
+import ./report
+
+fn expect_agreement(expected: Model) {
+  plan = parser.parse(expected.plan_text(limit: 4))
+  if expected.has_sending_loop() {
+    expect analyze(plan) fails Rejection { .. }
+    return
+  }
+
+  analysis = analyze(plan)
+  bound = expected.most_messages()
+  expect analysis.bound == bound and analysis.is_certified == (bound <= 4)
+  for at, steps in expected.campaigns {
+    expect analysis.campaigns[at].unchecked_sends.map(found => found.send.action)
+      == model.sends_after_opting_out(steps).map(step => Action.send("{step}"))
+  }
+
+  expect report.render(plan, analysis, wants_path: true).count("<- ") == bound
+}
+
+test "one long campaign agrees with the model" (seed: u64) {
+  expect_agreement(model.generate(seed, campaign_count: 1, most_steps: 16))
+}
+
+test "two campaigns agree with the model" (seed: u64) {
+  expect_agreement(model.generate(seed, campaign_count: 2, most_steps: 8))
+}
+
+test "three or four short campaigns agree with the model" {
+  set_time_limit(120s)
+  for seed in 0..150 {
+    expect_agreement(model.generate(u64(seed), campaign_count: 3, most_steps: 5))
+  }
+
+  for seed in 0..40 {
+    expect_agreement(model.generate(u64(seed), campaign_count: 4, most_steps: 3))
+  }
+}
+
+// Changes one byte of a valid plan, or cuts the plan there.
+test "a damaged plan is analyzed or rejected" (seed: u64, position: u16, new_byte: u8?) {
+  var bytes =
+    model.generate(seed, campaign_count: 2, most_steps: 6).plan_text(limit: 4).into_bytes()
+  index = Int(position) % bytes.size
+  if new_byte is some(byte) { bytes[index] = byte } else { bytes.truncate(index) }
+  _ = tasks.isolated(limits: tasks.Limits { cpu: :total(5s), memory: 1 << 28 }, () => {
+    plan = parser.parse(bytes.utf8_lossy()) catch _ { return 0 }
+    analysis = analyze(plan) catch _ { return 0 }
+    report.render(plan, analysis, wants_path: true).size
+  })
+}
