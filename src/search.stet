@@ -12,8 +12,8 @@ pub data Slot { campaign: Size, ready_day: Int }
 
 type Move { slot: Slot, stretch: Stretch }
 
-// `first_move` is none if no message can be sent.
-type Answer { messages: Size, first_move: Move? }
+// `messages` is never too low. If it's exact, then `first_move` leads to it, or is none for 0.
+type Answer { messages: Size, is_exact: Bool, first_move: Move? }
 
 // A group is some slots that are linked by exclusions, directly or through each other.
 pub type Search {
@@ -30,25 +30,50 @@ pub fn Search.new(take plan: Plan, take profiles: List<Profile>) -> Search {
 // Before the window opens, a reader may be anywhere in any campaign.
 pub fn opening_slot(campaign: Size) -> Slot { Slot { campaign, ready_day: under_way } }
 
-pub fn Search.most_messages(edit self, slots: [Slot]) -> Size {
+pub fn Search.most_messages(edit self, slots: [Slot]) -> Size { @solve(slots, to_beat: -1) }
+
+// Returns the most messages that the slots allow, if that's more than `to_beat`. If it isn't, the
+// exact number doesn't matter, and the result may be anything from there up to `to_beat`.
+fn Search.solve(edit self, slots: [Slot], to_beat: Int) -> Size {
+  var solved: Size = 0, rest = copy slots, ceiling = @ceiling(slots)
+  while not rest.is_empty() and solved + ceiling > to_beat {
+    (group, others) = split_off_group(@plan, rest)
+    ceiling = @ceiling(others)
+    solved += @solve_group(group, to_beat - solved - ceiling)
+    rest = others
+  }
+
+  solved + ceiling
+}
+
+// Adds up what each campaign could send if there were no exclusions.
+fn Search.ceiling(edit self, slots: [Slot]) -> Size {
   var total: Size = 0
-  for group in split_into_groups(@plan, slots) { total += @solve_group(group) }
+  for slot in slots { total += @solve_group([slot], to_beat: -1) }
   total
 }
 
-fn Search.solve_group(edit self, group: List<Slot>) -> Size {
-  if @answers_by_group.get(group) is some(known) { return known.messages }
-
-  var best = Answer { messages: 0, first_move: none }
-  for move in @moves(group) {
-    messages = move.stretch.messages + @most_messages(slots_after(@plan, group, move))
-    if messages > best.messages { best = Answer { messages, first_move: move } }
+// Like `solve`, but it tries each first move, and remembers the answer.
+fn Search.solve_group(edit self, group: [Slot], to_beat: Int) -> Size {
+  if @answers_by_group.get(group) is some(known) and (known.is_exact or known.messages <= to_beat) {
+    return known.messages
   }
 
-  @answers_by_group[group] = best
-  best.messages
+  var most: Size = 0, first_move: Move? = none
+  for move in @moves(group) {
+    sent = move.stretch.messages
+    messages = sent + @solve(slots_after(@plan, group, move), max(most, to_beat) - sent)
+    if messages > most {
+      most = messages
+      first_move = move
+    }
+  }
+
+  @answers_by_group[group] = Answer { messages: most, is_exact: most > to_beat, first_move }
+  most
 }
 
+// Early, dense stretches come first, since a good answer rules out more of the moves after it.
 fn Search.moves(self, slots: [Slot]) -> List<Move> {
   var moves = List<Move>()
   for slot in slots {
@@ -57,7 +82,7 @@ fn Search.moves(self, slots: [Slot]) -> List<Move> {
     }
   }
 
-  moves
+  moves.sorted_by(move => (move.slot.ready_day, move.stretch.last_day - move.stretch.messages))
 }
 
 fn slots_after(plan: Plan, slots: [Slot], move: Move) -> List<Slot> {
@@ -77,44 +102,43 @@ fn slot_after(plan: Plan, slot: Slot, move: Move) -> Slot? {
   if ready_day < plan.window { Slot { ..slot, ready_day } } else { none }
 }
 
-// Groups can't get in each other's way, so each is solved by itself.
-fn split_into_groups(plan: Plan, slots: [Slot]) -> List<List<Slot>> {
-  var groups = List<List<Slot>>(), rest = copy slots
-  while not rest.is_empty() {
-    linked = linked_campaigns(plan, rest, rest[0].campaign)
-    groups.push(rest.filter(slot => linked.has(slot.campaign)))
-    rest.retain(slot => not linked.has(slot.campaign))
-  }
-
-  groups
-}
-
-fn linked_campaigns(plan: Plan, slots: [Slot], first: Size) -> List<Size> {
-  var linked: List<Size> = [first], visited = 0
-  while visited < linked.size {
-    campaign = linked[visited]
-    for slot in slots {
-      if plan.pause(campaign, slot.campaign) is not none { linked.push_unique(slot.campaign) }
+// Returns the first slot's group and the other slots, which can't get in its way.
+fn split_off_group(plan: Plan, slots: [Slot]) -> (List<Slot>, List<Slot>) {
+  var is_linked = List.filled(slots.size, false), pending: List<Size> = [0]
+  is_linked[0] = true
+  while pending.pop() is some(member) {
+    for at, slot in slots {
+      if not is_linked[at] and plan.pause(slots[member].campaign, slot.campaign) is not none {
+        is_linked[at] = true
+        pending.push(at)
+      }
     }
-
-    visited += 1
   }
 
-  linked
+  var group = List<Slot>(), others = List<Slot>()
+  for at, slot in slots {
+    if is_linked[at] { group.push(slot) } else { others.push(slot) }
+  }
+
+  (group, others)
 }
 
 // Returns a history with as many messages as `most_messages` says, in the order that its runs
 // begin.
 pub fn Search.busiest_history(edit self, slots: [Slot]) -> List<Run> {
-  var history = List<Run>(), pending = split_into_groups(@plan, slots).reversed()
-  while pending.pop() is some(group) {
-    _ = @solve_group(group)
+  var history = List<Run>(), pending: List<List<Slot>> = [slots]
+  while pending.pop() is some(rest) {
+    if rest.is_empty() { continue }
+    (group, others) = split_off_group(@plan, rest)
+    pending.push(others)
+
+    _ = @solve_group(group, to_beat: -1)
     move = @answers_by_group[group].first_move else continue
     campaign = move.slot.campaign
     (start, path) =
       @profiles[campaign].trace(@plan.campaigns[campaign], move.slot.ready_day, move.stretch)
     history.push(Run { campaign, start, path })
-    pending.append(split_into_groups(@plan, slots_after(@plan, group, move)).reversed())
+    pending.push(slots_after(@plan, group, move))
   }
 
   // The sort is stable, so a handover within one day stays in order.

@@ -1,0 +1,48 @@
+#!/bin/sh
+# Runs the built program, $PROGRAM, on plans that are large in each direction.
+set -eu
+
+# Reads a plan from standard input, and checks the bound that's reported for it.
+expect_bound() {
+  cat > plan
+  "$PROGRAM" plan > out
+  head -n 1 out | grep -qF "at most $1 messages" || { echo "expected $1: $(head -n 1 out)"; exit 1; }
+}
+
+# One campaign with 90,000 steps.
+awk 'BEGIN {
+  print "limit 7 messages in 7 days\ncampaign long once"
+  for (i = 0; i < 30000; i++) print "check opt-out\nsend issue\nwait 1 day"
+}' | expect_bound 7
+
+# 2,000 campaigns in exclusive pairs.
+awk 'BEGIN {
+  print "limit 1000 messages in 7 days"
+  for (i = 0; i < 2000; i++) print "campaign c" i " once\ncheck opt-out\nsend hello"
+  for (i = 0; i < 2000; i += 2) print "exclusive c" i " c" i + 1 " forever"
+}' | expect_bound 1,000
+
+# Two exclusive campaigns that take turns through the longest window.
+expect_bound 36,500 <<PLAN
+limit 36500 messages in 36500 days
+exclusive a b
+campaign a again after 1 day
+  check opt-out
+  send x
+  wait 1 day
+campaign b again after 1 day
+  check opt-out
+  send y
+  wait 1 day
+PLAN
+
+# 15 linked campaigns. Each sends on days 1, 3 and 5, so the 14 that can overlap send 42 messages by
+# day 5 of the window, and the one that excludes them all then has time for 2.
+awk 'BEGIN {
+  print "limit 44 messages in 7 days"
+  for (i = 0; i < 15; i++) {
+    print "campaign c" i " once"
+    for (j = 0; j < 3; j++) print (j ? "wait 2 days\n" : "") "check opt-out\nsend offer"
+    if (i) print "exclusive c0 c" i
+  }
+}' | expect_bound 44
