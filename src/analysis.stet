@@ -1,6 +1,6 @@
 // Runs every check on a plan.
 import ./campaigns { Campaign }
-import ./histories { Run }
+import ./histories { Run, is_possible, messages_received }
 import ./loops
 import ./opt_outs { UncheckedSend }
 import ./plans { Plan, Rejection }
@@ -20,6 +20,14 @@ pub data Analysis {
 }
 
 pub fn analyze(plan: Plan) -> Analysis {
+  // The bound is reached by a reader who breaks no exclusion and cuts no cool-off short.
+  claim if succeeds {
+    is_possible(plan, result.busiest_history)
+      and messages_received(plan, result.busiest_history) == result.bound
+  }
+
+  claim if succeeds { result.is_certified == (result.bound <= plan.limit) }
+
   for campaign in plan.campaigns { reject_sending_loop(campaign) }
 
   profiles = plan.campaigns.map(campaign => Profile(campaign, Reach(campaign), plan.window))
@@ -34,6 +42,10 @@ pub fn analyze(plan: Plan) -> Analysis {
 
   bound = search.most_messages(slots)
   busiest_history = search.busiest_history(slots)
+  if histories.replay(plan, busiest_history) != bound {
+    panic("the busiest history doesn't reach the bound")
+  }
+
   Analysis { bound, is_certified: bound <= plan.limit, busiest_history, campaigns }
 }
 

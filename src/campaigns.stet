@@ -45,3 +45,26 @@ pub fn Edge.leaves_cleared(self, was_cleared: Bool) -> Bool {
 // campaign on reaching `exit`, which is one past the last step.
 pub data Campaign { name: Text, line: Size, again: Pause, exit: Size, edges: List<Edge> }
   where every edge in edges { edge.from < exit and edge.to <= exit }
+
+// This only finds an edge if they're in the order of their steps, as the parser leaves them.
+pub fn Campaign.has_edge(self, edge: Edge) -> Bool {
+  claim if result { @edges.has(edge) }
+
+  @edges[@edges.partition_point(each => each.from < edge.from)..].has(edge)
+}
+
+// A path begins at a campaign's first step, and may stop anywhere.
+pub spec fn is_path(campaign: Campaign, path: [Edge]) -> Bool {
+  last = path.last() else return true
+  before = path[..path.size - 1]
+  is_path(campaign, before) and campaign.edges.has(last) and last.from == step_after(before)
+}
+
+pub spec fn step_after(path: [Edge]) -> Size { path.last()?.to else 0 }
+
+pub spec fn days_taken(path: [Edge]) -> Int {
+  claim result >= 0
+
+  last = path.last() else return 0
+  days_taken(path[..path.size - 1]) + last.days()
+}
