@@ -2,7 +2,7 @@
 import ./campaigns { Campaign }
 import ./histories { Run, is_possible, messages_received }
 import ./loops
-import ./opt_outs { UncheckedSend }
+import ./opt_outs { UncheckedSend, has_every_unchecked_send }
 import ./plans { Plan, Rejection }
 import ./reach { Reach }
 import ./search { Search, opening_slot }
@@ -27,6 +27,11 @@ pub fn analyze(plan: Plan) -> Analysis {
   }
 
   claim if succeeds { result.is_certified == (result.bound <= plan.limit) }
+  claim if succeeds {
+    result.campaigns.size == plan.campaigns.size and every at, campaign in plan.campaigns {
+      has_every_unchecked_send(campaign, result.campaigns[at].unchecked_sends)
+    }
+  }
 
   for campaign in plan.campaigns { reject_sending_loop(campaign) }
 
@@ -36,7 +41,7 @@ pub fn analyze(plan: Plan) -> Analysis {
   for at, campaign in plan.campaigns {
     campaigns.push(CampaignFindings {
       bound_alone: search.most_messages([slots[at]]),
-      unchecked_sends: opt_outs.find_unchecked_sends(campaign, Reach(campaign)),
+      unchecked_sends: opt_outs.find_unchecked_sends(campaign),
     })
   }
 

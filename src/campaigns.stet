@@ -68,3 +68,13 @@ pub spec fn days_taken(path: [Edge]) -> Int {
   last = path.last() else return 0
   days_taken(path[..path.size - 1]) + last.days()
 }
+
+// Whether a check has found no opt-out since the path's last wait, and none has found one after it.
+pub spec fn is_cleared_after(path: [Edge]) -> Bool {
+  last = path.last() else return false
+  match last.action {
+    :check(is_opted_out) => not is_opted_out
+    :wait(_) => false
+    else => is_cleared_after(path[..path.size - 1])
+  }
+}

@@ -1,12 +1,40 @@
 // Finds the sends that a reader who has opted out could still get.
-import ./campaigns { Campaign, Edge }
+import ./campaigns { Campaign, Edge, is_cleared_after, is_path, step_after }
 import ./reach { Reach }
 
 // `path` leads from the campaign's start to `send`, and leaves the reader without a clear check.
 pub data UncheckedSend { path: List<Edge>, send: Edge }
 
-pub fn find_unchecked_sends(campaign: Campaign, reach: Reach) -> List<UncheckedSend> {
-  campaign.edges
-    .filter(edge => edge.messages() > 0 and reach.has(edge.from, false))
-    .map(send => UncheckedSend { path: reach.path_to(campaign, send.from, false), send })
+// Whether `found` has every send that any path gets to without a fresh, clear check.
+pub spec fn has_every_unchecked_send(campaign: Campaign, found: [UncheckedSend]) -> Bool {
+  every path: [Edge] {
+    every send in campaign.edges {
+      if send.action is :send(_)
+          and is_path(campaign, path)
+          and send.from == step_after(path)
+          and not is_cleared_after(path) {
+        found.any(each => each.send == send)
+      }
+    }
+  }
+}
+
+pub fn find_unchecked_sends(campaign: Campaign) -> List<UncheckedSend> {
+  claim has_every_unchecked_send(campaign, result)
+
+  reach = Reach(campaign)
+  var found = List<UncheckedSend>()
+  for at, send in campaign.edges {
+    invariant every edge in campaign.edges[..at] {
+      if edge.messages() > 0 and reach.has(edge.from, false) {
+        found.any(each => each.send == edge)
+      }
+    }
+
+    if send.messages() > 0 and reach.has(send.from, false) {
+      found.push(UncheckedSend { path: reach.path_to(campaign, send.from, false), send })
+    }
+  }
+
+  found
 }

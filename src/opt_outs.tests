@@ -2,8 +2,7 @@ import ./helpers { campaign_of }
 
 // Returns the lines of the path to each flagged send, ending with its own. Steps begin on line 2.
 fn flagged(steps: Str) -> List<List<Size>> {
-  campaign = campaign_of(steps)
-  find_unchecked_sends(campaign, Reach(campaign))
+  find_unchecked_sends(campaign_of(steps))
     .map(found => (found.path + [found.send]).map(edge => edge.line))
 }
 

@@ -1,16 +1,18 @@
 // Works out which steps of a campaign a reader can get to, and the shortest way to each.
 import graph { Network, ShortestPaths }
-import ./campaigns { Campaign, Edge }
+import ./campaigns { Campaign, Edge, is_cleared_after, is_path, step_after }
 
 // The search has two nodes for each step: one for a reader who is cleared to be sent a message, and
 // one for a reader who isn't.
-pub type Reach { paths: ShortestPaths }
+pub type Reach { paths: ShortestPaths, is_reached: List<Bool> }
 
 fn node(step: Size, is_cleared: Bool) -> Size {
   2 * step + if is_cleared { 1 } else { 0 }
 }
 
 pub fn Reach.new(campaign: Campaign) -> Reach {
+  claim result.covers(campaign)
+
   var links = List<(Int, Int)>()
   for edge in campaign.edges {
     for is_cleared in [false, true] {
@@ -20,11 +22,48 @@ pub fn Reach.new(campaign: Campaign) -> Reach {
 
   network = Network.from_edges(2 * (campaign.exit + 1), links)
     else panic("a campaign has fewer than 2^29 edges")
-  Reach { paths: network.shortest_paths([node(0, false)], List.filled(links.size, u32(1))) }
+  paths = network.shortest_paths([node(0, false)], List.filled(links.size, u32(1)))
+  reach = Reach {
+    is_reached: List.filled_by(paths.node_count, to => paths.cost(to) is not none),
+    paths,
+  }
+
+  if not reach.is_closed(campaign) { panic("the search missed a step that can be reached") }
+
+  prove every path: [Edge] {
+    if is_path(campaign, path) { reach.has(step_after(path), is_cleared_after(path)) }
+  } by {
+    closed_covers(reach, campaign, path)
+  }
+
+  reach
 }
 
 pub fn Reach.has(self, step: Size, is_cleared: Bool) -> Bool {
-  @paths.cost(node(step, is_cleared)) is not none
+  @is_reached.get(node(step, is_cleared)) == true
+}
+
+// Whether it has the end of every path through the campaign.
+pub spec fn Reach.covers(self, campaign: Campaign) -> Bool {
+  every path: [Edge] {
+    if is_path(campaign, path) { @has(step_after(path), is_cleared_after(path)) }
+  }
+}
+
+// Whether it has the start, and no edge leads out of what it has.
+fn Reach.is_closed(self, campaign: Campaign) -> Bool {
+  @has(0, false) and campaign.edges.all(edge => @follows(edge, false) and @follows(edge, true))
+}
+
+fn Reach.follows(self, edge: Edge, is_cleared: Bool) -> Bool {
+  not @has(edge.from, is_cleared) or @has(edge.to, edge.leaves_cleared(is_cleared))
+}
+
+proof fn closed_covers(reach: Reach, campaign: Campaign, path: [Edge]) {
+  require reach.is_closed(campaign), is_path(campaign, path)
+  claim reach.has(step_after(path), is_cleared_after(path))
+
+  if path.size > 0 { closed_covers(reach, campaign, path[..path.size - 1]) }
 }
 
 pub fn Reach.path_to(self, campaign: Campaign, step: Size, is_cleared: Bool) -> List<Edge> {
