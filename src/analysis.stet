@@ -4,9 +4,7 @@ import ./histories { Run, is_possible, messages_received }
 import ./loops
 import ./opt_outs { UncheckedSend, has_every_unchecked_send }
 import ./plans { Plan, Rejection }
-import ./reach { Reach }
 import ./search { Search, opening_slot }
-import ./stretches { Profile }
 
 // `bound_alone` is the bound for a reader who is in no other campaign.
 pub data CampaignFindings { bound_alone: Size, unchecked_sends: List<UncheckedSend> }
@@ -35,9 +33,8 @@ pub fn analyze(plan: Plan) -> Analysis {
 
   for campaign in plan.campaigns { reject_sending_loop(campaign) }
 
-  profiles = plan.campaigns.map(campaign => Profile(campaign, Reach(campaign), plan.window))
   slots = List.filled_by(plan.campaigns.size, campaign => opening_slot(campaign))
-  var search = Search(plan, profiles), campaigns = List<CampaignFindings>()
+  var search = Search(plan), campaigns = List<CampaignFindings>()
   for at, campaign in plan.campaigns {
     campaigns.push(CampaignFindings {
       bound_alone: search.most_messages([slots[at]]),

@@ -37,6 +37,7 @@ pub spec fn messages_received(plan: Plan, history: [Run]) -> Int {
 
 pub spec fn sent_in_window(window: Int, start: Int, path: [Edge]) -> Int {
   claim result >= 0
+  claim if start >= window or start + days_taken(path) < 0 { result == 0 }
 
   last = path.last() else return 0
   before = path[..path.size - 1]

@@ -22,9 +22,8 @@ pub type Search {
   answers_by_group: Map<List<Slot>, Answer> = Map(),
 }
 
-// There's a profile for each of the plan's campaigns.
-pub fn Search.new(take plan: Plan, take profiles: List<Profile>) -> Search {
-  Search { plan, profiles }
+pub fn Search.new(plan: Plan) -> Search {
+  Search { plan, profiles: plan.campaigns.map(campaign => Profile(campaign, plan.window)) }
 }
 
 // Before the window opens, a reader may be anywhere in any campaign.
@@ -135,8 +134,7 @@ pub fn Search.busiest_history(edit self, slots: [Slot]) -> List<Run> {
     _ = @solve_group(group, to_beat: -1)
     move = @answers_by_group[group].first_move else continue
     campaign = move.slot.campaign
-    (start, path) =
-      @profiles[campaign].trace(@plan.campaigns[campaign], move.slot.ready_day, move.stretch)
+    (start, path) = @profiles[campaign].trace(move.slot.ready_day, move.stretch)
     history.push(Run { campaign, start, path })
     pending.push(slots_after(@plan, group, move))
   }

@@ -1,10 +1,8 @@
 import ./parser
-import ./reach { Reach }
 
 // Lines are separated by semicolons.
 fn search_of(lines: Str, window: Int = 7) -> Search {
-  plan = parser.parse("limit 0 messages in {window} days\n{lines.replace("; ", "\n")}")
-  Search(plan, plan.campaigns.map(campaign => Profile(campaign, Reach(campaign), plan.window)))
+  Search(parser.parse("limit 0 messages in {window} days\n{lines.replace("; ", "\n")}"))
 }
 
 fn Search.all_slots(self) -> List<Slot> {

@@ -2,7 +2,10 @@
 //
 // The window's days are numbered from 0. A *ready day* is the first on which a reader may enter the
 // campaign, or `under_way` if they may have entered it before the window opened.
-import ./campaigns { Campaign, Edge }
+part proofs/stretches
+
+import ./campaigns { Campaign, Edge, days_taken, is_path, step_after }
+import ./histories { sent_in_window }
 import ./plans { Window }
 import ./reach { Reach }
 
@@ -18,39 +21,89 @@ type Row = List<Arrival?>
 type Table { rows: List<Row>, busiest_steps: List<Size> }
 
 // One table is for a reader who begins at the first step, and one for a reader who begins anywhere.
-pub type Profile { reach: Reach, from_start: Table, from_anywhere: Table }
+pub type Profile {
+  pub readonly campaign: Campaign,
+  pub readonly window: Window,
+  reach: Reach,
+  from_start: Table,
+  from_anywhere: Table,
+}
+  claim is_filled(@from_start, @campaign, @window) and most_at(@from_start.rows[0], 0) >= 0
+  claim is_filled(@from_anywhere, @campaign, @window) and begins_anywhere(@from_anywhere, @campaign)
 
 // A part of one run that's worth trying. The reader leaves the campaign on `last_day`, or stays to
 // the end if that's past the window. `step` is where they've got to.
 pub data Stretch { messages: Size, last_day: Size, step: Size }
 
 // The campaign mustn't have a sending loop with no wait, or this won't end.
-pub fn Profile.new(campaign: Campaign, take reach: Reach, window: Window) -> Profile {
-  Profile {
-    from_start: fill_table(campaign, window, step => step == 0),
-    from_anywhere: fill_table(campaign, window, step => reach.has_step(step)),
-    reach,
+pub fn Profile.new(campaign: Campaign, window: Window) -> Profile {
+  claim result.campaign == campaign and result.window == window
+
+  reach = Reach(campaign)
+  from_start = fill_table(campaign, window, List.filled_by(campaign.exit + 1, step => step == 0))
+  from_anywhere =
+    fill_table(campaign, window, List.filled_by(campaign.exit + 1, step => reach.has_step(step)))
+  prove every path: [Edge] {
+    if is_path(campaign, path) { step_after(path) <= campaign.exit }
   }
+
+  Profile { campaign, window, reach, from_start, from_anywhere }
 }
 
-fn fill_table(campaign: Campaign, window: Window, can_begin_at: fn(Size) -> Bool) -> Table {
+fn fill_table(campaign: Campaign, window: Window, can_begin: [Bool]) -> Table {
+  require can_begin.size == campaign.exit + 1
+  claim is_filled(result, campaign, window)
+  claim every step in 0..=campaign.exit {
+    if can_begin[step] { most_at(result.rows[0], step) >= 0 }
+  }
+
   beginning = Arrival { messages: 0, day: 0, last_edge: none }
-  var row: Row =
-    List.filled_by(campaign.exit + 1, step => if can_begin_at(step) { beginning } else { none })
+  var row: Row = can_begin.map(can => if can { beginning } else { none })
   var rows = List<Row>()
-  for _ in 0..window {
-    while improve(edit row, rows, campaign.edges) {}
+  for day in 0..window {
+    invariant rows.size == day and row.size == campaign.exit + 1
+    invariant every d in 0..day { rows[d].size == row.size and is_below(rows[d], row) }
+    invariant every d in 0..day { is_settled(rows[d], rows[..d], campaign.edges) }
+    invariant every b in 0..day {
+      every a in 0..b { is_below(rows[a], rows[b]) }
+    }
+
+    invariant every step in 0..=campaign.exit {
+      if can_begin[step] {
+        most_at(if day == 0 { row } else { rows[0] }, step) >= 0
+      }
+    }
+
+    settle(edit row, rows, campaign.edges)
     rows.push(row)
   }
 
   Table { busiest_steps: rows.map(each => busiest_step(each)), rows }
 }
 
+// Turns the last row in `earlier` into the next day's. Steps are mostly written in the order that
+// they're taken, so this seldom needs more than a few passes.
+fn settle(edit row: Row, earlier: [Row], edges: [Edge]) {
+  claim is_below(old row, row) and is_settled(row, earlier, edges)
+
+  loop {
+    invariant is_below(old row, row)
+
+    if not improve(edit row, earlier, edges) { return }
+  }
+}
+
 // Tries every edge on the day after the rows in `earlier`, and returns whether any did better.
 fn improve(edit row: Row, earlier: [Row], edges: [Edge]) -> Bool {
+  claim is_below(old row, row)
+  claim result or is_settled(row, earlier, edges)
+
   day = earlier.size
   var has_improved = false
   for index, edge in edges {
+    invariant is_below(old row, row)
+    invariant has_improved or every i in 0..index { gains_nothing(row, earlier, edges[i]) }
+
     if edge.days() > day { continue }
     before = if edge.days() == 0 { row[edge.from] } else { earlier[day - edge.days()][edge.from] }
     if before is some(source) and source.messages + edge.messages() > messages_of(row[edge.to]) {
@@ -66,6 +119,8 @@ fn improve(edit row: Row, earlier: [Row], edges: [Edge]) -> Bool {
 fn messages_of(arrival: Arrival?) -> Int { arrival?.messages else -1 }
 
 fn busiest_step(row: Row) -> Size {
+  claim every step in 0..row.size { most_at(row, step) <= most_at(row, result) }
+
   row.find_max_by(arrival => messages_of(arrival)) else panic("every campaign has an exit")
 }
 
@@ -73,47 +128,106 @@ fn Profile.table_for(self, ready_day: Int) -> read Table {
   if ready_day == under_way { @from_anywhere } else { @from_start }
 }
 
-// Lists the stretches that begin on the ready day. Any other run is beaten by one of them, which
-// sends at least as much in the window and is over at least as soon.
+// Whether every run that begins no sooner than the ready day is beaten by one of the stretches.
+pub spec fn beats_every_run(
+  stretches: [Stretch],
+  campaign: Campaign,
+  window: Int,
+  ready_day: Int,
+) -> Bool {
+  every start: Int {
+    every path: [Edge] {
+      if is_path(campaign, path)
+          and (ready_day == under_way or start >= ready_day)
+          and sent_in_window(window, start, path) > 0 {
+        any stretch in stretches { beats(stretch, campaign, window, start, path) }
+      }
+    }
+  }
+}
+
+// A stretch beats a run if it sends at least as much in the window, and is over at least as soon.
+pub spec fn beats(
+  stretch: Stretch,
+  campaign: Campaign,
+  window: Int,
+  start: Int,
+  path: [Edge],
+) -> Bool {
+  stretch.messages >= sent_in_window(window, start, path)
+    and (step_after(path) != campaign.exit or stretch.last_day <= start + days_taken(path))
+}
+
+// Lists the stretches that begin on the ready day, each longer and busier than the one before.
 pub fn Profile.stretches(self, ready_day: Int) -> List<Stretch> {
-  table = @table_for(ready_day)
-  window = table.rows.size
-  first_day = max(ready_day, 0)
+  require under_way <= ready_day < @window
+  claim beats_every_run(result, @campaign, @window, ready_day)
+
+  stretches = @table_for(ready_day).stretches(@campaign.exit, @window, max(ready_day, 0))
+  prove every start: Int {
+    every path: [Edge] {
+      if is_path(@campaign, path)
+          and (ready_day == under_way or start >= ready_day)
+          and sent_in_window(@window, start, path) > 0 {
+        any stretch in stretches { beats(stretch, @campaign, @window, start, path) }
+      }
+    }
+  } by {
+    run_is_beaten(
+      stretches,
+      @table_for(ready_day),
+      @campaign,
+      @window,
+      max(ready_day, 0),
+      start,
+      path,
+    )
+  }
+
+  stretches
+}
+
+fn Table.stretches(self, exit: Size, window: Window, first_day: Size) -> List<Stretch> {
+  require first_day < window, @rows.size == window, @busiest_steps.size == window
+  claim has_best_of(result, self, exit, window, first_day)
+
   var stretches = List<Stretch>(), most = 0
   for day in first_day..window {
-    row = table.rows[day - first_day]
-    exit = row.size - 1
-    if messages_of(row[exit]) > most {
-      most = messages_of(row[exit])
-      stretches.push(Stretch { messages: most, last_day: day, step: exit })
+    invariant most == 0
+      or (stretches.last() is some(last) and last.messages == most and last.last_day < day)
+    invariant most >= 0
+    invariant every stretch in stretches { stretch.last_day <= window }
+    invariant every d in 0..day - first_day {
+      has_stretch(stretches, most_at(@rows[d], exit), first_day + d)
+    }
+
+    messages = messages_of(@rows[day - first_day][exit])
+    if messages > most {
+      most = messages
+      stretches.push(Stretch { messages, last_day: day, step: exit })
     }
   }
 
   days = window - 1 - first_day
-  step = table.busiest_steps[days]
-  messages = messages_of(table.rows[days][step])
+  step = @busiest_steps[days]
+  messages = messages_of(@rows[days][step])
   if messages > most { stretches.push(Stretch { messages, last_day: window, step }) }
   stretches
 }
 
 // Returns the day on which a reader enters the campaign to take the stretch, and their whole path.
-pub fn Profile.trace(
-  self,
-  campaign: Campaign,
-  ready_day: Int,
-  stretch: Stretch,
-) -> (Int, List<Edge>) {
+pub fn Profile.trace(self, ready_day: Int, stretch: Stretch) -> (Int, List<Edge>) {
   rows = @table_for(ready_day).rows
   first_day = max(ready_day, 0)
   var path = List<Edge>(), step = stretch.step
-  var days = min(stretch.last_day, rows.size - 1) - first_day
+  var days = min(stretch.last_day, @window - 1) - first_day
   while rows[days][step] is some(Arrival { day, last_edge: some(index), .. }) {
-    edge = campaign.edges[index]
+    edge = @campaign.edges[index]
     path.push(edge)
     step = edge.from
     days = day - edge.days()
   }
 
-  lead_in = if ready_day == under_way { @reach.path_to_step(campaign, step) } else { [] }
+  lead_in = if ready_day == under_way { @reach.path_to_step(@campaign, step) } else { [] }
   (first_day - lead_in.sum(edge => edge.days()), lead_in + path.reversed())
 }

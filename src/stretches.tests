@@ -4,8 +4,7 @@ const late_burst = "send a; wait 30 days; send b; wait 2 days; send c; wait 4 da
 
 // Returns the messages and the last day of each stretch.
 fn stretches_of(steps: Str, window: Window, ready_day: Int) -> List<(Size, Size)> {
-  campaign = campaign_of(steps)
-  Profile(campaign, Reach(campaign), window)
+  Profile(campaign_of(steps), window)
     .stretches(ready_day)
     .map(stretch => (stretch.messages, stretch.last_day))
 }
@@ -42,8 +41,7 @@ test "steps that nobody can reach aren't counted" {
 
 test "a stretch is traced back to the day on which the reader entered" {
   campaign = campaign_of(late_burst)
-  profile = Profile(campaign, Reach(campaign), 7)
-  expect profile.trace(campaign, under_way, profile.stretches(under_way)[2])
-    == (-30, campaign.edges)
-  expect profile.trace(campaign, 3, profile.stretches(3)[0]) == (3, campaign.edges[..1])
+  profile = Profile(campaign, 7)
+  expect profile.trace(under_way, profile.stretches(under_way)[2]) == (-30, campaign.edges)
+  expect profile.trace(3, profile.stretches(3)[0]) == (3, campaign.edges[..1])
 }
