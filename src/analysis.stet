@@ -4,7 +4,7 @@ import ./histories { Run, is_possible, messages_received }
 import ./loops
 import ./opt_outs { UncheckedSend, has_every_unchecked_send }
 import ./plans { Plan, Rejection }
-import ./search { Search, opening_slot }
+import ./search { Search, counts_every_run, opening_slot }
 
 // `bound_alone` is the bound for a reader who is in no other campaign.
 pub data CampaignFindings { bound_alone: Size, unchecked_sends: List<UncheckedSend> }
@@ -18,6 +18,13 @@ pub data Analysis {
 }
 
 pub fn analyze(plan: Plan) -> Analysis {
+  // No reader gets more messages in a window than the bound.
+  claim if succeeds {
+    every history: [Run] {
+      if is_possible(plan, history) { messages_received(plan, history) <= result.bound }
+    }
+  }
+
   // The bound is reached by a reader who breaks no exclusion and cuts no cool-off short.
   claim if succeeds {
     is_possible(plan, result.busiest_history)
@@ -25,6 +32,14 @@ pub fn analyze(plan: Plan) -> Analysis {
   }
 
   claim if succeeds { result.is_certified == (result.bound <= plan.limit) }
+
+  // A certificate never lets a reader down, and is only withheld if some reader could be.
+  claim if succeeds {
+    result.is_certified == every history: [Run] {
+      if is_possible(plan, history) { messages_received(plan, history) <= plan.limit }
+    }
+  }
+
   claim if succeeds {
     result.campaigns.size == plan.campaigns.size and every at, campaign in plan.campaigns {
       has_every_unchecked_send(campaign, result.campaigns[at].unchecked_sends)
@@ -36,6 +51,11 @@ pub fn analyze(plan: Plan) -> Analysis {
   slots = List.filled_by(plan.campaigns.size, campaign => opening_slot(campaign))
   var search = Search(plan), campaigns = List<CampaignFindings>()
   for at, campaign in plan.campaigns {
+    invariant identical(search.plan, plan) and campaigns.size == at
+    invariant every i in 0..at {
+      has_every_unchecked_send(plan.campaigns[i], campaigns[i].unchecked_sends)
+    }
+
     campaigns.push(CampaignFindings {
       bound_alone: search.most_messages([slots[at]]),
       unchecked_sends: opt_outs.find_unchecked_sends(campaign),
@@ -43,6 +63,12 @@ pub fn analyze(plan: Plan) -> Analysis {
   }
 
   bound = search.most_messages(slots)
+  prove every history: [Run] {
+    if is_possible(plan, history) { messages_received(plan, history) <= bound }
+  } by {
+    counts_every_run(plan, slots, history)
+  }
+
   busiest_history = search.busiest_history(slots)
   if histories.replay(plan, busiest_history) != bound {
     panic("the busiest history doesn't reach the bound")

@@ -3,12 +3,14 @@
 // The search decides which campaign the reader enters next, and which of its stretches they take.
 // It's never better to enter later than necessary, so all that it has to remember is the day on
 // which each campaign can next be entered.
-import ./histories { Run }
+part proofs/search
+
+import ./histories { Run, is_possible, is_run, may_follow, messages_received, sent_in_window }
 import ./plans { Plan }
-import ./stretches { Profile, Stretch, under_way }
+import ./stretches { Profile, ReadyDay, Stretch, beats, under_way }
 
 // A campaign that can still be entered in the window, and the first day on which it can.
-pub data Slot { campaign: Size, ready_day: Int }
+pub data Slot { campaign: Size, ready_day: ReadyDay }
 
 type Move { slot: Slot, stretch: Stretch }
 
@@ -17,28 +19,68 @@ type Answer { messages: Size, is_exact: Bool, first_move: Move? }
 
 // A group is some slots that are linked by exclusions, directly or through each other.
 pub type Search {
-  plan: Plan,
+  pub readonly plan: Plan,
   profiles: List<Profile>,
   answers_by_group: Map<List<Slot>, Answer> = Map(),
 }
+  claim @profiles.size == @plan.campaigns.size and every at, profile in @profiles {
+    profile.campaign == @plan.campaigns[at] and profile.window == @plan.window
+  }
+  claim every group, answer in @answers_by_group { is_bound(@plan, group, answer.messages) }
 
 pub fn Search.new(plan: Plan) -> Search {
+  claim identical(result.plan, plan)
+
   Search { plan, profiles: plan.campaigns.map(campaign => Profile(campaign, plan.window)) }
 }
 
 // Before the window opens, a reader may be anywhere in any campaign.
 pub fn opening_slot(campaign: Size) -> Slot { Slot { campaign, ready_day: under_way } }
 
-pub fn Search.most_messages(edit self, slots: [Slot]) -> Size { @solve(slots, to_beat: -1) }
+// Whether no reader can get more than `bound` messages in the window from the slots' campaigns.
+pub spec fn is_bound(plan: Plan, slots: [Slot], bound: Int) -> Bool {
+  every history: [Run] {
+    if is_possible(plan, history) { messages_from(plan, slots, history) <= bound }
+  }
+}
+
+pub spec fn messages_from(plan: Plan, slots: [Slot], history: [Run]) -> Int {
+  history.sum(run => counted(plan, slots, run))
+}
+
+pub spec fn counted(plan: Plan, slots: [Slot], run: Run) -> Int {
+  if any slot in slots { admits(slot, run) } {
+    sent_in_window(plan.window, run.start, run.path)
+  } else {
+    0
+  }
+}
+
+pub spec fn admits(slot: Slot, run: Run) -> Bool {
+  slot.campaign == run.campaign and (slot.ready_day == under_way or run.start >= slot.ready_day)
+}
+
+pub fn Search.most_messages(edit self, slots: [Slot]) -> Size {
+  claim identical(@plan, old @plan) and is_bound(@plan, slots, result)
+
+  @solve(slots, to_beat: -1)
+}
 
 // Returns the most messages that the slots allow, if that's more than `to_beat`. If it isn't, the
 // exact number doesn't matter, and the result may be anything from there up to `to_beat`.
 fn Search.solve(edit self, slots: [Slot], to_beat: Int) -> Size {
+  claim identical(@plan, old @plan) and is_bound(@plan, slots, result)
+
   var solved: Size = 0, rest = copy slots, ceiling = @ceiling(slots)
   while not rest.is_empty() and solved + ceiling > to_beat {
+    invariant identical(@plan, old @plan) and is_bound(@plan, rest, ceiling)
+    invariant exceeds_by_at_most(@plan, slots, rest, solved)
+
     (group, others) = split_off_group(@plan, rest)
     ceiling = @ceiling(others)
-    solved += @solve_group(group, to_beat - solved - ceiling)
+    in_group = @solve_group(group, to_beat - solved - ceiling)
+    proof split_bound(@plan, rest, group, others, in_group)
+    solved += in_group
     rest = others
   }
 
@@ -47,35 +89,58 @@ fn Search.solve(edit self, slots: [Slot], to_beat: Int) -> Size {
 
 // Adds up what each campaign could send if there were no exclusions.
 fn Search.ceiling(edit self, slots: [Slot]) -> Size {
+  claim identical(@plan, old @plan) and is_bound(@plan, slots, result)
+
   var total: Size = 0
-  for slot in slots { total += @solve_group([slot], to_beat: -1) }
+  proof empty_bound(@plan, slots[..0])
+  for at, slot in slots {
+    invariant identical(@plan, old @plan) and is_bound(@plan, slots[..at], total)
+
+    alone = @solve_group([slot], to_beat: -1)
+    proof split_bound(@plan, slots[..at + 1], [slot], slots[..at], alone)
+    total += alone
+  }
+
   total
 }
 
 // Like `solve`, but it tries each first move, and remembers the answer.
 fn Search.solve_group(edit self, group: [Slot], to_beat: Int) -> Size {
+  claim identical(@plan, old @plan) and is_bound(@plan, group, result)
+
   if @answers_by_group.get(group) is some(known) and (known.is_exact or known.messages <= to_beat) {
     return known.messages
   }
 
   var most: Size = 0, first_move: Move? = none
-  for move in @moves(group) {
+  moves = @moves(group)
+  for at, move in moves {
+    invariant identical(@plan, old @plan)
+    invariant every i in 0..at { is_bound_after(@plan, group, moves[i], most) }
+
     sent = move.stretch.messages
-    messages = sent + @solve(slots_after(@plan, group, move), max(most, to_beat) - sent)
+    rest = slots_after(@plan, group, move)
+    messages = sent + @solve(rest, max(most, to_beat) - sent)
+    proof move_bound(@plan, group, move, rest, messages)
     if messages > most {
       most = messages
       first_move = move
     }
   }
 
+  proof best_move_bound(@plan, group, moves, most)
   @answers_by_group[group] = Answer { messages: most, is_exact: most > to_beat, first_move }
   most
 }
 
 // Early, dense stretches come first, since a good answer rules out more of the moves after it.
 fn Search.moves(self, slots: [Slot]) -> List<Move> {
+  claim every slot in slots { has_moves_for(@plan, slot, result) }
+
   var moves = List<Move>()
-  for slot in slots {
+  for at, slot in slots {
+    invariant every i in 0..at { has_moves_for(@plan, slots[i], moves) }
+
     for stretch in @profiles[slot.campaign].stretches(slot.ready_day) {
       moves.push(Move { slot, stretch })
     }
@@ -85,11 +150,22 @@ fn Search.moves(self, slots: [Slot]) -> List<Move> {
 }
 
 fn slots_after(plan: Plan, slots: [Slot], move: Move) -> List<Slot> {
+  claim leaves_room(plan, slots, move, result)
+
   slots.filter_map(slot => slot_after(plan, slot, move))
 }
 
 // Returns none if the campaign can no longer be entered in the window.
 fn slot_after(plan: Plan, slot: Slot, move: Move) -> Slot? {
+  claim every first: Run, later: Run {
+    if stands_for(plan, move, first)
+        and may_follow(plan, first, later)
+        and admits(slot, later)
+        and later.start < plan.window {
+      result is some(next) and admits(next, later)
+    }
+  }
+
   // Campaigns are entered in the order of their days, so time has moved on for every slot.
   var ready_day = max(slot.ready_day, move.slot.ready_day)
   match plan.pause(move.slot.campaign, slot.campaign) {
@@ -103,6 +179,8 @@ fn slot_after(plan: Plan, slot: Slot, move: Move) -> Slot? {
 
 // Returns the first slot's group and the other slots, which can't get in its way.
 fn split_off_group(plan: Plan, slots: [Slot]) -> (List<Slot>, List<Slot>) {
+  claim every slot in slots { result.0.has(slot) or result.1.has(slot) }
+
   var is_linked = List.filled(slots.size, false), pending: List<Size> = [0]
   is_linked[0] = true
   while pending.pop() is some(member) {

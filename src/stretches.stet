@@ -1,13 +1,15 @@
 // Finds the busiest stretches through one campaign's graph.
-//
-// The window's days are numbered from 0. A *ready day* is the first on which a reader may enter the
-// campaign, or `under_way` if they may have entered it before the window opened.
+// The window's days are numbered from 0.
 part proofs/stretches
 
 import ./campaigns { Campaign, Edge, days_taken, is_path, step_after }
 import ./histories { sent_in_window }
 import ./plans { Window }
 import ./reach { Reach }
+
+// The first day on which a reader may enter a campaign, or `under_way` if they may have entered it
+// before the window opened.
+pub type ReadyDay = Int where it >= under_way
 
 pub const under_way = -1
 
@@ -124,7 +126,7 @@ fn busiest_step(row: Row) -> Size {
   row.find_max_by(arrival => messages_of(arrival)) else panic("every campaign has an exit")
 }
 
-fn Profile.table_for(self, ready_day: Int) -> read Table {
+fn Profile.table_for(self, ready_day: ReadyDay) -> read Table {
   if ready_day == under_way { @from_anywhere } else { @from_start }
 }
 
@@ -159,8 +161,8 @@ pub spec fn beats(
 }
 
 // Lists the stretches that begin on the ready day, each longer and busier than the one before.
-pub fn Profile.stretches(self, ready_day: Int) -> List<Stretch> {
-  require under_way <= ready_day < @window
+pub fn Profile.stretches(self, ready_day: ReadyDay) -> List<Stretch> {
+  require ready_day < @window
   claim beats_every_run(result, @campaign, @window, ready_day)
 
   stretches = @table_for(ready_day).stretches(@campaign.exit, @window, max(ready_day, 0))
@@ -216,7 +218,7 @@ fn Table.stretches(self, exit: Size, window: Window, first_day: Size) -> List<St
 }
 
 // Returns the day on which a reader enters the campaign to take the stretch, and their whole path.
-pub fn Profile.trace(self, ready_day: Int, stretch: Stretch) -> (Int, List<Edge>) {
+pub fn Profile.trace(self, ready_day: ReadyDay, stretch: Stretch) -> (Int, List<Edge>) {
   rows = @table_for(ready_day).rows
   first_day = max(ready_day, 0)
   var path = List<Edge>(), step = stretch.step
