@@ -1,7 +1,7 @@
 // Runs every check on a plan.
 import ./campaigns { Campaign }
 import ./histories { Run, is_possible, messages_received }
-import ./loops
+import ./loops { has_sending_loop }
 import ./opt_outs { UncheckedSend, has_every_unchecked_send }
 import ./plans { Plan, Rejection }
 import ./search { Search, counts_every_run, opening_slot }
@@ -46,6 +46,8 @@ pub fn analyze(plan: Plan) -> Analysis {
     }
   }
 
+  claim if plan.campaigns.any(campaign => has_sending_loop(campaign)) { fails }
+
   for campaign in plan.campaigns { reject_sending_loop(campaign) }
 
   slots = List.filled_by(plan.campaigns.size, campaign => opening_slot(campaign))
@@ -84,6 +86,8 @@ pub fn Analysis.unchecked_send_count(self) -> Int {
 }
 
 fn reject_sending_loop(campaign: Campaign) {
+  claim if has_sending_loop(campaign) { fails }
+
   found = loops.find_sending_loop(campaign) else return
   route = (found.lines + [found.lines[0]]).map(line => "{line}").join(" -> ")
   fail Rejection {

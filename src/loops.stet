@@ -5,9 +5,34 @@ import ./campaigns { Campaign, Edge }
 // `lines` are the loop's lines in order, beginning with a send.
 pub data Loop { lines: List<Size> }
 
+// Whether some loop of steps with no wait has a send in it.
+pub spec fn has_sending_loop(campaign: Campaign) -> Bool {
+  any walk: [Edge] {
+    is_instant_walk(campaign, walk)
+      and walk[0].action is :send(_)
+      and walk[walk.size - 1].to == walk[0].from
+  }
+}
+
+pub spec fn is_instant_walk(campaign: Campaign, walk: [Edge]) -> Bool {
+  walk.size > 0
+    and (every edge in walk { is_instant(campaign, edge) })
+    and every at in 1..walk.size { walk[at].from == walk[at - 1].to }
+}
+
+pub spec fn is_instant(campaign: Campaign, edge: Edge) -> Bool {
+  if campaign.edges.has(edge) { return edge.action is not :wait(_) }
+  campaign.again == :days(0)
+    and edge == Edge { from: campaign.exit, to: 0, line: campaign.line, action: :jump }
+}
+
 // Returns the ways to move on without a day passing. A campaign that can be entered again at once
 // has a jump from its exit to its start.
 fn instant_edges(campaign: Campaign) -> List<Edge> {
+  claim every edge: Edge {
+    if is_instant(campaign, edge) { result.has(edge) }
+  }
+
   var edges = campaign.edges.filter(edge => edge.days() == 0)
   if campaign.again == :days(0) {
     edges.push(Edge { from: campaign.exit, to: 0, line: campaign.line, action: :jump })
@@ -17,14 +42,39 @@ fn instant_edges(campaign: Campaign) -> List<Edge> {
 }
 
 pub fn find_sending_loop(campaign: Campaign) -> Loop? {
+  claim if result is none { not has_sending_loop(campaign) }
+
   edges = instant_edges(campaign)
   instant = Graph.from_edges(campaign.exit + 1, edges.map(edge => (Int(edge.from), Int(edge.to))))
     else panic("a campaign has fewer than 2^30 edges")
   ranks = instant.strongly_connected_components().labels
-  send = try edges.first_where(edge => edge.messages() > 0 and ranks[edge.to] == ranks[edge.from])
+  if edges.any(edge => ranks[edge.to] > ranks[edge.from]) {
+    panic("the components are out of order")
+  }
+
+  send = edges.first_where(
+    edge => edge.messages() > 0 and ranks[edge.to] == ranks[edge.from]
+  ) else {
+    prove every walk: [Edge] {
+      if is_instant_walk(campaign, walk) { ranks[walk[walk.size - 1].to] <= ranks[walk[0].to] }
+    } by {
+      never_climbs(campaign, ranks, walk)
+    }
+
+    return none
+  }
 
   steps = instant.shortest_path(send.from, step => step == send.from)
     else panic("a send that stays in its component is on a loop")
   line_of = Map.of(edges, edge => (Int(edge.from), edge.line))
   Loop { lines: steps[..steps.size - 1].map(step => line_of[step]) }
+}
+
+// No edge leads to a higher rank, so a walk that begins with a send to a lower one can't come back.
+proof fn never_climbs(campaign: Campaign, ranks: [u32], walk: [Edge]) {
+  require ranks.size == campaign.exit + 1, is_instant_walk(campaign, walk)
+  require every edge in walk { ranks[edge.to] <= ranks[edge.from] }
+  claim ranks[walk[walk.size - 1].to] <= ranks[walk[0].to]
+
+  if walk.size > 1 { never_climbs(campaign, ranks, walk[..walk.size - 1]) }
 }
