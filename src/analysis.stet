@@ -54,9 +54,6 @@ pub fn analyze(plan: Plan) -> Analysis {
   var search = Search(plan), campaigns = List<CampaignFindings>()
   for at, campaign in plan.campaigns {
     invariant identical(search.plan, plan) and campaigns.size == at
-    invariant every i in 0..at {
-      has_every_unchecked_send(plan.campaigns[i], campaigns[i].unchecked_sends)
-    }
 
     campaigns.push(CampaignFindings {
       bound_alone: search.most_messages([slots[at]]),

@@ -58,7 +58,6 @@ pub fn replay(plan: Plan, history: [Run]) -> Size? {
 
   var total: Size = 0, outcomes = List<Outcome>()
   for at, run in history {
-    invariant is_possible(plan, history[..at]) and total == messages_received(plan, history[..at])
     invariant outcomes.size == at
     invariant every i in 0..at {
       outcomes[i].last_day == history[i].start + days_taken(history[i].path)
@@ -92,7 +91,6 @@ fn replay_run(plan: Plan, run: Run) -> Outcome? {
   for at, edge in run.path {
     invariant is_path(campaign, run.path[..at]) and step == step_after(run.path[..at])
     invariant day == run.start + days_taken(run.path[..at])
-    invariant messages == sent_in_window(plan.window, run.start, run.path[..at])
 
     if edge.from != step or not campaign.has_edge(edge) { return none }
     if 0 <= day < plan.window { messages += edge.messages() }

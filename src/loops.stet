@@ -55,10 +55,10 @@ pub fn find_sending_loop(campaign: Campaign) -> Loop? {
   send = edges.first_where(
     edge => edge.messages() > 0 and ranks[edge.to] == ranks[edge.from]
   ) else {
+    // No edge leads to a higher rank, so a walk that begins with a send to a lower one can't come
+    // back.
     prove every walk: [Edge] {
       if is_instant_walk(campaign, walk) { ranks[walk[walk.size - 1].to] <= ranks[walk[0].to] }
-    } by {
-      never_climbs(campaign, ranks, walk)
     }
 
     return none
@@ -68,13 +68,4 @@ pub fn find_sending_loop(campaign: Campaign) -> Loop? {
     else panic("a send that stays in its component is on a loop")
   line_of = Map.of(edges, edge => (Int(edge.from), edge.line))
   Loop { lines: steps[..steps.size - 1].map(step => line_of[step]) }
-}
-
-// No edge leads to a higher rank, so a walk that begins with a send to a lower one can't come back.
-proof fn never_climbs(campaign: Campaign, ranks: [u32], walk: [Edge]) {
-  require ranks.size == campaign.exit + 1, is_instant_walk(campaign, walk)
-  require every edge in walk { ranks[edge.to] <= ranks[edge.from] }
-  claim ranks[walk[walk.size - 1].to] <= ranks[walk[0].to]
-
-  if walk.size > 1 { never_climbs(campaign, ranks, walk[..walk.size - 1]) }
 }

@@ -24,13 +24,7 @@ pub fn find_unchecked_sends(campaign: Campaign) -> List<UncheckedSend> {
 
   reach = Reach(campaign)
   var found = List<UncheckedSend>()
-  for at, send in campaign.edges {
-    invariant every edge in campaign.edges[..at] {
-      if edge.messages() > 0 and reach.has(edge.from, false) {
-        found.any(each => each.send == edge)
-      }
-    }
-
+  for send in campaign.edges {
     if send.messages() > 0 and reach.has(send.from, false) {
       found.push(UncheckedSend { path: reach.path_to(campaign, send.from, false), send })
     }

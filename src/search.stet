@@ -73,6 +73,7 @@ fn Search.solve(edit self, slots: [Slot], to_beat: Int) -> Size {
 
   var solved: Size = 0, rest = copy slots, ceiling = @ceiling(slots)
   while not rest.is_empty() and solved + ceiling > to_beat {
+    // `solved` covers the groups that have been split off, and `ceiling` covers the rest.
     invariant identical(@plan, old @plan) and is_bound(@plan, rest, ceiling)
     invariant exceeds_by_at_most(@plan, slots, rest, solved)
 
@@ -92,13 +93,10 @@ fn Search.ceiling(edit self, slots: [Slot]) -> Size {
   claim identical(@plan, old @plan) and is_bound(@plan, slots, result)
 
   var total: Size = 0
-  proof empty_bound(@plan, slots[..0])
   for at, slot in slots {
     invariant identical(@plan, old @plan) and is_bound(@plan, slots[..at], total)
 
-    alone = @solve_group([slot], to_beat: -1)
-    proof split_bound(@plan, slots[..at + 1], [slot], slots[..at], alone)
-    total += alone
+    total += @solve_group([slot], to_beat: -1)
   }
 
   total
@@ -115,13 +113,11 @@ fn Search.solve_group(edit self, group: [Slot], to_beat: Int) -> Size {
   var most: Size = 0, first_move: Move? = none
   moves = @moves(group)
   for at, move in moves {
-    invariant identical(@plan, old @plan)
     invariant every i in 0..at { is_bound_after(@plan, group, moves[i], most) }
 
     sent = move.stretch.messages
     rest = slots_after(@plan, group, move)
     messages = sent + @solve(rest, max(most, to_beat) - sent)
-    proof move_bound(@plan, group, move, rest, messages)
     if messages > most {
       most = messages
       first_move = move

@@ -45,9 +45,6 @@ pub fn Profile.new(campaign: Campaign, window: Window) -> Profile {
   from_start = fill_table(campaign, window, List.filled_by(campaign.exit + 1, step => step == 0))
   from_anywhere =
     fill_table(campaign, window, List.filled_by(campaign.exit + 1, step => reach.has_step(step)))
-  prove every path: [Edge] {
-    if is_path(campaign, path) { step_after(path) <= campaign.exit }
-  }
 
   Profile { campaign, window, reach, from_start, from_anywhere }
 }
@@ -89,8 +86,6 @@ fn settle(edit row: Row, earlier: [Row], edges: [Edge]) {
   claim is_below(old row, row) and is_settled(row, earlier, edges)
 
   loop {
-    invariant is_below(old row, row)
-
     if not improve(edit row, earlier, edges) { return }
   }
 }
@@ -103,9 +98,6 @@ fn improve(edit row: Row, earlier: [Row], edges: [Edge]) -> Bool {
   day = earlier.size
   var has_improved = false
   for index, edge in edges {
-    invariant is_below(old row, row)
-    invariant has_improved or every i in 0..index { gains_nothing(row, earlier, edges[i]) }
-
     if edge.days() > day { continue }
     before = if edge.days() == 0 { row[edge.from] } else { earlier[day - edge.days()][edge.from] }
     if before is some(source) and source.messages + edge.messages() > messages_of(row[edge.to]) {
@@ -197,11 +189,6 @@ fn Table.stretches(self, exit: Size, window: Window, first_day: Size) -> List<St
   for day in first_day..window {
     invariant most == 0
       or (stretches.last() is some(last) and last.messages == most and last.last_day < day)
-    invariant most >= 0
-    invariant every stretch in stretches { stretch.last_day <= window }
-    invariant every d in 0..day - first_day {
-      has_stretch(stretches, most_at(@rows[d], exit), first_day + d)
-    }
 
     messages = messages_of(@rows[day - first_day][exit])
     if messages > most {

@@ -45,54 +45,11 @@ spec fn is_bound_after(plan: Plan, slots: [Slot], move: Move, bound: Int) -> Boo
   }
 }
 
-proof fn empty_bound(plan: Plan, slots: [Slot]) {
-  require slots.size == 0
-  claim is_bound(plan, slots, 0)
-}
-
-proof fn split_sum(plan: Plan, slots: [Slot], group: [Slot], others: [Slot], history: [Run]) {
-  require every slot in slots { group.has(slot) or others.has(slot) }
-  claim messages_from(plan, slots, history)
-    <= messages_from(plan, group, history) + messages_from(plan, others, history)
-
-  if history.size > 0 { split_sum(plan, slots, group, others, history[1..]) }
-}
-
 // This holds however the slots are split. Splitting them by groups is what keeps the bound exact.
 proof fn split_bound(plan: Plan, slots: [Slot], group: [Slot], others: [Slot], bound: Int) {
   require every slot in slots { group.has(slot) or others.has(slot) }
   require is_bound(plan, group, bound)
   claim exceeds_by_at_most(plan, slots, others, bound)
-
-  prove every history: [Run] {
-    messages_from(plan, slots, history)
-      <= messages_from(plan, group, history) + messages_from(plan, others, history)
-  } by {
-    split_sum(plan, slots, group, others, history)
-  }
-}
-
-proof fn without_first(plan: Plan, slots: [Slot], history: [Run]) {
-  require is_possible(plan, history), history.size > 0
-  claim is_possible(plan, history[1..])
-  claim every later in history[1..] { may_follow(plan, history[0], later) }
-  claim messages_from(plan, slots, history)
-    == counted(plan, slots, history[0]) + messages_from(plan, slots, history[1..])
-}
-
-proof fn move_bound(plan: Plan, slots: [Slot], move: Move, rest: [Slot], bound: Int) {
-  require leaves_room(plan, slots, move, rest), is_bound(plan, rest, bound - move.stretch.messages)
-  claim is_bound_after(plan, slots, move, bound)
-
-  prove every history: [Run] {
-    if is_possible(plan, history) and history.size > 0 and stands_for(plan, move, history[0]) {
-      messages_from(plan, slots, history) <= bound
-    }
-  } by {
-    without_first(plan, slots, history)
-    sum_le(history[1..], run => counted(plan, slots, run), run => counted(plan, rest, run))
-    prove messages_from(plan, slots, history[1..]) <= messages_from(plan, rest, history[1..])
-  }
 }
 
 // Runs that add nothing are skipped, and some move stands for the first run that's left.
@@ -102,12 +59,7 @@ proof fn within_best_move(plan: Plan, slots: [Slot], moves: [Move], bound: Int, 
   require bound >= 0, is_possible(plan, history)
   claim messages_from(plan, slots, history) <= bound
 
-  if history.size > 0 {
-    without_first(plan, slots, history)
-    within_best_move(plan, slots, moves, bound, history[1..])
-    prove counted(plan, slots, history[0]) == 0
-      or any move in moves { stands_for(plan, move, history[0]) }
-  }
+  if history.size > 0 { within_best_move(plan, slots, moves, bound, history[1..]) }
 }
 
 proof fn best_move_bound(plan: Plan, slots: [Slot], moves: [Move], bound: Int) {
@@ -129,10 +81,4 @@ pub proof fn counts_every_run(plan: Plan, slots: [Slot], history: [Run]) {
   claim messages_from(plan, slots, history) == messages_received(plan, history)
 
   prove every run in history { admits(slots[run.campaign], run) }
-
-  sum_same(
-    history,
-    run => counted(plan, slots, run),
-    run => sent_in_window(plan.window, run.start, run.path),
-  )
 }

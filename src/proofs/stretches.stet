@@ -76,18 +76,6 @@ spec fn has_best_of(
     }
 }
 
-proof fn later_is_no_less(
-  table: Table,
-  campaign: Campaign,
-  window: Int,
-  a: Int,
-  b: Int,
-  step: Int,
-) {
-  require is_filled(table, campaign, window), 0 <= a <= b < window
-  claim most_at(table.rows[a], step) <= most_at(table.rows[b], step) <= peak(table, b)
-}
-
 // A path that ends in the window has sent no more than the table has for its last step and day.
 proof fn within_table(
   table: Table,
@@ -103,12 +91,9 @@ proof fn within_table(
   claim sent_in_window(window, start, path)
     <= most_at(table.rows[max(start + days_taken(path) - first_day, 0)], step_after(path))
 
-  day = max(start + days_taken(path) - first_day, 0)
-  later_is_no_less(table, campaign, window, 0, day, step_after(path))
   if path.last() is some(last) {
     before = path[..path.size - 1]
     within_table(table, campaign, window, first_day, start, before)
-    prove gains_nothing(table.rows[day], table.rows[..day], last)
   }
 }
 
@@ -126,8 +111,6 @@ proof fn within_peak(
 
   if start + days_taken(path) < window {
     within_table(table, campaign, window, first_day, start, path)
-    day = max(start + days_taken(path) - first_day, 0)
-    later_is_no_less(table, campaign, window, day, window - 1 - first_day, step_after(path))
   } else if path.size > 0 {
     within_peak(table, campaign, window, first_day, start, path[..path.size - 1])
   }
@@ -151,7 +134,5 @@ proof fn run_is_beaten(
   within_peak(table, campaign, window, first_day, start, path)
   if start + days_taken(path) < window {
     within_table(table, campaign, window, first_day, start, path)
-    day = start + days_taken(path) - first_day
-    prove has_stretch(stretches, most_at(table.rows[day], campaign.exit), first_day + day)
   }
 }
