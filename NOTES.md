@@ -23,3 +23,14 @@ certificate is safe under either one.
 4. A sending loop with no wait is rejected.
 5. Every send that a reader can reach without a fresh opt-out check is flagged, and no other is.
 6. The limit is certified only if the bound is within it.
+
+## Other rules
+- A number of days is at most 36,500, which is a century. A wait or a window is at least 1 day.
+- If several rules give a pause between the same two campaigns, the longest holds.
+- A cool-off between campaigns that aren't declared exclusive is rejected, and not assumed to make
+  them so.
+- A sending loop with no wait is rejected even if nobody can reach it, or if it only closes by
+  `again after 0 days`. A loop that doesn't send is allowed.
+- A send that nobody can reach is neither counted nor flagged. No other send is exempt from either.
+- Names and labels are single words, and case matters. A campaign can't be named `forever`.
+- In a printed path, day 1 is the day on which the reader enters their first campaign.

@@ -1,4 +1,96 @@
 # at-worst
 
-Finds the most messages that a reader could get from a set of campaigns in any window of days, and
-any send that ignores an opt-out.
+Finds the most messages that a reader could get from a set of campaigns in any window of days. It
+certifies the limit that you've promised, or shows a day-by-day path that breaks it. It also flags
+each send that lacks an opt-out check, and rejects a sending loop with no wait.
+
+    stet release -o out/at-worst    # builds it
+    out/at-worst examples/desk.plan
+    out/at-worst examples/desk.plan --limit 20 --days 30 --path
+
+`--limit` and `--days` replace the plan's numbers, and `--path` shows the busiest path even when it's
+within the limit. With no file, the plan is read from standard input. The first run above prints:
+
+```
+Limit broken: a reader can get 5 messages in 7 days. The limit is 4.
+
+The most from each campaign alone:
+  welcome   2
+  renewal   3
+  win-back  2
+
+The busiest path, counting days 1 to 7:
+  day 1  welcome  line 3   begins
+         welcome  line 4   finds no opt-out
+         welcome  line 5   sends "Welcome"        <- 1
+  ...
+  day 7  renewal  line 16  renewed? yes
+         renewal  line 20  sends "Thank you"      <- 5
+         renewal           ends
+
+Opt-outs: 1 send can reach a reader who has opted out.
+
+Line 20: renewal sends "Thank you" with no check since the wait on line 15.
+  ...
+```
+
+It exits with 0 if the limit is certified and every send is checked, 1 if not, 2 if the plan or an
+option is rejected, and 3 if the output couldn't be written.
+
+## Writing a plan
+[examples/desk.plan](examples/desk.plan) is a whole plan. Each line has one statement, indentation
+doesn't matter, and a word that begins with `#` starts a comment. These can come in any order:
+
+| Statement | Meaning |
+|-|-|
+| `limit 4 messages in 7 days` | The promise, for any 7 days in a row. |
+| `campaign NAME once` | Begins a campaign that a reader enters at most once. Its steps follow. |
+| `campaign NAME again after 90 days` | The same, but a reader can enter it again 90 days after leaving it. |
+| `exclusive A B C` | A reader is in at most one of these at a time. One can begin on the day that another ends. |
+| `exclusive A B C forever` | A reader is only ever in one of these. |
+| `cool-off 14 days from A to B` | B can't begin until 14 days after A ends. The two have to be `exclusive`. |
+| `cool-off forever from A to B` | B can never follow A. |
+
+A reader may enter a campaign on any day that those rules allow, and then takes its steps in order:
+
+| Step | Meaning |
+|-|-|
+| `send MESSAGE` | Sends one message. |
+| `wait 3 days` | Moves on 3 days later. No other step takes any time. If a wait varies, write its shortest length, rounded down. |
+| `check opt-out` | Ends the campaign if the reader has opted out. It covers each send until the next wait. |
+| `if opted-out goto LABEL`, `if not opted-out goto LABEL` | The same check, but it jumps. |
+| `if QUESTION goto LABEL` | A branch on anything else, in your own words. Either answer may come at any time. |
+| `goto LABEL` | A jump. |
+| `LABEL:` | Names the next step. Every campaign has the label `end`. |
+| `end` | Ends the campaign, as does running out of steps. |
+
+A reader only leaves a campaign by its steps. If they can be taken out early, say when they renew,
+write that as a branch, since leaving early can make room for another campaign's messages.
+
+## What's proved and what's tested
+These are about the plan as it was read, with the meaning that src/histories.stet gives it.
+
+**Proved,** for every plan that gets a report:
+- No reader can get more messages in any window than the bound.
+- The limit is certified only if no reader can go over it.
+
+**Checked on every run,** by checks that are proved to be enough. If one failed, the program would
+crash and give no report.
+- The search has found every step that a reader can reach. The bound's proof relies on this, and so
+  does the rule that every send that can be reached without a fresh opt-out check is flagged.
+- No campaign in the report has a sending loop with no wait.
+- The busiest path could really happen, and has exactly as many messages as the bound. So the bound
+  never counts exclusive campaigns as running together, or cuts a cooling-off period short.
+
+**Only tested,** by examples and against a slow model that plays out every reader of small plans:
+- Reading the plan, printing the report and the exit codes.
+- That a plan with no such loop gets a report, and that a checked send isn't flagged.
+- The figures for each campaign alone, and the paths to unchecked sends.
+- That a wait which runs longer than it says can't raise the count.
+
+## Speed
+Thousands of campaigns, or a campaign with 90,000 steps, take about a second. But the bound is exact,
+so its cost grows exponentially with the number of campaigns that exclusions link into one group. For
+a week, generated groups of 15 took under half a second, and the hardest group of 21 took 40 seconds
+and 1.6 GB. For 30 days, groups of 12 took up to 20 seconds. Deleting an exclusion can split a
+group, and never lowers the bound.

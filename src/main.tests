@@ -146,6 +146,20 @@ test "shows a day-by-day path that breaks the limit, and exits with 1" with scen
   })
 }
 
+const example: [u8] = embed "../examples/desk.plan"
+
+test "the example in README.md" with scenarios {
+  with_tool(() => {
+    write_file("desk.plan", example)
+    result = run_command("desk.plan")
+    expect result.exit_code == 1
+    expect result.stdout.starts_with("Limit broken: a reader can get 5 messages in 7 days.")
+    expect result.stdout.contains(
+      "Line 20: renewal sends \"Thank you\" with no check since the wait"
+    )
+  })
+}
+
 test "--path shows the busiest path of a certified plan, if it has any messages" with scenarios {
   with_tool(() => {
     expect run_command("plan --path --days 1").stdout.contains("busiest path, counting day 1:")
