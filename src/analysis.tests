@@ -32,11 +32,11 @@ test "two campaigns agree with the model" (seed: u64) {
 
 test "three or four short campaigns agree with the model" {
   set_time_limit(120s)
-  for seed in 0..150 {
+  for seed in 0..600 {
     expect_agreement(model.generate(u64(seed), campaign_count: 3, most_steps: 5))
   }
 
-  for seed in 0..40 {
+  for seed in 0..150 {
     expect_agreement(model.generate(u64(seed), campaign_count: 4, most_steps: 3))
   }
 }
