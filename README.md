@@ -68,7 +68,8 @@ A reader only leaves a campaign by its steps. If they can be taken out early, sa
 write that as a branch, since leaving early can make room for another campaign's messages.
 
 ## What's proved and what's tested
-These are about the plan as it was read, with the meaning that src/histories.stet gives it.
+These are about the plan as it was read, with the meaning that src/histories.stet gives it. That
+includes the small definitions that it uses from src/campaigns.stet and src/plans.stet.
 
 **Proved,** for every plan that gets a report:
 - No reader can get more messages in any window than the bound.
@@ -93,4 +94,5 @@ Thousands of campaigns, or a campaign with 90,000 steps, take about a second. Bu
 so its cost grows exponentially with the number of campaigns that exclusions link into one group. For
 a week, generated groups of 15 took under half a second, and the hardest group of 21 took 40 seconds
 and 1.6 GB. For 30 days, groups of 12 took up to 20 seconds. Deleting an exclusion can split a
-group, and never lowers the bound.
+group, and never lowers the bound. The search runs out of stack, and says so, if one reader can
+enter campaigns well over 30,000 times in one window.
