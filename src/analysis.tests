@@ -1,5 +1,6 @@
 import tasks
 import ./campaigns { Action }
+import ./generator { Shape, generate }
 import ./model { Model }
 import ./parser
 import ./report
@@ -14,37 +15,69 @@ fn expect_agreement(expected: Model) {
   analysis = analyze(plan)
   bound = expected.most_messages()
   expect analysis.bound == bound and analysis.is_certified == (bound <= 4)
-  for at, steps in expected.campaigns {
+  for at, campaign in expected.campaigns {
     expect analysis.campaigns[at].unchecked_sends.map(found => found.send.action)
-      == model.sends_after_opting_out(steps).map(step => Action.send("{step}"))
+      == campaign.sends_after_opting_out().map(step => Action.send("{step}"))
   }
 
   expect report.render(plan, analysis, wants_path: true).count("<- ") == bound
 }
 
 test "one long campaign agrees with the model" (seed: u64) {
-  expect_agreement(model.generate(seed, campaign_count: 1, most_steps: 16))
+  expect_agreement(generate(seed, Shape { campaigns: 1, most_steps: 16 }))
 }
 
 test "two campaigns agree with the model" (seed: u64) {
-  expect_agreement(model.generate(seed, campaign_count: 2, most_steps: 8))
+  expect_agreement(generate(seed, Shape { campaigns: 2, most_steps: 8 }))
 }
 
 test "three or four short campaigns agree with the model" {
   set_time_limit(120s)
   for seed in 0..600 {
-    expect_agreement(model.generate(u64(seed), campaign_count: 3, most_steps: 5))
+    expect_agreement(generate(u64(seed), Shape { campaigns: 3, most_steps: 5 }))
   }
 
   for seed in 0..150 {
-    expect_agreement(model.generate(u64(seed), campaign_count: 4, most_steps: 3))
+    expect_agreement(generate(u64(seed), Shape { campaigns: 4, most_steps: 3 }))
+  }
+}
+
+test "long waits and windows agree with the model" (seed: u64) {
+  set_time_limit(120s)
+  expect_agreement(generate(seed, Shape {
+    campaigns: 1,
+    most_steps: 12,
+    longest_wait: 30,
+    longest_window: 60,
+  }))
+
+  expect_agreement(generate(seed, Shape {
+    campaigns: 2,
+    most_steps: 6,
+    longest_wait: 10,
+    longest_window: 30,
+  }))
+}
+
+// The model is too slow for years, but it doesn't have to play them out. Counting in blocks of days
+// changes no bound, even if the window has only the first day of its last block.
+test "a plan that's stretched over years keeps its bound" (seed: u64) {
+  set_time_limit(120s)
+  short = generate(seed, Shape { campaigns: 2, most_steps: 6 })
+  if short.has_sending_loop() { return }
+
+  bound = short.most_messages()
+  for factor in [7, 365] {
+    for window in [factor * (short.window - 1) + 1, factor * short.window] {
+      long = Model { ..short.stretched(factor), window }
+      expect analyze(parser.parse(long.plan_text(limit: 4))).bound == bound
+    }
   }
 }
 
 // Changes one byte of a valid plan, or cuts the plan there.
 test "a damaged plan is analyzed or rejected" (seed: u64, position: u16, new_byte: u8?) {
-  var bytes =
-    model.generate(seed, campaign_count: 2, most_steps: 6).plan_text(limit: 4).into_bytes()
+  var bytes = generate(seed, Shape { campaigns: 2, most_steps: 6 }).plan_text(limit: 4).into_bytes()
   index = Int(position) % bytes.size
   if new_byte is some(byte) { bytes[index] = byte } else { bytes.truncate(index) }
   _ = tasks.isolated(limits: tasks.Limits { cpu: :total(5s), memory: 1 << 28 }, () => {

@@ -1,77 +1,129 @@
 // A slow model of README.md's rules. It plays out everything that a reader can do, a step and a day
 // at a time, and uses none of the program's code.
-import random
+
+// This stands in for a number of days, and is more than any plan can give.
+pub const forever = 1_000_000
 
 // A target is a step's position, or the number of steps for the end.
-pub type Step = send | wait(Int) | check(target: Int) | branch(target: Int) | jump(target: Int)
+pub type Step =
+  | send
+  | wait(Int)
+  | check
+  | if_opted_out(target: Int)
+  | if_not_opted_out(target: Int)
+  | branch(target: Int)
+  | jump(target: Int)
+  | end
+
+pub data Campaign { again: Int, steps: List<Step> }
+
+pub type Rule =
+  | exclusive(members: List<Int>, is_forever: Bool)
+  | cool_off(from: Int, to: Int, days: Int)
 
 // `pauses[a][b]` is the days from leaving a to entering b, or none if a reader can be in both.
-pub data Model { window: Int, campaigns: List<List<Step>>, pauses: List<List<Int?>> }
+pub data Model {
+  window: Int,
+  campaigns: List<Campaign>,
+  rules: List<Rule>,
+  pauses: List<List<Int?>>,
+}
 
-const forever = 1000
+pub fn Model.new(window: Int, campaigns: [Campaign], rules: [Rule]) -> Model {
+  pauses = List.filled_by(campaigns.size, a => List<Int?>.filled_by(campaigns.size, b => {
+    if a == b { campaigns[a].again } else { rules.filter_map(rule => rule.pause(a, b)).max() }
+  }))
 
-pub fn generate(seed: u64, campaign_count: Int, most_steps: Int) -> Model {
-  var rng = random.new(seed), campaigns = List<List<Step>>()
-  for _ in 0..campaign_count {
-    size = 1 + rng.below(most_steps)
-    campaigns.push(List.filled_by(size, _ => random_step(edit rng, size)))
+  Model { window, campaigns, rules, pauses }
+}
+
+fn Rule.pause(self, a: Int, b: Int) -> Int? {
+  match self {
+    :exclusive(members, is_forever) if members.has(a) and members.has(b) => if is_forever {
+      forever
+    } else {
+      0
+    }
+    :cool_off(from, to, days) if from == a and to == b => days
+    else => none
   }
+}
 
-  var pauses = List.filled(campaign_count, List<Int?>.filled(campaign_count, none))
-  for a in 0..campaign_count {
-    pauses[a][a] = random_pause(edit rng)
-    for b in 0..a {
-      if rng.below(3) == 0 { continue }
-      pauses[a][b] = random_pause(edit rng)
-      pauses[b][a] = random_pause(edit rng)
+// Multiplies every number of days.
+pub fn Model.stretched(self, factor: Int) -> Model {
+  var campaigns = copy @campaigns, rules = copy @rules
+  for edit campaign in campaigns {
+    if campaign.again != forever { campaign.again *= factor }
+    for edit step in campaign.steps {
+      if step is :wait(days) { step = :wait(days * factor) }
     }
   }
 
-  Model { window: 1 + rng.below(7), campaigns, pauses }
-}
-
-fn random_step(edit rng: random.Rng, size: Int) -> Step {
-  match rng.below(10) {
-    0..=3 => :send
-    4..=6 => :wait(1 + rng.below(3))
-    7 => :check(rng.below(size + 1))
-    8 => :branch(rng.below(size + 1))
-    else => :jump(rng.below(size + 1))
+  for edit rule in rules {
+    if rule is :cool_off(from, to, days) and days != forever {
+      rule = :cool_off(from, to, days * factor)
+    }
   }
+
+  Model(@window * factor, campaigns, rules)
 }
 
-fn random_pause(edit rng: random.Rng) -> Int { [0, 0, 1, 2, 3, forever, forever][rng.below(7)] }
+// Campaigns are named c0, c1 and so on. Half of the rules come before them.
+pub fn Model.plan_text(self, limit: Int) -> Text {
+  var text = "limit {limit} messages in {@window} days\n"
+  for rule in @rules[..@rules.size / 2] { text.add("{rule.statement()}\n") }
+  for a, campaign in @campaigns {
+    again = if campaign.again == forever { "once" } else { "again after {campaign.again} days" }
+    text.add("campaign c{a} {again}\n")
+    for at in 0..campaign.steps.size { text.add("s{at}:\n{campaign.statement(at)}\n") }
+    text.add("s{campaign.steps.size}:\n")
+  }
 
-fn pause_text(days: Int) -> Text {
-  if days == forever { "forever" } else { "{days} days" }
+  for rule in @rules[@rules.size / 2..] { text.add("{rule.statement()}\n") }
+  text
+}
+
+fn Rule.statement(self) -> Text {
+  match self {
+    :exclusive(members, is_forever) => {
+      names = members.map(member => "c{member}").join(" ")
+      if is_forever { "exclusive {names} forever" } else { "exclusive {names}" }
+    }
+    :cool_off(from, to, days) if days == forever => "cool-off forever from c{from} to c{to}"
+    :cool_off(from, to, days) => "cool-off {days} days from c{from} to c{to}"
+  }
 }
 
 // Each send is named by its step's position.
-pub fn Model.plan_text(self, limit: Int) -> Text {
-  var text = "limit {limit} messages in {@window} days\n"
-  for a, steps in @campaigns {
-    again = @pauses[a][a] else panic("a reader is never in one campaign twice at once")
-    text.add("campaign c{a} {if again == forever { "once" } else { "again after {again} days" }}\n")
-    for at, step in steps {
-      text.add("s{at}:\n")
-      text.add(match step {
-        :send => "send {at}\n"
-        :wait(days) => "wait {days} days\n"
-        :check(target) => "if opted-out goto s{target}\n"
-        :branch(target) => "if opened goto s{target}\n"
-        :jump(target) => "goto s{target}\n"
-      })
-    }
-
-    text.add("s{steps.size}:\n")
-    for b, pause in @pauses[a] {
-      if b != a and pause is some(days) {
-        text.add("exclusive c{a} c{b}\ncool-off {pause_text(days)} from c{a} to c{b}\n")
-      }
-    }
+fn Campaign.statement(self, at: Int) -> Text {
+  match @steps[at] {
+    :send => "send {at}"
+    :wait(days) => "wait {days} days"
+    :check => "check opt-out"
+    :if_opted_out(target) => "if opted-out goto s{target}"
+    :if_not_opted_out(target) => "if not opted-out goto s{target}"
+    :branch(target) if target == @steps.size => "if opened goto end"
+    :branch(target) => "if opened goto s{target}"
+    :jump(target) => "goto s{target}"
+    :end => "end"
   }
+}
 
-  text
+// `is_yes` answers a branch's question, or for a check, whether the reader has opted out.
+pub fn Campaign.step_after(self, at: Int, is_yes: Bool) -> Int {
+  match @steps[at] {
+    :send | :wait(_) => at + 1
+    :check => if is_yes { @steps.size } else { at + 1 }
+    :if_opted_out(target) | :branch(target) => if is_yes { target } else { at + 1 }
+    :if_not_opted_out(target) => if is_yes { at + 1 } else { target }
+    :jump(target) => target
+    :end => @steps.size
+  }
+}
+
+fn Campaign.next_steps(self, at: Int) -> List<Int> {
+  (no, yes) = (@step_after(at, false), @step_after(at, true))
+  if no == yes { [no] } else { [no, yes] }
 }
 
 // `steps` has none for each campaign that the reader isn't in. `waits` are the days until they can
@@ -86,18 +138,11 @@ fn Reader.tomorrow(self) -> Reader {
   }
 }
 
-fn next_steps(step: Step, at: Int) -> List<Int> {
-  match step {
-    :send | :wait(_) => [at + 1]
-    :check(target) | :branch(target) => [at + 1, target]
-    :jump(target) => [target]
-  }
-}
-
 // Returns each thing that can happen next on the same day, with the messages that it sends.
 fn Model.moves(self, reader: Reader) -> List<(Reader, Int)> {
   var moves = List<(Reader, Int)>()
-  for a, steps in @campaigns {
+  for a, campaign in @campaigns {
+    steps = campaign.steps
     var next = copy reader
     if reader.steps[a] is some(at) {
       if reader.waits[a] > 0 { continue }
@@ -109,7 +154,7 @@ fn Model.moves(self, reader: Reader) -> List<(Reader, Int)> {
       }
 
       if steps[at] is :wait(days) { next.waits[a] = days }
-      for target in next_steps(steps[at], at) {
+      for target in campaign.next_steps(at) {
         next.steps[a] = target
         moves.push((next, if steps[at] is :send { 1 } else { 0 }))
       }
@@ -161,23 +206,30 @@ pub fn Model.most_messages(self) -> Int {
   most
 }
 
-pub fn Model.has_sending_loop(self) -> Bool {
-  for a, steps in @campaigns {
-    for send, step in steps {
-      if step is not :send { continue }
-      var reached: List<Int> = [send + 1]
-      for _ in 0..=steps.size {
-        for at in copy reached {
-          if at == steps.size {
-            if @pauses[a][a] == 0 { reached.push_unique(0) }
-          } else if steps[at] is not :wait(_) {
-            for next in next_steps(steps[at], at) { reached.push_unique(next) }
-          }
-        }
-      }
+// Returns where a reader can go next on the same day, from a step or from the campaign's end.
+pub fn Campaign.same_day_steps(self, at: Int) -> List<Int> {
+  match @steps.get(at) {
+    none => if @again == 0 { [0] } else { [] }
+    some(:wait(_)) => []
+    some(_) => @next_steps(at)
+  }
+}
 
-      if reached.has(send) { return true }
+pub fn Model.has_sending_loop(self) -> Bool {
+  @campaigns.any(campaign => campaign.has_sending_loop())
+}
+
+pub fn Campaign.has_sending_loop(self) -> Bool {
+  for send, step in @steps {
+    if step is not :send { continue }
+    var reached: List<Int> = [send + 1]
+    for _ in 0..=@steps.size {
+      for at in copy reached {
+        for next in @same_day_steps(at) { reached.push_unique(next) }
+      }
     }
+
+    if reached.has(send) { return true }
   }
 
   false
@@ -185,20 +237,21 @@ pub fn Model.has_sending_loop(self) -> Bool {
 
 // Returns the sends that a reader can get after opting out. They may do so before they enter, in a
 // wait, or just in time for a check.
-pub fn sends_after_opting_out(steps: [Step]) -> List<Int> {
+pub fn Campaign.sends_after_opting_out(self) -> List<Int> {
   var reached: List<(Int, Bool)> = [(0, true)]
-  for _ in 0..2 * steps.size {
+  for _ in 0..2 * @steps.size {
     for (at, has_opted_out) in copy reached {
-      match steps.get(at) else continue {
+      match @steps.get(at) else continue {
         :wait(_) => reached.push_unique((at + 1, true))
-        :check(target) => {
-          reached.push_unique((at + 1, false))
-          reached.push_unique((target, true))
+        :check | :if_opted_out(_) | :if_not_opted_out(_) => for finding in [false, true] {
+          reached.push_unique((@step_after(at, finding), finding))
         }
-        step => for next in next_steps(step, at) { reached.push_unique((next, has_opted_out)) }
+        else => for next in @next_steps(at) { reached.push_unique((next, has_opted_out)) }
       }
     }
   }
 
-  List.filled_by(steps.size, at => at).filter(at => steps[at] is :send and reached.has((at, true)))
+  List
+    .filled_by(@steps.size, at => at)
+    .filter(at => @steps[at] is :send and reached.has((at, true)))
 }

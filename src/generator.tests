@@ -1,0 +1,97 @@
+// Makes up plans for the model. Between them, they use every statement in README.md.
+import random
+import ./model { Campaign, Model, Rule, Step, forever }
+
+pub data Shape {
+  campaigns: Int,
+  most_steps: Int,
+  longest_wait: Int = 3,  // This limits the pauses too.
+  longest_window: Int = 7,
+}
+
+pub fn generate(seed: u64, shape: Shape) -> Model {
+  var rng = random.new(seed)
+  campaigns = List.filled_by(shape.campaigns, _ => random_campaign(edit rng, shape))
+  rules = random_rules(edit rng, shape)
+  Model(1 + rng.below(shape.longest_window), campaigns, rules)
+}
+
+// Few campaigns keep a sending loop, since one is enough to reject the whole plan.
+fn random_campaign(edit rng: random.Rng, shape: Shape) -> Campaign {
+  loop {
+    size = if rng.chance(0.02) { 0 } else { 1 + rng.below(shape.most_steps) }
+    campaign = Campaign {
+      again: random_pause(edit rng, shape),
+      steps: List.filled_by(size, _ => random_step(edit rng, shape, size)),
+    }
+
+    if not campaign.has_sending_loop() or rng.below(shape.campaigns) == 0 { return campaign }
+  }
+}
+
+fn random_step(edit rng: random.Rng, shape: Shape, size: Int) -> Step {
+  target = rng.below(size + 1)
+  match rng.below(22) {
+    0..=7 => :send
+    8..=13 => :wait(1 + rng.below(shape.longest_wait))
+    14 => :check
+    15 => :if_opted_out(target)
+    16 => :if_not_opted_out(target)
+    17 | 18 => :branch(target)
+    19 | 20 => :jump(target)
+    else => :end
+  }
+}
+
+fn random_pause(edit rng: random.Rng, shape: Shape) -> Int {
+  match rng.below(7) {
+    0 | 1 => 0
+    2 | 3 => forever
+    else => 1 + rng.below(shape.longest_wait)
+  }
+}
+
+// The rules come in any order, and several may be about the same two campaigns.
+fn random_rules(edit rng: random.Rng, shape: Shape) -> List<Rule> {
+  var rules = List<Rule>()
+  if shape.campaigns < 2 { return rules }
+
+  everyone = List.filled_by(shape.campaigns, campaign => campaign)
+  for _ in 0..rng.below(shape.campaigns + 1) {
+    size = min([2, 2, 2, 3, 3, 4][rng.below(6)], shape.campaigns)
+    members = rng.sample(everyone, size)
+    rules.push(:exclusive(members, rng.chance(0.15)))
+    for _ in 0..rng.below(2 * size) {
+      pair = rng.sample(members, 2)
+      rules.push(:cool_off(pair[0], pair[1], random_pause(edit rng, shape)))
+    }
+  }
+
+  rng.shuffle(edit rules)
+  rules
+}
+
+test "the plans use every statement" {
+  shape = Shape { campaigns: 3, most_steps: 5, longest_wait: 10, longest_window: 30 }
+  text = List.filled_by(200, seed => generate(u64(seed), shape).plan_text(limit: 4)).join("")
+  statements: List<Text> = [
+    "in 30 days",
+    "campaign c0 once",
+    "campaign c0 again after 0 days",
+    "exclusive c0 c1",
+    "exclusive c0 c1 c2",
+    "exclusive c0 c1 forever",
+    "exclusive c0 c1 c2 forever",
+    "cool-off 10 days from c0 to c1",
+    "cool-off forever from c0 to c1",
+    "send 0",
+    "wait 10 days",
+    "check opt-out",
+    "if opted-out goto s0",
+    "if not opted-out goto s0",
+    "if opened goto end",
+    "\ngoto s0",
+    "\nend",
+  ]
+  expect statements.filter(statement => not text.contains("{statement}\n")) == []
+}
