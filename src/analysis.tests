@@ -3,6 +3,7 @@ import ./campaigns { Action }
 import ./generator { Shape, generate }
 import ./model { Model }
 import ./parser
+import ./proofreader
 import ./report
 
 fn expect_agreement(expected: Model) {
@@ -20,7 +21,14 @@ fn expect_agreement(expected: Model) {
       == campaign.sends_after_opting_out().map(step => Action.send("{step}"))
   }
 
-  expect report.render(plan, analysis, wants_path: true).count("<- ") == bound
+  expect_true_report(expected, bound, report.render(plan, analysis, wants_path: true))
+}
+
+fn expect_true_report(expected: Model, bound: Int, printed: Str) {
+  expect printed.count("<- ") == bound
+  if bound > 0 {
+    proofreader.check_busiest_path(expected, bound, printed.split_text("\n\n").list()[2])
+  }
 }
 
 test "one long campaign agrees with the model" (seed: u64) {
@@ -57,6 +65,19 @@ test "long waits and windows agree with the model" (seed: u64) {
     longest_wait: 10,
     longest_window: 30,
   }))
+}
+
+// The model is too slow to find these bounds. But they're proved not to be too low, so a path that
+// reaches one shows that it's exact.
+test "the path through seven campaigns could really happen" (seed: u64) {
+  set_time_limit(120s)
+  expected =
+    generate(seed, Shape { campaigns: 7, most_steps: 6, longest_wait: 6, longest_window: 10 })
+  if expected.has_sending_loop() { return }
+
+  plan = parser.parse(expected.plan_text(limit: 4))
+  analysis = analyze(plan)
+  expect_true_report(expected, analysis.bound, report.render(plan, analysis, wants_path: true))
 }
 
 // The model is too slow for years, but it doesn't have to play them out. Counting in blocks of days

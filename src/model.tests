@@ -83,6 +83,12 @@ pub fn Model.plan_text(self, limit: Int) -> Text {
   text
 }
 
+pub fn Model.heading_line(self, campaign: Int) -> Int {
+  2 + @rules.size / 2 + @campaigns[..campaign].sum(each => 2 * each.steps.size + 2)
+}
+
+pub fn Model.step_line(self, campaign: Int, at: Int) -> Int { @heading_line(campaign) + 2 * at + 2 }
+
 fn Rule.statement(self) -> Text {
   match self {
     :exclusive(members, is_forever) => {
