@@ -3,13 +3,14 @@ import ./campaigns { Action }
 import ./generator { Shape, generate }
 import ./model { Model }
 import ./parser
-import ./proofreader
+import ./proofreader { check_loop, check_report }
 import ./report
 
 fn expect_agreement(expected: Model) {
   plan = parser.parse(expected.plan_text(limit: 4))
   if expected.has_sending_loop() {
     expect analyze(plan) fails Rejection { .. }
+    _ = analyze(plan) catch e { check_loop(expected, "line {e.line else 0}: {e.reason}") }
     return
   }
 
@@ -21,14 +22,9 @@ fn expect_agreement(expected: Model) {
       == campaign.sends_after_opting_out().map(step => Action.send("{step}"))
   }
 
-  expect_true_report(expected, bound, report.render(plan, analysis, wants_path: true))
-}
-
-fn expect_true_report(expected: Model, bound: Int, printed: Str) {
+  printed = report.render(plan, analysis, wants_path: true)
   expect printed.count("<- ") == bound
-  if bound > 0 {
-    proofreader.check_busiest_path(expected, bound, printed.split_text("\n\n").list()[2])
-  }
+  expect check_report(expected, 4, bound, wants_path: true, report: printed) succeeds
 }
 
 test "one long campaign agrees with the model" (seed: u64) {
@@ -77,7 +73,8 @@ test "the path through seven campaigns could really happen" (seed: u64) {
 
   plan = parser.parse(expected.plan_text(limit: 4))
   analysis = analyze(plan)
-  expect_true_report(expected, analysis.bound, report.render(plan, analysis, wants_path: true))
+  printed = report.render(plan, analysis, wants_path: true)
+  expect check_report(expected, 4, analysis.bound, wants_path: true, report: printed) succeeds
 }
 
 // The model is too slow for years, but it doesn't have to play them out. Counting in blocks of days

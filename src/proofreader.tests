@@ -101,7 +101,7 @@ fn take_step(model: Model, row: Row, at: Int) -> Place {
 }
 
 // The path has to be possible, and to number exactly `bound` sends: those on its heading's days.
-pub fn check_busiest_path(model: Model, bound: Int, paragraph: Str) {
+fn check_busiest_path(model: Model, bound: Int, paragraph: Str) {
   lines = paragraph.lines()
   first = number(lines[0].trim_suffix(":").words().list()[5])
   last = first + model.window - 1
@@ -118,6 +118,104 @@ pub fn check_busiest_path(model: Model, bound: Int, paragraph: Str) {
   }
 
   insist(count == bound, "the path doesn't reach the bound")
+}
+
+// The path has to be possible, and to get to the send with the cause that its heading gives.
+fn check_unchecked_send(model: Model, campaign: Int, send: Int, paragraph: Str) {
+  lines = paragraph.lines()
+  rows = read_rows(lines[1..])
+  follow(model, rows)
+  line = model.step_line(campaign, send)
+  insist(rows.count(row => row.what == "begins") == 1, "the path has several runs")
+  insist(rows.last_where(row => row.what != "ends")?.line == line, "the path misses the send")
+
+  var cause: Text? = "before any opt-out check"
+  for row in rows {
+    at = row.line else continue
+    if row.what.starts_with("waits ") { cause = "with no check since the wait on line {at}" }
+    if row.what == "finds an opt-out" { cause = "after the check on line {at} finds an opt-out" }
+    if row.what == "finds no opt-out" { cause = none }
+  }
+
+  why = cause else fail Mistake { what: "the send is checked" }
+  insist(lines[0] == "Line {line}: c{campaign} sends \"{send}\" {why}.", "the heading is wrong")
+}
+
+fn verdict(window: Int, limit: Int, bound: Int) -> Text {
+  opening = if bound <= limit {
+    "certified: a reader can get at most"
+  } else {
+    "broken: a reader can get"
+  }
+
+  "Limit {opening} {bound.with_noun("message")} in {window.with_noun("day")}. The limit is {limit}."
+}
+
+fn check_bounds_alone(model: Model, paragraph: Str) {
+  var expected: List<Text> = ["The most from each campaign alone:"]
+  for at, campaign in model.campaigns {
+    expected.push("c{at} {Model(model.window, [campaign], []).most_messages()}")
+  }
+
+  printed = paragraph.lines().map(line => line.words().list().join(" "))
+  insist(printed == expected, "a figure for a campaign alone is wrong")
+}
+
+fn check_opt_outs(model: Model, paragraphs: [Str]) {
+  var sends = List<(Int, Int)>()
+  for at, campaign in model.campaigns {
+    for send in campaign.sends_after_opting_out() { sends.push((at, send)) }
+  }
+
+  summary = if sends.is_empty() {
+    "every send is checked"
+  } else {
+    "{sends.size.with_noun("send")} can reach a reader who has opted out"
+  }
+
+  insist(paragraphs[0] == "Opt-outs: {summary}.", "the count of unchecked sends is wrong")
+  insist(paragraphs.size == 1 + sends.size, "an unchecked send is missing or extra")
+  for at, (campaign, send) in sends {
+    check_unchecked_send(model, campaign, send, paragraphs[1 + at])
+  }
+}
+
+// Checks every line of a report.
+pub fn check_report(model: Model, limit: Int, bound: Int, wants_path: Bool, report: Str) {
+  var paragraphs = report.trim_suffix("\n").split_text("\n\n").list()
+  insist(paragraphs.remove(0) == verdict(model.window, limit, bound), "the verdict is wrong")
+  check_bounds_alone(model, paragraphs.remove(0))
+  if bound > limit or (wants_path and bound > 0) {
+    check_busiest_path(model, bound, paragraphs.remove(0))
+  }
+
+  check_opt_outs(model, paragraphs)
+}
+
+// The message has to name lines that lead from a send back to it, with no wait on the way.
+pub fn check_loop(model: Model, message: Str) {
+  campaign = number(message.split('`').list()[1].trim_prefix("c"))
+  route = message.split_text(" through lines ").list()[1]
+  lines = route.split_text(" -> ").map(digits => number(digits))
+  insist(
+    message
+      == "line {lines[0]}: `c{campaign}` has a sending loop with no wait, through lines {route}",
+    "the message is wrong",
+  )
+
+  // The heading's line stands for leaving the campaign and entering it again.
+  steps = model.campaigns[campaign].steps
+  step_lines =
+    List.filled_by(steps.size, at => model.step_line(campaign, at)) + [model.heading_line(campaign)]
+  walk = lines.map(line => step_lines.find(line) else fail Mistake { what: "a line is wrong" })
+  insist(steps.get(walk[0]) is some(:send), "the loop doesn't begin with a send")
+  insist(walk.size > 1 and walk.last() == walk[0], "the loop isn't closed")
+  for at in 1..walk.size {
+    insist(
+      model.campaigns[campaign].same_day_steps(walk[at - 1]).has(walk[at]),
+      "the loop is broken",
+    )
+  }
 }
 
 const handover = """
@@ -156,4 +254,26 @@ test "notices each kind of mistake in a path" {
   ] {
     expect mistake_in(handover.replace(right, wrong)) == mistake
   }
+}
+
+test "notices a path to a send that's checked" {
+  plan = Model(1, [model.Campaign { again: forever, steps: [:if_opted_out(1), :send] }], [])
+  path = """
+    Line 6: c0 sends "1" after the check on line 4 finds an opt-out.
+      day 1  c0  line 2  begins
+             c0  line 4  finds an opt-out
+             c0  line 6  sends "1"
+    """
+  expect check_unchecked_send(plan, 0, 1, path) succeeds
+  expect check_unchecked_send(plan, 0, 1, path.replace("  finds an", "  finds no")) fails Mistake {
+    what: "the send is checked",
+  }
+}
+
+test "notices a loop that waits, skips a step, stays open or doesn't begin with a send" {
+  plan = Model(1, [model.Campaign { again: 0, steps: [:send, :check, :wait(1)] }], [])
+  has_loop = "`c0` has a sending loop with no wait, through lines"
+  expect check_loop(plan, "line 4: {has_loop} 4 -> 6 -> 2 -> 4") succeeds
+  route = each("4 -> 6 -> 8 -> 2 -> 4", "4 -> 2 -> 4", "4 -> 6 -> 2", "4", "6 -> 2 -> 4 -> 6")
+  expect check_loop(plan, "line {route[..1]}: {has_loop} {route}") fails Mistake { .. }
 }
