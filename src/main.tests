@@ -1,5 +1,8 @@
 // These tests run the real main on a simulated machine.
 import server/scenarios { CommandResult, run_command, start_command, write_file }
+import ./generator { Shape, generate }
+import ./model { Model }
+import ./proofreader { check_loop, check_report }
 
 const one_message = "limit 3 messages in 7 days\ncampaign a once\ncheck opt-out\nsend hello\n"
 
@@ -166,6 +169,42 @@ test "--path shows the busiest path of a certified plan, if it has any messages"
     silent = run_command("--path", input: "limit 0 messages in 7 days\ncampaign a once")
     expect silent.exit_code == 0 and not silent.stdout.contains("busiest path")
   })
+}
+
+// Tries the limits on each side of the bound, as written in the plan and as given by options.
+fn expect_agreement(expected: Model) {
+  if expected.has_sending_loop() {
+    result = run_command("", input: expected.plan_text(limit: 4))
+    expect result.exit_code == 2 and result.stdout == ""
+    expect check_loop(expected, result.stderr.trim_prefix("at-worst: ").trim_suffix("\n")) succeeds
+    return
+  }
+
+  bound = expected.most_messages()
+  is_checked = expected.campaigns.all(campaign => campaign.sends_after_opting_out().is_empty())
+  overridden = Model { ..expected, window: 4 }.plan_text(limit: 2)
+  for limit in max(bound - 1, 0)..=bound {
+    written = run_command("", input: expected.plan_text(limit))
+    given = run_command("--limit {limit} --days {expected.window} --path", input: overridden)
+    for (result, wants_path) in [(written, false), (given, true)] {
+      expect result.exit_code == if limit == bound and is_checked { 0 } else { 1 }
+      expect result.stderr == ""
+      expect check_report(expected, limit, bound, wants_path, result.stdout) succeeds
+    }
+  }
+}
+
+test "the report and the exit code agree with the model" with scenarios {
+  set_time_limit(120s)
+  with_tool(
+    () => for seed in 0..60 {
+      expect_agreement(generate(u64(seed), Shape {
+        campaigns: 2,
+        most_steps: 5,
+        longest_window: 10,
+      }))
+    }
+  )
 }
 
 test "refuses an option that's out of range" with scenarios {

@@ -53,6 +53,7 @@ test "rejects a bad step or label" {
   start = "{limit}campaign a once\n"
   expect rejection_of("{start}wait 2 hours") == "3: expected `wait N days`"
   expect rejection_of("{start}send") == "3: expected `send MESSAGE`"
+  expect rejection_of("{start}check consent") == "3: expected `check opt-out`"
   expect rejection_of("{start}if goto end") == "3: expected `if QUESTION goto LABEL`"
   expect rejection_of("{start}top: send x").starts_with("3: expected `send`, `wait`")
   expect rejection_of("{start}x:\nx:") == "4: the label `x` is taken"

@@ -27,3 +27,9 @@ expect_text err 'no such file or folder'
 
 expect_exit 0 "$PROGRAM" --help
 expect_text out usage
+
+# A report that was lost mustn't pass for a certificate.
+if [ -w /dev/full ]; then
+  expect_exit 3 sh -c '"$PROGRAM" plan > /dev/full'
+  expect_text err 'the output is incomplete'
+fi
