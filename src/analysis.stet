@@ -2,7 +2,7 @@
 import ./campaigns { Campaign }
 import ./histories { Run, is_possible, messages_received }
 import ./loops { has_sending_loop }
-import ./opt_outs { UncheckedSend, has_every_unchecked_send }
+import ./opt_outs { UncheckedSend, has_every_unchecked_send, is_unchecked }
 import ./plans { Plan, Rejection }
 import ./search { Search, counts_every_run, opening_slot }
 
@@ -43,6 +43,13 @@ pub fn analyze(plan: Plan) -> Analysis {
   claim if succeeds {
     result.campaigns.size == plan.campaigns.size and every at, campaign in plan.campaigns {
       has_every_unchecked_send(campaign, result.campaigns[at].unchecked_sends)
+    }
+  }
+
+  // No send is flagged without a path that gets to it unchecked.
+  claim if succeeds {
+    every at, findings in result.campaigns {
+      every found in findings.unchecked_sends { is_unchecked(plan.campaigns[at], found) }
     }
   }
 

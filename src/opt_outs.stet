@@ -19,8 +19,16 @@ pub spec fn has_every_unchecked_send(campaign: Campaign, found: [UncheckedSend])
   }
 }
 
+// Whether a reader can follow the path and then get the send, without a fresh, clear check.
+pub spec fn is_unchecked(campaign: Campaign, found: UncheckedSend) -> Bool {
+  found.send.action is :send(_)
+    and is_path(campaign, found.path + [found.send])
+    and not is_cleared_after(found.path)
+}
+
 pub fn find_unchecked_sends(campaign: Campaign) -> List<UncheckedSend> {
   claim has_every_unchecked_send(campaign, result)
+  claim every found in result { is_unchecked(campaign, found) }
 
   reach = Reach(campaign)
   var found = List<UncheckedSend>()

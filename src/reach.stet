@@ -67,8 +67,34 @@ proof fn closed_covers(reach: Reach, campaign: Campaign, path: [Edge]) {
 }
 
 pub fn Reach.path_to(self, campaign: Campaign, step: Size, is_cleared: Bool) -> List<Edge> {
-  path = @paths.path(node(step, is_cleared)) else panic("the caller asked `has` first")
-  path.edges.map(link => campaign.edges[link / 2])
+  claim is_path(campaign, result)
+  claim step_after(result) == step and is_cleared_after(result) == is_cleared
+
+  found = @paths.path(node(step, is_cleared)) else panic("the caller asked `has` first")
+  path = found.edges.map(link => campaign.edges[link / 2])
+  if end_of(campaign, path) != (step, is_cleared) { panic("the path doesn't lead to its step") }
+  path
+}
+
+// Returns the step that the edges lead to from the start, and whether they leave the reader
+// cleared. It's none if they don't join up.
+fn end_of(campaign: Campaign, edges: [Edge]) -> (Size, Bool)? {
+  proved require every edge in edges { campaign.edges.has(edge) }
+  claim if result is some((step, is_cleared)) {
+    is_path(campaign, edges) and step == step_after(edges) and is_cleared == is_cleared_after(edges)
+  }
+
+  var step: Size = 0, is_cleared = false
+  for at, edge in edges {
+    invariant is_path(campaign, edges[..at]) and step == step_after(edges[..at])
+    invariant is_cleared == is_cleared_after(edges[..at])
+
+    if edge.from != step { return none }
+    step = edge.to
+    is_cleared = edge.leaves_cleared(is_cleared)
+  }
+
+  (step, is_cleared)
 }
 
 pub fn Reach.has_step(self, step: Size) -> Bool { @has(step, true) or @has(step, false) }
