@@ -1,7 +1,7 @@
 // Runs every check on a plan.
-import ./campaigns { Campaign }
+import ./campaigns { Campaign, Edge }
 import ./histories { Run, is_possible, messages_received }
-import ./loops { has_sending_loop }
+import ./loops { has_sending_loop, is_sending_loop }
 import ./opt_outs { UncheckedSend, has_every_unchecked_send, is_unchecked }
 import ./plans { Plan, Rejection }
 import ./search { Search, counts_every_run, opening_slot }
@@ -53,7 +53,11 @@ pub fn analyze(plan: Plan) -> Analysis {
     }
   }
 
-  claim if plan.campaigns.any(campaign => has_sending_loop(campaign)) { fails }
+  // A plan is rejected if and only if it has a sending loop, and the rejection is about a real one.
+  claim fails == plan.campaigns.any(campaign => has_sending_loop(campaign))
+  claim if fails Rejection(rejection) {
+    any campaign in plan.campaigns { names_a_loop(rejection, campaign) }
+  }
 
   for campaign in plan.campaigns { reject_sending_loop(campaign) }
 
@@ -89,13 +93,25 @@ pub fn Analysis.unchecked_send_count(self) -> Int {
   @campaigns.sum(findings => findings.unchecked_sends.size)
 }
 
-fn reject_sending_loop(campaign: Campaign) {
-  claim if has_sending_loop(campaign) { fails }
+pub spec fn names_a_loop(rejection: Rejection, campaign: Campaign) -> Bool {
+  any walk: [Edge] {
+    is_sending_loop(campaign, walk) and rejection == loop_rejection(campaign, walk)
+  }
+}
 
-  found = loops.find_sending_loop(campaign) else return
-  route = (found.lines + [found.lines[0]]).map(line => "{line}").join(" -> ")
-  fail Rejection {
-    line: found.lines[0],
+fn reject_sending_loop(campaign: Campaign) {
+  claim fails == has_sending_loop(campaign)
+  claim if fails Rejection(rejection) { names_a_loop(rejection, campaign) }
+
+  if loops.find_sending_loop(campaign) is some(walk) { fail loop_rejection(campaign, walk) }
+}
+
+fn loop_rejection(campaign: Campaign, walk: [Edge]) -> Rejection {
+  require walk.size > 0
+
+  route = (walk + [walk[0]]).map(edge => "{edge.line}").join(" -> ")
+  Rejection {
+    line: walk[0].line,
     reason: "`{campaign.name}` has a sending loop with no wait, through lines {route}",
   }
 }

@@ -4,6 +4,7 @@
 pub const max_days = 36_500
 
 pub type Days = Int where 0 <= it <= max_days
+pub type WaitDays = Int where 1 <= it <= max_days
 
 // How long a reader has to stay out of a campaign after leaving another, or the same one.
 pub type Pause = days(Days) | forever
@@ -14,7 +15,7 @@ pub fn Pause.longer(self, other: Pause) -> Pause {
 
 pub type Action =
   | send(message: Text)
-  | wait(Days)
+  | wait(WaitDays)
   | check(is_opted_out: Bool)
   | answer(question: Text, is_yes: Bool)
   | jump

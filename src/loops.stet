@@ -2,16 +2,15 @@
 import graph { Graph }
 import ./campaigns { Campaign, Edge }
 
-// `lines` are the loop's lines in order, beginning with a send.
-pub data Loop { lines: List<Size> }
-
-// Whether some loop of steps with no wait has a send in it.
 pub spec fn has_sending_loop(campaign: Campaign) -> Bool {
-  any walk: [Edge] {
-    is_instant_walk(campaign, walk)
-      and walk[0].action is :send(_)
-      and walk[walk.size - 1].to == walk[0].from
-  }
+  any walk: [Edge] { is_sending_loop(campaign, walk) }
+}
+
+// Whether the walk begins with a send, and comes back to it with no wait.
+pub spec fn is_sending_loop(campaign: Campaign, walk: [Edge]) -> Bool {
+  is_instant_walk(campaign, walk)
+    and walk[0].action is :send(_)
+    and walk[walk.size - 1].to == walk[0].from
 }
 
 pub spec fn is_instant_walk(campaign: Campaign, walk: [Edge]) -> Bool {
@@ -29,9 +28,7 @@ pub spec fn is_instant(campaign: Campaign, edge: Edge) -> Bool {
 // Returns the ways to move on without a day passing. A campaign that can be entered again at once
 // has a jump from its exit to its start.
 fn instant_edges(campaign: Campaign) -> List<Edge> {
-  claim every edge: Edge {
-    if is_instant(campaign, edge) { result.has(edge) }
-  }
+  claim every edge: Edge { result.has(edge) == is_instant(campaign, edge) }
 
   var edges = campaign.edges.filter(edge => edge.days() == 0)
   if campaign.again == :days(0) {
@@ -41,8 +38,9 @@ fn instant_edges(campaign: Campaign) -> List<Edge> {
   edges
 }
 
-pub fn find_sending_loop(campaign: Campaign) -> Loop? {
+pub fn find_sending_loop(campaign: Campaign) -> List<Edge>? {
   claim if result is none { not has_sending_loop(campaign) }
+  claim if result is some(walk) { is_sending_loop(campaign, walk) }
 
   edges = instant_edges(campaign)
   instant = Graph.from_edges(campaign.exit + 1, edges.map(edge => (Int(edge.from), Int(edge.to))))
@@ -66,6 +64,19 @@ pub fn find_sending_loop(campaign: Campaign) -> Loop? {
 
   steps = instant.shortest_path(send.from, step => step == send.from)
     else panic("a send that stays in its component is on a loop")
-  line_of = Map.of(edges, edge => (Int(edge.from), edge.line))
-  Loop { lines: steps[..steps.size - 1].map(step => line_of[step]) }
+  var positions = Map<(Int, Int), Size>()
+  for at, edge in edges { positions[(edge.from, edge.to)] = at }
+  walk = List.filled_by(steps.size - 1, at => edges[positions[(steps[at], steps[at + 1])]])
+  if not returns_to_send(walk) { panic("the walk isn't a sending loop") }
+  walk
+}
+
+// Whether the edges begin with a send, join up, and end where they began.
+fn returns_to_send(walk: [Edge]) -> Bool {
+  send = walk.first() else return false
+  for at in 1..walk.size {
+    if walk[at].from != walk[at - 1].to { return false }
+  }
+
+  send.messages() > 0 and walk[walk.size - 1].to == send.from
 }

@@ -1,7 +1,7 @@
 import ./helpers { campaign_of }
 
 fn loop_in(steps: Str, again: Str = "once") -> List<Size>? {
-  find_sending_loop(campaign_of(steps, again))?.lines
+  find_sending_loop(campaign_of(steps, again)).map(walk => walk.map(edge => edge.line))
 }
 
 test "finds a sending loop with no wait" {
@@ -28,4 +28,14 @@ test "allows a loop that waits, or that doesn't send" {
   expect loop_in("send a", "again after 1 day") is none
   expect loop_in("send a; wait 1 day", "again after 0 days") is none
   expect loop_in("", "again after 0 days") is none
+}
+
+test "the check of a loop refuses one that's broken, open or doesn't begin with a send" {
+  [first, second, jump] =
+    campaign_of("top:; send a; send b; goto top").edges else panic("each step has one edge")
+  expect returns_to_send([first, second, jump]) and returns_to_send([second, jump, first])
+  expect not returns_to_send([first, jump])
+  expect not returns_to_send([first, second])
+  expect not returns_to_send([jump, first, second])
+  expect not returns_to_send([])
 }
