@@ -56,22 +56,33 @@ pub fn replay(plan: Plan, history: [Run]) -> Size? {
     is_possible(plan, history) and messages == messages_received(plan, history)
   }
 
-  var total: Size = 0, outcomes = List<Outcome>()
+  // A run that may follow a campaign's latest run may follow its earlier ones too.
+  var total: Size = 0, outcomes = List<Outcome>(), latest_runs = Map<Size, Size>()
   for at, run in history {
-    invariant outcomes.size == at
+    invariant outcomes.size == at and is_possible(plan, history[..at])
     invariant every i in 0..at {
       outcomes[i].last_day == history[i].start + days_taken(history[i].path)
     }
 
-    outcome = try replay_run(plan, run)
-    for earlier in 0..at {
-      invariant every i in 0..earlier { may_follow(plan, history[i], run) }
+    invariant every i in 0..at {
+      latest_runs.get(history[i].campaign) is some(latest)
+        and i <= latest < at
+        and history[latest].campaign == history[i].campaign
+    }
 
+    outcome = try replay_run(plan, run)
+    for _, earlier in latest_runs {
       if not keeps_pause(plan, history[earlier], outcomes[earlier].last_day, run) { return none }
     }
 
+    prove every i in 0..at {
+      may_follow(plan, history[latest_runs[history[i].campaign]], run)
+    }
+
+    prove every i in 0..at { may_follow(plan, history[i], run) }
     total += outcome.messages
     outcomes.push(outcome)
+    latest_runs[run.campaign] = at
   }
 
   total

@@ -31,6 +31,13 @@ test "refuses runs that overlap or come too soon" {
   expect replay_pair("exclusive a b forever", 1, 1000) is none
 }
 
+test "a pause holds across other runs, and counts from a campaign's latest" {
+  plan = plan_with("")
+  before = [whole_run(plan, 0, -10), whole_run(plan, 0, 0), whole_run(plan, 1, 1)]
+  expect replay(plan, before[..] + [whole_run(plan, 0, 4)]) is none
+  expect replay(plan, before[..] + [whole_run(plan, 0, 5)]) == 5
+}
+
 test "refuses an exclusive run while the reader is still in the other" {
   plan = plan_with("exclusive a b")
   unfinished = Run { campaign: 0, start: 0, path: plan.campaigns[0].edges[..1] }
