@@ -53,6 +53,15 @@ pub fn analyze(plan: Plan) -> Analysis {
     }
   }
 
+  claim if succeeds {
+    every at, findings in result.campaigns { is_most_alone(plan, at, findings.bound_alone) }
+  }
+
+  // A campaign's own figure never casts doubt on the certificate.
+  claim if succeeds {
+    every findings in result.campaigns { findings.bound_alone <= result.bound }
+  }
+
   // A plan is rejected if and only if it has a sending loop, and the rejection is about a real one.
   claim fails == plan.campaigns.any(campaign => has_sending_loop(campaign))
   claim if fails Rejection(rejection) {
@@ -67,7 +76,7 @@ pub fn analyze(plan: Plan) -> Analysis {
     invariant identical(search.plan, plan) and campaigns.size == at
 
     campaigns.push(CampaignFindings {
-      bound_alone: search.most_messages([slots[at]]),
+      bound_alone: most_alone(edit search, at),
       unchecked_sends: opt_outs.find_unchecked_sends(campaign),
     })
   }
@@ -87,7 +96,40 @@ pub fn analyze(plan: Plan) -> Analysis {
   Analysis { bound, is_certified: bound <= plan.limit, busiest_history, campaigns }
 }
 
-pub fn Analysis.passes(self) -> Bool { @is_certified and @unchecked_send_count() == 0 }
+// Whether `most` is exactly the most that a reader who is in no other campaign can get.
+pub spec fn is_most_alone(plan: Plan, campaign: Int, most: Int) -> Bool {
+  (every history: [Run] {
+    if is_possible_alone(plan, campaign, history) { messages_received(plan, history) <= most }
+  })
+    and any history: [Run] {
+      is_possible_alone(plan, campaign, history) and messages_received(plan, history) == most
+    }
+}
+
+pub spec fn is_possible_alone(plan: Plan, campaign: Int, history: [Run]) -> Bool {
+  is_possible(plan, history) and every run in history { run.campaign == campaign }
+}
+
+fn most_alone(edit search: Search, campaign: Size) -> Size {
+  claim identical(search.plan, old search.plan) and is_most_alone(search.plan, campaign, result)
+
+  slots = [opening_slot(campaign)]
+  most = search.most_messages(slots)
+  history = search.busiest_history(slots)
+  if history.any(run => run.campaign != campaign)
+      or histories.replay(search.plan, history) != most {
+    panic("a campaign doesn't reach its own bound")
+  }
+
+  most
+}
+
+pub fn Analysis.passes(self) -> Bool {
+  claim result
+    == (@is_certified and every findings in @campaigns { findings.unchecked_sends.size == 0 })
+
+  @is_certified and @unchecked_send_count() == 0
+}
 
 pub fn Analysis.unchecked_send_count(self) -> Int {
   @campaigns.sum(findings => findings.unchecked_sends.size)
