@@ -6,6 +6,7 @@ import ./campaigns { Action, Edge }
 import ./histories { Run }
 import ./opt_outs { UncheckedSend }
 import ./plans { Plan }
+import ./timelines { Timeline }
 
 // The busiest path is always shown if it breaks the limit, and otherwise if `wants_path`.
 pub fn render(plan: Plan, analysis: Analysis, wants_path: Bool) -> Text {
@@ -42,14 +43,15 @@ fn bounds_alone(plan: Plan, analysis: Analysis) -> Text {
 }
 
 fn busiest_path(plan: Plan, history: [Run]) -> Text {
-  first_day = 1 - history[0].start
-  days = if plan.window == 1 {
-    "day {first_day}"
-  } else {
-    "days {first_day} to {first_day + plan.window - 1}"
+  timeline = Timeline(plan, history)
+  (first, last) = (timeline.window.first, timeline.window.last)
+  days = if first == last { "day {first}" } else { "days {first} to {last}" }
+  var rows = rows_of(plan, history, timeline)
+  for at, number in timeline.message_numbers() {
+    if number is some(count) { rows[at].push("<- {count}") }
   }
 
-  "The busiest path, counting {days}:\n{timeline(plan, history, counted_days: plan.window)}"
+  "The busiest path, counting {days}:\n{unicode.format_table(rows, [])}"
 }
 
 fn opt_out_summary(analysis: Analysis) -> Text {
@@ -67,48 +69,27 @@ fn unchecked_send(plan: Plan, campaign: Size, found: UncheckedSend) -> Text {
 
   name = plan.campaigns[campaign].name
   heading = "Line {found.send.line}: {name} {describe(found.send.action)} {cause}."
-  run = Run { campaign, start: 0, path: found.path + [found.send] }
-  "\n{printf.replace_control_chars(heading)}\n{timeline(plan, [run], counted_days: 0)}"
+  history = [Run { campaign, start: 0, path: found.path + [found.send] }]
+  rows = rows_of(plan, history, Timeline(plan, history))
+  "\n{printf.replace_control_chars(heading)}\n{unicode.format_table(rows, [])}"
 }
 
-type Event { day: Int, campaign: Size, line: Size?, what: Text, is_send: Bool = false }
-
-fn events_of(plan: Plan, run: Run) -> List<Event> {
-  campaign = run.campaign
-  var events = List<Event>(), day = run.start
-  events.push(Event { day, campaign, line: plan.campaigns[campaign].line, what: "begins" })
-  for edge in run.path {
-    is_send = edge.messages() > 0
-    events.push(Event { day, campaign, line: edge.line, what: describe(edge.action), is_send })
-    day += edge.days()
-  }
-
-  if run.has_ended(plan) {
-    events.push(Event { day, campaign, line: none, what: "ends" })
-  }
-
-  events
-}
-
-// Lists what happens day by day, and numbers the messages in a window of `counted_days`. The day on
-// which the first run begins is shown as day 1.
-fn timeline(plan: Plan, history: [Run], counted_days: Int) -> Text {
-  events = history.flat_map(run => events_of(plan, run)).sorted_by(event => event.day)
-  var rows = List<List<Text>>(), count = 0
-  for at, event in events {
-    is_new_day = at == 0 or events[at - 1].day != event.day
-    day = if is_new_day { "day {event.day - events[0].day + 1}" } else { "" }
-    line = if event.line is some(number) { "line {number}" } else { "" }
-    var row: List<Text> = ["", day, plan.campaigns[event.campaign].name, line, event.what]
-    if event.is_send and 0 <= event.day < counted_days {
-      count += 1
-      row.push("<- {count}")
+// Returns a row for each event. Only a day's first row names the day.
+fn rows_of(plan: Plan, history: [Run], timeline: Timeline) -> List<List<Text>> {
+  var rows = List<List<Text>>()
+  for at, event in timeline.events {
+    campaign = plan.campaigns[history[event.run].campaign]
+    is_new_day = at == 0 or timeline.events[at - 1].day != event.day
+    (line, what): (Text, Text) = match event.kind {
+      :begins => ("line {campaign.line}", "begins")
+      :step(edge) => ("line {edge.line}", describe(edge.action))
+      :ends => ("", "ends")
     }
 
-    rows.push(row)
+    rows.push(["", if is_new_day { "day {event.day}" } else { "" }, campaign.name, line, what])
   }
 
-  unicode.format_table(rows, [])
+  rows
 }
 
 fn describe(action: Action) -> Text {
