@@ -46,3 +46,41 @@ awk 'BEGIN {
     if (i) print "exclusive c0 c" i
   }
 }' | expect_bound 44
+
+# Reads a plan from standard input, and checks the exit code and the last lines that are printed.
+expect_ending() {
+  code=0
+  "$PROGRAM" > out 2>&1 || code=$?
+  [ "$code" = "$1" ] || { echo "expected exit code $1, but got $code"; exit 1; }
+  tail -n 6 out | tr -s ' \n' '  ' > ending
+  grep -qF "$2" ending || { echo "expected '$2': $(tail -c 200 ending)"; exit 1; }
+}
+
+# A sending loop of 90,000 steps.
+awk 'BEGIN {
+  print "limit 7 messages in 7 days\ncampaign long once\ntop:"
+  for (i = 1; i < 90000; i++) print "send issue"
+  print "goto top"
+}' | expect_ending 2 '90002 -> 90003 -> 4'
+
+# An unchecked send after 90,000 steps.
+awk 'BEGIN {
+  print "limit 7 messages in 7 days\ncampaign long once"
+  for (i = 0; i < 30000; i++) print "check opt-out\nsend issue\nwait 1 day"
+  print "send goodbye"
+}' | expect_ending 1 'day 30001 long line 90003 sends "goodbye"'
+
+# A busiest path with the longest wait, and then a run on every day of the longest window.
+last_day='day 73000 b line 8 begins b line 9 finds no opt-out b line 10 sends "y" <- 36501'
+expect_ending 1 "$last_day" <<PLAN
+limit 36500 messages in 36500 days
+exclusive a b
+cool-off forever from b to a
+campaign a once
+  wait 36500 days
+  check opt-out
+  send x
+campaign b again after 1 day
+  check opt-out
+  send y
+PLAN
