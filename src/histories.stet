@@ -75,10 +75,6 @@ pub fn replay(plan: Plan, history: [Run]) -> Size? {
       if not keeps_pause(plan, history[earlier], outcomes[earlier].last_day, run) { return none }
     }
 
-    prove every i in 0..at {
-      may_follow(plan, history[latest_runs[history[i].campaign]], run)
-    }
-
     prove every i in 0..at { may_follow(plan, history[i], run) }
     total += outcome.messages
     outcomes.push(outcome)

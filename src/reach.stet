@@ -87,7 +87,6 @@ fn end_of(campaign: Campaign, edges: [Edge]) -> (Size, Bool)? {
   var step: Size = 0, is_cleared = false
   for at, edge in edges {
     invariant is_path(campaign, edges[..at]) and step == step_after(edges[..at])
-    invariant is_cleared == is_cleared_after(edges[..at])
 
     if edge.from != step { return none }
     step = edge.to

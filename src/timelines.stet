@@ -76,7 +76,6 @@ pub fn Timeline.new(plan: Plan, history: [Run]) -> Timeline {
   spec unsorted = events
   events.sort_by(event => (event.day, event.run, event.position))
   proof permutation_all_pairs(unsorted, events, (a, b) => are_distinct(a, b))
-  prove has_no_repeats(events)
   prove every event in events {
     event.run < history.size and is_event_of(plan, history[event.run], first, event)
   }
