@@ -20,9 +20,11 @@ certificate is safe under either one.
 2. The path that's shown could really happen, and has exactly as many messages as the bound.
 3. Mutually exclusive campaigns are never counted as running together, and a cooling-off period is
    never cut short.
-4. A sending loop with no wait is rejected.
+4. A sending loop with no wait is rejected, and the lines that are named really form one.
 5. Every send that a reader can reach without a fresh opt-out check is flagged, and no other is.
+   The path that's shown for it gets there unchecked.
 6. The limit is certified only if the bound is within it.
+7. A campaign's own figure is exactly the most that a reader who is in no other campaign can get.
 
 ## Other rules
 - A number of days is at most 36,500, which is a century. A wait or a window is at least 1 day.
@@ -34,3 +36,6 @@ certificate is safe under either one.
 - A send that nobody can reach is neither counted nor flagged. No other send is exempt from either.
 - Names and labels are single words, and case matters. A campaign can't be named `forever`.
 - In a printed path, day 1 is the day on which the reader enters their first campaign.
+- The busiest path stops following a campaign after its last counted send, unless the reader has to
+  leave it for a later run.
+- Among a rejected loop's lines, the campaign's heading stands for leaving it and entering it again.

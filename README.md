@@ -68,26 +68,43 @@ A reader only leaves a campaign by its steps. If they can be taken out early, sa
 write that as a branch, since leaving early can make room for another campaign's messages.
 
 ## What's proved and what's tested
-These are about the plan as it was read, with the meaning that src/histories.stet gives it. That
-includes the small definitions that it uses from src/campaigns.stet and src/plans.stet.
+The proofs begin with the plan as it was read, and stop before the report is put into words. They
+use the meaning that src/histories.stet gives a plan, which includes the small definitions that it
+takes from src/campaigns.stet and src/plans.stet. None of them says that the program finishes.
 
 **Proved,** for every plan that gets a report:
-- No reader can get more messages in any window than the bound.
+- No reader can get more messages in any window than the bound, or more from one campaign alone than
+  its figure.
 - The limit is certified only if no reader can go over it.
+- Every send that can be reached without a fresh opt-out check is flagged.
+- A possible path is laid out with each of its steps once, in order and on the right day. One
+  campaign ends before an exclusive one begins, even on the same day.
+- The days that the busiest path counts are those of the window, and its numbered messages are
+  exactly the sends on those days.
 
 **Checked on every run,** by checks that are proved to be enough. If one failed, the program would
 crash and give no report.
-- The search has found every step that a reader can reach. The bound's proof relies on this, and so
-  does the rule that every send that can be reached without a fresh opt-out check is flagged.
-- No campaign in the report has a sending loop with no wait.
+- The search has found every step that a reader can reach. The first three proofs above rely on this.
 - The busiest path could really happen, and has exactly as many messages as the bound. So the bound
   never counts exclusive campaigns as running together, or cuts a cooling-off period short.
+- Some reader could get as many messages from each campaign alone as its figure says.
+- The path to each flagged send could really happen, and gets there with no fresh opt-out check. So
+  no other send is flagged.
+- No campaign in the report has a sending loop with no wait.
+- A rejected loop is a real one: its steps lead from a send back to it with no wait.
 
-**Only tested,** by examples and against a slow model that plays out every reader of small plans:
-- Reading the plan, printing the report and the exit codes.
-- That a plan with no such loop gets a report, and that a checked send isn't flagged.
-- The figures for each campaign alone, and the paths to unchecked sends.
+**Only tested:**
+- Reading the plan and the options, and the exit codes.
+- Putting the results into words. That includes the names, days and line numbers as they're printed,
+  the cause that's given for an unchecked send, and the list of a rejected loop's lines.
+- That the program finishes, and that none of the checks above fails.
 - That a wait which runs longer than it says can't raise the count.
+
+Besides examples, the tests generate plans that use every statement. A slow model (src/model.tests)
+plays out every reader of up to four campaigns, with waits of up to 30 days and windows of up to 60
+for a single one. Some plans are also stretched over years. Each printed report or rejection is read
+back (src/proofreader.tests), and its paths are followed through the model a line at a time. That's
+done for plans of seven campaigns too, though not for the stretched ones.
 
 ## Speed
 Thousands of campaigns, or a campaign with 90,000 steps, take about a second. But the bound is exact,
