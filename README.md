@@ -76,7 +76,6 @@ takes from src/campaigns.stet and src/plans.stet. None of them says that the pro
 - No reader can get more messages in any window than the bound, or more from one campaign alone than
   its figure.
 - The limit is certified only if no reader can go over it.
-- Every send that can be reached without a fresh opt-out check is flagged.
 - A possible path is laid out with each of its steps once, in order and on the right day. One
   campaign ends before an exclusive one begins, even on the same day.
 - The days that the busiest path counts are those of the window, and its numbered messages are
@@ -84,7 +83,8 @@ takes from src/campaigns.stet and src/plans.stet. None of them says that the pro
 
 **Checked on every run,** by checks that are proved to be enough. If one failed, the program would
 crash and give no report.
-- The search has found every step that a reader can reach. The first three proofs above rely on this.
+- The search has found every step that a reader can reach. So every send that can be reached without
+  a fresh opt-out check is flagged. The first two proofs above rely on this too.
 - The busiest path could really happen, and has exactly as many messages as the bound. So the bound
   never counts exclusive campaigns as running together, or cuts a cooling-off period short.
 - Some reader could get as many messages from each campaign alone as its figure says.
