@@ -51,6 +51,33 @@ test "rejects a sending loop with no wait" with scenarios {
   })
 }
 
+test "rejects a branch with two jumps, and doesn't certify just one of them" with scenarios {
+  plan = """
+    limit 1 message in 7 days
+    campaign a once
+      check opt-out
+      if renewed goto thanks else goto remind
+    remind:
+      send Renew
+      end
+    thanks:
+      wait 1 day
+      send Thanks
+      send Gift
+    """
+  with_tool(() => {
+    expect run_command("", input: plan)
+      == rejected("line 4: a question can't contain `goto`, so give each jump its own line")
+  })
+}
+
+test "rejects a jump on the same line as a send, which could hide a loop" with scenarios {
+  with_tool(() => {
+    expect run_command("", input: one_message + "top:\nsend again, then goto top")
+      == rejected("line 6: a message can't contain `goto`, so give each jump its own line")
+  })
+}
+
 test "shows the path to each unchecked send, and exits with 1" with scenarios {
   plan = """
     limit 9 messages in 7 days
