@@ -61,6 +61,30 @@ test "rejects a bad step or label" {
   expect rejection_of("{start}goto x\ncampaign b once\nx:") == "3: this campaign has no label `x`"
 }
 
+const whole_steps: List<Text> = [
+  "send hello",
+  "wait 2 days",
+  "check opt-out",
+  "if opted-out goto x",
+  "if not opted-out goto y",
+  "if has paid goto x",
+  "if has lapsed goto end",
+  "goto y",
+  "end",
+]
+
+test "a line is rejected, or else the reader can take every jump that's written on it" {
+  line = "{each(whole_steps)}{each(" ", ", ", "; ", " else ", " and then ")}{each(whole_steps)}"
+  plan = parse("{limit}campaign a once\n{line}\nsend next\nx:\nsend x\ny:\nsend y") catch _ {
+    return
+  }
+
+  targets = plan.campaigns[0].edges.filter(edge => edge.from == 0).map(edge => edge.to)
+  for (label, step) in [("x", 2), ("y", 3), ("end", 4)] {
+    if line.contains("goto {label}") { expect targets.has(step) }
+  }
+}
+
 const three = "{limit}campaign a once\ncampaign b once\ncampaign c again after 9 days\n"
 
 test "an exclusion holds between each pair, in both directions" {
