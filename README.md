@@ -64,6 +64,9 @@ A reader may enter a campaign on any day that those rules allow, and then takes 
 | `LABEL:` | Names the next step. Every campaign has the label `end`. |
 | `end` | Ends the campaign, as does running out of steps. |
 
+A message or a question is the rest of its step, in any words but `goto`. Nothing in it is read as
+another step.
+
 A reader only leaves a campaign by its steps. If they can be taken out early, say when they renew,
 write that as a branch, since leaving early can make room for another campaign's messages.
 

@@ -182,19 +182,29 @@ fn find_labels(body: [Line]) -> Map<Text, Size> {
 fn parse_step(line: Line) -> List<(Action, Text?)> {
   words = line.words
   match words {
-    ["send", _, ..] => [(:send(words[1..].join(" ")), none)]
+    ["send", _, ..] => [(:send(parse_wording(line, "message", words[1..])), none)]
     ["wait", days, "day" | "days"] => [(:wait(parse_days(line, days, least: 1)), none)]
     ["check", "opt-out"] => [(:check(false), none), (:check(true), "end")]
     ["if", "opted-out", "goto", label] => [(:check(false), none), (:check(true), label)]
     ["if", "not", "opted-out", "goto", label] => [(:check(false), label), (:check(true), none)]
     ["if", _, _, _, ..] if words[words.size - 2] == "goto" => {
-      question = words[1..words.size - 2].join(" ")
+      question = parse_wording(line, "question", words[1..words.size - 2])
       [(:answer(question, false), none), (:answer(question, true), words[words.size - 1])]
     }
     ["goto", label] => [(:jump, label)]
     ["end"] => [(:jump, "end")]
     else => fail line.rejection("expected {expected_form(words[0])}")
   }
+}
+
+// A message or a question is in the author's own words. A `goto` among them was probably meant as
+// a jump, and leaving that out could hide messages.
+fn parse_wording(line: Line, kind: Str, words: [Text]) -> Text {
+  if words.has("goto") {
+    fail line.rejection("a {kind} can't contain `goto`, so give each jump its own line")
+  }
+
+  words.join(" ")
 }
 
 table expected_form(first_word: Str) -> Str {

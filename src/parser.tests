@@ -74,8 +74,14 @@ const whole_steps: List<Text> = [
 ]
 
 test "a line is rejected, or else the reader can take every jump that's written on it" {
-  line = "{each(whole_steps)}{each(" ", ", ", "; ", " else ", " and then ")}{each(whole_steps)}"
+  var line = each(whole_steps)
+  is_run_together = each(false, true)
+  if is_run_together {
+    line.add("{each(" ", ", ", "; ", " else ", " and then ")}{each(whole_steps)}")
+  }
+
   plan = parse("{limit}campaign a once\n{line}\nsend next\nx:\nsend x\ny:\nsend y") catch _ {
+    expect is_run_together
     return
   }
 
@@ -83,6 +89,12 @@ test "a line is rejected, or else the reader can take every jump that's written 
   for (label, step) in [("x", 2), ("y", 3), ("end", 4)] {
     if line.contains("goto {label}") { expect targets.has(step) }
   }
+}
+
+test "a message or a question may have any other word of the format" {
+  wording = "go to our go-to gotos or send, wait 2 days and check opt-out if the limit may end"
+  expect edges_of("send {wording}") == ["0>1 send(\"{wording}\")"]
+  expect edges_of("if {wording} goto end")[1] == "0>1 answer(\"{wording}\", true)"
 }
 
 const three = "{limit}campaign a once\ncampaign b once\ncampaign c again after 9 days\n"
