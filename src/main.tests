@@ -78,6 +78,14 @@ test "rejects a jump on the same line as a send, which could hide a loop" with s
   })
 }
 
+test "rejects an unusual line break, and doesn't count two sends as one" with scenarios {
+  (line_break, code) = each(("\r", "000D"), ("\u{2028}", "2028"))
+  with_tool(() => {
+    expect run_command("--limit 2", input: "{one_message}send a{line_break}send b")
+      == rejected("line 5: U+{code} may be a line break, but a line has to end with LF or CR LF")
+  })
+}
+
 test "shows the path to each unchecked send, and exits with 1" with scenarios {
   plan = """
     limit 9 messages in 7 days
