@@ -1,3 +1,5 @@
+import ./generator { Shape, generate }
+
 const limit = "limit 3 messages in 7 days\n"
 
 // Lists a campaign's edges as "from>to action".
@@ -129,4 +131,47 @@ test "rejects a bad rule" {
   expect rejection_of("{three}cool-off 3 days from a to a").starts_with("5: write `again after")
   expect rejection_of("{three}cool-off 3 days from a to b")
     == "5: this cool-off needs the line `exclusive a b`"
+}
+
+// All that a plan says, apart from its line numbers.
+fn meaning_of(text: Str) -> Plan {
+  var plan = parse(text)
+  for edit campaign in plan.campaigns {
+    campaign = Campaign {
+      ..campaign,
+      line: 0,
+      edges: campaign.edges.map(edge => Edge { ..edge, line: 0 }),
+    }
+  }
+
+  plan
+}
+
+// These are all the ways in which Unicode says that a line has to break.
+const line_endings: List<Text> = [
+  "\n",
+  "\r\n",
+  "\r",
+  "\u{b}",
+  "\u{c}",
+  "\u{85}",
+  "\u{2028}",
+  "\u{2029}",
+]
+
+test "however a line ends, the plan means the same or is rejected" (seed: u64, position: u16) {
+  text = generate(seed, Shape { campaigns: 2, most_steps: 6 }).plan_text(limit: 4)
+  lines = text.lines()
+  at = 1 + Int(position) % (lines.size - 1)
+  for comment in ["", " # a note"] {
+    for ending in line_endings {
+      changed = "{lines[..at].join("\n")}{comment}{ending}{lines[at..].join("\n")}"
+      meaning = meaning_of(changed) catch _ {
+        expect not ending.ends_with("\n")
+        continue
+      }
+
+      expect meaning == meaning_of(text)
+    }
+  }
 }
