@@ -34,6 +34,8 @@ certificate is safe under either one.
 - A sending loop with no wait is rejected even if nobody can reach it, or if it only closes by
   `again after 0 days`. A loop that doesn't send is allowed.
 - A send that nobody can reach is neither counted nor flagged. No other send is exempt from either.
+- A line ends with LF or CR LF. Any other kind of line break between words is rejected, even in a
+  comment, since editors disagree on whether it begins a new line.
 - Names and labels are single words, and case matters. A campaign can't be named `forever`.
 - In a printed path, day 1 is the day on which the reader enters their first campaign.
 - The busiest path stops following a campaign after its last counted send, unless the reader has to

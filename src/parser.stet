@@ -54,6 +54,7 @@ fn split_sections(text: Str) -> List<Section> {
   var sections = List<Section>()
   for index, written in text.lines() {
     var line = Line { number: index + 1, words: [] }
+    reject_unusual_line_break(line, written)
     for word in written.words() {
       if word.starts_with("#") { break }
       line.words.push(word)
@@ -70,6 +71,17 @@ fn split_sections(text: Str) -> List<Section> {
   }
 
   sections
+}
+
+// Editors disagree on whether these begin a new line, so either guess could lose a step or make one
+// up. One that's only blank space at an end of the line does no harm.
+fn reject_unusual_line_break(line: Line, written: Str) {
+  for c in written.trim().chars {
+    if c is '\r' | '\u{b}' | '\u{c}' | '\u{85}' | '\u{2028}' | '\u{2029}' {
+      code = Int(c).hex(4).upper_ascii()
+      fail line.rejection("U+{code} may be a line break, but a line has to end with LF or CR LF")
+    }
+  }
 }
 
 fn parse_limit(line: Line) -> (Limit, Window) {

@@ -175,3 +175,7 @@ test "however a line ends, the plan means the same or is rejected" (seed: u64, p
     }
   }
 }
+
+test "a page break or a stray CR at either end of a line is blank space" {
+  expect edges_of("\u{c}\nsend a\r\r\n\rsend b") == ["0>1 send(\"a\")", "1>2 send(\"b\")"]
+}
