@@ -1,8 +1,8 @@
 # Notes
 
 ## Open questions about the spec
-Where the spec is silent, the program takes the reading that gives the higher count, so that a
-certificate is safe under either one.
+In the first five, the program takes the reading that gives the higher count, so that a certificate
+is safe under either one.
 
 - **Does "mutually exclusive" mean "not at the same time", or "never the same reader"?**
   `exclusive a b` means the first, so a week can hold the end of one and the start of the other.
@@ -14,6 +14,26 @@ certificate is safe under either one.
 - **How long does an opt-out check last?** Until the next wait, since a reader can opt out during it.
 - **Can a reader go through a campaign twice?** Each campaign has to say. A reader is never in the
   same campaign twice at once.
+
+In these three, a plan that doesn't say what its author meant can still be certified:
+
+- **Should messages and questions be in quotes?** They aren't, so `send A; send B` counts as one
+  message, and `if unpaid send Reminder and goto end` as none. Only a stray `goto` is rejected,
+  since `send` and `wait` are ordinary English. Quotes would catch them all, but change every
+  plan.
+- **Should a send that nobody can reach get a warning?** It gets none, so a forgotten jump takes its
+  messages out of the count unnoticed.
+- **Do campaigns wait for hours, or take readers out in the middle of a wait?** A plan can say
+  neither directly, and README.md tells its author what to write. If they don't, an opt-out during a
+  short wait isn't flagged, and the messages that an early exit makes room for aren't counted.
+
+And these two are about large plans. README.md has the figures.
+
+- **Does the bound have to be exact?** It is, so a group of 20 to 40 linked campaigns can take
+  minutes and gigabytes, with no sign of progress. The spec would allow stopping early with a safe
+  bound and the busiest path so far, but that could refuse to certify a plan that keeps its limit.
+- **Does each unchecked send need its whole path?** It gets it, so a long campaign with no checks
+  prints megabytes. The path could begin at the wait or the check that's to blame.
 
 ## Rules that must always hold
 1. No reader can get more messages in any window than the bound says.

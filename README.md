@@ -35,7 +35,8 @@ Line 20: renewal sends "Thank you" with no check since the wait on line 15.
 ```
 
 It exits with 0 if the limit is certified and every send is checked, 1 if not, 2 if the plan or an
-option is rejected, and 3 if the output couldn't be written.
+option is rejected, and 3 if the output couldn't be written. Any other code means that it didn't
+finish.
 
 ## Writing a plan
 [examples/desk.plan](examples/desk.plan) is a whole plan. Each line has one statement, indentation
@@ -65,7 +66,11 @@ A reader may enter a campaign on any day that those rules allow, and then takes 
 | `end` | Ends the campaign, as does running out of steps. |
 
 A message or a question is the rest of its step, in any words but `goto`. Nothing in it is read as
-another step.
+another step, so `send A; send B` is one message.
+
+Leave out a wait that can be shorter than a day, since writing it as 1 day could hide messages. A
+reader can still opt out during it, so put a check in its place. You won't be told if that's
+missing.
 
 A reader only leaves a campaign by its steps. If they can be taken out early, say when they renew,
 write that as a branch, since leaving early can make room for another campaign's messages.
@@ -110,9 +115,25 @@ back (src/proofreader.tests), and its paths are followed through the model a lin
 done for plans of seven campaigns too, though not for the stretched ones.
 
 ## Speed
-Thousands of campaigns, or a campaign with 90,000 steps, take about a second. But the bound is exact,
-so its cost grows exponentially with the number of campaigns that exclusions link into one group. For
-a week, generated groups of 15 took under half a second, and the hardest group of 21 took 40 seconds
-and 1.6 GB. For 30 days, groups of 12 took up to 20 seconds. Deleting an exclusion can split a
-group, and never lowers the bound. The search runs out of stack, and says so, if one reader can
-enter campaigns well over 30,000 times in one window.
+Thousands of campaigns, or a campaign with 90,000 steps, take about a second for a week's window.
+But the bound is exact, so its cost grows exponentially with the number of campaigns that exclusions
+link into one group. Deleting an exclusion can split a group, and never lowers the bound.
+
+| Group | Window | Time | Memory |
+|-|-|-|-|
+| 45 mixed campaigns, with 14-day cool-offs | 7 days | 0.1 s | under 15 MB |
+| 20 campaigns, of which one excludes each of the others | 7 days | 1 s | 30 MB |
+| 25 of those | 7 days | 55 s | 1 GB |
+| 30 one-day promotions, all exclusive | 7 days | 8 s | 400 MB |
+| 40 of those | 7 days | 90 s | 3 GB |
+| 20 mixed campaigns, all exclusive | 30 days | 140 s | 1.7 GB |
+| 6 of those | 365 days | 16 s | 800 MB |
+
+Two other costs grow with the square of a size:
+- Each unchecked send is shown with its whole path. A campaign of 365 unchecked daily sends prints
+  5 MB, and one of 2,000 prints 150 MB.
+- One daily newsletter that can be entered again takes 180 MB for a window of 3,650 days, and 1.4 GB
+  for 10,000.
+
+The search runs out of stack, and says so, if one reader can enter campaigns well over 100,000 times
+in one window.
