@@ -1,20 +1,6 @@
 # Notes
 
 ## Open questions about the spec
-In the first five, the program takes the reading that gives the higher count, so that a certificate
-is safe under either one.
-
-- **Does "mutually exclusive" mean "not at the same time", or "never the same reader"?**
-  `exclusive a b` means the first, so a week can hold the end of one and the start of the other.
-  `exclusive a b forever` means the second.
-- **Can a reader leave one campaign and enter an exclusive one on the same day?** Yes, unless a
-  cooling-off period of a day or more forbids it.
-- **Is an opt-out permanent, and does it cover every campaign?** The count assumes neither. A reader
-  may leave one campaign by opting out, and still get messages from the next.
-- **How long does an opt-out check last?** Until the next wait, since a reader can opt out during it.
-- **Can a reader go through a campaign twice?** Each campaign has to say. A reader is never in the
-  same campaign twice at once.
-
 In these three, a plan that doesn't say what its author meant can still be certified:
 
 - **Should messages and questions be in quotes?** They aren't, so `send A; send B` counts as one
@@ -23,17 +9,8 @@ In these three, a plan that doesn't say what its author meant can still be certi
   plan.
 - **Should a send that nobody can reach get a warning?** It gets none, so a forgotten jump takes its
   messages out of the count unnoticed.
-- **Do campaigns wait for hours, or take readers out in the middle of a wait?** A plan can say
-  neither directly, and README.md tells its author what to write. If they don't, an opt-out during a
-  short wait isn't flagged, and the messages that an early exit makes room for aren't counted.
-
-And these two are about large plans. README.md has the figures.
-
-- **Does the bound have to be exact?** It is, so a group of 20 to 40 linked campaigns can take
-  minutes and gigabytes, with no sign of progress. The spec would allow stopping early with a safe
-  bound and the busiest path so far, but that could refuse to certify a plan that keeps its limit.
-- **Does each unchecked send need its whole path?** It gets it, so a long campaign with no checks
-  prints megabytes. The path could begin at the wait or the check that's to blame.
+- **Do campaigns wait for hours?** A plan can't say so directly, and README.md tells its author what
+  to write. If they don't, an opt-out during a short wait isn't flagged.
 
 ## Rules that must always hold
 1. No reader can get more messages in any window than the bound says.
@@ -47,6 +24,15 @@ And these two are about large plans. README.md has the figures.
 7. A campaign's own figure is exactly the most that a reader who is in no other campaign can get.
 
 ## Other rules
+- `exclusive` means not at the same time, so a window can hold the end of one campaign and the start
+  of the other. The handover can be on the same day, unless a cool-off forbids it.
+- A reader may opt back in, so the count never assumes that an opt-out lasts. They may leave one
+  campaign by opting out, and still get messages from the next.
+- An opt-out check lasts until the next wait.
+- Each campaign says whether it repeats. A reader is never in the same campaign twice at once.
+- An early exit is written as a branch. Nothing takes a reader out in the middle of a wait.
+- The bound is exact, at the costs that README.md gives. The search never stops early.
+- Each unchecked send is shown with its whole path, however long.
 - A number of days is at most 36,500, which is a century. A wait or a window is at least 1 day.
 - If several rules give a pause between the same two campaigns, the longest holds.
 - A cool-off between campaigns that aren't declared exclusive is rejected, and not assumed to make
