@@ -78,6 +78,50 @@ test "rejects a jump on the same line as a send, which could hide a loop" with s
   })
 }
 
+const own_line_or_quotes = "so give each step its own line or put the wording in quotes"
+
+test "rejects two sends on one line, and doesn't count them as one" with scenarios {
+  plan = """
+    limit 1 message in 7 days
+    campaign welcome once
+      check opt-out
+      send Welcome; send Get the app
+    """
+  with_tool(() => {
+    expect run_command("", input: plan)
+      == rejected("line 4: this message contains `send`, {own_line_or_quotes}")
+  })
+}
+
+test "rejects a send inside a branch, and doesn't leave it out of the count" with scenarios {
+  plan = """
+    limit 1 message in 7 days
+    campaign billing once
+      check opt-out
+      send Bill
+      wait 3 days
+      if unpaid send Reminder and goto end
+    """
+  with_tool(() => {
+    expect run_command("", input: plan)
+      == rejected("line 6: this question contains `send`, {own_line_or_quotes}")
+  })
+}
+
+test "rejects a wait on a send's line, which could hide an unchecked send" with scenarios {
+  plan = """
+    limit 2 messages in 7 days
+    campaign welcome once
+      check opt-out
+      send Welcome,{each(" then wait", "Wait")} 2 days
+      send Get the app
+    """
+  with_tool(() => {
+    expect run_command("", input: plan)
+      == rejected("line 4: this message contains `wait`, {own_line_or_quotes}")
+  })
+}
+
 test "rejects an unusual line break, and doesn't count two sends as one" with scenarios {
   (line_break, code) = each(("\r", "000D"), ("\u{2028}", "2028"))
   with_tool(() => {
