@@ -93,6 +93,25 @@ test "a line is rejected, or else the reader can take every jump that's written 
   }
 }
 
+test "a line is rejected, or else it has every send and wait that's written on it" {
+  var line = each(whole_steps)
+  is_run_together = each(false, true)
+  if is_run_together {
+    separator = each(" ", ",", ";", "/", "\u{a0}", "\u{2014}", " and then ")
+    extra = each("send more", "Send more", "SEND:more", "wait 2 days", "Wait 2 days", "wAIT2days")
+    line.insert(each(line.size, line.find_bytes(" goto") else line.size), "{separator}{extra}")
+  }
+
+  plan = parse("{limit}campaign a once\n{line}\nx:\ny:") catch e {
+    expect is_run_together and e.line == 3
+    return
+  }
+
+  edges = plan.campaigns[0].edges
+  expect edges.count(edge => edge.action is :send(_)) == line.lower_ascii().count("send")
+  expect edges.count(edge => edge.action is :wait(_)) == line.lower_ascii().count("wait")
+}
+
 test "a message or a question may have any other word of the format" {
   wording = "go to our go-to gotos or send, wait 2 days and check opt-out if the limit may end"
   expect edges_of("send {wording}") == ["0>1 send(\"{wording}\")"]
