@@ -1,12 +1,8 @@
 # Notes
 
 ## Open questions about the spec
-In these three, a plan that doesn't say what its author meant can still be certified:
+In these two, a plan that doesn't say what its author meant can still be certified:
 
-- **Should messages and questions be in quotes?** They aren't, so `send A; send B` counts as one
-  message, and `if unpaid send Reminder and goto end` as none. Only a stray `goto` is rejected,
-  since `send` and `wait` are ordinary English. Quotes would catch them all, but change every
-  plan.
 - **Should a send that nobody can reach get a warning?** It gets none, so a forgotten jump takes its
   messages out of the count unnoticed.
 - **Do campaigns wait for hours?** A plan can't say so directly, and README.md tells its author what
@@ -42,6 +38,9 @@ In these three, a plan that doesn't say what its author meant can still be certi
 - A send that nobody can reach is neither counted nor flagged. No other send is exempt from either.
 - A line ends with LF or CR LF. Any other kind of line break between words is rejected, even in a
   comment, since editors disagree on whether it begins a new line.
+- A `"` only begins quoted wording at the start of a message or a question, and is an ordinary
+  character elsewhere. A closing quote needs no space before the `goto` or the comment after it.
+- Quoted wording is blank if it has only spaces of any kind, such as no-break ones.
 - Names and labels are single words, and case matters. A campaign can't be named `forever`.
 - In a printed path, day 1 is the day on which the reader enters their first campaign.
 - The busiest path stops following a campaign after its last counted send, unless the reader has to

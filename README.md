@@ -40,7 +40,8 @@ finish.
 
 ## Writing a plan
 [examples/desk.plan](examples/desk.plan) is a whole plan. Each line has one statement, indentation
-doesn't matter, and a word that begins with `#` starts a comment. These can come in any order:
+doesn't matter, and a word that begins with `#` starts a comment, unless it's in quoted wording.
+These can come in any order:
 
 | Statement | Meaning |
 |-|-|
@@ -65,8 +66,20 @@ A reader may enter a campaign on any day that those rules allow, and then takes 
 | `LABEL:` | Names the next step. Every campaign has the label `end`. |
 | `end` | Ends the campaign, as does running out of steps. |
 
-A message or a question is the rest of its step, in any words but `goto`. Nothing in it is read as
-another step, so `send A; send B` is one message.
+A message or a question is in your own words. If it has `send`, `wait` or `goto` in it, in any mix of
+capitals and with no ASCII letter directly before or after, it's rejected as two steps on one line.
+Give each step its own line, or put the wording in quotes:
+
+    send "Offer #2: don't wait"  # a comment
+    if "asked us to send less" goto end
+
+Wording that begins with `"` runs to the next `"` on its line. It may have any words, but can't be
+blank. Only a question's `goto LABEL` and a comment can follow it. A quoted question is never an
+opt-out check, even `"opted-out"`.
+
+This can't catch a second step that's in other words, or inside the quotes. `send A, then resend it`,
+`send A and pause 2 days`, `send A; end` and `send "A; send B"` are each one message and nothing
+more.
 
 Leave out a wait that can be shorter than a day, since writing it as 1 day could hide messages. A
 reader can still opt out during it, so put a check in its place. You won't be told if that's

@@ -51,6 +51,8 @@ test "rejects a sending loop with no wait" with scenarios {
   })
 }
 
+const own_line_or_quotes = "so give each step its own line or put the wording in quotes"
+
 test "rejects a branch with two jumps, and doesn't certify just one of them" with scenarios {
   plan = """
     limit 1 message in 7 days
@@ -67,18 +69,16 @@ test "rejects a branch with two jumps, and doesn't certify just one of them" wit
     """
   with_tool(() => {
     expect run_command("", input: plan)
-      == rejected("line 4: a question can't contain `goto`, so give each jump its own line")
+      == rejected("line 4: this question contains `goto`, {own_line_or_quotes}")
   })
 }
 
 test "rejects a jump on the same line as a send, which could hide a loop" with scenarios {
   with_tool(() => {
     expect run_command("", input: one_message + "top:\nsend again, then goto top")
-      == rejected("line 6: a message can't contain `goto`, so give each jump its own line")
+      == rejected("line 6: this message contains `goto`, {own_line_or_quotes}")
   })
 }
-
-const own_line_or_quotes = "so give each step its own line or put the wording in quotes"
 
 test "rejects two sends on one line, and doesn't count them as one" with scenarios {
   plan = """
@@ -119,6 +119,50 @@ test "rejects a wait on a send's line, which could hide an unchecked send" with 
   with_tool(() => {
     expect run_command("", input: plan)
       == rejected("line 4: this message contains `wait`, {own_line_or_quotes}")
+  })
+}
+
+test "rejects a second step after a quoted message" with scenarios {
+  plan = """
+    limit 1 message in 7 days
+    campaign a once
+      check opt-out
+      send "Welcome"; send "Get the app"
+    """
+  with_tool(() => {
+    expect run_command("", input: plan)
+      == rejected("line 4: unexpected `; send \"Get the app\"` after the closing quote")
+  })
+}
+
+test "shows quoted wording like any other" with scenarios {
+  plan = """
+    limit 2 messages in 7 days
+    campaign a once
+      check opt-out
+      send "Offer #2: don't wait" # spring
+      if "asked us to send less" goto end
+      send Our waiting list
+    """
+  expected = """
+    Limit certified: a reader can get at most 2 messages in 7 days. The limit is 2.
+
+    The most from each campaign alone:
+      a  2
+
+    The busiest path, counting days 1 to 7:
+      day 1  a  line 2  begins
+             a  line 3  finds no opt-out
+             a  line 4  sends "Offer #2: don't wait"  <- 1
+             a  line 5  asked us to send less? no
+             a  line 6  sends "Our waiting list"      <- 2
+             a          ends
+
+    Opt-outs: every send is checked.
+
+    """
+  with_tool(() => {
+    expect run_command("--path", input: plan) == CommandResult { stdout: expected }
   })
 }
 

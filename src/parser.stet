@@ -2,7 +2,8 @@
 import ./campaigns { Action, Campaign, Days, Edge, Pause, max_days }
 import ./plans { Exclusions, Limit, Plan, Rejection, Window }
 
-// A line that isn't blank, without its comment.
+// A line that isn't blank, without its comment. A quoted message or question is one word, which
+// keeps its quotes so that it's never taken for a word of the format.
 type Line { number: Size, words: List<Text> }
 
 // A line that stands by itself, with the steps and labels below it if it begins a campaign.
@@ -55,11 +56,7 @@ fn split_sections(text: Str) -> List<Section> {
   for index, written in text.lines() {
     var line = Line { number: index + 1, words: [] }
     reject_unusual_line_break(line, written)
-    for word in written.words() {
-      if word.starts_with("#") { break }
-      line.words.push(word)
-    }
-
+    line.words = split_words(line, written)
     if line.words.is_empty() { continue }
     if line.words[0] is "limit" | "campaign" | "exclusive" | "cool-off" {
       sections.push(Section { heading: line, body: [] })
@@ -71,6 +68,28 @@ fn split_sections(text: Str) -> List<Section> {
   }
 
   sections
+}
+
+fn split_words(line: Line, written: Str) -> List<Text> {
+  var words = List<Text>(), rest = written
+
+  // A quote is an ordinary character anywhere but at the start of a message or a question.
+  if written.words().first() is some("send" | "if")
+      and written.words().get(1) is some(second)
+      and second.starts_with("\"") {
+    (keyword, some(opened)) = written.cut('"') else panic("the second word has a quote")
+    (wording, some(after)) =
+      opened.cut('"') else fail line.rejection("the closing quote is missing")
+    words = [keyword.trim(), "\"{wording}\""]
+    rest = after
+  }
+
+  for word in rest.words() {
+    if word.starts_with("#") { break }
+    words.push(word)
+  }
+
+  words
 }
 
 // Editors disagree on whether these begin a new line, so either guess could lose a step or make one
@@ -209,14 +228,30 @@ fn parse_step(line: Line) -> List<(Action, Text?)> {
   }
 }
 
-// A message or a question is in the author's own words. A `goto` among them was probably meant as
-// a jump, and leaving that out could hide messages.
+// A message or a question is in the author's own words. Unless they're quoted, a `send`, `wait` or
+// `goto` among them was probably meant as a step, and leaving that out could pass a faulty plan.
 fn parse_wording(line: Line, kind: Str, words: [Text]) -> Text {
-  if words.has("goto") {
-    fail line.rejection("a {kind} can't contain `goto`, so give each jump its own line")
+  if words[0].starts_with("\"") { return parse_quoted(line, kind, words) }
+
+  wording = words.join(" ")
+  for letters in wording.bytes.split_where(byte => not byte.is_letter()) {
+    keyword =
+      ["send", "wait", "goto"].first_where(each => letters.equals_no_case_ascii(each)) else continue
+    advice = "give each step its own line or put the wording in quotes"
+    fail line.rejection("this {kind} contains `{keyword}`, so {advice}")
   }
 
-  words.join(" ")
+  wording
+}
+
+fn parse_quoted(line: Line, kind: Str, words: [Text]) -> Text {
+  if words.size > 1 {
+    fail line.rejection("unexpected `{words[1..].join(" ")}` after the closing quote")
+  }
+
+  wording = words[0].trim_chars("\"")
+  if wording.is_blank() { fail line.rejection("a {kind} can't be blank") }
+  wording.words().list().join(" ")
 }
 
 table expected_form(first_word: Str) -> Str {

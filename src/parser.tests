@@ -112,10 +112,79 @@ test "a line is rejected, or else it has every send and wait that's written on i
   expect edges.count(edge => edge.action is :wait(_)) == line.lower_ascii().count("wait")
 }
 
+test "`send`, `wait` and `goto` need quotes, unless an ASCII letter touches them" {
+  keyword = each("send", "WAIT", "goTo")
+  (before, after) = (each("", "-", "2", "é", "re", "Z"), each("", "_", "\"", "é", "ing", "A"))
+  wording = "a {before}{keyword}{after}"
+  (kind, step) = each(("message", "send {wording}"), ("question", "if {wording} goto end"))
+  outcome = rejection_of("{limit}campaign a once\n{step}")
+  if before is "re" | "Z" or after is "ing" | "A" {
+    expect outcome == "accepted"
+  } else {
+    expect outcome.starts_with("3: this {kind} contains `{keyword.lower_ascii()}`")
+  }
+}
+
 test "a message or a question may have any other word of the format" {
-  wording = "go to our go-to gotos or send, wait 2 days and check opt-out if the limit may end"
+  wording = "go to our go-to gotos or resend, await 2 days and check opt-out if the limit may end"
   expect edges_of("send {wording}") == ["0>1 send(\"{wording}\")"]
   expect edges_of("if {wording} goto end")[1] == "0>1 answer(\"{wording}\", true)"
+}
+
+fn actions_of(steps: Str) -> List<Action> {
+  parse("{limit}campaign a once\n{steps}").campaigns[0].edges.map(edge => edge.action)
+}
+
+test "a label or a comment may have any word" {
+  expect actions_of("send:\nif late goto send # then wait")
+    == [:answer("late", false), :answer("late", true)]
+}
+
+const awkward_words: List<Text> = ["send", "Wait,", "goto end", "#2", "#", "opted-out", "é\\"]
+
+test "quoted wording may have any words, and its blank space is tidied" {
+  (first, second) = (each(awkward_words), each(awkward_words))
+  blank = each("", " \t ")
+  quoted = "\"{blank}{first} {blank}{second}{blank}\""
+  comment = each("", ` # a "note`)
+  wording = "{first} {second}"
+  expect actions_of("{blank}send {blank}{quoted}{comment}") == [:send(wording)]
+  expect actions_of("{blank}if {blank}{quoted} goto end{comment}")
+    == [:answer(wording, false), :answer(wording, true)]
+}
+
+test "a closing quote needs no space after it" {
+  expect actions_of(`send "a"# note`) == [:send("a")]
+  expect actions_of(`if "a"goto end`) == [:answer("a", false), :answer("a", true)]
+}
+
+test "a quote that doesn't begin the wording is an ordinary character" {
+  expect actions_of(`send Our 12" single`) == [:send(`Our 12" single`)]
+  expect actions_of(`send The "big #2"`) == [:send(`The "big`)]
+  expect parse("{limit}campaign \"a once").campaigns[0].name == `"a`
+}
+
+test "a quoted question is never an opt-out check" {
+  question = each("opted-out", "not opted-out")
+  expect actions_of("if \"{question}\" goto end")
+    == [:answer(question, false), :answer(question, true)]
+}
+
+fn rejection_of_step(step: Str) -> Text { rejection_of("{limit}campaign a once\n{step}") }
+
+test rejection_of_step {
+  `send "`                  => "3: the closing quote is missing"
+  "send \"a\nsend b\""      => "3: the closing quote is missing"
+  `if "a goto end`          => "3: the closing quote is missing"
+  `send ""`                 => "3: a message can't be blank"
+  "send \"\u{a0}\""         => "3: a message can't be blank"
+  `if "  " goto end`        => "3: a question can't be blank"
+  `send "a"b`               => "3: unexpected `b` after the closing quote"
+  `send "a" "b"`            => "3: unexpected `\"b\"` after the closing quote"
+  `send "a" goto end`       => "3: unexpected `goto end` after the closing quote"
+  `if "a" or b goto end`    => "3: unexpected `or b` after the closing quote"
+  `if "a goto end"`         => "3: expected `if QUESTION goto LABEL`"
+  `if "a" goto end; send b` => "3: expected `if QUESTION goto LABEL`"
 }
 
 const three = "{limit}campaign a once\ncampaign b once\ncampaign c again after 9 days\n"
