@@ -218,6 +218,36 @@ test "shows the path to each unchecked send, and exits with 1" with scenarios {
   })
 }
 
+test "lists each send that a forgotten jump hides, and exits with 1" with scenarios {
+  plan = """
+    limit 1 message in 7 days
+    campaign renewal once
+      check opt-out
+      send Time to renew
+      wait 3 days
+      end
+    thanks:
+      send Thank you
+      wait 1 day
+      send Your gift
+    """
+  expected = """
+    Limit certified: a reader can get at most 1 message in 7 days. The limit is 1.
+
+    The most from each campaign alone:
+      renewal  1
+
+    Opt-outs: every send is checked.
+
+    Line 8: renewal sends "Thank you", but no reader can get there.
+    Line 10: renewal sends "Your gift", but no reader can get there.
+
+    """
+  with_tool(() => {
+    expect run_command("", input: plan) == CommandResult { exit_code: 1, stdout: expected }
+  })
+}
+
 test "shows a day-by-day path that breaks the limit, and exits with 1" with scenarios {
   plan = """
     limit 2 messages in 7 days
