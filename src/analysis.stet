@@ -1,5 +1,5 @@
 // Runs every check on a plan.
-import ./campaigns { Campaign, Edge }
+import ./campaigns { Campaign, Edge, can_reach }
 import ./histories { Run, is_possible, messages_received }
 import ./loops { has_sending_loop, is_sending_loop }
 import ./opt_outs { UncheckedSend, has_every_unchecked_send, is_unchecked }
@@ -50,6 +50,15 @@ pub fn analyze(plan: Plan) -> Analysis {
   claim if succeeds {
     every at, findings in result.campaigns {
       every found in findings.unchecked_sends { is_unchecked(plan.campaigns[at], found) }
+    }
+  }
+
+  // A plan never passes with a send that was left out because no reader can get to it.
+  claim if succeeds and result.passes() {
+    every campaign in plan.campaigns {
+      every edge in campaign.edges {
+        if edge.action is :send(_) { can_reach(campaign, edge.from) }
+      }
     }
   }
 

@@ -63,6 +63,10 @@ pub spec fn is_path(campaign: Campaign, path: [Edge]) -> Bool {
 
 pub spec fn step_after(path: [Edge]) -> Size { path.last()?.to else 0 }
 
+pub spec fn can_reach(campaign: Campaign, step: Int) -> Bool {
+  any path: [Edge] { is_path(campaign, path) and step_after(path) == step }
+}
+
 pub spec fn days_taken(path: [Edge]) -> Int {
   claim result >= 0
 
