@@ -1,10 +1,8 @@
 # Notes
 
 ## Open questions about the spec
-In these two, a plan that doesn't say what its author meant can still be certified:
+In this one, a plan that doesn't say what its author meant can still be certified:
 
-- **Should a send that nobody can reach get a warning?** It gets none, so a forgotten jump takes its
-  messages out of the count unnoticed.
 - **Do campaigns wait for hours?** A plan can't say so directly, and README.md tells its author what
   to write. If they don't, an opt-out during a short wait isn't flagged.
 
@@ -18,6 +16,8 @@ In these two, a plan that doesn't say what its author meant can still be certifi
    The path that's shown for it gets there unchecked.
 6. The limit is certified only if the bound is within it.
 7. A campaign's own figure is exactly the most that a reader who is in no other campaign can get.
+8. Every send in a plan that gets a report is either one that some reader can get or is listed as
+   unreachable, and never both. A plan with a listed send doesn't get exit 0.
 
 ## Other rules
 - `exclusive` means not at the same time, so a window can hold the end of one campaign and the start
@@ -35,7 +35,8 @@ In these two, a plan that doesn't say what its author meant can still be certifi
   them so.
 - A sending loop with no wait is rejected even if nobody can reach it, or if it only closes by
   `again after 0 days`. A loop that doesn't send is allowed.
-- A send that nobody can reach is neither counted nor flagged. No other send is exempt from either.
+- Only an unreachable send is left out of the count and of the search for unchecked sends. One that
+  only goes to a reader who has opted out can be reached. Other unreachable steps get no line.
 - A line ends with LF or CR LF. Any other kind of line break between words is rejected, even in a
   comment, since editors disagree on whether it begins a new line.
 - A `"` only begins quoted wording at the start of a message or a question, and is an ordinary

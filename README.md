@@ -2,7 +2,8 @@
 
 Finds the most messages that a reader could get from a set of campaigns in any window of days. It
 certifies the limit that you've promised, or shows a day-by-day path that breaks it. It also flags
-each send that lacks an opt-out check, and rejects a sending loop with no wait.
+each send that lacks an opt-out check or that no reader can reach, and rejects a sending loop with
+no wait.
 
     stet release -o out/at-worst    # builds it
     out/at-worst examples/desk.plan
@@ -34,9 +35,14 @@ Line 20: renewal sends "Thank you" with no check since the wait on line 15.
   ...
 ```
 
-It exits with 0 if the limit is certified and every send is checked, 1 if not, 2 if the plan or an
-option is rejected, and 3 if the output couldn't be written. Any other code means that it didn't
-finish.
+A send that no reader can reach usually means a forgotten jump. It's neither counted nor flagged for
+opt-outs, and the report ends with a line for each:
+
+    Line 8: renewal sends "Thank you", but no reader can get there.
+
+It exits with 0 if the limit is certified and every send is checked and can be reached, 1 if not, 2
+if the plan or an option is rejected, and 3 if the output couldn't be written. Any other code means
+that it didn't finish.
 
 ## Writing a plan
 [examples/desk.plan](examples/desk.plan) is a whole plan. Each line has one statement, indentation
@@ -111,13 +117,17 @@ crash and give no report.
 - Some reader could get as many messages from each campaign alone as its figure says.
 - The path to each flagged send could really happen, and gets there with no fresh opt-out check. So
   no other send is flagged.
+- Some reader can really get to each step that the search has found. So every send is either one
+  that some reader can get or is listed as unreachable, and never both. A plan that has a listed
+  send doesn't pass.
 - No campaign in the report has a sending loop with no wait.
 - A rejected loop is a real one: its steps lead from a send back to it with no wait.
 
 **Only tested:**
 - Reading the plan and the options, and the exit codes.
 - Putting the results into words. That includes the names, days and line numbers as they're printed,
-  the cause that's given for an unchecked send, and the list of a rejected loop's lines.
+  the cause that's given for an unchecked send, the order of the unreachable sends, and the list of
+  a rejected loop's lines.
 - That the program finishes, and that none of the checks above fails.
 - That a wait which runs longer than it says can't raise the count.
 

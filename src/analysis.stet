@@ -4,10 +4,15 @@ import ./histories { Run, is_possible, messages_received }
 import ./loops { has_sending_loop, is_sending_loop }
 import ./opt_outs { UncheckedSend, has_every_unchecked_send, is_unchecked }
 import ./plans { Plan, Rejection }
+import ./reach { are_unreachable_sends }
 import ./search { Search, counts_every_run, opening_slot }
 
 // `bound_alone` is the bound for a reader who is in no other campaign.
-pub data CampaignFindings { bound_alone: Size, unchecked_sends: List<UncheckedSend> }
+pub data CampaignFindings {
+  bound_alone: Size,
+  unchecked_sends: List<UncheckedSend>,
+  unreachable_sends: List<Edge>,
+}
 
 // `busiest_history` has `bound` messages in its window, and `campaigns` is in the plan's order.
 pub data Analysis {
@@ -53,6 +58,12 @@ pub fn analyze(plan: Plan) -> Analysis {
     }
   }
 
+  claim if succeeds {
+    every at, findings in result.campaigns {
+      are_unreachable_sends(plan.campaigns[at], findings.unreachable_sends)
+    }
+  }
+
   // A plan never passes with a send that was left out because no reader can get to it.
   claim if succeeds and result.passes() {
     every campaign in plan.campaigns {
@@ -87,6 +98,7 @@ pub fn analyze(plan: Plan) -> Analysis {
     campaigns.push(CampaignFindings {
       bound_alone: most_alone(edit search, at),
       unchecked_sends: opt_outs.find_unchecked_sends(campaign),
+      unreachable_sends: reach.find_unreachable_sends(campaign),
     })
   }
 
@@ -135,9 +147,13 @@ fn most_alone(edit search: Search, campaign: Size) -> Size {
 
 pub fn Analysis.passes(self) -> Bool {
   claim result
-    == (@is_certified and every findings in @campaigns { findings.unchecked_sends.size == 0 })
+    == (@is_certified and every findings in @campaigns {
+      findings.unchecked_sends.size == 0 and findings.unreachable_sends.size == 0
+    })
 
-  @is_certified and @unchecked_send_count() == 0
+  @is_certified
+    and @unchecked_send_count() == 0
+    and @campaigns.all(findings => findings.unreachable_sends.is_empty())
 }
 
 pub fn Analysis.unchecked_send_count(self) -> Int {

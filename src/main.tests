@@ -335,12 +335,13 @@ fn expect_agreement(expected: Model) {
 
   bound = expected.most_messages()
   is_checked = expected.campaigns.all(campaign => campaign.sends_after_opting_out().is_empty())
+  is_reachable = expected.campaigns.all(campaign => campaign.unreachable_sends().is_empty())
   overridden = Model { ..expected, window: 4 }.plan_text(limit: 2)
   for limit in max(bound - 1, 0)..=bound {
     written = run_command("", input: expected.plan_text(limit))
     given = run_command("--limit {limit} --days {expected.window} --path", input: overridden)
     for (result, wants_path) in [(written, false), (given, true)] {
-      expect result.exit_code == if limit == bound and is_checked { 0 } else { 1 }
+      expect result.exit_code == if limit == bound and is_checked and is_reachable { 0 } else { 1 }
       expect result.stderr == ""
       expect check_report(expected, limit, bound, wants_path, result.stdout) succeeds
     }
@@ -368,7 +369,7 @@ test "refuses an option that's out of range" with scenarios {
 test "a name can't put control characters on the terminal" with scenarios {
   plan = "limit 0 messages in 7 days\ncampaign \u{1b}a once\nif \u{1b} goto end\nsend \u{1b}"
   with_tool(() => {
-    result = run_command("", input: plan)
+    result = run_command("", input: plan + each("", "\nend\nsend \"\u{1b}\""))
     expect result.exit_code == 1 and not result.stdout.contains("\u{1b}")
   })
 }

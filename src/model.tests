@@ -261,3 +261,14 @@ pub fn Campaign.sends_after_opting_out(self) -> List<Int> {
     .filled_by(@steps.size, at => at)
     .filter(at => @steps[at] is :send and reached.has((at, true)))
 }
+
+pub fn Campaign.unreachable_sends(self) -> List<Int> {
+  var reached: List<Int> = [0]
+  for _ in 0..@steps.size {
+    for at in reached.filter(each => each < @steps.size) {
+      for next in @next_steps(at) { reached.push_unique(next) }
+    }
+  }
+
+  List.filled_by(@steps.size, at => at).filter(at => @steps[at] is :send and not reached.has(at))
+}

@@ -180,6 +180,18 @@ fn check_opt_outs(model: Model, paragraphs: [Str]) {
   }
 }
 
+fn unreachable_lines(model: Model) -> List<Text> {
+  var lines = List<Text>()
+  for at, campaign in model.campaigns {
+    for send in campaign.unreachable_sends() {
+      line = model.step_line(at, send)
+      lines.push("Line {line}: c{at} sends \"{send}\", but no reader can get there.")
+    }
+  }
+
+  lines
+}
+
 // Checks every line of a report.
 pub fn check_report(model: Model, limit: Int, bound: Int, wants_path: Bool, report: Str) {
   var paragraphs = report.trim_suffix("\n").split_text("\n\n").list()
@@ -187,6 +199,11 @@ pub fn check_report(model: Model, limit: Int, bound: Int, wants_path: Bool, repo
   check_bounds_alone(model, paragraphs.remove(0))
   if bound > limit or (wants_path and bound > 0) {
     check_busiest_path(model, bound, paragraphs.remove(0))
+  }
+
+  unreachable = unreachable_lines(model)
+  if not unreachable.is_empty() {
+    insist(paragraphs.pop() == unreachable.join("\n"), "the unreachable sends are wrong")
   }
 
   check_opt_outs(model, paragraphs)

@@ -1,6 +1,6 @@
 // Works out which steps of a campaign a reader can get to, and the shortest way to each.
 import graph { Network, ShortestPaths }
-import ./campaigns { Campaign, Edge, is_cleared_after, is_path, step_after }
+import ./campaigns { Campaign, Edge, can_reach, is_cleared_after, is_path, step_after }
 
 // The search has two nodes for each step: one for a reader who is cleared to be sent a message, and
 // one for a reader who isn't.
@@ -100,4 +100,72 @@ pub fn Reach.has_step(self, step: Size) -> Bool { @has(step, true) or @has(step,
 
 pub fn Reach.path_to_step(self, campaign: Campaign, step: Size) -> List<Edge> {
   @path_to(campaign, step, is_cleared: @has(step, true))
+}
+
+// Whether each send can be reached or is in `found`, and never both. Nothing else is in `found`.
+pub spec fn are_unreachable_sends(campaign: Campaign, found: [Edge]) -> Bool {
+  (every edge in found { campaign.edges.has(edge) and edge.action is :send(_) })
+    and every edge in campaign.edges {
+      if edge.action is :send(_) { can_reach(campaign, edge.from) != found.has(edge) }
+    }
+}
+
+pub fn find_unreachable_sends(campaign: Campaign) -> List<Edge> {
+  claim are_unreachable_sends(campaign, result)
+
+  reach = Reach(campaign)
+  if not reach.has_only_reachable(campaign) { panic("the search has a step that can't be reached") }
+  campaign.edges.filter(edge => edge.messages() > 0 and not reach.has_step(edge.from))
+}
+
+// Whether a reader can really get to each step that it has. Following the nearest edges first
+// confirms them all in one pass, where a path to each would take quadratic time.
+fn Reach.has_only_reachable(self, campaign: Campaign) -> Bool {
+  claim if result {
+    every edge in campaign.edges {
+      if @has_step(edge.from) { can_reach(campaign, edge.from) }
+    }
+  }
+
+  var is_confirmed = List.filled_by(campaign.exit + 1, step => step == 0)
+  for at, edge in campaign.edges.sorted_by(each => @distance(each.from)) {
+    invariant is_confirmed.size == campaign.exit + 1
+    invariant every step in 0..=campaign.exit {
+      if is_confirmed[step] { can_reach_within(campaign, step, at) }
+    }
+
+    if is_confirmed[edge.from] {
+      proof edge_leads_on(campaign, edge, at)
+      is_confirmed[edge.to] = true
+    }
+  }
+
+  campaign.edges.all(edge => is_confirmed[edge.from] or not @has_step(edge.from))
+}
+
+// The proof counts edges, to show that the path isn't too long for a list.
+spec fn can_reach_within(campaign: Campaign, step: Int, most_edges: Int) -> Bool {
+  any path: [Edge] {
+    is_path(campaign, path) and step_after(path) == step and path.size <= most_edges
+  }
+}
+
+proof fn edge_leads_on(campaign: Campaign, edge: Edge, taken: Size) {
+  require campaign.edges.has(edge), taken < campaign.edges.size
+  require can_reach_within(campaign, edge.from, taken)
+  claim can_reach_within(campaign, edge.to, taken + 1)
+
+  prove every path: [Edge] {
+    if is_path(campaign, path) and step_after(path) == edge.from and path.size <= taken {
+      can_reach_within(campaign, edge.to, taken + 1)
+    }
+  } by {
+    prove is_path(campaign, path + [edge]) and step_after(path + [edge]) == edge.to
+  }
+}
+
+// Returns the fewest edges that lead to the step. One that can't be reached is farthest of all.
+fn Reach.distance(self, step: Size) -> Int {
+  farthest = Int.max_value()
+  min(@paths.cost(node(step, false)) else farthest, @paths.cost(node(step, true)) else farthest)
 }

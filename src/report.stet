@@ -20,6 +20,8 @@ pub fn render(plan: Plan, analysis: Analysis, wants_path: Bool) -> Text {
     for found in findings.unchecked_sends { text.add(unchecked_send(plan, campaign, found)) }
   }
 
+  unreachable = unreachable_sends(plan, analysis)
+  if not unreachable.is_empty() { text.add("\n{unreachable}") }
   text
 }
 
@@ -72,6 +74,19 @@ fn unchecked_send(plan: Plan, campaign: Size, found: UncheckedSend) -> Text {
   history = [Run { campaign, start: 0, path: found.path + [found.send] }]
   rows = rows_of(plan, history, Timeline(plan, history))
   "\n{printf.replace_control_chars(heading)}\n{unicode.format_table(rows, [])}"
+}
+
+fn unreachable_sends(plan: Plan, analysis: Analysis) -> Text {
+  var text = ""
+  for at, findings in analysis.campaigns {
+    name = plan.campaigns[at].name
+    for send in findings.unreachable_sends {
+      line = "Line {send.line}: {name} {describe(send.action)}, but no reader can get there."
+      text.add("{printf.replace_control_chars(line)}\n")
+    }
+  }
+
+  text
 }
 
 // Returns a row for each event. Only a day's first row names the day.

@@ -70,6 +70,12 @@ awk 'BEGIN {
   print "send goodbye"
 }' | expect_ending 1 'day 30001 long line 90003 sends "goodbye"'
 
+# 90,000 sends that no reader can reach.
+awk 'BEGIN {
+  print "limit 7 messages in 7 days\ncampaign long once\nend"
+  for (i = 0; i < 90000; i++) print "send \"Issue #" i "\""
+}' | expect_ending 1 'Line 90003: long sends "Issue #89999", but no reader can get there.'
+
 # A busiest path with the longest wait, and then a run on every day of the longest window.
 last_day='day 73000 b line 8 begins b line 9 finds no opt-out b line 10 sends "y" <- 36501'
 expect_ending 1 "$last_day" <<PLAN
