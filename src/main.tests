@@ -218,6 +218,37 @@ test "shows the path to each unchecked send, and exits with 1" with scenarios {
   })
 }
 
+test "flags a send after a wait that's shorter than a day" with scenarios {
+  plan = """
+    limit 2 messages in 1 day
+    campaign a once
+      check opt-out
+      send Welcome
+      wait 0 days
+      send Get the app
+    """
+  expected = """
+    Limit certified: a reader can get at most 2 messages in 1 day. The limit is 2.
+
+    The most from each campaign alone:
+      a  2
+
+    Opt-outs: 1 send can reach a reader who has opted out.
+
+    Line 6: a sends "Get the app" with no check since the wait on line 5.
+      day 1  a  line 2  begins
+             a  line 3  finds no opt-out
+             a  line 4  sends "Welcome"
+             a  line 5  waits 0 days
+             a  line 6  sends "Get the app"
+             a          ends
+
+    """
+  with_tool(() => {
+    expect run_command("", input: plan) == CommandResult { exit_code: 1, stdout: expected }
+  })
+}
+
 test "lists each send that a forgotten jump hides, and exits with 1" with scenarios {
   plan = """
     limit 1 message in 7 days
