@@ -31,7 +31,7 @@ fn random_campaign(edit rng: random.Rng, shape: Shape) -> Campaign {
 
 fn random_step(edit rng: random.Rng, shape: Shape, size: Int) -> Step {
   target = rng.below(size + 1)
-  match rng.below(22) {
+  match rng.below(24) {
     0..=7 => :send
     8..=13 => :wait(1 + rng.below(shape.longest_wait))
     14 => :check
@@ -39,6 +39,7 @@ fn random_step(edit rng: random.Rng, shape: Shape, size: Int) -> Step {
     16 => :if_not_opted_out(target)
     17 | 18 => :branch(target)
     19 | 20 => :jump(target)
+    21 | 22 => :wait(0)
     else => :end
   }
 }
@@ -85,6 +86,7 @@ test "the plans use every statement" {
     "cool-off 10 days from c0 to c1",
     "cool-off forever from c0 to c1",
     "send 0",
+    "wait 0 days",
     "wait 10 days",
     "check opt-out",
     "if opted-out goto s0",

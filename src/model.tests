@@ -216,7 +216,7 @@ pub fn Model.most_messages(self) -> Int {
 pub fn Campaign.same_day_steps(self, at: Int) -> List<Int> {
   match @steps.get(at) {
     none => if @again == 0 { [0] } else { [] }
-    some(:wait(_)) => []
+    some(:wait(days)) if days > 0 => []
     some(_) => @next_steps(at)
   }
 }

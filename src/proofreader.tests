@@ -209,7 +209,7 @@ pub fn check_report(model: Model, limit: Int, bound: Int, wants_path: Bool, repo
   check_opt_outs(model, paragraphs)
 }
 
-// The message has to name lines that lead from a send back to it, with no wait on the way.
+// The message has to name lines that lead from a send back to it, without a day passing.
 pub fn check_loop(model: Model, message: Str) {
   campaign = number(message.split('`').list()[1].trim_prefix("c"))
   route = message.split_text(" through lines ").list()[1]
