@@ -1,19 +1,17 @@
 # Notes
 
 ## Open questions about the spec
-In this one, a plan that doesn't say what its author meant can still be certified:
-
-- **Do campaigns wait for hours?** A plan can't say so directly, and README.md tells its author what
-  to write. If they don't, an opt-out during a short wait isn't flagged.
+None.
 
 ## Rules that must always hold
 1. No reader can get more messages in any window than the bound says.
 2. The path that's shown could really happen, and has exactly as many messages as the bound.
 3. Mutually exclusive campaigns are never counted as running together, and a cooling-off period is
    never cut short.
-4. A sending loop with no wait is rejected, and the lines that are named really form one.
+4. A sending loop with no wait of a day or more is rejected, and the lines that are named really
+   form one.
 5. Every send that a reader can reach without a fresh opt-out check is flagged, and no other is.
-   The path that's shown for it gets there unchecked.
+   Any wait, however short, makes a check stale. The path that's shown gets there unchecked.
 6. The limit is certified only if the bound is within it.
 7. A campaign's own figure is exactly the most that a reader who is in no other campaign can get.
 8. Every send in a plan that gets a report is either one that some reader can get or is listed as
@@ -29,12 +27,13 @@ In this one, a plan that doesn't say what its author meant can still be certifie
 - An early exit is written as a branch. Nothing takes a reader out in the middle of a wait.
 - The bound is exact, at the costs that README.md gives. The search never stops early.
 - Each unchecked send is shown with its whole path, however long.
-- A number of days is at most 36,500, which is a century. A wait or a window is at least 1 day.
+- A number of days is at most 36,500, which is a century. A window is at least 1 day.
 - If several rules give a pause between the same two campaigns, the longest holds.
 - A cool-off between campaigns that aren't declared exclusive is rejected, and not assumed to make
   them so.
 - A sending loop with no wait is rejected even if nobody can reach it, or if it only closes by
-  `again after 0 days`. A loop that doesn't send is allowed.
+  `again after 0 days`. A loop that doesn't send is allowed. The error says "no wait" even if the
+  loop has waits of 0 days.
 - Only an unreachable send is left out of the count and of the search for unchecked sends. One that
   only goes to a reader who has opted out can be reached. Other unreachable steps get no line.
 - A line ends with LF or CR LF. Any other kind of line break between words is rejected, even in a

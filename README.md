@@ -65,6 +65,7 @@ A reader may enter a campaign on any day that those rules allow, and then takes 
 |-|-|
 | `send MESSAGE` | Sends one message. |
 | `wait 3 days` | Moves on 3 days later. No other step takes any time. If a wait varies, write its shortest length, rounded down. |
+| `wait 0 days` | A wait that can be shorter than a day. The reader stays on the same day, but needs a new check after it. |
 | `check opt-out` | Ends the campaign if the reader has opted out. It covers each send until the next wait. |
 | `if opted-out goto LABEL`, `if not opted-out goto LABEL` | The same check, but it jumps. |
 | `if QUESTION goto LABEL` | A branch on anything else, in your own words. Either answer may come at any time. |
@@ -87,9 +88,9 @@ This can't catch a second step that's in other words, or inside the quotes. `sen
 `send A and pause 2 days`, `send A; end` and `send "A; send B"` are each one message and nothing
 more.
 
-Leave out a wait that can be shorter than a day, since writing it as 1 day could hide messages. A
-reader can still opt out during it, so put a check in its place. You won't be told if that's
-missing.
+Write a wait of a few hours as `wait 0 days`, since writing it as 1 day could hide messages, and
+leaving it out could hide an unchecked send. A sending loop whose only waits are of 0 days counts as
+one with no wait, and is rejected.
 
 A reader only leaves a campaign by its steps. If they can be taken out early, say when they renew,
 write that as a branch, since leaving early can make room for another campaign's messages.
@@ -111,7 +112,8 @@ takes from src/campaigns.stet and src/plans.stet. None of them says that the pro
 **Checked on every run,** by checks that are proved to be enough. If one failed, the program would
 crash and give no report.
 - The search has found every step that a reader can reach. So every send that can be reached without
-  a fresh opt-out check is flagged. The first two proofs above rely on this too.
+  an opt-out check since the last wait, however short, is flagged. The first two proofs above rely
+  on this too.
 - The busiest path could really happen, and has exactly as many messages as the bound. So the bound
   never counts exclusive campaigns as running together, or cuts a cooling-off period short.
 - Some reader could get as many messages from each campaign alone as its figure says.
@@ -120,8 +122,8 @@ crash and give no report.
 - Some reader can really get to each step that the search has found. So every send is either one
   that some reader can get or is listed as unreachable, and never both. A plan that has a listed
   send doesn't pass.
-- No campaign in the report has a sending loop with no wait.
-- A rejected loop is a real one: its steps lead from a send back to it with no wait.
+- No campaign in the report has a sending loop with no wait of a day or more.
+- A rejected loop is a real one: its steps lead from a send back to it with no such wait.
 
 **Only tested:**
 - Reading the plan and the options, and the exit codes.

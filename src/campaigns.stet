@@ -4,7 +4,6 @@
 pub const max_days = 36_500
 
 pub type Days = Int where 0 <= it <= max_days
-pub type WaitDays = Int where 1 <= it <= max_days
 
 // How long a reader has to stay out of a campaign after leaving another, or the same one.
 pub type Pause = days(Days) | forever
@@ -15,7 +14,7 @@ pub fn Pause.longer(self, other: Pause) -> Pause {
 
 pub type Action =
   | send(message: Text)
-  | wait(WaitDays)
+  | wait(Days)
   | check(is_opted_out: Bool)
   | answer(question: Text, is_yes: Bool)
   | jump
@@ -33,7 +32,7 @@ pub fn Edge.messages(self) -> Size {
 }
 
 // A reader is cleared for messages by a check that finds no opt-out. That lasts until the next
-// wait, during which they may opt out.
+// wait, however short, during which they may opt out.
 pub fn Edge.leaves_cleared(self, was_cleared: Bool) -> Bool {
   match @action {
     :check(is_opted_out) => not is_opted_out

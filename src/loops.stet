@@ -6,7 +6,7 @@ pub spec fn has_sending_loop(campaign: Campaign) -> Bool {
   any walk: [Edge] { is_sending_loop(campaign, walk) }
 }
 
-// Whether the walk begins with a send, and comes back to it with no wait.
+// Whether the walk begins with a send, and comes back to it without a day passing.
 pub spec fn is_sending_loop(campaign: Campaign, walk: [Edge]) -> Bool {
   is_instant_walk(campaign, walk)
     and walk[0].action is :send(_)
@@ -20,7 +20,10 @@ pub spec fn is_instant_walk(campaign: Campaign, walk: [Edge]) -> Bool {
 }
 
 pub spec fn is_instant(campaign: Campaign, edge: Edge) -> Bool {
-  if campaign.edges.has(edge) { return edge.action is not :wait(_) }
+  if campaign.edges.has(edge) {
+    return edge.action is not :wait(_) or edge.action is :wait(0)
+  }
+
   campaign.again == :days(0)
     and edge == Edge { from: campaign.exit, to: 0, line: campaign.line, action: :jump }
 }

@@ -21,6 +21,13 @@ test "finds one that leaves the campaign and enters it again" {
   expect loop_in("send a; check opt-out; wait 1 day", "again after 0 days") == [2, 3, 1]
 }
 
+test "a wait of 0 days doesn't break a loop" {
+  expect loop_in("top:; send a; wait 0 days; wait 0 days; goto top") == [3, 4, 5, 6]
+  expect loop_in("send a; wait 0 days", "again after 0 days") == [2, 3, 1]
+  expect loop_in("top:; send a; wait 0 days; wait 1 day; goto top") is none
+  expect loop_in("top:; wait 0 days; if busy goto top; send a") is none
+}
+
 test "allows a loop that waits, or that doesn't send" {
   expect loop_in("top:; send a; wait 1 day; goto top") is none
   expect loop_in("send a; top:; if busy goto top; send b") is none

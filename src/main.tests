@@ -40,7 +40,7 @@ test "exits with 2 for a plan that can't be read" with scenarios {
     expect run_command("missing") == rejected("\"missing\": no such file or folder")
     expect run_command("", input: "") == rejected("there's no `limit` line")
     expect run_command("", input: one_message + "wait")
-      == rejected("line 5: expected `wait N days`")
+      == rejected("line 5: expected `wait N days`; round down to whole days")
   })
 }
 
@@ -48,6 +48,23 @@ test "rejects a sending loop with no wait" with scenarios {
   with_tool(() => {
     expect run_command("", input: one_message + "top:\nsend again\ngoto top")
       == rejected("line 6: `a` has a sending loop with no wait, through lines 6 -> 7 -> 6")
+  })
+}
+
+test "rejects a sending loop whose only wait is of 0 days" with scenarios {
+  plan = """
+    limit 2 messages in 7 days
+    campaign a once
+    top:
+      check opt-out
+      send Reminder
+      wait 0 days
+      if unpaid goto top
+    """
+  with_tool(() => {
+    expect run_command("", input: plan) == rejected(
+      "line 5: `a` has a sending loop with no wait, through lines 5 -> 6 -> 7 -> 4 -> 5"
+    )
   })
 }
 

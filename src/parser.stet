@@ -214,7 +214,7 @@ fn parse_step(line: Line) -> List<(Action, Text?)> {
   words = line.words
   match words {
     ["send", _, ..] => [(:send(parse_wording(line, "message", words[1..])), none)]
-    ["wait", days, "day" | "days"] => [(:wait(parse_days(line, days, least: 1)), none)]
+    ["wait", days, "day" | "days"] => [(:wait(parse_wait_days(line, days)), none)]
     ["check", "opt-out"] => [(:check(false), none), (:check(true), "end")]
     ["if", "opted-out", "goto", label] => [(:check(false), none), (:check(true), label)]
     ["if", "not", "opted-out", "goto", label] => [(:check(false), label), (:check(true), none)]
@@ -225,6 +225,12 @@ fn parse_step(line: Line) -> List<(Action, Text?)> {
     ["goto", label] => [(:jump, label)]
     ["end"] => [(:jump, "end")]
     else => fail line.rejection("expected {expected_form(words[0])}")
+  }
+}
+
+fn parse_wait_days(line: Line, digits: Str) -> Days {
+  parse_days(line, digits, least: 0) catch e {
+    fail line.rejection("{e.reason}; round down to whole days")
   }
 }
 
@@ -256,7 +262,7 @@ fn parse_quoted(line: Line, kind: Str, words: [Text]) -> Text {
 
 table expected_form(first_word: Str) -> Str {
   "send"  => "`send MESSAGE`"
-  "wait"  => "`wait N days`"
+  "wait"  => "`wait N days`; round down to whole days"
   "check" => "`check opt-out`"
   "if"    => "`if QUESTION goto LABEL`"
   "goto"  => "`goto LABEL`"

@@ -48,12 +48,19 @@ test "rejects a number that's out of range" {
   days = each("0", "36501", "1.5", "99999999999999999999")
   expected = "expected a number of days from 1 to 36500, and found `{days}`"
   expect rejection_of("limit 1 message in {days} days") == "1: {expected}"
-  expect rejection_of("campaign a once\nwait {days} days") == "2: {expected}"
+}
+
+test "a wait may be 0 days, and a badly formed one has to be rounded down" {
+  expect edges_of("wait 0 days\nwait 0 day") == ["0>1 wait(0)", "1>2 wait(0)"]
+  days = each("-1", "36501", "0.5", "1.5", "99999999999999999999")
+  expect rejection_of("campaign a once\nwait {days} days")
+    == "2: expected a number of days from 0 to 36500, and found `{days}`; round down to whole days"
 }
 
 test "rejects a bad step or label" {
   start = "{limit}campaign a once\n"
-  expect rejection_of("{start}wait 2 hours") == "3: expected `wait N days`"
+  expect rejection_of("{start}wait 2 hours")
+    == "3: expected `wait N days`; round down to whole days"
   expect rejection_of("{start}send") == "3: expected `send MESSAGE`"
   expect rejection_of("{start}check consent") == "3: expected `check opt-out`"
   expect rejection_of("{start}if goto end") == "3: expected `if QUESTION goto LABEL`"

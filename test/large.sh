@@ -70,6 +70,13 @@ awk 'BEGIN {
   print "send goodbye"
 }' | expect_ending 1 'day 30001 long line 90003 sends "goodbye"'
 
+# The same, all on one day.
+awk 'BEGIN {
+  print "limit 30001 messages in 7 days\ncampaign long once"
+  for (i = 0; i < 30000; i++) print "check opt-out\nsend issue\nwait 0 days"
+  print "send goodbye"
+}' | expect_ending 1 'line 90002 waits 0 days long line 90003 sends "goodbye"'
+
 # 90,000 sends that no reader can reach.
 awk 'BEGIN {
   print "limit 7 messages in 7 days\ncampaign long once\nend"
