@@ -129,7 +129,6 @@ fn Reach.has_only_reachable(self, campaign: Campaign) -> Bool {
 
   var is_confirmed = List.filled_by(campaign.exit + 1, step => step == 0)
   for at, edge in campaign.edges.sorted_by(each => @distance(each.from)) {
-    invariant is_confirmed.size == campaign.exit + 1
     invariant every step in 0..=campaign.exit {
       if is_confirmed[step] { can_reach_within(campaign, step, at) }
     }
