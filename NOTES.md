@@ -4,25 +4,31 @@
 None.
 
 ## Rules that must always hold
-1. No reader can get more messages in any window than the bound says.
-2. The path that's shown could really happen, and has exactly as many messages as the bound.
+1. For each limit, the bound is exactly the most of its messages that one reader can get in its
+   window, whatever other limits the plan has.
+2. The path that's shown for a limit could really happen, and has exactly as many of that limit's
+   messages as the bound.
 3. Mutually exclusive campaigns are never counted as running together, and a cooling-off period is
-   never cut short.
-4. A sending loop with no wait of a day or more is rejected, and the lines that are named really
-   form one.
-5. Every send that a reader can reach without a fresh opt-out check is flagged, and no other is.
-   Any wait, however short, makes a check stale. The path that's shown gets there unchecked.
-6. The limit is certified only if the bound is within it.
-7. A campaign's own figure is exactly the most that a reader who is in no other campaign can get.
+   never cut short, whatever a limit counts.
+4. A sending loop with no wait of a day or more is rejected, whatever it sends, and the lines that
+   are named really form one.
+5. A marketing send is flagged exactly when a reader can reach it with its own channel uncovered. A
+   service send is never flagged. Any wait, however short, ends every channel's cover. The path
+   that's shown gets there uncovered. In a plan with no channels, every send is marketing.
+6. A limit is certified only if its bound is within it. Exit 0 needs every limit certified.
+7. A campaign's own figure for a limit is exactly the most of its messages that a reader who is in
+   no other campaign can get.
 8. Every send in a plan that gets a report is either one that some reader can get or is listed as
    unreachable, and never both. A plan with a listed send doesn't get exit 0.
+9. A plan never passes with a marketing send that no limit counts.
 
 ## Other rules
 - `exclusive` means not at the same time, so a window can hold the end of one campaign and the start
   of the other. The handover can be on the same day, unless a cool-off forbids it.
 - A reader may opt back in, so the count never assumes that an opt-out lasts. They may leave one
   campaign by opting out, and still get messages from the next.
-- An opt-out check lasts until the next wait.
+- An opt-out check covers the channels that it asks about until the next wait, or until a later
+  check that asks about them finds an opt-out. A plain check that finds one ends all cover.
 - Each campaign says whether it repeats. A reader is never in the same campaign twice at once.
 - An early exit is written as a branch. Nothing takes a reader out in the middle of a wait.
 - The bound is exact, at the costs that README.md gives. The search never stops early.
@@ -34,14 +40,23 @@ None.
 - A sending loop with no wait is rejected even if nobody can reach it, or if it only closes by
   `again after 0 days`. A loop that doesn't send is allowed. The error says "no wait" even if the
   loop has waits of 0 days.
-- Only an unreachable send is left out of the count and of the search for unchecked sends. One that
+- An unreachable send is left out of every count and of the search for unchecked sends. One that
   only goes to a reader who has opted out can be reached. Other unreachable steps get no line.
 - A line ends with LF or CR LF. Any other kind of line break between words is rejected, even in a
   comment, since editors disagree on whether it begins a new line.
 - A `"` only begins quoted wording at the start of a message or a question, and is an ordinary
   character elsewhere. A closing quote needs no space before the `goto` or the comment after it.
 - Quoted wording is blank if it has only spaces of any kind, such as no-break ones.
-- Names and labels are single words, and case matters. A campaign can't be named `forever`.
+- Names and labels are single words, and case matters. A campaign can't be named `forever`. A
+  channel can have any name, even `by`, `or` or `service`.
+- The `channels` line may stand among a campaign's steps, and doesn't end that campaign.
+- An unquoted question may have `by`. One that only resembles a check, such as
+  `if opted-out of text or push goto end`, is an ordinary branch and covers nothing.
+- Limits may overlap or repeat, and each gets its own verdict. A service send needs no limit.
+- Any service send, even an unreachable one, makes the summary say "every marketing send".
+- Flagged sends are listed in the plan's order, whatever their channels.
+- A sending loop is reported ahead of a marketing send that no limit counts. Of several such sends,
+  the first is named.
 - In a printed path, day 1 is the day on which the reader enters their first campaign.
 - The busiest path stops following a campaign after its last counted send, unless the reader has to
   leave it for a later run.
