@@ -3,7 +3,7 @@ import ./campaigns { Campaign, Edge, can_reach }
 import ./histories { Run, is_possible, messages_received }
 import ./loops { has_sending_loop, is_sending_loop }
 import ./opt_outs { UncheckedSend, has_every_unchecked_send, is_unchecked }
-import ./plans { Plan, Rejection }
+import ./plans { Limit, Plan, Rejection }
 import ./reach { are_unreachable_sends }
 import ./search { Search, counts_every_run, opening_slot }
 
@@ -26,22 +26,22 @@ pub fn analyze(plan: Plan) -> Analysis {
   // No reader gets more messages in a window than the bound.
   claim if succeeds {
     every history: [Run] {
-      if is_possible(plan, history) { messages_received(plan, history) <= result.bound }
+      if is_possible(plan, history) { messages_received(plan.limit, history) <= result.bound }
     }
   }
 
   // The bound is reached by a reader who breaks no exclusion and cuts no cool-off short.
   claim if succeeds {
     is_possible(plan, result.busiest_history)
-      and messages_received(plan, result.busiest_history) == result.bound
+      and messages_received(plan.limit, result.busiest_history) == result.bound
   }
 
-  claim if succeeds { result.is_certified == (result.bound <= plan.limit) }
+  claim if succeeds { result.is_certified == (result.bound <= plan.limit.most) }
 
   // A certificate never lets a reader down, and is only withheld if some reader could be.
   claim if succeeds {
     result.is_certified == every history: [Run] {
-      if is_possible(plan, history) { messages_received(plan, history) <= plan.limit }
+      if is_possible(plan, history) { messages_received(plan.limit, history) <= plan.limit.most }
     }
   }
 
@@ -74,7 +74,9 @@ pub fn analyze(plan: Plan) -> Analysis {
   }
 
   claim if succeeds {
-    every at, findings in result.campaigns { is_most_alone(plan, at, findings.bound_alone) }
+    every at, findings in result.campaigns {
+      is_most_alone(plan, plan.limit, at, findings.bound_alone)
+    }
   }
 
   // A campaign's own figure never casts doubt on the certificate.
@@ -91,9 +93,9 @@ pub fn analyze(plan: Plan) -> Analysis {
   for campaign in plan.campaigns { reject_sending_loop(campaign) }
 
   slots = List.filled_by(plan.campaigns.size, campaign => opening_slot(campaign))
-  var search = Search(plan), campaigns = List<CampaignFindings>()
+  var search = Search(plan, plan.limit), campaigns = List<CampaignFindings>()
   for at, campaign in plan.campaigns {
-    invariant identical(search.plan, plan) and campaigns.size == at
+    invariant search.is_about(plan, plan.limit) and campaigns.size == at
 
     campaigns.push(CampaignFindings {
       bound_alone: most_alone(edit search, at),
@@ -104,26 +106,26 @@ pub fn analyze(plan: Plan) -> Analysis {
 
   bound = search.most_messages(slots)
   prove every history: [Run] {
-    if is_possible(plan, history) { messages_received(plan, history) <= bound }
+    if is_possible(plan, history) { messages_received(plan.limit, history) <= bound }
   } by {
-    counts_every_run(plan, slots, history)
+    counts_every_run(plan, plan.limit, slots, history)
   }
 
   busiest_history = search.busiest_history(slots)
-  if histories.replay(plan, busiest_history) != bound {
+  if histories.replay(plan, plan.limit, busiest_history) != bound {
     panic("the busiest history doesn't reach the bound")
   }
 
-  Analysis { bound, is_certified: bound <= plan.limit, busiest_history, campaigns }
+  Analysis { bound, is_certified: bound <= plan.limit.most, busiest_history, campaigns }
 }
 
 // Whether `most` is exactly the most that a reader who is in no other campaign can get.
-pub spec fn is_most_alone(plan: Plan, campaign: Int, most: Int) -> Bool {
+pub spec fn is_most_alone(plan: Plan, limit: Limit, campaign: Int, most: Int) -> Bool {
   (every history: [Run] {
-    if is_possible_alone(plan, campaign, history) { messages_received(plan, history) <= most }
+    if is_possible_alone(plan, campaign, history) { messages_received(limit, history) <= most }
   })
     and any history: [Run] {
-      is_possible_alone(plan, campaign, history) and messages_received(plan, history) == most
+      is_possible_alone(plan, campaign, history) and messages_received(limit, history) == most
     }
 }
 
@@ -132,13 +134,14 @@ pub spec fn is_possible_alone(plan: Plan, campaign: Int, history: [Run]) -> Bool
 }
 
 fn most_alone(edit search: Search, campaign: Size) -> Size {
-  claim identical(search.plan, old search.plan) and is_most_alone(search.plan, campaign, result)
+  claim search.is_about(old search.plan, old search.limit)
+    and is_most_alone(search.plan, search.limit, campaign, result)
 
   slots = [opening_slot(campaign)]
   most = search.most_messages(slots)
   history = search.busiest_history(slots)
   if history.any(run => run.campaign != campaign)
-      or histories.replay(search.plan, history) != most {
+      or histories.replay(search.plan, search.limit, history) != most {
     panic("a campaign doesn't reach its own bound")
   }
 

@@ -1,7 +1,7 @@
 // What can happen to one reader. A history is a list of runs, in the order that they begin. Its
 // days are numbered so that the window begins on day 0.
 import ./campaigns { Edge, days_taken, is_path, step_after }
-import ./plans { Plan }
+import ./plans { Limit, Plan }
 
 // A reader enters a campaign on the day `start`, and follows `path`. If that stops short of the
 // exit, they're still in the campaign. `campaign` is a position in the plan.
@@ -31,29 +31,29 @@ pub spec fn may_follow(plan: Plan, earlier: Run, later: Run) -> Bool {
   }
 }
 
-pub spec fn messages_received(plan: Plan, history: [Run]) -> Int {
-  history.sum(run => sent_in_window(plan.window, run.start, run.path))
+pub spec fn messages_received(limit: Limit, history: [Run]) -> Int {
+  history.sum(run => sent_in_window(limit, run.start, run.path))
 }
 
-pub spec fn sent_in_window(window: Int, start: Int, path: [Edge]) -> Int {
+pub spec fn sent_in_window(limit: Limit, start: Int, path: [Edge]) -> Int {
   claim result >= 0
-  claim if start >= window or start + days_taken(path) < 0 { result == 0 }
+  claim if start >= limit.window or start + days_taken(path) < 0 { result == 0 }
 
   last = path.last() else return 0
   before = path[..path.size - 1]
   day = start + days_taken(before)
-  sent_in_window(window, start, before) + if 0 <= day < window { last.messages() } else { 0 }
+  sent_in_window(limit, start, before) + if 0 <= day < limit.window { last.messages() } else { 0 }
 }
 
 pub fn Run.has_ended(self, plan: Plan) -> Bool {
   (@path.last()?.to else 0) == plan.campaigns[@campaign].exit
 }
 
-// Plays a history out against the plan. Returns its messages in the window, or none if it breaks
-// one of the plan's rules.
-pub fn replay(plan: Plan, history: [Run]) -> Size? {
+// Plays a history out against the plan. Returns its messages in the limit's window, or none if it
+// breaks one of the plan's rules.
+pub fn replay(plan: Plan, limit: Limit, history: [Run]) -> Size? {
   claim if result is some(messages) {
-    is_possible(plan, history) and messages == messages_received(plan, history)
+    is_possible(plan, history) and messages == messages_received(limit, history)
   }
 
   // A run that may follow a campaign's latest run may follow its earlier ones too.
@@ -70,7 +70,7 @@ pub fn replay(plan: Plan, history: [Run]) -> Size? {
         and history[latest].campaign == history[i].campaign
     }
 
-    outcome = try replay_run(plan, run)
+    outcome = try replay_run(plan, limit, run)
     for _, earlier in latest_runs {
       if not keeps_pause(plan, history[earlier], outcomes[earlier].last_day, run) { return none }
     }
@@ -86,10 +86,10 @@ pub fn replay(plan: Plan, history: [Run]) -> Size? {
 
 type Outcome { messages: Size, last_day: Int }
 
-fn replay_run(plan: Plan, run: Run) -> Outcome? {
+fn replay_run(plan: Plan, limit: Limit, run: Run) -> Outcome? {
   claim if result is some(outcome) {
     is_run(plan, run)
-      and outcome.messages == sent_in_window(plan.window, run.start, run.path)
+      and outcome.messages == sent_in_window(limit, run.start, run.path)
       and outcome.last_day == run.start + days_taken(run.path)
   }
 
@@ -100,7 +100,7 @@ fn replay_run(plan: Plan, run: Run) -> Outcome? {
     invariant day == run.start + days_taken(run.path[..at])
 
     if edge.from != step or not campaign.has_edge(edge) { return none }
-    if 0 <= day < plan.window { messages += edge.messages() }
+    if 0 <= day < limit.window { messages += edge.messages() }
     step = edge.to
     day += edge.days()
   }

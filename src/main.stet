@@ -6,7 +6,7 @@ import io
 import system
 import ./analysis { Analysis }
 import ./parser
-import ./plans { Limit, Plan, Rejection, Window }
+import ./plans { Count, Limit, Plan, Rejection, Window }
 import ./report
 
 const exit_flagged: u8 = 1
@@ -17,7 +17,7 @@ const exit_output_lost: u8 = 3
 // an opt-out.
 data Options {
   file: cli.FileOrDash?,  // the plan, which is read from standard input if there's no file
-  limit: Limit?,          // try this limit in place of the plan's
+  limit: Count?,          // try this limit in place of the plan's
   days: Window?,          // try a window of this many days in place of the plan's
   path: Bool,             // show the busiest path even if it's within the limit
 }
@@ -28,7 +28,12 @@ fn read_plan(options: Options) -> Plan {
   bytes = io.reader_or_stdin(options.file?.path()).read_all()
   plan =
     parser.parse(bytes.utf8() else fail Rejection { line: none, reason: "the plan isn't UTF-8" })
-  Plan { ..plan, limit: options.limit else plan.limit, window: options.days else plan.window }
+  limit = Limit {
+    most: options.limit else plan.limit.most,
+    window: options.days else plan.limit.window,
+  }
+
+  Plan { ..plan, limit }
 }
 
 fn run(options: Options) -> (Plan, Analysis) {

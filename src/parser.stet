@@ -1,6 +1,6 @@
 // Reads a plan from its text. README.md describes the format.
 import ./campaigns { Action, Campaign, Days, Edge, Pause, max_days }
-import ./plans { Exclusions, Limit, Plan, Rejection, Window }
+import ./plans { Count, Exclusions, Limit, Plan, Rejection, Window }
 
 // A line that isn't blank, without its comment. A quoted message or question is one word, which
 // keeps its quotes so that it's never taken for a word of the format.
@@ -11,7 +11,7 @@ type Section { heading: Line, body: List<Line> }
 
 pub fn parse(text: Str) -> Plan {
   sections = split_sections(text)
-  var promise: (Limit, Window)? = none, campaigns = List<Campaign>()
+  var promise: Limit? = none, campaigns = List<Campaign>()
   for section in sections {
     line = section.heading
     if line.words[0] == "limit" {
@@ -41,12 +41,12 @@ pub fn parse(text: Str) -> Plan {
     }
   }
 
-  (limit, window) = promise else fail Rejection { line: none, reason: "there's no `limit` line" }
+  limit = promise else fail Rejection { line: none, reason: "there's no `limit` line" }
   if campaigns.is_empty() {
     fail Rejection { line: none, reason: "there are no campaigns" }
   }
 
-  Plan { limit, window, campaigns, exclusions }
+  Plan { limit, campaigns, exclusions }
 }
 
 fn Line.rejection(self, reason: Str) -> Rejection { Rejection { line: @number, reason } }
@@ -103,12 +103,12 @@ fn reject_unusual_line_break(line: Line, written: Str) {
   }
 }
 
-fn parse_limit(line: Line) -> (Limit, Window) {
+fn parse_limit(line: Line) -> Limit {
   ["limit", count, "message" | "messages", "in", days, "day" | "days"] =
     line.words else fail line.rejection("expected `limit N messages in N days`")
-  limit = Limit.of(count.parse_digits(10) else fail line.rejection("`{count}` isn't a count"))
+  most = Count.of(count.parse_digits(10) else fail line.rejection("`{count}` isn't a count"))
     else panic("digits have no sign")
-  (limit, Window(parse_days(line, days, least: 1)))
+  Limit { most, window: Window(parse_days(line, days, least: 1)) }
 }
 
 fn parse_days(line: Line, digits: Str, least: Days) -> Days {

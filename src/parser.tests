@@ -15,7 +15,7 @@ fn rejection_of(text: Str) -> Text {
 
 test "reads the limit and each campaign's heading" {
   plan = parse("# Ours\r\ncampaign a once\r\n\r\n{limit}campaign b again after 1 day # yearly")
-  expect plan.limit == 3 and plan.window == 7
+  expect plan.limit == Limit { most: 3, window: 7 }
   expect plan.campaigns.map(campaign => (campaign.name, campaign.line, campaign.again))
     == [("a", 2, :forever), ("b", 5, :days(1))]
 }

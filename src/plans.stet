@@ -1,11 +1,13 @@
 // All that a subscriptions desk runs, and the promise that it makes to its readers.
 import ./campaigns { Campaign, Pause, max_days }
 
-pub type Limit = Int where it >= 0, "can't be negative"
+pub type Count = Int where it >= 0, "can't be negative"
 pub type Window = Int where 1 <= it <= max_days
 
-// The desk promises at most `limit` messages in any `window` days in a row.
-pub data Plan { limit: Limit, window: Window, campaigns: List<Campaign>, exclusions: Exclusions }
+// The desk promises at most `most` messages in any `window` days in a row.
+pub data Limit { most: Count, window: Window }
+
+pub data Plan { limit: Limit, campaigns: List<Campaign>, exclusions: Exclusions }
 
 // For two exclusive campaigns, given by their positions, this has the pause between leaving the
 // first and entering the second. Each pair is there in both orders.

@@ -26,8 +26,8 @@ pub fn render(plan: Plan, analysis: Analysis, wants_path: Bool) -> Text {
 }
 
 fn verdict(plan: Plan, analysis: Analysis) -> Text {
-  most = "{analysis.bound.with_noun("message")} in {plan.window.with_noun("day")}"
-  limit = "The limit is {plan.limit.with_commas()}."
+  most = "{analysis.bound.with_noun("message")} in {plan.limit.window.with_noun("day")}"
+  limit = "The limit is {plan.limit.most.with_commas()}."
   if analysis.is_certified {
     return "Limit certified: a reader can get at most {most}. {limit}"
   }
@@ -45,7 +45,7 @@ fn bounds_alone(plan: Plan, analysis: Analysis) -> Text {
 }
 
 fn busiest_path(plan: Plan, history: [Run]) -> Text {
-  timeline = Timeline(plan, history)
+  timeline = Timeline(plan, plan.limit, history)
   (first, last) = (timeline.window.first, timeline.window.last)
   days = if first == last { "day {first}" } else { "days {first} to {last}" }
   var rows = rows_of(plan, history, timeline)
@@ -72,7 +72,7 @@ fn unchecked_send(plan: Plan, campaign: Size, found: UncheckedSend) -> Text {
   name = plan.campaigns[campaign].name
   heading = "Line {found.send.line}: {name} {describe(found.send.action)} {cause}."
   history = [Run { campaign, start: 0, path: found.path + [found.send] }]
-  rows = rows_of(plan, history, Timeline(plan, history))
+  rows = rows_of(plan, history, Timeline(plan, plan.limit, history))
   "\n{printf.replace_control_chars(heading)}\n{unicode.format_table(rows, [])}"
 }
 

@@ -6,7 +6,7 @@
 part proofs/search
 
 import ./histories { Run, is_possible, is_run, may_follow, messages_received, sent_in_window }
-import ./plans { Plan }
+import ./plans { Limit, Plan }
 import ./stretches { Profile, ReadyDay, Stretch, beats, under_way }
 
 // A campaign that can still be entered in the window, and the first day on which it can.
@@ -20,37 +20,42 @@ type Answer { messages: Size, is_exact: Bool, first_move: Move? }
 // A group is some slots that are linked by exclusions, directly or through each other.
 pub type Search {
   pub readonly plan: Plan,
+  pub readonly limit: Limit,
   profiles: List<Profile>,
   answers_by_group: Map<List<Slot>, Answer> = Map(),
 }
   claim @profiles.size == @plan.campaigns.size and every at, profile in @profiles {
-    profile.campaign == @plan.campaigns[at] and profile.window == @plan.window
+    profile.campaign == @plan.campaigns[at] and profile.limit == @limit
   }
-  claim every group, answer in @answers_by_group { is_bound(@plan, group, answer.messages) }
+  claim every group, answer in @answers_by_group { is_bound(@plan, @limit, group, answer.messages) }
 
-pub fn Search.new(plan: Plan) -> Search {
-  claim identical(result.plan, plan)
+pub fn Search.new(plan: Plan, limit: Limit) -> Search {
+  claim result.is_about(plan, limit)
 
-  Search { plan, profiles: plan.campaigns.map(campaign => Profile(campaign, plan.window)) }
+  Search { plan, limit, profiles: plan.campaigns.map(campaign => Profile(campaign, limit)) }
+}
+
+pub spec fn Search.is_about(self, plan: Plan, limit: Limit) -> Bool {
+  identical(@plan, plan) and @limit == limit
 }
 
 // Before the window opens, a reader may be anywhere in any campaign.
 pub fn opening_slot(campaign: Size) -> Slot { Slot { campaign, ready_day: under_way } }
 
 // Whether no reader can get more than `bound` messages in the window from the slots' campaigns.
-pub spec fn is_bound(plan: Plan, slots: [Slot], bound: Int) -> Bool {
+pub spec fn is_bound(plan: Plan, limit: Limit, slots: [Slot], bound: Int) -> Bool {
   every history: [Run] {
-    if is_possible(plan, history) { messages_from(plan, slots, history) <= bound }
+    if is_possible(plan, history) { messages_from(limit, slots, history) <= bound }
   }
 }
 
-pub spec fn messages_from(plan: Plan, slots: [Slot], history: [Run]) -> Int {
-  history.sum(run => counted(plan, slots, run))
+pub spec fn messages_from(limit: Limit, slots: [Slot], history: [Run]) -> Int {
+  history.sum(run => counted(limit, slots, run))
 }
 
-pub spec fn counted(plan: Plan, slots: [Slot], run: Run) -> Int {
+pub spec fn counted(limit: Limit, slots: [Slot], run: Run) -> Int {
   if any slot in slots { admits(slot, run) } {
-    sent_in_window(plan.window, run.start, run.path)
+    sent_in_window(limit, run.start, run.path)
   } else {
     0
   }
@@ -61,7 +66,7 @@ pub spec fn admits(slot: Slot, run: Run) -> Bool {
 }
 
 pub fn Search.most_messages(edit self, slots: [Slot]) -> Size {
-  claim identical(@plan, old @plan) and is_bound(@plan, slots, result)
+  claim @is_about(old @plan, old @limit) and is_bound(@plan, @limit, slots, result)
 
   @solve(slots, to_beat: -1)
 }
@@ -69,18 +74,18 @@ pub fn Search.most_messages(edit self, slots: [Slot]) -> Size {
 // Returns the most messages that the slots allow, if that's more than `to_beat`. If it isn't, the
 // exact number doesn't matter, and the result may be anything from there up to `to_beat`.
 fn Search.solve(edit self, slots: [Slot], to_beat: Int) -> Size {
-  claim identical(@plan, old @plan) and is_bound(@plan, slots, result)
+  claim @is_about(old @plan, old @limit) and is_bound(@plan, @limit, slots, result)
 
   var solved: Size = 0, rest = copy slots, ceiling = @ceiling(slots)
   while not rest.is_empty() and solved + ceiling > to_beat {
     // `solved` covers the groups that have been split off, and `ceiling` covers the rest.
-    invariant identical(@plan, old @plan) and is_bound(@plan, rest, ceiling)
-    invariant exceeds_by_at_most(@plan, slots, rest, solved)
+    invariant @is_about(old @plan, old @limit) and is_bound(@plan, @limit, rest, ceiling)
+    invariant exceeds_by_at_most(@plan, @limit, slots, rest, solved)
 
     (group, others) = split_off_group(@plan, rest)
     ceiling = @ceiling(others)
     in_group = @solve_group(group, to_beat - solved - ceiling)
-    proof split_bound(@plan, rest, group, others, in_group)
+    proof split_bound(@plan, @limit, rest, group, others, in_group)
     solved += in_group
     rest = others
   }
@@ -90,11 +95,11 @@ fn Search.solve(edit self, slots: [Slot], to_beat: Int) -> Size {
 
 // Adds up what each campaign could send if there were no exclusions.
 fn Search.ceiling(edit self, slots: [Slot]) -> Size {
-  claim identical(@plan, old @plan) and is_bound(@plan, slots, result)
+  claim @is_about(old @plan, old @limit) and is_bound(@plan, @limit, slots, result)
 
   var total: Size = 0
   for at, slot in slots {
-    invariant identical(@plan, old @plan) and is_bound(@plan, slots[..at], total)
+    invariant @is_about(old @plan, old @limit) and is_bound(@plan, @limit, slots[..at], total)
 
     total += @solve_group([slot], to_beat: -1)
   }
@@ -104,7 +109,7 @@ fn Search.ceiling(edit self, slots: [Slot]) -> Size {
 
 // Like `solve`, but it tries each first move, and remembers the answer.
 fn Search.solve_group(edit self, group: [Slot], to_beat: Int) -> Size {
-  claim identical(@plan, old @plan) and is_bound(@plan, group, result)
+  claim @is_about(old @plan, old @limit) and is_bound(@plan, @limit, group, result)
 
   if @answers_by_group.get(group) is some(known) and (known.is_exact or known.messages <= to_beat) {
     return known.messages
@@ -113,10 +118,10 @@ fn Search.solve_group(edit self, group: [Slot], to_beat: Int) -> Size {
   var most: Size = 0, first_move: Move? = none
   moves = @moves(group)
   for at, move in moves {
-    invariant every i in 0..at { is_bound_after(@plan, group, moves[i], most) }
+    invariant every i in 0..at { is_bound_after(@plan, @limit, group, moves[i], most) }
 
     sent = move.stretch.messages
-    rest = slots_after(@plan, group, move)
+    rest = slots_after(@plan, @limit, group, move)
     messages = sent + @solve(rest, max(most, to_beat) - sent)
     if messages > most {
       most = messages
@@ -124,18 +129,18 @@ fn Search.solve_group(edit self, group: [Slot], to_beat: Int) -> Size {
     }
   }
 
-  proof best_move_bound(@plan, group, moves, most)
+  proof best_move_bound(@plan, @limit, group, moves, most)
   @answers_by_group[group] = Answer { messages: most, is_exact: most > to_beat, first_move }
   most
 }
 
 // Early, dense stretches come first, since a good answer rules out more of the moves after it.
 fn Search.moves(self, slots: [Slot]) -> List<Move> {
-  claim every slot in slots { has_moves_for(@plan, slot, result) }
+  claim every slot in slots { has_moves_for(@plan, @limit, slot, result) }
 
   var moves = List<Move>()
   for at, slot in slots {
-    invariant every i in 0..at { has_moves_for(@plan, slots[i], moves) }
+    invariant every i in 0..at { has_moves_for(@plan, @limit, slots[i], moves) }
 
     for stretch in @profiles[slot.campaign].stretches(slot.ready_day) {
       moves.push(Move { slot, stretch })
@@ -145,19 +150,19 @@ fn Search.moves(self, slots: [Slot]) -> List<Move> {
   moves.sorted_by(move => (move.slot.ready_day, move.stretch.last_day - move.stretch.messages))
 }
 
-fn slots_after(plan: Plan, slots: [Slot], move: Move) -> List<Slot> {
-  claim leaves_room(plan, slots, move, result)
+fn slots_after(plan: Plan, limit: Limit, slots: [Slot], move: Move) -> List<Slot> {
+  claim leaves_room(plan, limit, slots, move, result)
 
-  slots.filter_map(slot => slot_after(plan, slot, move))
+  slots.filter_map(slot => slot_after(plan, limit, slot, move))
 }
 
 // Returns none if the campaign can no longer be entered in the window.
-fn slot_after(plan: Plan, slot: Slot, move: Move) -> Slot? {
+fn slot_after(plan: Plan, limit: Limit, slot: Slot, move: Move) -> Slot? {
   claim every first: Run, later: Run {
-    if stands_for(plan, move, first)
+    if stands_for(plan, limit, move, first)
         and may_follow(plan, first, later)
         and admits(slot, later)
-        and later.start < plan.window {
+        and later.start < limit.window {
       result is some(next) and admits(next, later)
     }
   }
@@ -170,7 +175,7 @@ fn slot_after(plan: Plan, slot: Slot, move: Move) -> Slot? {
     none => {}
   }
 
-  if ready_day < plan.window { Slot { ..slot, ready_day } } else { none }
+  if ready_day < limit.window { Slot { ..slot, ready_day } } else { none }
 }
 
 // Returns the first slot's group and the other slots, which can't get in its way.
@@ -210,7 +215,7 @@ pub fn Search.busiest_history(edit self, slots: [Slot]) -> List<Run> {
     campaign = move.slot.campaign
     (start, path) = @profiles[campaign].trace(move.slot.ready_day, move.stretch)
     history.push(Run { campaign, start, path })
-    pending.push(slots_after(@plan, group, move))
+    pending.push(slots_after(@plan, @limit, group, move))
   }
 
   // The sort is stable, so a handover within one day stays in order.

@@ -2,7 +2,8 @@ import ./parser
 
 // Lines are separated by semicolons.
 fn search_of(lines: Str, window: Int = 7) -> Search {
-  Search(parser.parse("limit 0 messages in {window} days\n{lines.replace("; ", "\n")}"))
+  plan = parser.parse("limit 0 messages in {window} days\n{lines.replace("; ", "\n")}")
+  Search(plan, plan.limit)
 }
 
 fn Search.all_slots(self) -> List<Slot> {

@@ -4,7 +4,7 @@ part proofs/stretches
 
 import ./campaigns { Campaign, Edge, days_taken, is_path, step_after }
 import ./histories { sent_in_window }
-import ./plans { Window }
+import ./plans { Limit, Window }
 import ./reach { Reach }
 
 // The first day on which a reader may enter a campaign, or `under_way` if they may have entered it
@@ -25,33 +25,33 @@ type Table { rows: List<Row>, busiest_steps: List<Size> }
 // One table is for a reader who begins at the first step, and one for a reader who begins anywhere.
 pub type Profile {
   pub readonly campaign: Campaign,
-  pub readonly window: Window,
+  pub readonly limit: Limit,
   reach: Reach,
   from_start: Table,
   from_anywhere: Table,
 }
-  claim is_filled(@from_start, @campaign, @window) and most_at(@from_start.rows[0], 0) >= 0
-  claim is_filled(@from_anywhere, @campaign, @window) and begins_anywhere(@from_anywhere, @campaign)
+  claim is_filled(@from_start, @campaign, @limit) and most_at(@from_start.rows[0], 0) >= 0
+  claim is_filled(@from_anywhere, @campaign, @limit) and begins_anywhere(@from_anywhere, @campaign)
 
 // A part of one run that's worth trying. The reader leaves the campaign on `last_day`, or stays to
 // the end if that's past the window. `step` is where they've got to.
 pub data Stretch { messages: Size, last_day: Size, step: Size }
 
 // The campaign mustn't have a sending loop with no wait, or this won't end.
-pub fn Profile.new(campaign: Campaign, window: Window) -> Profile {
-  claim result.campaign == campaign and result.window == window
+pub fn Profile.new(campaign: Campaign, limit: Limit) -> Profile {
+  claim result.campaign == campaign and result.limit == limit
 
   reach = Reach(campaign)
-  from_start = fill_table(campaign, window, List.filled_by(campaign.exit + 1, step => step == 0))
+  from_start = fill_table(campaign, limit, List.filled_by(campaign.exit + 1, step => step == 0))
   from_anywhere =
-    fill_table(campaign, window, List.filled_by(campaign.exit + 1, step => reach.has_step(step)))
+    fill_table(campaign, limit, List.filled_by(campaign.exit + 1, step => reach.has_step(step)))
 
-  Profile { campaign, window, reach, from_start, from_anywhere }
+  Profile { campaign, limit, reach, from_start, from_anywhere }
 }
 
-fn fill_table(campaign: Campaign, window: Window, can_begin: [Bool]) -> Table {
+fn fill_table(campaign: Campaign, limit: Limit, can_begin: [Bool]) -> Table {
   require can_begin.size == campaign.exit + 1
-  claim is_filled(result, campaign, window)
+  claim is_filled(result, campaign, limit)
   claim every step in 0..=campaign.exit {
     if can_begin[step] { most_at(result.rows[0], step) >= 0 }
   }
@@ -59,7 +59,7 @@ fn fill_table(campaign: Campaign, window: Window, can_begin: [Bool]) -> Table {
   beginning = Arrival { messages: 0, day: 0, last_edge: none }
   var row: Row = can_begin.map(can => if can { beginning } else { none })
   var rows = List<Row>()
-  for day in 0..window {
+  for day in 0..limit.window {
     invariant rows.size == day and row.size == campaign.exit + 1
     invariant every d in 0..day { rows[d].size == row.size and is_below(rows[d], row) }
     invariant every d in 0..day { is_settled(rows[d], rows[..d], campaign.edges) }
@@ -126,15 +126,15 @@ fn Profile.table_for(self, ready_day: ReadyDay) -> read Table {
 pub spec fn beats_every_run(
   stretches: [Stretch],
   campaign: Campaign,
-  window: Int,
+  limit: Limit,
   ready_day: Int,
 ) -> Bool {
   every start: Int {
     every path: [Edge] {
       if is_path(campaign, path)
           and (ready_day == under_way or start >= ready_day)
-          and sent_in_window(window, start, path) > 0 {
-        any stretch in stretches { beats(stretch, campaign, window, start, path) }
+          and sent_in_window(limit, start, path) > 0 {
+        any stretch in stretches { beats(stretch, campaign, limit, start, path) }
       }
     }
   }
@@ -144,26 +144,26 @@ pub spec fn beats_every_run(
 pub spec fn beats(
   stretch: Stretch,
   campaign: Campaign,
-  window: Int,
+  limit: Limit,
   start: Int,
   path: [Edge],
 ) -> Bool {
-  stretch.messages >= sent_in_window(window, start, path)
+  stretch.messages >= sent_in_window(limit, start, path)
     and (step_after(path) != campaign.exit or stretch.last_day <= start + days_taken(path))
 }
 
 // Lists the stretches that begin on the ready day, each longer and busier than the one before.
 pub fn Profile.stretches(self, ready_day: ReadyDay) -> List<Stretch> {
-  require ready_day < @window
-  claim beats_every_run(result, @campaign, @window, ready_day)
+  require ready_day < @limit.window
+  claim beats_every_run(result, @campaign, @limit, ready_day)
 
-  stretches = @table_for(ready_day).stretches(@campaign.exit, @window, max(ready_day, 0))
+  stretches = @table_for(ready_day).stretches(@campaign.exit, @limit.window, max(ready_day, 0))
   prove every start: Int {
     every path: [Edge] {
       if is_path(@campaign, path)
           and (ready_day == under_way or start >= ready_day)
-          and sent_in_window(@window, start, path) > 0 {
-        any stretch in stretches { beats(stretch, @campaign, @window, start, path) }
+          and sent_in_window(@limit, start, path) > 0 {
+        any stretch in stretches { beats(stretch, @campaign, @limit, start, path) }
       }
     }
   } by {
@@ -171,7 +171,7 @@ pub fn Profile.stretches(self, ready_day: ReadyDay) -> List<Stretch> {
       stretches,
       @table_for(ready_day),
       @campaign,
-      @window,
+      @limit,
       max(ready_day, 0),
       start,
       path,
@@ -209,7 +209,7 @@ pub fn Profile.trace(self, ready_day: ReadyDay, stretch: Stretch) -> (Int, List<
   rows = @table_for(ready_day).rows
   first_day = max(ready_day, 0)
   var path = List<Edge>(), step = stretch.step
-  var days = min(stretch.last_day, @window - 1) - first_day
+  var days = min(stretch.last_day, @limit.window - 1) - first_day
   while rows[days][step] is some(Arrival { day, last_edge: some(index), .. }) {
     edge = @campaign.edges[index]
     path.push(edge)

@@ -4,7 +4,7 @@ const late_burst = "send a; wait 30 days; send b; wait 2 days; send c; wait 4 da
 
 // Returns the messages and the last day of each stretch.
 fn stretches_of(steps: Str, window: Window, ready_day: Int) -> List<(Size, Size)> {
-  Profile(campaign_of(steps), window)
+  Profile(campaign_of(steps), Limit { most: 0, window })
     .stretches(ready_day)
     .map(stretch => (stretch.messages, stretch.last_day))
 }
@@ -41,7 +41,7 @@ test "steps that nobody can reach aren't counted" {
 
 test "a stretch is traced back to the day on which the reader entered" {
   campaign = campaign_of(late_burst)
-  profile = Profile(campaign, 7)
+  profile = Profile(campaign, Limit { most: 0, window: 7 })
   expect profile.trace(under_way, profile.stretches(under_way)[2]) == (-30, campaign.edges)
   expect profile.trace(3, profile.stretches(3)[0]) == (3, campaign.edges[..1])
 }

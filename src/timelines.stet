@@ -4,7 +4,7 @@ part proofs/timelines
 
 import ./campaigns { Edge, days_taken, step_after }
 import ./histories { Run, is_possible, messages_received, sent_in_window }
-import ./plans { Plan }
+import ./plans { Limit, Plan }
 
 pub type EventKind = begins | step(Edge) | ends
 
@@ -46,10 +46,10 @@ pub spec fn may_precede(plan: Plan, history: [Run], earlier: Event, later: Event
     or plan.pause(history[later.run].campaign, history[earlier.run].campaign) is none
 }
 
-pub fn Timeline.new(plan: Plan, history: [Run]) -> Timeline {
+pub fn Timeline.new(plan: Plan, limit: Limit, history: [Run]) -> Timeline {
   require history.size > 0
   claim result.window.first + history[0].start == 1
-  claim result.window.last - result.window.first + 1 == plan.window
+  claim result.window.last - result.window.first + 1 == limit.window
 
   // Nothing is made up, and nothing is left out.
   claim every event in result.events {
@@ -62,15 +62,15 @@ pub fn Timeline.new(plan: Plan, history: [Run]) -> Timeline {
 
   claim if is_possible(plan, history) { is_in_order(plan, history, result.events) }
   claim result.events.count(event => event.is_send_in(result.window))
-    == messages_received(plan, history)
+    == messages_received(limit, history)
 
   first = 1 - history[0].start
-  window = DayRange { first, last: first + plan.window - 1 }
+  window = DayRange { first, last: first + limit.window - 1 }
   var events = List<Event>()
   for at, run in history {
     invariant has_no_repeats(events) and every event in events { event.run < at }
 
-    events.append(events_of(plan, run, at, window))
+    events.append(events_of(plan, limit, run, at, window))
   }
 
   spec unsorted = events
@@ -95,8 +95,8 @@ pub spec fn has_event(events: [Event], run: Int, position: Int) -> Bool {
   any event in events { event.run == run and event.position == position }
 }
 
-fn events_of(plan: Plan, run: Run, index: Size, window: DayRange) -> List<Event> {
-  proved require window.last == window.first + plan.window - 1
+fn events_of(plan: Plan, limit: Limit, run: Run, index: Size, window: DayRange) -> List<Event> {
+  proved require window.last == window.first + limit.window - 1
   claim result.size == event_count(plan, run)
   claim every position, event in result {
     event.run == index
@@ -105,14 +105,14 @@ fn events_of(plan: Plan, run: Run, index: Size, window: DayRange) -> List<Event>
   }
 
   claim result.count(event => event.is_send_in(window))
-    == sent_in_window(plan.window, run.start, run.path)
+    == sent_in_window(limit, run.start, run.path)
 
   var day = window.first + run.start
   var events: List<Event> = [Event { day, run: index, position: 0, kind: :begins }]
   for at, edge in run.path {
     invariant events.size == at + 1 and day == window.first + run.start + days_taken(run.path[..at])
     invariant events.count(event => event.is_send_in(window))
-      == sent_in_window(plan.window, run.start, run.path[..at])
+      == sent_in_window(limit, run.start, run.path[..at])
 
     events.push(Event { day, run: index, position: events.size, kind: :step(edge) })
     day += edge.days()

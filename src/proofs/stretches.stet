@@ -30,8 +30,9 @@ spec fn peak(table: Table, days: Int) -> Int {
   most_at(table.rows[days], table.busiest_steps[days])
 }
 
-spec fn is_filled(table: Table, campaign: Campaign, window: Int) -> Bool {
+spec fn is_filled(table: Table, campaign: Campaign, limit: Limit) -> Bool {
   rows = table.rows
+  window = limit.window
   rows.size == window
     and table.busiest_steps.size == window
     and (every d in 0..window { is_settled(rows[d], rows[..d], campaign.edges) })
@@ -80,39 +81,39 @@ spec fn has_best_of(
 proof fn within_table(
   table: Table,
   campaign: Campaign,
-  window: Int,
+  limit: Limit,
   first_day: Int,
   start: Int,
   path: [Edge],
 ) {
-  require is_filled(table, campaign, window), 0 <= first_day < window
+  require is_filled(table, campaign, limit), 0 <= first_day < limit.window
   require is_path(campaign, path), allows(table, campaign, first_day, start)
-  require start + days_taken(path) < window
-  claim sent_in_window(window, start, path)
+  require start + days_taken(path) < limit.window
+  claim sent_in_window(limit, start, path)
     <= most_at(table.rows[max(start + days_taken(path) - first_day, 0)], step_after(path))
 
   if path.last() is some(last) {
     before = path[..path.size - 1]
-    within_table(table, campaign, window, first_day, start, before)
+    within_table(table, campaign, limit, first_day, start, before)
   }
 }
 
 proof fn within_peak(
   table: Table,
   campaign: Campaign,
-  window: Int,
+  limit: Limit,
   first_day: Int,
   start: Int,
   path: [Edge],
 ) {
-  require is_filled(table, campaign, window), 0 <= first_day < window
+  require is_filled(table, campaign, limit), 0 <= first_day < limit.window
   require is_path(campaign, path), allows(table, campaign, first_day, start)
-  claim sent_in_window(window, start, path) <= max(peak(table, window - 1 - first_day), 0)
+  claim sent_in_window(limit, start, path) <= max(peak(table, limit.window - 1 - first_day), 0)
 
-  if start + days_taken(path) < window {
-    within_table(table, campaign, window, first_day, start, path)
+  if start + days_taken(path) < limit.window {
+    within_table(table, campaign, limit, first_day, start, path)
   } else if path.size > 0 {
-    within_peak(table, campaign, window, first_day, start, path[..path.size - 1])
+    within_peak(table, campaign, limit, first_day, start, path[..path.size - 1])
   }
 }
 
@@ -120,19 +121,19 @@ proof fn run_is_beaten(
   stretches: [Stretch],
   table: Table,
   campaign: Campaign,
-  window: Int,
+  limit: Limit,
   first_day: Int,
   start: Int,
   path: [Edge],
 ) {
-  require is_filled(table, campaign, window), 0 <= first_day < window
-  require has_best_of(stretches, table, campaign.exit, window, first_day)
+  require is_filled(table, campaign, limit), 0 <= first_day < limit.window
+  require has_best_of(stretches, table, campaign.exit, limit.window, first_day)
   require is_path(campaign, path), allows(table, campaign, first_day, start)
-  require sent_in_window(window, start, path) > 0
-  claim any stretch in stretches { beats(stretch, campaign, window, start, path) }
+  require sent_in_window(limit, start, path) > 0
+  claim any stretch in stretches { beats(stretch, campaign, limit, start, path) }
 
-  within_peak(table, campaign, window, first_day, start, path)
-  if start + days_taken(path) < window {
-    within_table(table, campaign, window, first_day, start, path)
+  within_peak(table, campaign, limit, first_day, start, path)
+  if start + days_taken(path) < limit.window {
+    within_table(table, campaign, limit, first_day, start, path)
   }
 }
