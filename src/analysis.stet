@@ -7,42 +7,30 @@ import ./plans { Limit, Plan, Rejection }
 import ./reach { are_unreachable_sends }
 import ./search { Search, counts_every_run, opening_slot }
 
-// `bound_alone` is the bound for a reader who is in no other campaign.
-pub data CampaignFindings {
-  bound_alone: Size,
-  unchecked_sends: List<UncheckedSend>,
-  unreachable_sends: List<Edge>,
-}
-
-// `busiest_history` has `bound` messages in its window, and `campaigns` is in the plan's order.
-pub data Analysis {
+// `busiest_history` has `bound` messages in its window. `bounds_alone` has each campaign's bound
+// for a reader who is in no other.
+pub data LimitFindings {
   bound: Size,
   is_certified: Bool,
   busiest_history: List<Run>,
-  campaigns: List<CampaignFindings>,
+  bounds_alone: List<Size>,
 }
 
+pub data CampaignFindings { unchecked_sends: List<UncheckedSend>, unreachable_sends: List<Edge> }
+
+// Both are in the plan's order.
+pub data Analysis { limits: List<LimitFindings>, campaigns: List<CampaignFindings> }
+
 pub fn analyze(plan: Plan) -> Analysis {
-  // No reader gets more messages in a window than the bound.
+  // Each limit is judged by itself, and `analyze_limit` claims what its findings mean.
   claim if succeeds {
-    every history: [Run] {
-      if is_possible(plan, history) { messages_received(plan.limit, history) <= result.bound }
-    }
+    result.limits.size == plan.limits.size
+      and every at, limit in plan.limits { result.limits[at] == analyze_limit(plan, limit) }
   }
 
-  // The bound is reached by a reader who breaks no exclusion and cuts no cool-off short.
-  claim if succeeds {
-    is_possible(plan, result.busiest_history)
-      and messages_received(plan.limit, result.busiest_history) == result.bound
-  }
-
-  claim if succeeds { result.is_certified == (result.bound <= plan.limit.most) }
-
-  // A certificate never lets a reader down, and is only withheld if some reader could be.
-  claim if succeeds {
-    result.is_certified == every history: [Run] {
-      if is_possible(plan, history) { messages_received(plan.limit, history) <= plan.limit.most }
-    }
+  // A plan never passes if some reader could get more than any one of its limits allows.
+  claim if succeeds and result.passes() {
+    every limit in plan.limits { is_kept(plan, limit) }
   }
 
   claim if succeeds {
@@ -73,17 +61,6 @@ pub fn analyze(plan: Plan) -> Analysis {
     }
   }
 
-  claim if succeeds {
-    every at, findings in result.campaigns {
-      is_most_alone(plan, plan.limit, at, findings.bound_alone)
-    }
-  }
-
-  // A campaign's own figure never casts doubt on the certificate.
-  claim if succeeds {
-    every findings in result.campaigns { findings.bound_alone <= result.bound }
-  }
-
   // A plan is rejected if and only if it has a sending loop, and the rejection is about a real one.
   claim fails == plan.campaigns.any(campaign => has_sending_loop(campaign))
   claim if fails Rejection(rejection) {
@@ -92,31 +69,64 @@ pub fn analyze(plan: Plan) -> Analysis {
 
   for campaign in plan.campaigns { reject_sending_loop(campaign) }
 
-  slots = List.filled_by(plan.campaigns.size, campaign => opening_slot(campaign))
-  var search = Search(plan, plan.limit), campaigns = List<CampaignFindings>()
-  for at, campaign in plan.campaigns {
-    invariant search.is_about(plan, plan.limit) and campaigns.size == at
-
-    campaigns.push(CampaignFindings {
-      bound_alone: most_alone(edit search, at),
+  Analysis {
+    limits: plan.limits.map(limit => analyze_limit(plan, limit)),
+    campaigns: plan.campaigns.map(campaign => CampaignFindings {
       unchecked_sends: opt_outs.find_unchecked_sends(campaign),
       unreachable_sends: reach.find_unreachable_sends(campaign),
-    })
+    }),
+  }
+}
+
+// The plan mustn't have a sending loop with no wait, or this may not end.
+fn analyze_limit(plan: Plan, limit: Limit) -> LimitFindings {
+  // No reader gets more messages in a window than the bound.
+  claim every history: [Run] {
+    if is_possible(plan, history) { messages_received(limit, history) <= result.bound }
+  }
+
+  // The bound is reached by a reader who breaks no exclusion and cuts no cool-off short.
+  claim is_possible(plan, result.busiest_history)
+    and messages_received(limit, result.busiest_history) == result.bound
+
+  claim result.is_certified == (result.bound <= limit.most)
+
+  // A certificate never lets a reader down, and is only withheld if some reader could be.
+  claim result.is_certified == is_kept(plan, limit)
+
+  claim result.bounds_alone.size == plan.campaigns.size
+    and every at, most in result.bounds_alone { is_most_alone(plan, limit, at, most) }
+
+  // A campaign's own figure never casts doubt on the certificate.
+  claim every most in result.bounds_alone { most <= result.bound }
+
+  slots = List.filled_by(plan.campaigns.size, campaign => opening_slot(campaign))
+  var search = Search(plan, limit), bounds_alone = List<Size>()
+  for at in 0..plan.campaigns.size {
+    invariant search.is_about(plan, limit) and bounds_alone.size == at
+
+    bounds_alone.push(most_alone(edit search, at))
   }
 
   bound = search.most_messages(slots)
   prove every history: [Run] {
-    if is_possible(plan, history) { messages_received(plan.limit, history) <= bound }
+    if is_possible(plan, history) { messages_received(limit, history) <= bound }
   } by {
-    counts_every_run(plan, plan.limit, slots, history)
+    counts_every_run(plan, limit, slots, history)
   }
 
   busiest_history = search.busiest_history(slots)
-  if histories.replay(plan, plan.limit, busiest_history) != bound {
+  if histories.replay(plan, limit, busiest_history) != bound {
     panic("the busiest history doesn't reach the bound")
   }
 
-  Analysis { bound, is_certified: bound <= plan.limit.most, busiest_history, campaigns }
+  LimitFindings { bound, is_certified: bound <= limit.most, busiest_history, bounds_alone }
+}
+
+pub spec fn is_kept(plan: Plan, limit: Limit) -> Bool {
+  every history: [Run] {
+    if is_possible(plan, history) { messages_received(limit, history) <= limit.most }
+  }
 }
 
 // Whether `most` is exactly the most that a reader who is in no other campaign can get.
@@ -150,11 +160,11 @@ fn most_alone(edit search: Search, campaign: Size) -> Size {
 
 pub fn Analysis.passes(self) -> Bool {
   claim result
-    == (@is_certified and every findings in @campaigns {
+    == ((every findings in @limits { findings.is_certified }) and every findings in @campaigns {
       findings.unchecked_sends.size == 0 and findings.unreachable_sends.size == 0
     })
 
-  @is_certified
+  @limits.all(findings => findings.is_certified)
     and @unchecked_send_count() == 0
     and @campaigns.all(findings => findings.unreachable_sends.is_empty())
 }

@@ -7,7 +7,7 @@ import ./proofreader { check_loop, check_report }
 import ./report
 
 fn expect_agreement(expected: Model) {
-  plan = parser.parse(expected.plan_text(limit: 4))
+  plan = parser.parse(expected.plan_text())
   if expected.has_sending_loop() {
     expect analyze(plan) fails Rejection { .. }
     _ = analyze(plan) catch e { check_loop(expected, "line {e.line else 0}: {e.reason}") }
@@ -15,16 +15,20 @@ fn expect_agreement(expected: Model) {
   }
 
   analysis = analyze(plan)
-  bound = expected.most_messages()
-  expect analysis.bound == bound and analysis.is_certified == (bound <= 4)
+  bounds = expected.bounds()
+  for at, limit in expected.limits {
+    findings = analysis.limits[at]
+    expect findings.bound == bounds[at] and findings.is_certified == (bounds[at] <= limit.most)
+  }
+
   for at, campaign in expected.campaigns {
     expect analysis.campaigns[at].unchecked_sends.map(found => found.send.action)
       == campaign.sends_after_opting_out().map(step => Action.send("{step}"))
   }
 
   printed = report.render(plan, analysis, wants_path: true)
-  expect printed.count("<- ") == bound
-  expect check_report(expected, 4, bound, wants_path: true, report: printed) succeeds
+  expect printed.count("<- ") == bounds.sum()
+  expect check_report(expected, bounds, wants_path: true, report: printed) succeeds
 }
 
 test "one long campaign agrees with the model" (seed: u64) {
@@ -33,6 +37,11 @@ test "one long campaign agrees with the model" (seed: u64) {
 
 test "two campaigns agree with the model" (seed: u64) {
   expect_agreement(generate(seed, Shape { campaigns: 2, most_steps: 8 }))
+}
+
+test "several limits agree with the model" (seed: u64) {
+  set_time_limit(120s)
+  expect_agreement(generate(seed, Shape { campaigns: 2, most_steps: 6, limits: 3 }))
 }
 
 test "three or four short campaigns agree with the model" {
@@ -71,10 +80,11 @@ test "the path through seven campaigns could really happen" (seed: u64) {
     generate(seed, Shape { campaigns: 7, most_steps: 6, longest_wait: 6, longest_window: 10 })
   if expected.has_sending_loop() { return }
 
-  plan = parser.parse(expected.plan_text(limit: 4))
+  plan = parser.parse(expected.plan_text())
   analysis = analyze(plan)
   printed = report.render(plan, analysis, wants_path: true)
-  expect check_report(expected, 4, analysis.bound, wants_path: true, report: printed) succeeds
+  bounds = analysis.limits.map(findings => Int(findings.bound))
+  expect check_report(expected, bounds, wants_path: true, report: printed) succeeds
 }
 
 // The model is too slow for years, but it doesn't have to play them out. Counting in blocks of days
@@ -84,11 +94,12 @@ test "a plan that's stretched over years keeps its bound" (seed: u64) {
   short = generate(seed, Shape { campaigns: 2, most_steps: 6 })
   if short.has_sending_loop() { return }
 
-  bound = short.most_messages()
+  limit = short.limits[0]
+  bound = short.most_messages(limit)
   for factor in [7, 365] {
-    for window in [factor * (short.window - 1) + 1, factor * short.window] {
-      long = Model { ..short.stretched(factor), window }
-      expect analyze(parser.parse(long.plan_text(limit: 4))).bound == bound
+    for window in [factor * (limit.window - 1) + 1, factor * limit.window] {
+      long = short.stretched(factor).with_first_limit(limit.most, window)
+      expect analyze(parser.parse(long.plan_text())).limits[0].bound == bound
     }
   }
 }
@@ -101,7 +112,7 @@ fn unchecked_lines(text: Str) -> List<Size> {
 // Each campaign begins with a check, so that its waits have something to undo.
 test "the same sends are flagged however short the waits are" (seed: u64) {
   text = generate(seed, Shape { campaigns: 1, most_steps: 12, longest_wait: 1 })
-    .plan_text(limit: 4)
+    .plan_text()
     .replace("s0:", "check opt-out\ns0:")
   expect unchecked_lines(text.replace("wait 1", "wait 0"))
     == unchecked_lines(text.replace("wait 0", "wait 1"))
@@ -109,7 +120,7 @@ test "the same sends are flagged however short the waits are" (seed: u64) {
 
 // Changes one byte of a valid plan, or cuts the plan there.
 test "a damaged plan is analyzed or rejected" (seed: u64, position: u16, new_byte: u8?) {
-  var bytes = generate(seed, Shape { campaigns: 2, most_steps: 6 }).plan_text(limit: 4).into_bytes()
+  var bytes = generate(seed, Shape { campaigns: 2, most_steps: 6 }).plan_text().into_bytes()
   index = Int(position) % bytes.size
   if new_byte is some(byte) { bytes[index] = byte } else { bytes.truncate(index) }
   _ = tasks.isolated(limits: tasks.Limits { cpu: :total(5s), memory: 1 << 28 }, () => {

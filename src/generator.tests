@@ -1,19 +1,25 @@
 // Makes up plans for the model. Between them, they use every statement in README.md.
 import random
-import ./model { Campaign, Model, Rule, Step, forever }
+import ./model { Campaign, Limit, Model, Rule, Step, forever }
 
 pub data Shape {
   campaigns: Int,
   most_steps: Int,
   longest_wait: Int = 3,  // This limits the pauses too.
   longest_window: Int = 7,
+  limits: Int = 1,
 }
 
 pub fn generate(seed: u64, shape: Shape) -> Model {
   var rng = random.new(seed)
   campaigns = List.filled_by(shape.campaigns, _ => random_campaign(edit rng, shape))
   rules = random_rules(edit rng, shape)
-  Model(1 + rng.below(shape.longest_window), campaigns, rules)
+  Model(List.filled_by(shape.limits, _ => random_limit(edit rng, shape)), campaigns, rules)
+}
+
+fn random_limit(edit rng: random.Rng, shape: Shape) -> Limit {
+  window = 1 + rng.below(shape.longest_window)
+  Limit { most: rng.below(7), window }
 }
 
 // Few campaigns keep a sending loop, since one is enough to reject the whole plan.
@@ -74,7 +80,7 @@ fn random_rules(edit rng: random.Rng, shape: Shape) -> List<Rule> {
 
 test "the plans use every statement" {
   shape = Shape { campaigns: 3, most_steps: 5, longest_wait: 10, longest_window: 30 }
-  text = List.filled_by(200, seed => generate(u64(seed), shape).plan_text(limit: 4)).join("")
+  text = List.filled_by(200, seed => generate(u64(seed), shape).plan_text()).join("")
   statements: List<Text> = [
     "in 30 days",
     "campaign c0 once",

@@ -14,12 +14,12 @@ fn whole_run(plan: Plan, campaign: Size, start: Int) -> Run {
 // Replays a whole run of the first campaign from day 0, and then one of the given campaign.
 fn replay_pair(rules: Str, campaign: Size, start: Int) -> Size? {
   plan = plan_with(rules)
-  replay(plan, plan.limit, [whole_run(plan, 0, 0), whole_run(plan, campaign, start)])
+  replay(plan, plan.limits[0], [whole_run(plan, 0, 0), whole_run(plan, campaign, start)])
 }
 
 test "counts only the messages in the window" {
   plan = plan_with("")
-  expect [-3, -2, -1, 0, 4, 5, 6, 7].map(start => replay(plan, plan.limit, [
+  expect [-3, -2, -1, 0, 4, 5, 6, 7].map(start => replay(plan, plan.limits[0], [
     whole_run(plan, 0, start),
   ])) == [0, 1, 1, 2, 2, 1, 1, 0]
 }
@@ -35,21 +35,21 @@ test "refuses runs that overlap or come too soon" {
 test "a pause holds across other runs, and counts from a campaign's latest" {
   plan = plan_with("")
   before = [whole_run(plan, 0, -10), whole_run(plan, 0, 0), whole_run(plan, 1, 1)]
-  expect replay(plan, plan.limit, before[..] + [whole_run(plan, 0, 4)]) is none
-  expect replay(plan, plan.limit, before[..] + [whole_run(plan, 0, 5)]) == 5
+  expect replay(plan, plan.limits[0], before[..] + [whole_run(plan, 0, 4)]) is none
+  expect replay(plan, plan.limits[0], before[..] + [whole_run(plan, 0, 5)]) == 5
 }
 
 test "refuses an exclusive run while the reader is still in the other" {
   plan = plan_with("exclusive a b")
   unfinished = Run { campaign: 0, start: 0, path: plan.campaigns[0].edges[..1] }
-  expect replay(plan, plan.limit, [unfinished, whole_run(plan, 1, 5)]) is none
+  expect replay(plan, plan.limits[0], [unfinished, whole_run(plan, 1, 5)]) is none
 }
 
 test "refuses a path that isn't the campaign's" {
   plan = plan_with("")
   edges = plan.campaigns[0].edges
-  expect replay(plan, plan.limit, [Run { campaign: 0, start: 0, path: [edges[0], edges[2]] }])
+  expect replay(plan, plan.limits[0], [Run { campaign: 0, start: 0, path: [edges[0], edges[2]] }])
     is none
-  expect replay(plan, plan.limit, [Run { campaign: 1, start: 0, path: edges }]) is none
-  expect replay(plan, plan.limit, [Run { campaign: 2, start: 0, path: [] }]) is none
+  expect replay(plan, plan.limits[0], [Run { campaign: 1, start: 0, path: edges }]) is none
+  expect replay(plan, plan.limits[0], [Run { campaign: 2, start: 0, path: [] }]) is none
 }

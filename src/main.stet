@@ -6,7 +6,7 @@ import io
 import system
 import ./analysis { Analysis }
 import ./parser
-import ./plans { Count, Limit, Plan, Rejection, Window }
+import ./plans { Count, Plan, Rejection, Window }
 import ./report
 
 const exit_flagged: u8 = 1
@@ -17,23 +17,20 @@ const exit_output_lost: u8 = 3
 // an opt-out.
 data Options {
   file: cli.FileOrDash?,  // the plan, which is read from standard input if there's no file
-  limit: Count?,          // try this limit in place of the plan's
-  days: Window?,          // try a window of this many days in place of the plan's
-  path: Bool,             // show the busiest path even if it's within the limit
+  limit: Count?,          // try this number in the plan's first limit
+  days: Window?,          // try a window of this many days in the plan's first limit
+  path: Bool,             // show each limit's busiest path even if it's within the limit
 }
 
 Options is cli.Cli { file as "FILE" }
 
 fn read_plan(options: Options) -> Plan {
   bytes = io.reader_or_stdin(options.file?.path()).read_all()
-  plan =
+  var plan =
     parser.parse(bytes.utf8() else fail Rejection { line: none, reason: "the plan isn't UTF-8" })
-  limit = Limit {
-    most: options.limit else plan.limit.most,
-    window: options.days else plan.limit.window,
-  }
-
-  Plan { ..plan, limit }
+  if options.limit is some(most) { plan.limits[0].most = most }
+  if options.days is some(window) { plan.limits[0].window = window }
+  plan
 }
 
 fn run(options: Options) -> (Plan, Analysis) {

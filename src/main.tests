@@ -350,6 +350,43 @@ test "shows a day-by-day path that breaks the limit, and exits with 1" with scen
   })
 }
 
+test "gives each limit its own verdict, and exits with 1 if any is broken" with scenarios {
+  plan = """
+    limit 3 messages in 7 days
+    limit 1 message in 1 day
+    campaign a once
+      check opt-out
+      send Welcome
+      send Receipt by email as service
+      wait 6 days
+      check opt-out
+      send Tips
+    """
+  expected = """
+    Limit certified: a reader can get at most 3 messages in 7 days. The limit is 3.
+
+    The most from each campaign alone:
+      a  3
+
+    Limit broken: a reader can get 2 messages in 1 day. The limit is 1.
+
+    The most from each campaign alone:
+      a  2
+
+    The busiest path, counting day 1:
+      day 1  a  line 3  begins
+             a  line 4  finds no opt-out
+             a  line 5  sends "Welcome"                      <- 1
+             a  line 6  sends "Receipt by email as service"  <- 2
+
+    Opt-outs: every send is checked.
+
+    """
+  with_tool(() => {
+    expect run_command("", input: plan) == CommandResult { exit_code: 1, stdout: expected }
+  })
+}
+
 const example: [u8] = embed "../examples/desk.plan"
 
 test "the example in README.md" with scenarios {
@@ -372,26 +409,33 @@ test "--path shows the busiest path of a certified plan, if it has any messages"
   })
 }
 
-// Tries the limits on each side of the bound, as written in the plan and as given by options.
+// Tries the first limit on each side of its bound, as written in the plan and as given by options.
 fn expect_agreement(expected: Model) {
   if expected.has_sending_loop() {
-    result = run_command("", input: expected.plan_text(limit: 4))
+    result = run_command("", input: expected.plan_text())
     expect result.exit_code == 2 and result.stdout == ""
     expect check_loop(expected, result.stderr.trim_prefix("at-worst: ").trim_suffix("\n")) succeeds
     return
   }
 
-  bound = expected.most_messages()
+  bounds = expected.bounds()
+  window = expected.limits[0].window
   is_checked = expected.campaigns.all(campaign => campaign.sends_after_opting_out().is_empty())
   is_reachable = expected.campaigns.all(campaign => campaign.unreachable_sends().is_empty())
-  overridden = Model { ..expected, window: 4 }.plan_text(limit: 2)
-  for limit in max(bound - 1, 0)..=bound {
-    written = run_command("", input: expected.plan_text(limit))
-    given = run_command("--limit {limit} --days {expected.window} --path", input: overridden)
+  overridden = expected.with_first_limit(most: 2, window: 4).plan_text()
+  for most in max(bounds[0] - 1, 0)..=bounds[0] {
+    tried = expected.with_first_limit(most, window)
+    var passes = is_checked and is_reachable
+    for at, limit in tried.limits {
+      if bounds[at] > limit.most { passes = false }
+    }
+
+    written = run_command("", input: tried.plan_text())
+    given = run_command("--limit {most} --days {window} --path", input: overridden)
     for (result, wants_path) in [(written, false), (given, true)] {
-      expect result.exit_code == if limit == bound and is_checked and is_reachable { 0 } else { 1 }
+      expect result.exit_code == if passes { 0 } else { 1 }
       expect result.stderr == ""
-      expect check_report(expected, limit, bound, wants_path, result.stdout) succeeds
+      expect check_report(tried, bounds, wants_path, result.stdout) succeeds
     }
   }
 }
@@ -407,6 +451,12 @@ test "the report and the exit code agree with the model" with scenarios {
       }))
     }
   )
+}
+
+test "the report and the exit code for several limits agree with the model" with scenarios {
+  set_time_limit(120s)
+  shape = Shape { campaigns: 2, most_steps: 4, limits: 3 }
+  with_tool(() => for seed in 0..60 { expect_agreement(generate(u64(seed), shape)) })
 }
 
 test "refuses an option that's out of range" with scenarios {

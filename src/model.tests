@@ -21,20 +21,22 @@ pub type Rule =
   | exclusive(members: List<Int>, is_forever: Bool)
   | cool_off(from: Int, to: Int, days: Int)
 
+pub data Limit { most: Int, window: Int }
+
 // `pauses[a][b]` is the days from leaving a to entering b, or none if a reader can be in both.
 pub data Model {
-  window: Int,
+  limits: List<Limit>,
   campaigns: List<Campaign>,
   rules: List<Rule>,
   pauses: List<List<Int?>>,
 }
 
-pub fn Model.new(window: Int, campaigns: [Campaign], rules: [Rule]) -> Model {
+pub fn Model.new(limits: [Limit], campaigns: [Campaign], rules: [Rule]) -> Model {
   pauses = List.filled_by(campaigns.size, a => List<Int?>.filled_by(campaigns.size, b => {
     if a == b { campaigns[a].again } else { rules.filter_map(rule => rule.pause(a, b)).max() }
   }))
 
-  Model { window, campaigns, rules, pauses }
+  Model { limits, campaigns, rules, pauses }
 }
 
 fn Rule.pause(self, a: Int, b: Int) -> Int? {
@@ -65,12 +67,16 @@ pub fn Model.stretched(self, factor: Int) -> Model {
     }
   }
 
-  Model(@window * factor, campaigns, rules)
+  Model(@limits.map(limit => Limit { ..limit, window: limit.window * factor }), campaigns, rules)
 }
 
-// Campaigns are named c0, c1 and so on. Half of the rules come before them.
-pub fn Model.plan_text(self, limit: Int) -> Text {
-  var text = "limit {limit} messages in {@window} days\n"
+pub fn Model.with_first_limit(self, most: Int, window: Int) -> Model {
+  Model { ..self, limits: [Limit { ..@limits[0], most, window }] + @limits[1..] }
+}
+
+// Campaigns are named c0, c1 and so on. The first limit and half of the rules come before them.
+pub fn Model.plan_text(self) -> Text {
+  var text = "{@limits[0].statement()}\n"
   for rule in @rules[..@rules.size / 2] { text.add("{rule.statement()}\n") }
   for a, campaign in @campaigns {
     again = if campaign.again == forever { "once" } else { "again after {campaign.again} days" }
@@ -80,6 +86,7 @@ pub fn Model.plan_text(self, limit: Int) -> Text {
   }
 
   for rule in @rules[@rules.size / 2..] { text.add("{rule.statement()}\n") }
+  for limit in @limits[1..] { text.add("{limit.statement()}\n") }
   text
 }
 
@@ -88,6 +95,8 @@ pub fn Model.heading_line(self, campaign: Int) -> Int {
 }
 
 pub fn Model.step_line(self, campaign: Int, at: Int) -> Int { @heading_line(campaign) + 2 * at + 2 }
+
+fn Limit.statement(self) -> Text { "limit {@most} messages in {@window} days" }
 
 fn Rule.statement(self) -> Text {
   match self {
@@ -194,9 +203,9 @@ fn Model.every_reader(self) -> Set<Reader> {
 
 // Opens the window on every reader that there could ever be. A day may pass at any point, so this
 // also covers waits that take longer than they say.
-pub fn Model.most_messages(self) -> Int {
+pub fn Model.most_messages(self, limit: Limit) -> Int {
   var pending = @every_reader().map(reader => (reader, 0)), most = 0
-  for _ in 0..@window {
+  for _ in 0..limit.window {
     var counts = Map<Reader, Int>(), queue = Deque<(Reader, Int)>()
     for entry in pending { queue.push_back(entry) }
     while queue.pop_front() is some((reader, count)) {
@@ -211,6 +220,8 @@ pub fn Model.most_messages(self) -> Int {
 
   most
 }
+
+pub fn Model.bounds(self) -> List<Int> { @limits.map(limit => @most_messages(limit)) }
 
 // Returns where a reader can go next on the same day, from a step or from the campaign's end.
 pub fn Campaign.same_day_steps(self, at: Int) -> List<Int> {

@@ -11,12 +11,11 @@ type Section { heading: Line, body: List<Line> }
 
 pub fn parse(text: Str) -> Plan {
   sections = split_sections(text)
-  var promise: Limit? = none, campaigns = List<Campaign>()
+  var limits = List<Limit>(), campaigns = List<Campaign>()
   for section in sections {
     line = section.heading
     if line.words[0] == "limit" {
-      if promise is not none { fail line.rejection("there's already a limit") }
-      promise = parse_limit(line)
+      limits.push(parse_limit(line))
     } else if line.words[0] == "campaign" {
       campaign = parse_campaign(section)
       if campaigns.any(other => other.name == campaign.name) {
@@ -41,12 +40,15 @@ pub fn parse(text: Str) -> Plan {
     }
   }
 
-  limit = promise else fail Rejection { line: none, reason: "there's no `limit` line" }
+  if limits.is_empty() {
+    fail Rejection { line: none, reason: "there's no `limit` line" }
+  }
+
   if campaigns.is_empty() {
     fail Rejection { line: none, reason: "there are no campaigns" }
   }
 
-  Plan { limit, campaigns, exclusions }
+  Plan { limits, campaigns, exclusions }
 }
 
 fn Line.rejection(self, reason: Str) -> Rejection { Rejection { line: @number, reason } }

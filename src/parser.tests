@@ -15,9 +15,14 @@ fn rejection_of(text: Str) -> Text {
 
 test "reads the limit and each campaign's heading" {
   plan = parse("# Ours\r\ncampaign a once\r\n\r\n{limit}campaign b again after 1 day # yearly")
-  expect plan.limit == Limit { most: 3, window: 7 }
+  expect plan.limits == [Limit { most: 3, window: 7 }]
   expect plan.campaigns.map(campaign => (campaign.name, campaign.line, campaign.again))
     == [("a", 2, :forever), ("b", 5, :days(1))]
+}
+
+test "keeps every limit in order, even one that's repeated" {
+  plan = parse("{limit}campaign a once\nlimit 1 message in 1 day\n{limit}")
+  expect plan.limits.map(each => (each.most, each.window)) == [(3, 7), (1, 1), (3, 7)]
 }
 
 test "turns each step into edges" {
@@ -36,7 +41,6 @@ test "knows the three ways to check for an opt-out" {
 test "rejects a plan with a missing or repeated part" {
   expect rejection_of("campaign a once") == "0: there's no `limit` line"
   expect rejection_of(limit) == "0: there are no campaigns"
-  expect rejection_of(limit + limit) == "2: there's already a limit"
   expect rejection_of("{limit}campaign a once\ncampaign a once")
     == "3: there's already a campaign named `a`"
   expect rejection_of("campaign a once\n{limit}send x").starts_with("3: expected `limit`")
@@ -255,7 +259,7 @@ const line_endings: List<Text> = [
 ]
 
 test "however a line ends, the plan means the same or is rejected" (seed: u64, position: u16) {
-  text = generate(seed, Shape { campaigns: 2, most_steps: 6 }).plan_text(limit: 4)
+  text = generate(seed, Shape { campaigns: 2, most_steps: 6 }).plan_text()
   lines = text.lines()
   at = 1 + Int(position) % (lines.size - 1)
   for comment in ["", " # a note"] {

@@ -1,4 +1,4 @@
-// All that a subscriptions desk runs, and the promise that it makes to its readers.
+// All that a subscriptions desk runs, and the promises that it makes to its readers.
 import ./campaigns { Campaign, Pause, max_days }
 
 pub type Count = Int where it >= 0, "can't be negative"
@@ -7,7 +7,9 @@ pub type Window = Int where 1 <= it <= max_days
 // The desk promises at most `most` messages in any `window` days in a row.
 pub data Limit { most: Count, window: Window }
 
-pub data Plan { limit: Limit, campaigns: List<Campaign>, exclusions: Exclusions }
+pub type Limits = List<Limit> where it.size > 0
+
+pub data Plan { limits: Limits, campaigns: List<Campaign>, exclusions: Exclusions }
 
 // For two exclusive campaigns, given by their positions, this has the pause between leaving the
 // first and entering the second. Each pair is there in both orders.

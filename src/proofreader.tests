@@ -1,6 +1,6 @@
 // Checks what the program prints against the model, as a person with the plan beside them would. It
 // only sees the text, and uses none of the program's code.
-import ./model { Model, Step, forever }
+import ./model { Limit, Model, Step, forever }
 
 pub data Mistake { what: Text }
 
@@ -101,10 +101,10 @@ fn take_step(model: Model, row: Row, at: Int) -> Place {
 }
 
 // The path has to be possible, and to number exactly `bound` sends: those on its heading's days.
-fn check_busiest_path(model: Model, bound: Int, paragraph: Str) {
+fn check_busiest_path(model: Model, limit: Limit, bound: Int, paragraph: Str) {
   lines = paragraph.lines()
   first = number(lines[0].trim_suffix(":").words().list()[5])
-  last = first + model.window - 1
+  last = first + limit.window - 1
   days = if first == last { "day {first}" } else { "days {first} to {last}" }
   insist(first >= 1 and lines[0] == "The busiest path, counting {days}:", "the heading is wrong")
 
@@ -141,20 +141,21 @@ fn check_unchecked_send(model: Model, campaign: Int, send: Int, paragraph: Str) 
   insist(lines[0] == "Line {line}: c{campaign} sends \"{send}\" {why}.", "the heading is wrong")
 }
 
-fn verdict(window: Int, limit: Int, bound: Int) -> Text {
-  opening = if bound <= limit {
+fn verdict(limit: Limit, bound: Int) -> Text {
+  opening = if bound <= limit.most {
     "certified: a reader can get at most"
   } else {
     "broken: a reader can get"
   }
 
-  "Limit {opening} {bound.with_noun("message")} in {window.with_noun("day")}. The limit is {limit}."
+  counted = "{bound.with_noun("message")} in {limit.window.with_noun("day")}"
+  "Limit {opening} {counted}. The limit is {limit.most}."
 }
 
-fn check_bounds_alone(model: Model, paragraph: Str) {
+fn check_bounds_alone(model: Model, limit: Limit, paragraph: Str) {
   var expected: List<Text> = ["The most from each campaign alone:"]
   for at, campaign in model.campaigns {
-    expected.push("c{at} {Model(model.window, [campaign], []).most_messages()}")
+    expected.push("c{at} {Model([limit], [campaign], []).most_messages(limit)}")
   }
 
   printed = paragraph.lines().map(line => line.words().list().join(" "))
@@ -193,12 +194,15 @@ fn unreachable_lines(model: Model) -> List<Text> {
 }
 
 // Checks every line of a report.
-pub fn check_report(model: Model, limit: Int, bound: Int, wants_path: Bool, report: Str) {
+pub fn check_report(model: Model, bounds: [Int], wants_path: Bool, report: Str) {
   var paragraphs = report.trim_suffix("\n").split_text("\n\n").list()
-  insist(paragraphs.remove(0) == verdict(model.window, limit, bound), "the verdict is wrong")
-  check_bounds_alone(model, paragraphs.remove(0))
-  if bound > limit or (wants_path and bound > 0) {
-    check_busiest_path(model, bound, paragraphs.remove(0))
+  for at, limit in model.limits {
+    bound = bounds[at]
+    insist(paragraphs.remove(0) == verdict(limit, bound), "the verdict is wrong")
+    check_bounds_alone(model, limit, paragraphs.remove(0))
+    if bound > limit.most or (wants_path and bound > 0) {
+      check_busiest_path(model, limit, bound, paragraphs.remove(0))
+    }
   }
 
   unreachable = unreachable_lines(model)
@@ -235,6 +239,8 @@ pub fn check_loop(model: Model, message: Str) {
   }
 }
 
+const two_days = Limit { most: 0, window: 2 }
+
 const handover = """
   The busiest path, counting days 3 to 4:
     day 1  c0  line 3   begins
@@ -250,8 +256,8 @@ fn mistake_in(path: Str, cool_off: Int = 0) -> Text {
     model.Campaign { again: forever, steps: [:wait(2), :send] },
     model.Campaign { again: forever, steps: [:send] },
   ]
-  plan = Model(2, campaigns, [:exclusive([0, 1], false), :cool_off(0, 1, cool_off)])
-  check_busiest_path(plan, 2, path) catch e { return e.what }
+  plan = Model([two_days], campaigns, [:exclusive([0, 1], false), :cool_off(0, 1, cool_off)])
+  check_busiest_path(plan, two_days, 2, path) catch e { return e.what }
   "none"
 }
 
@@ -274,7 +280,8 @@ test "notices each kind of mistake in a path" {
 }
 
 test "notices a path to a send that's checked" {
-  plan = Model(1, [model.Campaign { again: forever, steps: [:if_opted_out(1), :send] }], [])
+  plan =
+    Model([two_days], [model.Campaign { again: forever, steps: [:if_opted_out(1), :send] }], [])
   path = """
     Line 6: c0 sends "1" after the check on line 4 finds an opt-out.
       day 1  c0  line 2  begins
@@ -288,7 +295,7 @@ test "notices a path to a send that's checked" {
 }
 
 test "notices a loop that waits, skips a step, stays open or doesn't begin with a send" {
-  plan = Model(1, [model.Campaign { again: 0, steps: [:send, :check, :wait(1)] }], [])
+  plan = Model([two_days], [model.Campaign { again: 0, steps: [:send, :check, :wait(1)] }], [])
   has_loop = "`c0` has a sending loop with no wait, through lines"
   expect check_loop(plan, "line 4: {has_loop} 4 -> 6 -> 2 -> 4") succeeds
   route = each("4 -> 6 -> 8 -> 2 -> 4", "4 -> 2 -> 4", "4 -> 6 -> 2", "4", "6 -> 2 -> 4 -> 6")

@@ -1,18 +1,22 @@
 // Words the results of an analysis.
 import printf
 import unicode
-import ./analysis { Analysis }
+import ./analysis { Analysis, LimitFindings }
 import ./campaigns { Action, Edge }
 import ./histories { Run }
 import ./opt_outs { UncheckedSend }
-import ./plans { Plan }
+import ./plans { Limit, Plan }
 import ./timelines { Timeline }
 
-// The busiest path is always shown if it breaks the limit, and otherwise if `wants_path`.
+// A limit's busiest path is always shown if it breaks that limit, and otherwise if `wants_path`.
 pub fn render(plan: Plan, analysis: Analysis, wants_path: Bool) -> Text {
-  var text = "{verdict(plan, analysis)}\n\n{bounds_alone(plan, analysis)}\n"
-  if analysis.bound > 0 and (wants_path or not analysis.is_certified) {
-    text.add("{busiest_path(plan, analysis.busiest_history)}\n")
+  var text = ""
+  for at, findings in analysis.limits {
+    limit = plan.limits[at]
+    text.add("{verdict(limit, findings)}\n\n{bounds_alone(plan, findings)}\n")
+    if findings.bound > 0 and (wants_path or not findings.is_certified) {
+      text.add("{busiest_path(plan, limit, findings.busiest_history)}\n")
+    }
   }
 
   text.add(opt_out_summary(analysis))
@@ -25,27 +29,27 @@ pub fn render(plan: Plan, analysis: Analysis, wants_path: Bool) -> Text {
   text
 }
 
-fn verdict(plan: Plan, analysis: Analysis) -> Text {
-  most = "{analysis.bound.with_noun("message")} in {plan.limit.window.with_noun("day")}"
-  limit = "The limit is {plan.limit.most.with_commas()}."
-  if analysis.is_certified {
-    return "Limit certified: a reader can get at most {most}. {limit}"
+fn verdict(limit: Limit, findings: LimitFindings) -> Text {
+  most = "{findings.bound.with_noun("message")} in {limit.window.with_noun("day")}"
+  promise = "The limit is {limit.most.with_commas()}."
+  if findings.is_certified {
+    return "Limit certified: a reader can get at most {most}. {promise}"
   }
 
-  "Limit broken: a reader can get {most}. {limit}"
+  "Limit broken: a reader can get {most}. {promise}"
 }
 
-fn bounds_alone(plan: Plan, analysis: Analysis) -> Text {
+fn bounds_alone(plan: Plan, findings: LimitFindings) -> Text {
   var rows = List<List<Text>>()
-  for at, findings in analysis.campaigns {
-    rows.push(["", plan.campaigns[at].name, findings.bound_alone.with_commas()])
+  for at, bound in findings.bounds_alone {
+    rows.push(["", plan.campaigns[at].name, bound.with_commas()])
   }
 
   "The most from each campaign alone:\n{unicode.format_table(rows, [:left, :left, :right])}"
 }
 
-fn busiest_path(plan: Plan, history: [Run]) -> Text {
-  timeline = Timeline(plan, plan.limit, history)
+fn busiest_path(plan: Plan, limit: Limit, history: [Run]) -> Text {
+  timeline = Timeline(plan, limit, history)
   (first, last) = (timeline.window.first, timeline.window.last)
   days = if first == last { "day {first}" } else { "days {first} to {last}" }
   var rows = rows_of(plan, history, timeline)
@@ -72,7 +76,9 @@ fn unchecked_send(plan: Plan, campaign: Size, found: UncheckedSend) -> Text {
   name = plan.campaigns[campaign].name
   heading = "Line {found.send.line}: {name} {describe(found.send.action)} {cause}."
   history = [Run { campaign, start: 0, path: found.path + [found.send] }]
-  rows = rows_of(plan, history, Timeline(plan, plan.limit, history))
+
+  // Nothing is numbered in this path, so any limit will do.
+  rows = rows_of(plan, history, Timeline(plan, plan.limits[0], history))
   "\n{printf.replace_control_chars(heading)}\n{unicode.format_table(rows, [])}"
 }
 

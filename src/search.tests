@@ -3,7 +3,7 @@ import ./parser
 // Lines are separated by semicolons.
 fn search_of(lines: Str, window: Int = 7) -> Search {
   plan = parser.parse("limit 0 messages in {window} days\n{lines.replace("; ", "\n")}")
-  Search(plan, plan.limit)
+  Search(plan, plan.limits[0])
 }
 
 fn Search.all_slots(self) -> List<Slot> {
