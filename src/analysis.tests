@@ -1,6 +1,5 @@
 import tasks
-import ./campaigns { Action }
-import ./generator { Shape, generate }
+import ./generator { Shape, generate, three_channels }
 import ./model { Model }
 import ./parser
 import ./proofreader { check_loop, check_report }
@@ -22,8 +21,8 @@ fn expect_agreement(expected: Model) {
   }
 
   for at, campaign in expected.campaigns {
-    expect analysis.campaigns[at].unchecked_sends.map(found => found.send.action)
-      == campaign.sends_after_opting_out().map(step => Action.send("{step}"))
+    expect analysis.campaigns[at].unchecked_sends.map(found => Int(found.send.from))
+      == campaign.sends_after_opting_out()
   }
 
   printed = report.render(plan, analysis, wants_path: true)
@@ -42,6 +41,18 @@ test "two campaigns agree with the model" (seed: u64) {
 test "several limits agree with the model" (seed: u64) {
   set_time_limit(120s)
   expect_agreement(generate(seed, Shape { campaigns: 2, most_steps: 6, limits: 3 }))
+}
+
+test "campaigns with channels agree with the model" (seed: u64) {
+  set_time_limit(120s)
+  for (campaigns, most_steps) in [(1, 16), (2, 6)] {
+    expect_agreement(generate(seed, Shape {
+      campaigns,
+      most_steps,
+      limits: 3,
+      channels: three_channels,
+    }))
+  }
 }
 
 test "three or four short campaigns agree with the model" {

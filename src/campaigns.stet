@@ -12,8 +12,11 @@ pub fn Pause.longer(self, other: Pause) -> Pause {
   if self is :days(a) and other is :days(b) { :days(max(a, b)) } else { :forever }
 }
 
+// A message has a channel if its plan declares any. One that isn't a service message is marketing.
+pub data Message { wording: Text, channel: Text? = none, is_service: Bool = false }
+
 pub type Action =
-  | send(message: Text)
+  | send(Message)
   | wait(Days)
   | check(is_opted_out: Bool)
   | answer(question: Text, is_yes: Bool)

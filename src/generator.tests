@@ -8,13 +8,17 @@ pub data Shape {
   longest_wait: Int = 3,  // This limits the pauses too.
   longest_window: Int = 7,
   limits: Int = 1,
+  channels: List<Text> = [],
 }
+
+pub const three_channels: List<Text> = ["email", "text", "push"]
 
 pub fn generate(seed: u64, shape: Shape) -> Model {
   var rng = random.new(seed)
   campaigns = List.filled_by(shape.campaigns, _ => random_campaign(edit rng, shape))
   rules = random_rules(edit rng, shape)
-  Model(List.filled_by(shape.limits, _ => random_limit(edit rng, shape)), campaigns, rules)
+  limits = List.filled_by(shape.limits, _ => random_limit(edit rng, shape))
+  Model { ..Model(limits, campaigns, rules), channels: shape.channels }
 }
 
 fn random_limit(edit rng: random.Rng, shape: Shape) -> Limit {
@@ -38,7 +42,7 @@ fn random_campaign(edit rng: random.Rng, shape: Shape) -> Campaign {
 fn random_step(edit rng: random.Rng, shape: Shape, size: Int) -> Step {
   target = rng.below(size + 1)
   match rng.below(24) {
-    0..=7 => :send
+    0..=7 => random_send(edit rng, shape)
     8..=13 => :wait(1 + rng.below(shape.longest_wait))
     14 => :check
     15 => :if_opted_out(target)
@@ -48,6 +52,11 @@ fn random_step(edit rng: random.Rng, shape: Shape, size: Int) -> Step {
     21 | 22 => :wait(0)
     else => :end
   }
+}
+
+fn random_send(edit rng: random.Rng, shape: Shape) -> Step {
+  if shape.channels.is_empty() { return :send(none, false) }
+  :send(rng.choice(shape.channels), rng.chance(0.3))
 }
 
 fn random_pause(edit rng: random.Rng, shape: Shape) -> Int {
@@ -100,6 +109,17 @@ test "the plans use every statement" {
     "if opened goto end",
     "\ngoto s0",
     "\nend",
+  ]
+  expect statements.filter(statement => not text.contains("{statement}\n")) == []
+}
+
+test "the plans with channels use every statement about them" {
+  shape = Shape { campaigns: 2, most_steps: 5, limits: 3, channels: three_channels }
+  text = List.filled_by(200, seed => generate(u64(seed), shape).plan_text()).join("")
+  statements: List<Text> = [
+    "channels email text push",
+    "send 0 by text",
+    "send 0 by push as service",
   ]
   expect statements.filter(statement => not text.contains("{statement}\n")) == []
 }

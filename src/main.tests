@@ -387,6 +387,20 @@ test "gives each limit its own verdict, and exits with 1 if any is broken" with 
   })
 }
 
+test "rejects a send by two channels, and doesn't count it as one" with scenarios {
+  plan = """
+    channels email text
+    limit 1 message in 7 days
+    campaign a once
+      check opt-out
+      send Offer by email and by text
+    """
+  with_tool(() => {
+    expect run_command("", input: plan)
+      == rejected("line 5: this message contains `by`, {own_line_or_quotes}")
+  })
+}
+
 const example: [u8] = embed "../examples/desk.plan"
 
 test "the example in README.md" with scenarios {

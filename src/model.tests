@@ -6,7 +6,7 @@ pub const forever = 1_000_000
 
 // A target is a step's position, or the number of steps for the end.
 pub type Step =
-  | send
+  | send(channel: Text?, is_service: Bool)
   | wait(Int)
   | check
   | if_opted_out(target: Int)
@@ -25,6 +25,7 @@ pub data Limit { most: Int, window: Int }
 
 // `pauses[a][b]` is the days from leaving a to entering b, or none if a reader can be in both.
 pub data Model {
+  channels: List<Text> = [],
   limits: List<Limit>,
   campaigns: List<Campaign>,
   rules: List<Rule>,
@@ -67,7 +68,8 @@ pub fn Model.stretched(self, factor: Int) -> Model {
     }
   }
 
-  Model(@limits.map(limit => Limit { ..limit, window: limit.window * factor }), campaigns, rules)
+  limits = @limits.map(limit => Limit { ..limit, window: limit.window * factor })
+  Model { ..Model(limits, campaigns, rules), channels: @channels }
 }
 
 pub fn Model.with_first_limit(self, most: Int, window: Int) -> Model {
@@ -87,6 +89,7 @@ pub fn Model.plan_text(self) -> Text {
 
   for rule in @rules[@rules.size / 2..] { text.add("{rule.statement()}\n") }
   for limit in @limits[1..] { text.add("{limit.statement()}\n") }
+  if not @channels.is_empty() { text.add("channels {@channels.join(" ")}\n") }
   text
 }
 
@@ -112,7 +115,7 @@ fn Rule.statement(self) -> Text {
 // Each send is named by its step's position.
 fn Campaign.statement(self, at: Int) -> Text {
   match @steps[at] {
-    :send => "send {at}"
+    :send(channel, is_service) => "send {at}{delivery(channel, is_service)}"
     :wait(days) => "wait {days} days"
     :check => "check opt-out"
     :if_opted_out(target) => "if opted-out goto s{target}"
@@ -124,10 +127,16 @@ fn Campaign.statement(self, at: Int) -> Text {
   }
 }
 
+// Returns the words that follow a message, in a plan or a report.
+pub fn delivery(channel: Text?, is_service: Bool) -> Text {
+  name = channel else return ""
+  if is_service { " by {name} as service" } else { " by {name}" }
+}
+
 // `is_yes` answers a branch's question, or for a check, whether the reader has opted out.
 pub fn Campaign.step_after(self, at: Int, is_yes: Bool) -> Int {
   match @steps[at] {
-    :send | :wait(_) => at + 1
+    :send(_, _) | :wait(_) => at + 1
     :check => if is_yes { @steps.size } else { at + 1 }
     :if_opted_out(target) | :branch(target) => if is_yes { target } else { at + 1 }
     :if_not_opted_out(target) => if is_yes { at + 1 } else { target }
@@ -171,7 +180,7 @@ fn Model.moves(self, reader: Reader) -> List<(Reader, Int)> {
       if steps[at] is :wait(days) { next.waits[a] = days }
       for target in campaign.next_steps(at) {
         next.steps[a] = target
-        moves.push((next, if steps[at] is :send { 1 } else { 0 }))
+        moves.push((next, if steps[at] is :send(_, _) { 1 } else { 0 }))
       }
     } else if reader.cool_offs[a] == 0 {
       var is_excluded = false
@@ -238,7 +247,7 @@ pub fn Model.has_sending_loop(self) -> Bool {
 
 pub fn Campaign.has_sending_loop(self) -> Bool {
   for send, step in @steps {
-    if step is not :send { continue }
+    if step is not :send(_, _) { continue }
     var reached: List<Int> = [send + 1]
     for _ in 0..=@steps.size {
       for at in copy reached {
@@ -252,8 +261,8 @@ pub fn Campaign.has_sending_loop(self) -> Bool {
   false
 }
 
-// Returns the sends that a reader can get after opting out. They may do so before they enter, in a
-// wait, or just in time for a check.
+// Returns the marketing sends that a reader can get after opting out. They may do so before they
+// enter, in a wait, or just in time for a check.
 pub fn Campaign.sends_after_opting_out(self) -> List<Int> {
   var reached: List<(Int, Bool)> = [(0, true)]
   for _ in 0..2 * @steps.size {
@@ -270,7 +279,7 @@ pub fn Campaign.sends_after_opting_out(self) -> List<Int> {
 
   List
     .filled_by(@steps.size, at => at)
-    .filter(at => @steps[at] is :send and reached.has((at, true)))
+    .filter(at => @steps[at] is :send(_, false) and reached.has((at, true)))
 }
 
 pub fn Campaign.unreachable_sends(self) -> List<Int> {
@@ -281,5 +290,7 @@ pub fn Campaign.unreachable_sends(self) -> List<Int> {
     }
   }
 
-  List.filled_by(@steps.size, at => at).filter(at => @steps[at] is :send and not reached.has(at))
+  List
+    .filled_by(@steps.size, at => at)
+    .filter(at => @steps[at] is :send(_, _) and not reached.has(at))
 }

@@ -1,15 +1,16 @@
-// Finds the sends that a reader who has opted out could still get.
+// Finds the marketing sends that a reader who has opted out could still get.
 import ./campaigns { Campaign, Edge, is_cleared_after, is_path, step_after }
 import ./reach { Reach }
 
 // `path` leads from the campaign's start to `send`, and leaves the reader without a clear check.
 pub data UncheckedSend { path: List<Edge>, send: Edge }
 
-// Whether `found` has every send that any path gets to without a fresh, clear check.
+// Whether `found` has every marketing send that any path gets to without a fresh, clear check.
 pub spec fn has_every_unchecked_send(campaign: Campaign, found: [UncheckedSend]) -> Bool {
   every path: [Edge] {
     every send in campaign.edges {
-      if send.action is :send(_)
+      if send.action is :send(message)
+          and not message.is_service
           and is_path(campaign, path)
           and send.from == step_after(path)
           and not is_cleared_after(path) {
@@ -19,9 +20,10 @@ pub spec fn has_every_unchecked_send(campaign: Campaign, found: [UncheckedSend])
   }
 }
 
-// Whether a reader can follow the path and then get the send, without a fresh, clear check.
+// Whether a reader can follow the path and then get a marketing send, without a fresh, clear check.
 pub spec fn is_unchecked(campaign: Campaign, found: UncheckedSend) -> Bool {
-  found.send.action is :send(_)
+  found.send.action is :send(message)
+    and not message.is_service
     and is_path(campaign, found.path + [found.send])
     and not is_cleared_after(found.path)
 }
@@ -33,7 +35,7 @@ pub fn find_unchecked_sends(campaign: Campaign) -> List<UncheckedSend> {
   reach = Reach(campaign)
   var found = List<UncheckedSend>()
   for send in campaign.edges {
-    if send.messages() > 0 and reach.has(send.from, false) {
+    if send.action is :send(message) and not message.is_service and reach.has(send.from, false) {
       found.push(UncheckedSend { path: reach.path_to(campaign, send.from, false), send })
     }
   }

@@ -1,4 +1,4 @@
-import ./helpers { campaign_of }
+import ./helpers { campaign_of, campaign_with_channels }
 
 // Returns the lines of the path to each flagged send, ending with its own. Steps begin on line 2.
 fn flagged(steps: Str) -> List<List<Size>> {
@@ -34,3 +34,12 @@ test "an ordinary branch isn't a check" {
 }
 
 test "doesn't flag a send that nobody can reach" { expect flagged("end; send a") == [] }
+
+fn flagged_lines(steps: Str) -> List<Size> {
+  find_unchecked_sends(campaign_with_channels(steps)).map(found => found.send.line)
+}
+
+test "never flags a service send, and it doesn't cover the next send" {
+  expect flagged_lines("send a by text as service; send b by text") == [3]
+  expect flagged_lines("if not opted-out goto end; send a by text as service") == []
+}

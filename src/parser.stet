@@ -1,5 +1,5 @@
 // Reads a plan from its text. README.md describes the format.
-import ./campaigns { Action, Campaign, Days, Edge, Pause, max_days }
+import ./campaigns { Action, Campaign, Days, Edge, Message, Pause, max_days }
 import ./plans { Count, Exclusions, Limit, Plan, Rejection, Window }
 
 // A line that isn't blank, without its comment. A quoted message or question is one word, which
@@ -10,14 +10,14 @@ type Line { number: Size, words: List<Text> }
 type Section { heading: Line, body: List<Line> }
 
 pub fn parse(text: Str) -> Plan {
-  sections = split_sections(text)
+  (sections, channels) = split_sections(text)
   var limits = List<Limit>(), campaigns = List<Campaign>()
   for section in sections {
     line = section.heading
     if line.words[0] == "limit" {
       limits.push(parse_limit(line))
     } else if line.words[0] == "campaign" {
-      campaign = parse_campaign(section)
+      campaign = parse_campaign(section, channels)
       if campaigns.any(other => other.name == campaign.name) {
         fail line.rejection("there's already a campaign named `{campaign.name}`")
       }
@@ -53,23 +53,41 @@ pub fn parse(text: Str) -> Plan {
 
 fn Line.rejection(self, reason: Str) -> Rejection { Rejection { line: @number, reason } }
 
-fn split_sections(text: Str) -> List<Section> {
-  var sections = List<Section>()
+// Also returns the plan's channels, if it has any. Their line can stand anywhere, even among a
+// campaign's steps, so it doesn't begin a section.
+fn split_sections(text: Str) -> (List<Section>, List<Text>) {
+  var sections = List<Section>(), channels = List<Text>()
   for index, written in text.lines() {
     var line = Line { number: index + 1, words: [] }
     reject_unusual_line_break(line, written)
     line.words = split_words(line, written)
     if line.words.is_empty() { continue }
-    if line.words[0] is "limit" | "campaign" | "exclusive" | "cool-off" {
+    if line.words[0] == "channels" {
+      if not channels.is_empty() { fail line.rejection("there's already a `channels` line") }
+      if line.words.size == 1 { fail line.rejection("`channels` needs at least one channel") }
+      reject_repeats(line, line.words[1..])
+      channels = line.words[1..]
+    } else if line.words[0] is "limit" | "campaign" | "exclusive" | "cool-off" {
       sections.push(Section { heading: line, body: [] })
     } else if sections.last() is some(last) and last.heading.words[0] == "campaign" {
       sections[sections.size - 1].body.push(line)
     } else {
-      fail line.rejection("expected `limit`, `campaign`, `exclusive` or `cool-off`")
+      fail line.rejection("expected `limit`, `channels`, `campaign`, `exclusive` or `cool-off`")
     }
   }
 
-  sections
+  (sections, channels)
+}
+
+fn reject_repeats(line: Line, names: [Text]) {
+  for at, name in names {
+    if names[..at].has(name) { fail line.rejection("`{name}` is listed twice") }
+  }
+}
+
+fn parse_channel(line: Line, name: Str, channels: [Text]) -> Text {
+  if not channels.has(name) { fail line.rejection("there's no channel named `{name}`") }
+  name
 }
 
 fn split_words(line: Line, written: Str) -> List<Text> {
@@ -126,8 +144,8 @@ fn add_exclusive(edit exclusions: Exclusions, line: Line, campaigns: [Campaign])
   }
 
   members = names.map(name => find_campaign(line, name, campaigns))
-  for at, first in members {
-    if members[..at].has(first) { fail line.rejection("`{names[at]}` is listed twice") }
+  reject_repeats(line, names)
+  for first in members {
     for second in members {
       if second == first { continue }
       edit pause = exclusions.get_or_insert((first, second), :days(0))
@@ -160,7 +178,7 @@ fn find_campaign(line: Line, name: Str, campaigns: [Campaign]) -> Size {
     else fail line.rejection("there's no campaign named `{name}`")
 }
 
-fn parse_campaign(section: Section) -> Campaign {
+fn parse_campaign(section: Section, channels: [Text]) -> Campaign {
   heading = section.heading
   if heading.words.get(1) == "forever" {
     fail heading.rejection("a campaign can't be named `forever`")
@@ -177,7 +195,7 @@ fn parse_campaign(section: Section) -> Campaign {
   labels = find_labels(section.body)
   var edges = List<Edge>()
   for from, line in steps {
-    for (action, label) in parse_step(line) {
+    for (action, label) in parse_step(line, channels) {
       to = if label is some(name) {
         labels.get(name) else fail line.rejection("this campaign has no label `{name}`")
       } else {
@@ -212,21 +230,39 @@ fn find_labels(body: [Line]) -> Map<Text, Size> {
 }
 
 // Returns each way of taking a step, with the label that it leads to, or none for the next step.
-fn parse_step(line: Line) -> List<(Action, Text?)> {
+fn parse_step(line: Line, channels: [Text]) -> List<(Action, Text?)> {
   words = line.words
   match words {
-    ["send", _, ..] => [(:send(parse_wording(line, "message", words[1..])), none)]
+    ["send", _, ..] => [(:send(parse_message(line, channels)), none)]
     ["wait", days, "day" | "days"] => [(:wait(parse_wait_days(line, days)), none)]
     ["check", "opt-out"] => [(:check(false), none), (:check(true), "end")]
     ["if", "opted-out", "goto", label] => [(:check(false), none), (:check(true), label)]
     ["if", "not", "opted-out", "goto", label] => [(:check(false), label), (:check(true), none)]
     ["if", _, _, _, ..] if words[words.size - 2] == "goto" => {
-      question = parse_wording(line, "question", words[1..words.size - 2])
+      question = parse_wording(line, "question", words[1..words.size - 2], step_words)
       [(:answer(question, false), none), (:answer(question, true), words[words.size - 1])]
     }
     ["goto", label] => [(:jump, label)]
     ["end"] => [(:jump, "end")]
     else => fail line.rejection("expected {expected_form(words[0])}")
+  }
+}
+
+fn parse_message(line: Line, channels: [Text]) -> Message {
+  if channels.is_empty() {
+    return Message { wording: parse_wording(line, "message", line.words[1..], step_words) }
+  }
+
+  is_service = line.words.last_items(2) == ["as", "service"]
+  words = line.words[1..line.words.size - if is_service { 2 } else { 0 }]
+  if words.size < 3 or words[words.size - 2] != "by" {
+    fail line.rejection("expected `send MESSAGE by CHANNEL`, which `as service` may follow")
+  }
+
+  Message {
+    wording: parse_wording(line, "message", words[..words.size - 2], step_words + ["by"]),
+    channel: parse_channel(line, words[words.size - 1], channels),
+    is_service,
   }
 }
 
@@ -236,15 +272,16 @@ fn parse_wait_days(line: Line, digits: Str) -> Days {
   }
 }
 
-// A message or a question is in the author's own words. Unless they're quoted, a `send`, `wait` or
-// `goto` among them was probably meant as a step, and leaving that out could pass a faulty plan.
-fn parse_wording(line: Line, kind: Str, words: [Text]) -> Text {
+const step_words: List<Text> = ["send", "wait", "goto"]
+
+// A message or a question is in the author's own words. Unless they're quoted, a keyword among them
+// was probably meant as a step or a channel, and leaving that out could pass a faulty plan.
+fn parse_wording(line: Line, kind: Str, words: [Text], keywords: [Text]) -> Text {
   if words[0].starts_with("\"") { return parse_quoted(line, kind, words) }
 
   wording = words.join(" ")
   for letters in wording.bytes.split_where(byte => not byte.is_letter()) {
-    keyword =
-      ["send", "wait", "goto"].first_where(each => letters.equals_no_case_ascii(each)) else continue
+    keyword = keywords.first_where(each => letters.equals_no_case_ascii(each)) else continue
     advice = "give each step its own line or put the wording in quotes"
     fail line.rejection("this {kind} contains `{keyword}`, so {advice}")
   }

@@ -5,7 +5,14 @@ const limit = "limit 3 messages in 7 days\n"
 // Lists a campaign's edges as "from>to action".
 fn edges_of(steps: Str) -> List<Text> {
   plan = parse("{limit}campaign a once\n{steps}")
-  plan.campaigns[0].edges.map(edge => "{edge.from}>{edge.to} {edge.action}")
+  plan.campaigns[0].edges.map(edge => "{edge.from}>{edge.to} {show(edge.action)}")
+}
+
+fn show(action: Action) -> Text {
+  match action {
+    :send(Message { wording, channel: none, is_service: false }) => "send(\"{wording}\")"
+    else => "{action}"
+  }
 }
 
 fn rejection_of(text: Str) -> Text {
@@ -159,19 +166,19 @@ test "quoted wording may have any words, and its blank space is tidied" {
   quoted = "\"{blank}{first} {blank}{second}{blank}\""
   comment = each("", ` # a "note`)
   wording = "{first} {second}"
-  expect actions_of("{blank}send {blank}{quoted}{comment}") == [:send(wording)]
+  expect actions_of("{blank}send {blank}{quoted}{comment}") == [:send(Message { wording })]
   expect actions_of("{blank}if {blank}{quoted} goto end{comment}")
     == [:answer(wording, false), :answer(wording, true)]
 }
 
 test "a closing quote needs no space after it" {
-  expect actions_of(`send "a"# note`) == [:send("a")]
+  expect actions_of(`send "a"# note`) == [:send(Message { wording: "a" })]
   expect actions_of(`if "a"goto end`) == [:answer("a", false), :answer("a", true)]
 }
 
 test "a quote that doesn't begin the wording is an ordinary character" {
-  expect actions_of(`send Our 12" single`) == [:send(`Our 12" single`)]
-  expect actions_of(`send The "big #2"`) == [:send(`The "big`)]
+  expect actions_of(`send Our 12" single`) == [:send(Message { wording: `Our 12" single` })]
+  expect actions_of(`send The "big #2"`) == [:send(Message { wording: `The "big` })]
   expect parse("{limit}campaign \"a once").campaigns[0].name == `"a`
 }
 
@@ -196,6 +203,81 @@ test rejection_of_step {
   `if "a" or b goto end`    => "3: unexpected `or b` after the closing quote"
   `if "a goto end"`         => "3: expected `if QUESTION goto LABEL`"
   `if "a" goto end; send b` => "3: expected `if QUESTION goto LABEL`"
+}
+
+fn message_of(step: Str, channels: Str = "email text") -> Message {
+  [:send(message)] = actions_of("{step}\nchannels {channels}") else panic("the step is a send")
+  message
+}
+
+test "a send ends with its channel, and then may be a service message" {
+  (written, wording) = each(
+    ("Offers nearby", "Offers nearby"),
+    (`"Renew by email as service"`, "Renew by email as service"),
+    ("Billed as service", "Billed as service"),
+  )
+  (ending, is_service) = each(("", false), (" # as service", false), (" as service", true))
+  expect message_of("send {written} by text{ending}")
+    == Message { wording, channel: "text", is_service }
+}
+
+test "a channel can have the name of any word of the format" {
+  channel = each("by", "as", "service", "send", "goto", "channels")
+  (ending, is_service) = each(("", false), (" as service", true))
+  expect message_of("send a by {channel}{ending}", channel)
+    == Message { wording: "a", channel, is_service }
+}
+
+test "the `channels` line can stand anywhere, and doesn't end a campaign" {
+  var lines: List<Text> = [limit, "campaign a once", "send a by text", "x:", "send b by text"]
+  lines.insert(each(0..=5), "channels text")
+  expect parse(lines.join("\n")).campaigns[0].edges.map(edge => edge.action)
+    == ["a", "b"].map(wording => Action.send(Message { wording, channel: "text" }))
+}
+
+test "only a message in a plan with channels can't hold `by`" {
+  expect actions_of("send Bill by email as service")
+    == [:send(Message { wording: "Bill by email as service" })]
+  expect actions_of("channels text\nif paid by card goto end")[0] == :answer("paid by card", false)
+}
+
+// The line that's given is line 4.
+fn rejection_with_channels(line: Str) -> Text { rejection_of_step("channels email text\n{line}") }
+
+test "rejects a send that doesn't end with one channel" {
+  step = each(
+    "send a",
+    "send a by",
+    "send a BY text",
+    "send by text",
+    "send by text as service",
+    "send as service",
+    "send a as service",
+    "send a by email or text",
+    "send a by text as marketing",
+    "send a by text goto end",
+    `send "a by text"`,
+  )
+  expect rejection_with_channels(step)
+    == "4: expected `send MESSAGE by CHANNEL`, which `as service` may follow"
+}
+
+test "rejects a second channel or step in a message" {
+  (wording, keyword) = each(("a by email and", "by"), ("a,By:email", "by"), ("a; send b", "send"))
+  expect rejection_with_channels("send {wording} by text")
+    .starts_with("4: this message contains `{keyword}`")
+}
+
+test rejection_with_channels {
+  "send a by Text"            => "4: there's no channel named `Text`"
+  "send a by push as service" => "4: there's no channel named `push`"
+  `send "a" by email by text` => "4: unexpected `by email` after the closing quote"
+  "channels push"             => "4: there's already a `channels` line"
+}
+
+test "rejects a `channels` line that's empty or repeats a name" {
+  expect rejection_of("{limit}channels # later") == "2: `channels` needs at least one channel"
+  expect rejection_of("{limit}channels a A b a") == "2: `a` is listed twice"
 }
 
 const three = "{limit}campaign a once\ncampaign b once\ncampaign c again after 9 days\n"

@@ -1,6 +1,6 @@
 // Checks what the program prints against the model, as a person with the plan beside them would. It
 // only sees the text, and uses none of the program's code.
-import ./model { Limit, Model, Step, forever }
+import ./model { Limit, Model, Step, delivery, forever }
 
 pub data Mistake { what: Text }
 
@@ -44,7 +44,7 @@ fn read_rows(lines: [Str]) -> List<Row> {
 
 fn wording(step: Step, at: Int, is_yes: Bool) -> Text {
   match step {
-    :send => "sends \"{at}\""
+    :send(channel, is_service) => "sends \"{at}\"{delivery(channel, is_service)}"
     :wait(1) => "waits 1 day"
     :wait(days) => "waits {days} days"
     :check | :if_opted_out(_) | :if_not_opted_out(_) => if is_yes {
@@ -138,7 +138,8 @@ fn check_unchecked_send(model: Model, campaign: Int, send: Int, paragraph: Str) 
   }
 
   why = cause else fail Mistake { what: "the send is checked" }
-  insist(lines[0] == "Line {line}: c{campaign} sends \"{send}\" {why}.", "the heading is wrong")
+  sends = wording(model.campaigns[campaign].steps[send], send, false)
+  insist(lines[0] == "Line {line}: c{campaign} {sends} {why}.", "the heading is wrong")
 }
 
 fn verdict(limit: Limit, bound: Int) -> Text {
@@ -168,7 +169,10 @@ fn check_opt_outs(model: Model, paragraphs: [Str]) {
     for send in campaign.sends_after_opting_out() { sends.push((at, send)) }
   }
 
-  summary = if sends.is_empty() {
+  has_service = model.campaigns.any(each => each.steps.any(step => step is :send(_, true)))
+  summary = if sends.is_empty() and has_service {
+    "every marketing send is checked"
+  } else if sends.is_empty() {
     "every send is checked"
   } else {
     "{sends.size.with_noun("send")} can reach a reader who has opted out"
@@ -186,7 +190,8 @@ fn unreachable_lines(model: Model) -> List<Text> {
   for at, campaign in model.campaigns {
     for send in campaign.unreachable_sends() {
       line = model.step_line(at, send)
-      lines.push("Line {line}: c{at} sends \"{send}\", but no reader can get there.")
+      sends = wording(campaign.steps[send], send, false)
+      lines.push("Line {line}: c{at} {sends}, but no reader can get there.")
     }
   }
 
@@ -229,7 +234,7 @@ pub fn check_loop(model: Model, message: Str) {
   step_lines =
     List.filled_by(steps.size, at => model.step_line(campaign, at)) + [model.heading_line(campaign)]
   walk = lines.map(line => step_lines.find(line) else fail Mistake { what: "a line is wrong" })
-  insist(steps.get(walk[0]) is some(:send), "the loop doesn't begin with a send")
+  insist(steps.get(walk[0]) is some(:send(_, _)), "the loop doesn't begin with a send")
   insist(walk.size > 1 and walk.last() == walk[0], "the loop isn't closed")
   for at in 1..walk.size {
     insist(
@@ -239,6 +244,7 @@ pub fn check_loop(model: Model, message: Str) {
   }
 }
 
+const plain_send: Step = :send(none, false)
 const two_days = Limit { most: 0, window: 2 }
 
 const handover = """
@@ -253,8 +259,8 @@ const handover = """
 
 fn mistake_in(path: Str, cool_off: Int = 0) -> Text {
   campaigns = [
-    model.Campaign { again: forever, steps: [:wait(2), :send] },
-    model.Campaign { again: forever, steps: [:send] },
+    model.Campaign { again: forever, steps: [:wait(2), plain_send] },
+    model.Campaign { again: forever, steps: [plain_send] },
   ]
   plan = Model([two_days], campaigns, [:exclusive([0, 1], false), :cool_off(0, 1, cool_off)])
   check_busiest_path(plan, two_days, 2, path) catch e { return e.what }
@@ -280,8 +286,11 @@ test "notices each kind of mistake in a path" {
 }
 
 test "notices a path to a send that's checked" {
-  plan =
-    Model([two_days], [model.Campaign { again: forever, steps: [:if_opted_out(1), :send] }], [])
+  plan = Model(
+    [two_days],
+    [model.Campaign { again: forever, steps: [:if_opted_out(1), plain_send] }],
+    [],
+  )
   path = """
     Line 6: c0 sends "1" after the check on line 4 finds an opt-out.
       day 1  c0  line 2  begins
@@ -295,7 +304,7 @@ test "notices a path to a send that's checked" {
 }
 
 test "notices a loop that waits, skips a step, stays open or doesn't begin with a send" {
-  plan = Model([two_days], [model.Campaign { again: 0, steps: [:send, :check, :wait(1)] }], [])
+  plan = Model([two_days], [model.Campaign { again: 0, steps: [plain_send, :check, :wait(1)] }], [])
   has_loop = "`c0` has a sending loop with no wait, through lines"
   expect check_loop(plan, "line 4: {has_loop} 4 -> 6 -> 2 -> 4") succeeds
   route = each("4 -> 6 -> 8 -> 2 -> 4", "4 -> 2 -> 4", "4 -> 6 -> 2", "4", "6 -> 2 -> 4 -> 6")

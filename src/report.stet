@@ -2,7 +2,7 @@
 import printf
 import unicode
 import ./analysis { Analysis, LimitFindings }
-import ./campaigns { Action, Edge }
+import ./campaigns { Action, Edge, Message }
 import ./histories { Run }
 import ./opt_outs { UncheckedSend }
 import ./plans { Limit, Plan }
@@ -19,7 +19,7 @@ pub fn render(plan: Plan, analysis: Analysis, wants_path: Bool) -> Text {
     }
   }
 
-  text.add(opt_out_summary(analysis))
+  text.add(opt_out_summary(plan, analysis))
   for campaign, findings in analysis.campaigns {
     for found in findings.unchecked_sends { text.add(unchecked_send(plan, campaign, found)) }
   }
@@ -60,10 +60,17 @@ fn busiest_path(plan: Plan, limit: Limit, history: [Run]) -> Text {
   "The busiest path, counting {days}:\n{unicode.format_table(rows, [])}"
 }
 
-fn opt_out_summary(analysis: Analysis) -> Text {
+fn opt_out_summary(plan: Plan, analysis: Analysis) -> Text {
   count = analysis.unchecked_send_count()
-  if count == 0 { return "Opt-outs: every send is checked.\n" }
-  "Opt-outs: {count.with_noun("send")} can reach a reader who has opted out.\n"
+  if count > 0 {
+    return "Opt-outs: {count.with_noun("send")} can reach a reader who has opted out.\n"
+  }
+
+  has_service = plan.campaigns.any(campaign => {
+    campaign.edges.any(edge => edge.action is :send(message) and message.is_service)
+  })
+
+  "Opt-outs: every {if has_service { "marketing send" } else { "send" }} is checked.\n"
 }
 
 fn unchecked_send(plan: Plan, campaign: Size, found: UncheckedSend) -> Text {
@@ -115,11 +122,18 @@ fn rows_of(plan: Plan, history: [Run], timeline: Timeline) -> List<List<Text>> {
 
 fn describe(action: Action) -> Text {
   match action {
-    :send(message) => "sends \"{message}\""
+    :send(message) => describe_send(message)
     :wait(days) => "waits {days.with_noun("day")}"
     :check(false) => "finds no opt-out"
     :check(true) => "finds an opt-out"
     :answer(question, is_yes) => "{question}? {if is_yes { "yes" } else { "no" }}"
     :jump => "jumps"
   }
+}
+
+fn describe_send(message: Message) -> Text {
+  var text = "sends \"{message.wording}\""
+  if message.channel is some(channel) { text.add(" by {channel}") }
+  if message.is_service { text.add(" as service") }
+  text
 }
