@@ -83,6 +83,12 @@ test "long waits and windows agree with the model" (seed: u64) {
   }))
 }
 
+test "exclusions and cool-offs among three campaigns bind for every limit" {
+  set_time_limit(120s)
+  shape = Shape { campaigns: 3, most_steps: 4, limits: 2, channels: three_channels }
+  for seed in 0..200 { expect_agreement(generate(u64(seed), shape)) }
+}
+
 // The model is too slow to find these bounds. But they're proved not to be too low, so a path that
 // reaches one shows that it's exact.
 test "the path through seven campaigns could really happen" (seed: u64) {

@@ -30,9 +30,7 @@ pub fn Edge.days(self) -> Days {
   if @action is :wait(days) { days } else { 0 }
 }
 
-pub fn Edge.messages(self) -> Size {
-  if @action is :send(_) { 1 } else { 0 }
-}
+pub fn Edge.is_send(self) -> Bool { @action is :send(_) }
 
 // A reader is cleared for messages by a check that finds no opt-out. That lasts until the next
 // wait, however short, during which they may opt out.

@@ -23,7 +23,11 @@ pub fn generate(seed: u64, shape: Shape) -> Model {
 
 fn random_limit(edit rng: random.Rng, shape: Shape) -> Limit {
   window = 1 + rng.below(shape.longest_window)
-  Limit { most: rng.below(7), window }
+  limit = Limit { most: rng.below(7), window }
+  if shape.channels.is_empty() { return limit }
+
+  size = rng.below(shape.channels.size + 1)
+  Limit { ..limit, is_marketing: rng.chance(0.5), channels: rng.sample(shape.channels, size) }
 }
 
 // Few campaigns keep a sending loop, since one is enough to reject the whole plan.
@@ -118,6 +122,9 @@ test "the plans with channels use every statement about them" {
   text = List.filled_by(200, seed => generate(u64(seed), shape).plan_text()).join("")
   statements: List<Text> = [
     "channels email text push",
+    "marketing messages in 7 days",
+    "marketing messages in 7 days by text",
+    "days by push or email or text",
     "send 0 by text",
     "send 0 by push as service",
   ]

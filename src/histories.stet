@@ -42,14 +42,15 @@ pub spec fn sent_in_window(limit: Limit, start: Int, path: [Edge]) -> Int {
   last = path.last() else return 0
   before = path[..path.size - 1]
   day = start + days_taken(before)
-  sent_in_window(limit, start, before) + if 0 <= day < limit.window { last.messages() } else { 0 }
+  sent_in_window(limit, start, before)
+    + if 0 <= day < limit.window { limit.messages(last) } else { 0 }
 }
 
 pub fn Run.has_ended(self, plan: Plan) -> Bool {
   (@path.last()?.to else 0) == plan.campaigns[@campaign].exit
 }
 
-// Plays a history out against the plan. Returns its messages in the limit's window, or none if it
+// Plays a history out against the plan. Returns the limit's messages in its window, or none if it
 // breaks one of the plan's rules.
 pub fn replay(plan: Plan, limit: Limit, history: [Run]) -> Size? {
   claim if result is some(messages) {
@@ -100,7 +101,7 @@ fn replay_run(plan: Plan, limit: Limit, run: Run) -> Outcome? {
     invariant day == run.start + days_taken(run.path[..at])
 
     if edge.from != step or not campaign.has_edge(edge) { return none }
-    if 0 <= day < limit.window { messages += edge.messages() }
+    if 0 <= day < limit.window { messages += limit.messages(edge) }
     step = edge.to
     day += edge.days()
   }

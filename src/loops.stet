@@ -53,9 +53,7 @@ pub fn find_sending_loop(campaign: Campaign) -> List<Edge>? {
     panic("the components are out of order")
   }
 
-  send = edges.first_where(
-    edge => edge.messages() > 0 and ranks[edge.to] == ranks[edge.from]
-  ) else {
+  send = edges.first_where(edge => edge.is_send() and ranks[edge.to] == ranks[edge.from]) else {
     // No edge leads to a higher rank, so a walk that begins with a send to a lower one can't come
     // back.
     prove every walk: [Edge] {
@@ -81,5 +79,5 @@ fn returns_to_send(walk: [Edge]) -> Bool {
     if walk[at].from != walk[at - 1].to { return false }
   }
 
-  send.messages() > 0 and walk[walk.size - 1].to == send.from
+  send.is_send() and walk[walk.size - 1].to == send.from
 }

@@ -401,6 +401,37 @@ test "rejects a send by two channels, and doesn't count it as one" with scenario
   })
 }
 
+test "rejects a loop of service messages, though no limit counts them" with scenarios {
+  plan = """
+    channels email
+    limit 4 marketing messages in 7 days
+    campaign billing once
+    top:
+      send Payment failed by email as service
+      if unpaid goto top
+    """
+  with_tool(() => {
+    expect run_command("", input: plan)
+      == rejected("line 5: `billing` has a sending loop with no wait, through lines 5 -> 6 -> 5")
+  })
+}
+
+test "the busiest path stops after the last send that its limit counts" with scenarios {
+  plan = """
+    channels email text
+    limit 0 messages in 7 days by text
+    limit 9 messages in 7 days
+    campaign a once
+      send Code by text as service
+      send Receipt by email as service
+    """
+  with_tool(() => {
+    result = run_command("", input: plan)
+    expect result.exit_code == 1
+    expect result.stdout.contains("sends \"Code\" by text as service  <- 1\n\nLimit certified")
+  })
+}
+
 const example: [u8] = embed "../examples/desk.plan"
 
 test "the example in README.md" with scenarios {
@@ -482,6 +513,14 @@ test "a name can't put control characters on the terminal" with scenarios {
   plan = "limit 0 messages in 7 days\ncampaign \u{1b}a once\nif \u{1b} goto end\nsend \u{1b}"
   with_tool(() => {
     result = run_command("", input: plan + each("", "\nend\nsend \"\u{1b}\""))
+    expect result.exit_code == 1 and not result.stdout.contains("\u{1b}")
+  })
+}
+
+test "nor can a channel's name" with scenarios {
+  plan = "channels \u{1b}\nlimit 0 messages in 7 days by \u{1b}\ncampaign a once"
+  with_tool(() => {
+    result = run_command("", input: "{plan}\nsend a by \u{1b}\nend\nsend b by \u{1b}")
     expect result.exit_code == 1 and not result.stdout.contains("\u{1b}")
   })
 }

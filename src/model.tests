@@ -21,7 +21,18 @@ pub type Rule =
   | exclusive(members: List<Int>, is_forever: Bool)
   | cool_off(from: Int, to: Int, days: Int)
 
-pub data Limit { most: Int, window: Int }
+pub data Limit { most: Int, window: Int, is_marketing: Bool = false, channels: List<Text> = [] }
+
+pub fn Limit.counts(self, step: Step) -> Bool {
+  :send(channel, is_service) = step else return false
+  is_right_kind = not is_service or not @is_marketing
+  is_right_kind and (@channels.is_empty() or @channels.any(each => channel == each))
+}
+
+// Returns the words that end the limit's line, if it names channels.
+pub fn Limit.ending(self) -> Text {
+  if @channels.is_empty() { "" } else { " by {@channels.join(" or ")}" }
+}
 
 // `pauses[a][b]` is the days from leaving a to entering b, or none if a reader can be in both.
 pub data Model {
@@ -99,7 +110,9 @@ pub fn Model.heading_line(self, campaign: Int) -> Int {
 
 pub fn Model.step_line(self, campaign: Int, at: Int) -> Int { @heading_line(campaign) + 2 * at + 2 }
 
-fn Limit.statement(self) -> Text { "limit {@most} messages in {@window} days" }
+fn Limit.statement(self) -> Text {
+  "limit {@most} {if @is_marketing { "marketing " } else { "" }}messages in {@window} days{@ending()}"
+}
 
 fn Rule.statement(self) -> Text {
   match self {
@@ -162,8 +175,8 @@ fn Reader.tomorrow(self) -> Reader {
   }
 }
 
-// Returns each thing that can happen next on the same day, with the messages that it sends.
-fn Model.moves(self, reader: Reader) -> List<(Reader, Int)> {
+// Returns each thing that can happen next on the same day, with the limit's messages that it sends.
+fn Model.moves(self, limit: Limit, reader: Reader) -> List<(Reader, Int)> {
   var moves = List<(Reader, Int)>()
   for a, campaign in @campaigns {
     steps = campaign.steps
@@ -180,7 +193,7 @@ fn Model.moves(self, reader: Reader) -> List<(Reader, Int)> {
       if steps[at] is :wait(days) { next.waits[a] = days }
       for target in campaign.next_steps(at) {
         next.steps[a] = target
-        moves.push((next, if steps[at] is :send(_, _) { 1 } else { 0 }))
+        moves.push((next, if limit.counts(steps[at]) { 1 } else { 0 }))
       }
     } else if reader.cool_offs[a] == 0 {
       var is_excluded = false
@@ -196,7 +209,7 @@ fn Model.moves(self, reader: Reader) -> List<(Reader, Int)> {
   moves
 }
 
-fn Model.every_reader(self) -> Set<Reader> {
+fn Model.every_reader(self, limit: Limit) -> Set<Reader> {
   zeros = List.filled(@campaigns.size, 0)
   var seen = Set<Reader>(), pending = List<Reader>()
   pending.push(Reader { steps: List.filled(@campaigns.size, none), waits: zeros, cool_offs: zeros })
@@ -204,7 +217,7 @@ fn Model.every_reader(self) -> Set<Reader> {
     if seen.has(reader) { continue }
     seen.add(reader)
     pending.push(reader.tomorrow())
-    for (next, _) in @moves(reader) { pending.push(next) }
+    for (next, _) in @moves(limit, reader) { pending.push(next) }
   }
 
   seen
@@ -213,7 +226,7 @@ fn Model.every_reader(self) -> Set<Reader> {
 // Opens the window on every reader that there could ever be. A day may pass at any point, so this
 // also covers waits that take longer than they say.
 pub fn Model.most_messages(self, limit: Limit) -> Int {
-  var pending = @every_reader().map(reader => (reader, 0)), most = 0
+  var pending = @every_reader(limit).map(reader => (reader, 0)), most = 0
   for _ in 0..limit.window {
     var counts = Map<Reader, Int>(), queue = Deque<(Reader, Int)>()
     for entry in pending { queue.push_back(entry) }
@@ -221,7 +234,7 @@ pub fn Model.most_messages(self, limit: Limit) -> Int {
       if (counts.get(reader) else -1) >= count { continue }
       counts[reader] = count
       most = max(most, count)
-      for (next, messages) in @moves(reader) { queue.push_back((next, count + messages)) }
+      for (next, messages) in @moves(limit, reader) { queue.push_back((next, count + messages)) }
     }
 
     pending = counts.map((reader, count) => (reader.tomorrow(), count))

@@ -15,7 +15,7 @@ pub fn parse(text: Str) -> Plan {
   for section in sections {
     line = section.heading
     if line.words[0] == "limit" {
-      limits.push(parse_limit(line))
+      limits.push(parse_limit(line, channels))
     } else if line.words[0] == "campaign" {
       campaign = parse_campaign(section, channels)
       if campaigns.any(other => other.name == campaign.name) {
@@ -123,12 +123,37 @@ fn reject_unusual_line_break(line: Line, written: Str) {
   }
 }
 
-fn parse_limit(line: Line) -> Limit {
+fn parse_limit(line: Line, channels: [Text]) -> Limit {
+  var words = copy line.words, counted = List<Text>(), is_marketing_only = false
+  if not channels.is_empty() {
+    is_marketing_only = words.get(2) == "marketing"
+    if is_marketing_only { words.remove(2) }
+    if words.get(6) == "by" {
+      counted = parse_channel_list(line, words.split_off(6), channels)
+    }
+  }
+
   ["limit", count, "message" | "messages", "in", days, "day" | "days"] =
-    line.words else fail line.rejection("expected `limit N messages in N days`")
+    words else fail line.rejection("expected `limit N messages in N days`")
   most = Count.of(count.parse_digits(10) else fail line.rejection("`{count}` isn't a count"))
     else panic("digits have no sign")
-  Limit { most, window: Window(parse_days(line, days, least: 1)) }
+  window = Window(parse_days(line, days, least: 1))
+  Limit { most, window, is_marketing_only, channels: counted }
+}
+
+// Reads words such as `by text or push`.
+fn parse_channel_list(line: Line, words: [Text], channels: [Text]) -> List<Text> {
+  var names = List<Text>()
+  for pair in words.chunks(2) {
+    if pair.size < 2 or pair[0] != if names.is_empty() { "by" } else { "or" } {
+      fail line.rejection("expected `by CHANNEL` or `by CHANNEL or CHANNEL`")
+    }
+
+    names.push(parse_channel(line, pair[1], channels))
+  }
+
+  reject_repeats(line, names)
+  names
 }
 
 fn parse_days(line: Line, digits: Str, least: Days) -> Days {

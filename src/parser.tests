@@ -269,10 +269,33 @@ test "rejects a second channel or step in a message" {
 }
 
 test rejection_with_channels {
-  "send a by Text"            => "4: there's no channel named `Text`"
-  "send a by push as service" => "4: there's no channel named `push`"
-  `send "a" by email by text` => "4: unexpected `by email` after the closing quote"
-  "channels push"             => "4: there's already a `channels` line"
+  "send a by Text"                            => "4: there's no channel named `Text`"
+  "send a by push as service"                 => "4: there's no channel named `push`"
+  `send "a" by email by text`                 => "4: unexpected `by email` after the closing quote"
+  "limit 1 message in 3 days by push"         => "4: there's no channel named `push`"
+  "limit 1 message in 3 days by text or text" => "4: `text` is listed twice"
+  "limit 1 service message in 3 days"         => "4: expected `limit N messages in N days`"
+  "limit 1 message in 3 days or text"         => "4: expected `limit N messages in N days`"
+  "channels push"                             => "4: there's already a `channels` line"
+}
+
+test "a limit may count only marketing, or only some channels" {
+  (kind, is_marketing_only) = each(("", false), ("marketing", true))
+  (ending, channels): (Text, List<Text>) =
+    each(("", []), ("by by", ["by"]), ("by text or or or by", ["text", "or", "by"]))
+  plan = parse("limit 2 {kind} messages in 3 days {ending}\nchannels by or text\ncampaign a once")
+  expect plan.limits == [Limit { most: 2, window: 3, is_marketing_only, channels }]
+}
+
+test "rejects a limit whose channels aren't joined by `or`" {
+  ending = each("", "text or", "text email", "text and email", "text by email")
+  expect rejection_with_channels("limit 1 message in 3 days by {ending}")
+    == "4: expected `by CHANNEL` or `by CHANNEL or CHANNEL`"
+}
+
+test "a limit in a plan with no channels has to count everything" {
+  line = each("limit 1 marketing message in 3 days", "limit 1 message in 3 days by text")
+  expect rejection_of(line) == "1: expected `limit N messages in N days`"
 }
 
 test "rejects a `channels` line that's empty or repeats a name" {

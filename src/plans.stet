@@ -1,11 +1,25 @@
 // All that a subscriptions desk runs, and the promises that it makes to its readers.
-import ./campaigns { Campaign, Pause, max_days }
+import ./campaigns { Campaign, Edge, Pause, max_days }
 
 pub type Count = Int where it >= 0, "can't be negative"
 pub type Window = Int where 1 <= it <= max_days
 
-// The desk promises at most `most` messages in any `window` days in a row.
-pub data Limit { most: Count, window: Window }
+// The desk promises at most `most` messages in any `window` days in a row. If there are any
+// `channels`, only their messages count.
+pub data Limit {
+  most: Count,
+  window: Window,
+  is_marketing_only: Bool = false,
+  channels: List<Text> = [],
+}
+
+// Returns how many of the limit's messages a reader gets by taking the edge.
+pub fn Limit.messages(self, edge: Edge) -> Size {
+  :send(message) = edge.action else return 0
+  if @is_marketing_only and message.is_service { return 0 }
+  if @channels.is_empty() { return 1 }
+  if message.channel is some(channel) and @channels.has(channel) { 1 } else { 0 }
+}
 
 pub type Limits = List<Limit> where it.size > 0
 

@@ -100,7 +100,17 @@ fn take_step(model: Model, row: Row, at: Int) -> Place {
   }
 }
 
-// The path has to be possible, and to number exactly `bound` sends: those on its heading's days.
+// Returns none for a row that begins or ends a campaign.
+fn step_of(model: Model, row: Row) -> Step? {
+  for at, step in model.campaigns[row.campaign].steps {
+    if row.line == model.step_line(row.campaign, at) { return step }
+  }
+
+  none
+}
+
+// The path has to be possible, and to number exactly `bound` sends: those that the limit counts on
+// its heading's days.
 fn check_busiest_path(model: Model, limit: Limit, bound: Int, paragraph: Str) {
   lines = paragraph.lines()
   first = number(lines[0].trim_suffix(":").words().list()[5])
@@ -112,7 +122,8 @@ fn check_busiest_path(model: Model, limit: Limit, bound: Int, paragraph: Str) {
   follow(model, rows)
   var count = 0
   for row in rows {
-    is_counted = row.what.starts_with("sends ") and first <= row.day <= last
+    is_counted =
+      first <= row.day <= last and step_of(model, row) is some(step) and limit.counts(step)
     if is_counted { count += 1 }
     insist(if is_counted { row.mark == count } else { row.mark is none }, "a mark is wrong")
   }
@@ -149,7 +160,8 @@ fn verdict(limit: Limit, bound: Int) -> Text {
     "broken: a reader can get"
   }
 
-  counted = "{bound.with_noun("message")} in {limit.window.with_noun("day")}"
+  noun = if limit.is_marketing { "marketing message" } else { "message" }
+  counted = "{bound.with_noun(noun)} in {limit.window.with_noun("day")}{limit.ending()}"
   "Limit {opening} {counted}. The limit is {limit.most}."
 }
 

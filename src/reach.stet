@@ -115,7 +115,7 @@ pub fn find_unreachable_sends(campaign: Campaign) -> List<Edge> {
 
   reach = Reach(campaign)
   if not reach.has_only_reachable(campaign) { panic("the search has a step that can't be reached") }
-  campaign.edges.filter(edge => edge.messages() > 0 and not reach.has_step(edge.from))
+  campaign.edges.filter(edge => edge.is_send() and not reach.has_step(edge.from))
 }
 
 // Whether a reader can really get to each step that it has. Following the nearest edges first

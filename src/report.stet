@@ -30,7 +30,12 @@ pub fn render(plan: Plan, analysis: Analysis, wants_path: Bool) -> Text {
 }
 
 fn verdict(limit: Limit, findings: LimitFindings) -> Text {
-  most = "{findings.bound.with_noun("message")} in {limit.window.with_noun("day")}"
+  noun = if limit.is_marketing_only { "marketing message" } else { "message" }
+  var most = "{findings.bound.with_noun(noun)} in {limit.window.with_noun("day")}"
+  if not limit.channels.is_empty() {
+    most.add(" by {printf.replace_control_chars(limit.channels.join(" or "))}")
+  }
+
   promise = "The limit is {limit.most.with_commas()}."
   if findings.is_certified {
     return "Limit certified: a reader can get at most {most}. {promise}"

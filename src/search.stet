@@ -1,4 +1,4 @@
-// Combines the campaigns, to find the most messages that one reader can get in the window.
+// Combines the campaigns, to find the most of a limit's messages that one reader can get.
 //
 // The search decides which campaign the reader enters next, and which of its stretches they take.
 // It's never better to enter later than necessary, so all that it has to remember is the day on
@@ -220,17 +220,17 @@ pub fn Search.busiest_history(edit self, slots: [Slot]) -> List<Run> {
 
   // The sort is stable, so a handover within one day stays in order.
   history.sort_by(run => run.start)
-  drop_needless_endings(@plan, edit history)
+  drop_needless_endings(@plan, @limit, edit history)
   history
 }
 
 // The quickest way out of a campaign is often to opt out. That would only distract from the path,
 // unless it makes room for a later run.
-fn drop_needless_endings(plan: Plan, edit history: [Run]) {
+fn drop_needless_endings(plan: Plan, limit: Limit, edit history: [Run]) {
   for at in 0..history.size {
     campaign = history[at].campaign
     if history[at + 1..].any(later => plan.pause(campaign, later.campaign) is not none) { continue }
     edit path = history[at].path
-    while path.last() is some(edge) and edge.messages() == 0 { path.pop() }
+    while path.last() is some(edge) and limit.messages(edge) == 0 { path.pop() }
   }
 }

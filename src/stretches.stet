@@ -1,5 +1,5 @@
 // Finds the busiest stretches through one campaign's graph.
-// The window's days are numbered from 0.
+// Only one limit's messages are counted, and its window's days are numbered from 0.
 part proofs/stretches
 
 import ./campaigns { Campaign, Edge, days_taken, is_path, step_after }
@@ -62,7 +62,7 @@ fn fill_table(campaign: Campaign, limit: Limit, can_begin: [Bool]) -> Table {
   for day in 0..limit.window {
     invariant rows.size == day and row.size == campaign.exit + 1
     invariant every d in 0..day { rows[d].size == row.size and is_below(rows[d], row) }
-    invariant every d in 0..day { is_settled(rows[d], rows[..d], campaign.edges) }
+    invariant every d in 0..day { is_settled(rows[d], rows[..d], campaign.edges, limit) }
     invariant every b in 0..day {
       every a in 0..b { is_below(rows[a], rows[b]) }
     }
@@ -73,7 +73,7 @@ fn fill_table(campaign: Campaign, limit: Limit, can_begin: [Bool]) -> Table {
       }
     }
 
-    settle(edit row, rows, campaign.edges)
+    settle(edit row, rows, campaign.edges, limit)
     rows.push(row)
   }
 
@@ -82,26 +82,28 @@ fn fill_table(campaign: Campaign, limit: Limit, can_begin: [Bool]) -> Table {
 
 // Turns the last row in `earlier` into the next day's. Steps are mostly written in the order that
 // they're taken, so this seldom needs more than a few passes.
-fn settle(edit row: Row, earlier: [Row], edges: [Edge]) {
-  claim is_below(old row, row) and is_settled(row, earlier, edges)
+fn settle(edit row: Row, earlier: [Row], edges: [Edge], limit: Limit) {
+  claim is_below(old row, row) and is_settled(row, earlier, edges, limit)
 
   loop {
-    if not improve(edit row, earlier, edges) { return }
+    if not improve(edit row, earlier, edges, limit) { return }
   }
 }
 
 // Tries every edge on the day after the rows in `earlier`, and returns whether any did better.
-fn improve(edit row: Row, earlier: [Row], edges: [Edge]) -> Bool {
+fn improve(edit row: Row, earlier: [Row], edges: [Edge], limit: Limit) -> Bool {
   claim is_below(old row, row)
-  claim result or is_settled(row, earlier, edges)
+  claim result or is_settled(row, earlier, edges, limit)
 
   day = earlier.size
   var has_improved = false
   for index, edge in edges {
     if edge.days() > day { continue }
     before = if edge.days() == 0 { row[edge.from] } else { earlier[day - edge.days()][edge.from] }
-    if before is some(source) and source.messages + edge.messages() > messages_of(row[edge.to]) {
-      row[edge.to] = Arrival { messages: source.messages + edge.messages(), day, last_edge: index }
+    source = before else continue
+    messages = source.messages + limit.messages(edge)
+    if messages > messages_of(row[edge.to]) {
+      row[edge.to] = Arrival { messages, day, last_edge: index }
       has_improved = true
     }
   }

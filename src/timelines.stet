@@ -11,7 +11,7 @@ pub type EventKind = begins | step(Edge) | ends
 // `run` is a position in the history, and `position` is how many of that run's events come earlier.
 pub data Event { day: Int, run: Size, position: Size, kind: EventKind }
 
-pub data Timeline { events: List<Event>, window: DayRange }
+pub data Timeline { events: List<Event>, limit: Limit, window: DayRange }
 pub data DayRange { first: Int, last: Int }
 
 // A run begins, takes each step of its path, and ends if that leads to the exit.
@@ -48,7 +48,7 @@ pub spec fn may_precede(plan: Plan, history: [Run], earlier: Event, later: Event
 
 pub fn Timeline.new(plan: Plan, limit: Limit, history: [Run]) -> Timeline {
   require history.size > 0
-  claim result.window.first + history[0].start == 1
+  claim result.limit == limit and result.window.first + history[0].start == 1
   claim result.window.last - result.window.first + 1 == limit.window
 
   // Nothing is made up, and nothing is left out.
@@ -61,7 +61,7 @@ pub fn Timeline.new(plan: Plan, limit: Limit, history: [Run]) -> Timeline {
   }
 
   claim if is_possible(plan, history) { is_in_order(plan, history, result.events) }
-  claim result.events.count(event => event.is_send_in(result.window))
+  claim result.events.count(event => event.is_counted(limit, result.window))
     == messages_received(limit, history)
 
   first = 1 - history[0].start
@@ -88,7 +88,7 @@ pub fn Timeline.new(plan: Plan, limit: Limit, history: [Run]) -> Timeline {
     sorted_pair(plan, history, first, events[i], events[j])
   }
 
-  Timeline { events, window }
+  Timeline { events, limit, window }
 }
 
 pub spec fn has_event(events: [Event], run: Int, position: Int) -> Bool {
@@ -104,14 +104,14 @@ fn events_of(plan: Plan, limit: Limit, run: Run, index: Size, window: DayRange) 
       and is_event_of(plan, run, window.first, event)
   }
 
-  claim result.count(event => event.is_send_in(window))
+  claim result.count(event => event.is_counted(limit, window))
     == sent_in_window(limit, run.start, run.path)
 
   var day = window.first + run.start
   var events: List<Event> = [Event { day, run: index, position: 0, kind: :begins }]
   for at, edge in run.path {
     invariant events.size == at + 1 and day == window.first + run.start + days_taken(run.path[..at])
-    invariant events.count(event => event.is_send_in(window))
+    invariant events.count(event => event.is_counted(limit, window))
       == sent_in_window(limit, run.start, run.path[..at])
 
     events.push(Event { day, run: index, position: events.size, kind: :step(edge) })
@@ -125,16 +125,16 @@ fn events_of(plan: Plan, limit: Limit, run: Run, index: Size, window: DayRange) 
   events
 }
 
-pub fn Event.is_send_in(self, window: DayRange) -> Bool {
-  @kind is :step(edge) and edge.action is :send(_) and window.first <= @day <= window.last
+pub fn Event.is_counted(self, limit: Limit, window: DayRange) -> Bool {
+  @kind is :step(edge) and limit.messages(edge) > 0 and window.first <= @day <= window.last
 }
 
-// Returns a number for each event that's a send in the window, counting from 1.
+// Returns a number for each of the limit's messages in the window, counting from 1.
 pub fn Timeline.message_numbers(self) -> List<Size?> {
   claim result.size == @events.size and every at, event in @events {
-    if event.is_send_in(@window) {
+    if event.is_counted(@limit, @window) {
       result[at] is some(number)
-        and number == 1 + @events[..at].count(each => each.is_send_in(@window))
+        and number == 1 + @events[..at].count(each => each.is_counted(@limit, @window))
     } else {
       result[at] is none
     }
@@ -142,7 +142,7 @@ pub fn Timeline.message_numbers(self) -> List<Size?> {
 
   var numbers = List<Size?>(), count: Size = 0
   for event in @events {
-    if event.is_send_in(@window) {
+    if event.is_counted(@limit, @window) {
       count += 1
       numbers.push(count)
     } else {
