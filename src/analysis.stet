@@ -61,13 +61,39 @@ pub fn analyze(plan: Plan) -> Analysis {
     }
   }
 
-  // A plan is rejected if and only if it has a sending loop, and the rejection is about a real one.
-  claim fails == plan.campaigns.any(campaign => has_sending_loop(campaign))
+  // No marketing send escapes every limit, even one that no reader can reach.
+  claim if succeeds {
+    every campaign in plan.campaigns {
+      every edge in campaign.edges {
+        if edge.action is :send(message) and not message.is_service {
+          any limit in plan.limits {
+            limit.channels.is_empty()
+              or any channel in limit.channels { message.channel == channel }
+          }
+        }
+      }
+    }
+  }
+
+  // A plan is rejected if and only if it has a sending loop or a marketing send that no limit
+  // counts, and the rejection is about a real one.
+  claim fails == any campaign in plan.campaigns {
+    has_sending_loop(campaign) or campaign.edges.any(edge => plan.overlooks(edge))
+  }
+
   claim if fails Rejection(rejection) {
-    any campaign in plan.campaigns { names_a_loop(rejection, campaign) }
+    any campaign in plan.campaigns {
+      names_a_loop(rejection, campaign)
+        or any edge in campaign.edges { plan.overlooks(edge) and rejection.line == edge.line }
+    }
   }
 
   for campaign in plan.campaigns { reject_sending_loop(campaign) }
+  for campaign in plan.campaigns {
+    if campaign.edges.first_where(edge => plan.overlooks(edge)) is some(send) {
+      fail Rejection { line: send.line, reason: "no limit counts this marketing send" }
+    }
+  }
 
   Analysis {
     limits: plan.limits.map(limit => analyze_limit(plan, limit)),

@@ -2,14 +2,17 @@ import tasks
 import ./generator { Shape, generate, three_channels }
 import ./model { Model }
 import ./parser
-import ./proofreader { check_loop, check_report }
+import ./proofreader { check_rejection, check_report }
 import ./report
 
 fn expect_agreement(expected: Model) {
   plan = parser.parse(expected.plan_text())
-  if expected.has_sending_loop() {
+  if expected.is_rejected() {
     expect analyze(plan) fails Rejection { .. }
-    _ = analyze(plan) catch e { check_loop(expected, "line {e.line else 0}: {e.reason}") }
+    _ = analyze(plan) catch e {
+      check_rejection(expected, "line {e.line else 0}: {e.reason}")
+    }
+
     return
   }
 

@@ -17,8 +17,13 @@ pub fn generate(seed: u64, shape: Shape) -> Model {
   var rng = random.new(seed)
   campaigns = List.filled_by(shape.campaigns, _ => random_campaign(edit rng, shape))
   rules = random_rules(edit rng, shape)
-  limits = List.filled_by(shape.limits, _ => random_limit(edit rng, shape))
-  Model { ..Model(limits, campaigns, rules), channels: shape.channels }
+
+  // Few plans keep limits that miss a marketing send, since that's enough to reject them.
+  loop {
+    limits = List.filled_by(shape.limits, _ => random_limit(edit rng, shape))
+    plan = Model { ..Model(limits, campaigns, rules), channels: shape.channels }
+    if plan.uncounted_lines().is_empty() or rng.chance(0.5) { return plan }
+  }
 }
 
 fn random_limit(edit rng: random.Rng, shape: Shape) -> Limit {

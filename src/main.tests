@@ -2,7 +2,7 @@
 import server/scenarios { CommandResult, run_command, start_command, write_file }
 import ./generator { Shape, generate }
 import ./model { Model }
-import ./proofreader { check_loop, check_report }
+import ./proofreader { check_rejection, check_report }
 
 const one_message = "limit 3 messages in 7 days\ncampaign a once\ncheck opt-out\nsend hello\n"
 
@@ -416,6 +416,30 @@ test "rejects a loop of service messages, though no limit counts them" with scen
   })
 }
 
+test "rejects a marketing send that no limit counts" with scenarios {
+  plan = """
+    channels email text push
+    limit 4 messages in 7 days by email
+    campaign a once
+      check opt-out
+      send Welcome by email
+      send Code by text as service
+      send Breaking news by push
+    """
+  with_tool(() => {
+    expect run_command("", input: plan) == rejected("line 7: no limit counts this marketing send")
+  })
+}
+
+test "even an unreachable marketing send needs a limit, but no service send does" with scenarios {
+  plan = "channels email text\nlimit 1 message in 7 days by email\ncampaign a once\n"
+  with_tool(() => {
+    expect run_command("", input: plan + "end\nsend Offer by text")
+      == rejected("line 5: no limit counts this marketing send")
+    expect run_command("", input: plan + "send Code by text as service").exit_code == 0
+  })
+}
+
 test "the busiest path stops after the last send that its limit counts" with scenarios {
   plan = """
     channels email text
@@ -456,10 +480,13 @@ test "--path shows the busiest path of a certified plan, if it has any messages"
 
 // Tries the first limit on each side of its bound, as written in the plan and as given by options.
 fn expect_agreement(expected: Model) {
-  if expected.has_sending_loop() {
+  if expected.is_rejected() {
     result = run_command("", input: expected.plan_text())
     expect result.exit_code == 2 and result.stdout == ""
-    expect check_loop(expected, result.stderr.trim_prefix("at-worst: ").trim_suffix("\n")) succeeds
+    expect check_rejection(
+      expected,
+      result.stderr.trim_prefix("at-worst: ").trim_suffix("\n"),
+    ) succeeds
     return
   }
 

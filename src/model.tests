@@ -254,6 +254,22 @@ pub fn Campaign.same_day_steps(self, at: Int) -> List<Int> {
   }
 }
 
+pub fn Model.is_rejected(self) -> Bool { @has_sending_loop() or not @uncounted_lines().is_empty() }
+
+// Returns the line of each marketing send that no limit counts.
+pub fn Model.uncounted_lines(self) -> List<Int> {
+  var lines = List<Int>()
+  for a, campaign in @campaigns {
+    for at, step in campaign.steps {
+      if step is :send(_, false) and not @limits.any(limit => limit.counts(step)) {
+        lines.push(@step_line(a, at))
+      }
+    }
+  }
+
+  lines
+}
+
 pub fn Model.has_sending_loop(self) -> Bool {
   @campaigns.any(campaign => campaign.has_sending_loop())
 }

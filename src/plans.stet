@@ -35,5 +35,11 @@ pub fn Plan.pause(self, first: Size, second: Size) -> Pause? {
   if first == second { @campaigns.get(first)?.again } else { @exclusions.get((first, second)) }
 }
 
+// Whether the edge is a marketing send that none of the limits counts.
+pub fn Plan.overlooks(self, edge: Edge) -> Bool {
+  :send(message) = edge.action else return false
+  not message.is_service and @limits.all(limit => limit.messages(edge) == 0)
+}
+
 // Why a plan can't be analyzed. There's no line if the fault is in the file as a whole.
 pub data Rejection { line: Size?, reason: Text }

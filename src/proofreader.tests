@@ -230,8 +230,15 @@ pub fn check_report(model: Model, bounds: [Int], wants_path: Bool, report: Str) 
   check_opt_outs(model, paragraphs)
 }
 
+pub fn check_rejection(model: Model, message: Str) {
+  if model.has_sending_loop() { return check_loop(model, message) }
+
+  line = model.uncounted_lines()[0]
+  insist(message == "line {line}: no limit counts this marketing send", "the message is wrong")
+}
+
 // The message has to name lines that lead from a send back to it, without a day passing.
-pub fn check_loop(model: Model, message: Str) {
+fn check_loop(model: Model, message: Str) {
   campaign = number(message.split('`').list()[1].trim_prefix("c"))
   route = message.split_text(" through lines ").list()[1]
   lines = route.split_text(" -> ").map(digits => number(digits))
