@@ -18,7 +18,7 @@ pub data Message { wording: Text, channel: Text? = none, is_service: Bool = fals
 pub type Action =
   | send(Message)
   | wait(Days)
-  | check(is_opted_out: Bool)
+  | check(asked: Text?, is_opted_out: Bool)  // With no channel, it asks about them all.
   | answer(question: Text, is_yes: Bool)
   | jump
 
@@ -32,11 +32,15 @@ pub fn Edge.days(self) -> Days {
 
 pub fn Edge.is_send(self) -> Bool { @action is :send(_) }
 
-// A reader is cleared for messages by a check that finds no opt-out. That lasts until the next
-// wait, however short, during which they may opt out.
-pub fn Edge.leaves_cleared(self, was_cleared: Bool) -> Bool {
+pub fn Edge.asks_about(self, channel: Text?) -> Bool {
+  @action is :check(asked, _) and (asked is none or asked == channel)
+}
+
+// A reader is cleared for a channel's messages by a check that asks about it and finds no opt-out.
+// That lasts until the next wait, however short, during which they may opt out.
+pub fn Edge.leaves_cleared(self, channel: Text?, was_cleared: Bool) -> Bool {
   match @action {
-    :check(is_opted_out) => not is_opted_out
+    :check(_, is_opted_out) => if @asks_about(channel) { not is_opted_out } else { was_cleared }
     :wait(_) => false
     :send(_) | :answer(_, _) | :jump => was_cleared
   }
@@ -74,12 +78,13 @@ pub spec fn days_taken(path: [Edge]) -> Int {
   days_taken(path[..path.size - 1]) + last.days()
 }
 
-// Whether a check has found no opt-out since the path's last wait, and none has found one after it.
-pub spec fn is_cleared_after(path: [Edge]) -> Bool {
+// Whether a check of the channel has found no opt-out since the path's last wait, and none has
+// found one after it.
+pub spec fn is_cleared_after(path: [Edge], channel: Text?) -> Bool {
   last = path.last() else return false
   match last.action {
-    :check(is_opted_out) => not is_opted_out
+    :check(asked, is_opted_out) if asked is none or asked == channel => not is_opted_out
     :wait(_) => false
-    else => is_cleared_after(path[..path.size - 1])
+    else => is_cleared_after(path[..path.size - 1], channel)
   }
 }

@@ -50,12 +50,14 @@ fn random_campaign(edit rng: random.Rng, shape: Shape) -> Campaign {
 
 fn random_step(edit rng: random.Rng, shape: Shape, size: Int) -> Step {
   target = rng.below(size + 1)
-  match rng.below(24) {
+
+  // It takes more checks to cover several channels.
+  match rng.below(if shape.channels.is_empty() { 24 } else { 33 }) {
     0..=7 => random_send(edit rng, shape)
     8..=13 => :wait(1 + rng.below(shape.longest_wait))
-    14 => :check
-    15 => :if_opted_out(target)
-    16 => :if_not_opted_out(target)
+    14 | 24..=26 => :check(random_asked(edit rng, shape))
+    15 | 27..=29 => :if_opted_out(random_asked(edit rng, shape), target)
+    16 | 30..=32 => :if_not_opted_out(random_asked(edit rng, shape), target)
     17 | 18 => :branch(target)
     19 | 20 => :jump(target)
     21 | 22 => :wait(0)
@@ -66,6 +68,10 @@ fn random_step(edit rng: random.Rng, shape: Shape, size: Int) -> Step {
 fn random_send(edit rng: random.Rng, shape: Shape) -> Step {
   if shape.channels.is_empty() { return :send(none, false) }
   :send(rng.choice(shape.channels), rng.chance(0.3))
+}
+
+fn random_asked(edit rng: random.Rng, shape: Shape) -> Text? {
+  if shape.channels.is_empty() or rng.chance(0.4) { none } else { rng.choice(shape.channels) }
 }
 
 fn random_pause(edit rng: random.Rng, shape: Shape) -> Int {
@@ -131,6 +137,10 @@ test "the plans with channels use every statement about them" {
     "marketing messages in 7 days by text",
     "days by push or email or text",
     "send 0 by text",
+    "check opt-out",
+    "check opt-out of text",
+    "if opted-out of text goto s0",
+    "if not opted-out of text goto s0",
     "send 0 by push as service",
   ]
   expect statements.filter(statement => not text.contains("{statement}\n")) == []

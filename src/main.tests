@@ -1,6 +1,6 @@
 // These tests run the real main on a simulated machine.
 import server/scenarios { CommandResult, run_command, start_command, write_file }
-import ./generator { Shape, generate }
+import ./generator { Shape, generate, three_channels }
 import ./model { Model }
 import ./proofreader { check_rejection, check_report }
 
@@ -440,6 +440,202 @@ test "even an unreachable marketing send needs a limit, but no service send does
   })
 }
 
+test "shows a path for each limit, and only numbers the sends that it counts" with scenarios {
+  plan = """
+    channels email text
+    limit 3 messages in 3 days
+    limit 1 message in 3 days by text
+    campaign a once
+      check opt-out
+      send "Renew by Friday" by text
+      send Offers nearby by email # the long version
+      wait 2 days
+      check opt-out of text
+      send Last call by text
+    """
+  expected = """
+    Limit certified: a reader can get at most 3 messages in 3 days. The limit is 3.
+
+    The most from each campaign alone:
+      a  3
+
+    The busiest path, counting days 1 to 3:
+      day 1  a  line 4   begins
+             a  line 5   finds no opt-out
+             a  line 6   sends "Renew by Friday" by text  <- 1
+             a  line 7   sends "Offers nearby" by email   <- 2
+             a  line 8   waits 2 days
+      day 3  a  line 9   finds no opt-out of text
+             a  line 10  sends "Last call" by text        <- 3
+             a           ends
+
+    Limit broken: a reader can get 2 messages in 3 days by text. The limit is 1.
+
+    The most from each campaign alone:
+      a  2
+
+    The busiest path, counting days 1 to 3:
+      day 1  a  line 4   begins
+             a  line 5   finds no opt-out
+             a  line 6   sends "Renew by Friday" by text  <- 1
+             a  line 7   sends "Offers nearby" by email
+             a  line 8   waits 2 days
+      day 3  a  line 9   finds no opt-out of text
+             a  line 10  sends "Last call" by text        <- 2
+             a           ends
+
+    Opt-outs: every send is checked.
+
+    """
+  with_tool(() => {
+    expect run_command("--path", input: plan) == CommandResult { exit_code: 1, stdout: expected }
+  })
+}
+
+test "lets a receipt reach a reader who has opted out" with scenarios {
+  plan = """
+    limit 1 marketing message in 7 days
+    limit 2 messages in 7 days
+    limit 0 messages in 30 days by text
+    campaign renewal once
+      if opted-out of email goto bill
+      send Time to renew by email
+    bill:
+      wait 6 days
+      send Receipt by email as service
+    channels email text
+    """
+  expected = """
+    Limit certified: a reader can get at most 1 marketing message in 7 days. The limit is 1.
+
+    The most from each campaign alone:
+      renewal  1
+
+    Limit certified: a reader can get at most 2 messages in 7 days. The limit is 2.
+
+    The most from each campaign alone:
+      renewal  2
+
+    Limit certified: a reader can get at most 0 messages in 30 days by text. The limit is 0.
+
+    The most from each campaign alone:
+      renewal  0
+
+    Opt-outs: every marketing send is checked.
+
+    """
+  with_tool(() => {
+    expect run_command("", input: plan) == CommandResult { stdout: expected }
+  })
+}
+
+test "flags each marketing send whose own channel is uncovered" with scenarios {
+  plan = """
+    channels email text
+    limit 9 messages in 7 days
+    campaign a once
+      check opt-out of email
+      send Offer by text
+      wait 1 day
+      check opt-out of text
+      send Tips by email
+    campaign b once
+      check opt-out
+      if not opted-out of text goto end
+      send Sorry by email
+      send Come back by text
+      end
+      send Receipt by email as service
+    """
+  expected = """
+    Limit certified: a reader can get at most 4 messages in 7 days. The limit is 9.
+
+    The most from each campaign alone:
+      a  2
+      b  2
+
+    Opt-outs: 3 sends can reach a reader who has opted out.
+
+    Line 5: a sends "Offer" by text before any text check.
+      day 1  a  line 3  begins
+             a  line 4  finds no opt-out of email
+             a  line 5  sends "Offer" by text
+
+    Line 8: a sends "Tips" by email with no email check since the wait on line 6.
+      day 1  a  line 3  begins
+             a  line 4  finds no opt-out of email
+             a  line 5  sends "Offer" by text
+             a  line 6  waits 1 day
+      day 2  a  line 7  finds no opt-out of text
+             a  line 8  sends "Tips" by email
+             a          ends
+
+    Line 13: b sends "Come back" by text after the check on line 11 finds an opt-out.
+      day 1  b  line 9   begins
+             b  line 10  finds no opt-out
+             b  line 11  finds an opt-out of text
+             b  line 12  sends "Sorry" by email
+             b  line 13  sends "Come back" by text
+
+    Line 15: b sends "Receipt" by email as service, but no reader can get there.
+
+    """
+  with_tool(() => {
+    expect run_command("", input: plan) == CommandResult { exit_code: 1, stdout: expected }
+  })
+}
+
+test "--limit and --days change only the first limit" with scenarios {
+  plan = """
+    channels email text push
+    limit 5 marketing messages in 7 days by push or text
+    limit 2 messages in 3 days
+    campaign renewal once
+      check opt-out
+      send Renew by text
+      wait 1 day
+      send Receipt by text as service
+    campaign win-back once
+      check opt-out of push
+      send We miss you by push
+    exclusive renewal win-back
+    cool-off 2 days from renewal to win-back
+    cool-off forever from win-back to renewal
+    """
+  expected = """
+    Limit broken: a reader can get 2 marketing messages in 4 days by push or text. The limit is 1.
+
+    The most from each campaign alone:
+      renewal   1
+      win-back  1
+
+    The busiest path, counting days 1 to 4:
+      day 1  renewal   line 4   begins
+             renewal   line 5   finds no opt-out
+             renewal   line 6   sends "Renew" by text               <- 1
+             renewal   line 7   waits 1 day
+      day 2  renewal   line 8   sends "Receipt" by text as service
+             renewal            ends
+      day 4  win-back  line 9   begins
+             win-back  line 10  finds no opt-out of push
+             win-back  line 11  sends "We miss you" by push         <- 2
+             win-back           ends
+
+    Limit certified: a reader can get at most 2 messages in 3 days. The limit is 2.
+
+    The most from each campaign alone:
+      renewal   2
+      win-back  1
+
+    Opt-outs: every marketing send is checked.
+
+    """
+  with_tool(() => {
+    expect run_command("--limit 1 --days 4", input: plan)
+      == CommandResult { exit_code: 1, stdout: expected }
+  })
+}
+
 test "the busiest path stops after the last send that its limit counts" with scenarios {
   plan = """
     channels email text
@@ -527,7 +723,7 @@ test "the report and the exit code agree with the model" with scenarios {
 
 test "the report and the exit code for several limits agree with the model" with scenarios {
   set_time_limit(120s)
-  shape = Shape { campaigns: 2, most_steps: 4, limits: 3 }
+  shape = Shape { campaigns: 2, most_steps: 4, limits: 3, channels: each([], three_channels) }
   with_tool(() => for seed in 0..60 { expect_agreement(generate(u64(seed), shape)) })
 }
 

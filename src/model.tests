@@ -4,13 +4,14 @@
 // This stands in for a number of days, and is more than any plan can give.
 pub const forever = 1_000_000
 
-// A target is a step's position, or the number of steps for the end.
+// A target is a step's position, or the number of steps for the end. A check with no channel asks
+// about them all.
 pub type Step =
   | send(channel: Text?, is_service: Bool)
   | wait(Int)
-  | check
-  | if_opted_out(target: Int)
-  | if_not_opted_out(target: Int)
+  | check(channel: Text?)
+  | if_opted_out(channel: Text?, target: Int)
+  | if_not_opted_out(channel: Text?, target: Int)
   | branch(target: Int)
   | jump(target: Int)
   | end
@@ -130,9 +131,9 @@ fn Campaign.statement(self, at: Int) -> Text {
   match @steps[at] {
     :send(channel, is_service) => "send {at}{delivery(channel, is_service)}"
     :wait(days) => "wait {days} days"
-    :check => "check opt-out"
-    :if_opted_out(target) => "if opted-out goto s{target}"
-    :if_not_opted_out(target) => "if not opted-out goto s{target}"
+    :check(channel) => "check opt-out{of_channel(channel)}"
+    :if_opted_out(channel, target) => "if opted-out{of_channel(channel)} goto s{target}"
+    :if_not_opted_out(channel, target) => "if not opted-out{of_channel(channel)} goto s{target}"
     :branch(target) if target == @steps.size => "if opened goto end"
     :branch(target) => "if opened goto s{target}"
     :jump(target) => "goto s{target}"
@@ -146,13 +147,17 @@ pub fn delivery(channel: Text?, is_service: Bool) -> Text {
   if is_service { " by {name} as service" } else { " by {name}" }
 }
 
+pub fn of_channel(channel: Text?) -> Text {
+  if channel is some(name) { " of {name}" } else { "" }
+}
+
 // `is_yes` answers a branch's question, or for a check, whether the reader has opted out.
 pub fn Campaign.step_after(self, at: Int, is_yes: Bool) -> Int {
   match @steps[at] {
     :send(_, _) | :wait(_) => at + 1
-    :check => if is_yes { @steps.size } else { at + 1 }
-    :if_opted_out(target) | :branch(target) => if is_yes { target } else { at + 1 }
-    :if_not_opted_out(target) => if is_yes { at + 1 } else { target }
+    :check(_) => if is_yes { @steps.size } else { at + 1 }
+    :if_opted_out(_, target) | :branch(target) => if is_yes { target } else { at + 1 }
+    :if_not_opted_out(_, target) => if is_yes { at + 1 } else { target }
     :jump(target) => target
     :end => @steps.size
   }
@@ -290,25 +295,36 @@ pub fn Campaign.has_sending_loop(self) -> Bool {
   false
 }
 
-// Returns the marketing sends that a reader can get after opting out. They may do so before they
-// enter, in a wait, or just in time for a check.
+// Returns the marketing sends that a reader can get after opting out of their channel. They may do
+// so before they enter, in a wait, or just in time for a check. This follows all of a reader's
+// channels at once, by keeping a list of those that they may have opted out of.
 pub fn Campaign.sends_after_opting_out(self) -> List<Int> {
-  var reached: List<(Int, Bool)> = [(0, true)]
-  for _ in 0..2 * @steps.size {
-    for (at, has_opted_out) in copy reached {
-      match @steps.get(at) else continue {
-        :wait(_) => reached.push_unique((at + 1, true))
-        :check | :if_opted_out(_) | :if_not_opted_out(_) => for finding in [false, true] {
-          reached.push_unique((@step_after(at, finding), finding))
-        }
-        else => for next in @next_steps(at) { reached.push_unique((next, has_opted_out)) }
+  var all = List<Text?>()
+  for step in @steps {
+    if step is :send(channel, _) { all.push_unique(channel) }
+  }
+
+  var reached = Set<(Int, List<Text?>)>(), pending: List<(Int, List<Text?>)> = [(0, all)]
+  while pending.pop() is some((at, opted_out)) {
+    if reached.has((at, opted_out)) { continue }
+    reached.add((at, opted_out))
+    match @steps.get(at) else continue {
+      :wait(_) => pending.push((at + 1, all))
+      :check(asked) | :if_opted_out(asked, _) | :if_not_opted_out(asked, _) => {
+        covered = if asked is none { all } else { [asked] }
+        if_clear = opted_out.filter(channel => not covered.has(channel))
+        if_found = all.filter(channel => opted_out.has(channel) or covered.has(channel))
+        pending.push((@step_after(at, false), if_clear))
+        pending.push((@step_after(at, true), if_found))
       }
+      else => for next in @next_steps(at) { pending.push((next, opted_out)) }
     }
   }
 
-  List
-    .filled_by(@steps.size, at => at)
-    .filter(at => @steps[at] is :send(_, false) and reached.has((at, true)))
+  List.filled_by(@steps.size, at => at).filter(send => {
+    :send(channel, false) = @steps[send] else return false
+    reached.any(((at, opted_out)) => at == send and opted_out.has(channel))
+  })
 }
 
 pub fn Campaign.unreachable_sends(self) -> List<Int> {

@@ -2,7 +2,8 @@
 import ./campaigns { Campaign, Edge, is_cleared_after, is_path, step_after }
 import ./reach { Reach }
 
-// `path` leads from the campaign's start to `send`, and leaves the reader without a clear check.
+// `path` leads from the campaign's start to `send`, and leaves the reader without a clear check of
+// its channel.
 pub data UncheckedSend { path: List<Edge>, send: Edge }
 
 // Whether `found` has every marketing send that any path gets to without a fresh, clear check.
@@ -13,7 +14,7 @@ pub spec fn has_every_unchecked_send(campaign: Campaign, found: [UncheckedSend])
           and not message.is_service
           and is_path(campaign, path)
           and send.from == step_after(path)
-          and not is_cleared_after(path) {
+          and not is_cleared_after(path, message.channel) {
         found.any(each => each.send == send)
       }
     }
@@ -25,20 +26,38 @@ pub spec fn is_unchecked(campaign: Campaign, found: UncheckedSend) -> Bool {
   found.send.action is :send(message)
     and not message.is_service
     and is_path(campaign, found.path + [found.send])
-    and not is_cleared_after(found.path)
+    and not is_cleared_after(found.path, message.channel)
 }
 
+// Returns them in the order of their steps.
 pub fn find_unchecked_sends(campaign: Campaign) -> List<UncheckedSend> {
   claim has_every_unchecked_send(campaign, result)
   claim every found in result { is_unchecked(campaign, found) }
 
-  reach = Reach(campaign)
   var found = List<UncheckedSend>()
-  for send in campaign.edges {
-    if send.action is :send(message) and not message.is_service and reach.has(send.from, false) {
-      found.push(UncheckedSend { path: reach.path_to(campaign, send.from, false), send })
+  for channel in marketing_channels(campaign) {
+    reach = Reach(campaign, channel)
+    for send in campaign.edges {
+      if send.action is :send(message)
+          and not message.is_service
+          and message.channel == channel
+          and reach.has(send.from, false) {
+        found.push(UncheckedSend { path: reach.path_to(campaign, send.from, false), send })
+      }
     }
   }
 
+  found.sort_by(each => each.send.from)
   found
+}
+
+fn marketing_channels(campaign: Campaign) -> List<Text?> {
+  var channels = List<Text?>()
+  for edge in campaign.edges {
+    if edge.action is :send(message) and not message.is_service {
+      channels.push_unique(message.channel)
+    }
+  }
+
+  channels
 }

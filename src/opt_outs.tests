@@ -43,3 +43,23 @@ test "never flags a service send, and it doesn't cover the next send" {
   expect flagged_lines("send a by text as service; send b by text") == [3]
   expect flagged_lines("if not opted-out goto end; send a by text as service") == []
 }
+
+test "a check covers the channels that it asks about, until the next wait" {
+  sends = "send a by email; send b by text"
+  expect flagged_lines("check opt-out; {sends}") == []
+  expect flagged_lines("check opt-out of email; {sends}") == [4]
+  expect flagged_lines("check opt-out of email; check opt-out of text; {sends}") == []
+  expect flagged_lines("check opt-out of email; check opt-out of text; wait 0 days; {sends}")
+    == [5, 6]
+}
+
+test "finding an opt-out ends the cover of just the channels that were asked about" {
+  sends = "send a by email; send b by text"
+  expect flagged_lines("check opt-out; if not opted-out of text goto end; {sends}") == [5]
+  expect flagged_lines("check opt-out of text; if not opted-out goto end; {sends}") == [4, 5]
+  expect flagged_lines("if not opted-out goto end; check opt-out of text; {sends}") == [4]
+}
+
+test "lists the sends of different channels in the plan's order" {
+  expect flagged_lines("send a by text; send b by email; send c by text") == [2, 3, 4]
+}

@@ -257,19 +257,36 @@ fn find_labels(body: [Line]) -> Map<Text, Size> {
 // Returns each way of taking a step, with the label that it leads to, or none for the next step.
 fn parse_step(line: Line, channels: [Text]) -> List<(Action, Text?)> {
   words = line.words
+  has_channels = not channels.is_empty()
   match words {
     ["send", _, ..] => [(:send(parse_message(line, channels)), none)]
     ["wait", days, "day" | "days"] => [(:wait(parse_wait_days(line, days)), none)]
-    ["check", "opt-out"] => [(:check(false), none), (:check(true), "end")]
-    ["if", "opted-out", "goto", label] => [(:check(false), none), (:check(true), label)]
-    ["if", "not", "opted-out", "goto", label] => [(:check(false), label), (:check(true), none)]
+    ["check", "opt-out"] => check_ways(none, "end", jumps_if_opted_out: true)
+    ["if", "opted-out", "goto", label] => check_ways(none, label, jumps_if_opted_out: true)
+    ["if", "not", "opted-out", "goto", label] => check_ways(none, label, jumps_if_opted_out: false)
+    ["check", "opt-out", "of", name] if has_channels =>
+      check_ways(parse_channel(line, name, channels), "end", jumps_if_opted_out: true)
+    ["if", "opted-out", "of", name, "goto", label] if has_channels =>
+      check_ways(parse_channel(line, name, channels), label, jumps_if_opted_out: true)
+    ["if", "not", "opted-out", "of", name, "goto", label] if has_channels =>
+      check_ways(parse_channel(line, name, channels), label, jumps_if_opted_out: false)
     ["if", _, _, _, ..] if words[words.size - 2] == "goto" => {
       question = parse_wording(line, "question", words[1..words.size - 2], step_words)
       [(:answer(question, false), none), (:answer(question, true), words[words.size - 1])]
     }
     ["goto", label] => [(:jump, label)]
     ["end"] => [(:jump, "end")]
+    ["check", ..] if has_channels =>
+      fail line.rejection("expected `check opt-out` or `check opt-out of CHANNEL`")
     else => fail line.rejection("expected {expected_form(words[0])}")
+  }
+}
+
+fn check_ways(asked: Text?, label: Text, jumps_if_opted_out: Bool) -> List<(Action, Text?)> {
+  if jumps_if_opted_out {
+    [(:check(asked, false), none), (:check(asked, true), label)]
+  } else {
+    [(:check(asked, false), label), (:check(asked, true), none)]
   }
 }
 

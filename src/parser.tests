@@ -11,6 +11,8 @@ fn edges_of(steps: Str) -> List<Text> {
 fn show(action: Action) -> Text {
   match action {
     :send(Message { wording, channel: none, is_service: false }) => "send(\"{wording}\")"
+    :check(none, is_opted_out) => "check({is_opted_out})"
+    :check(some(channel), is_opted_out) => "check({channel}, {is_opted_out})"
     else => "{action}"
   }
 }
@@ -241,6 +243,24 @@ test "only a message in a plan with channels can't hold `by`" {
   expect actions_of("channels text\nif paid by card goto end")[0] == :answer("paid by card", false)
 }
 
+test "each way to check can ask about one channel" {
+  (clear, opted_out) = ("check(text, false)", "check(text, true)")
+  start = "channels text\na:\n"
+  expect edges_of("{start}check opt-out of text\nend")
+    == ["0>1 {clear}", "0>2 {opted_out}", "1>2 jump"]
+  expect edges_of("{start}if opted-out of text goto a") == ["0>1 {clear}", "0>0 {opted_out}"]
+  expect edges_of("{start}if not opted-out of text goto a") == ["0>0 {clear}", "0>1 {opted_out}"]
+}
+
+test "a question about a channel is no check if it's quoted, reworded or the plan has no channels" {
+  question = each("opted-out of text", "not opted-out of text")
+  expect actions_of("if {question} goto end")[0] == :answer(question, false)
+  expect actions_of("channels text\nif \"{question}\" goto end")[0] == :answer(question, false)
+  expect actions_of("channels text push\nif {question} or push goto end")[0]
+    == :answer("{question} or push", false)
+  expect rejection_of_step("check opt-out of text") == "3: expected `check opt-out`"
+}
+
 // The line that's given is line 4.
 fn rejection_with_channels(line: Str) -> Text { rejection_of_step("channels email text\n{line}") }
 
@@ -276,6 +296,10 @@ test rejection_with_channels {
   "limit 1 message in 3 days by text or text" => "4: `text` is listed twice"
   "limit 1 service message in 3 days"         => "4: expected `limit N messages in N days`"
   "limit 1 message in 3 days or text"         => "4: expected `limit N messages in N days`"
+  "check opt-out of push"                     => "4: there's no channel named `push`"
+  "if opted-out of push goto end"             => "4: there's no channel named `push`"
+  "if not opted-out of push goto end"         => "4: there's no channel named `push`"
+  "check opt-out of text or email"            => "4: expected `check opt-out` or `check opt-out of CHANNEL`"
   "channels push"                             => "4: there's already a `channels` line"
 }
 

@@ -1,6 +1,6 @@
 // Checks what the program prints against the model, as a person with the plan beside them would. It
 // only sees the text, and uses none of the program's code.
-import ./model { Limit, Model, Step, delivery, forever }
+import ./model { Limit, Model, Step, delivery, forever, of_channel }
 
 pub data Mistake { what: Text }
 
@@ -47,10 +47,10 @@ fn wording(step: Step, at: Int, is_yes: Bool) -> Text {
     :send(channel, is_service) => "sends \"{at}\"{delivery(channel, is_service)}"
     :wait(1) => "waits 1 day"
     :wait(days) => "waits {days} days"
-    :check | :if_opted_out(_) | :if_not_opted_out(_) => if is_yes {
-      "finds an opt-out"
+    :check(asked) | :if_opted_out(asked, _) | :if_not_opted_out(asked, _) => if is_yes {
+      "finds an opt-out{of_channel(asked)}"
     } else {
-      "finds no opt-out"
+      "finds no opt-out{of_channel(asked)}"
     }
     :branch(_) => if is_yes { "opened? yes" } else { "opened? no" }
     :jump(_) | :end => "jumps"
@@ -140,12 +140,19 @@ fn check_unchecked_send(model: Model, campaign: Int, send: Int, paragraph: Str) 
   insist(rows.count(row => row.what == "begins") == 1, "the path has several runs")
   insist(rows.last_where(row => row.what != "ends")?.line == line, "the path misses the send")
 
-  var cause: Text? = "before any opt-out check"
+  :send(channel, _) = model.campaigns[campaign].steps[send] else panic("the model lists sends")
+  (first_check, check): (Text, Text) = match channel {
+    some(name) => ("{name} check", "{name} check")
+    none => ("opt-out check", "check")
+  }
+
+  var cause: Text? = "before any {first_check}"
   for row in rows {
     at = row.line else continue
-    if row.what.starts_with("waits ") { cause = "with no check since the wait on line {at}" }
-    if row.what == "finds an opt-out" { cause = "after the check on line {at} finds an opt-out" }
-    if row.what == "finds no opt-out" { cause = none }
+    what = row.what.trim_suffix(of_channel(channel))
+    if what.starts_with("waits ") { cause = "with no {check} since the wait on line {at}" }
+    if what == "finds an opt-out" { cause = "after the check on line {at} finds an opt-out" }
+    if what == "finds no opt-out" { cause = none }
   }
 
   why = cause else fail Mistake { what: "the send is checked" }
@@ -307,7 +314,7 @@ test "notices each kind of mistake in a path" {
 test "notices a path to a send that's checked" {
   plan = Model(
     [two_days],
-    [model.Campaign { again: forever, steps: [:if_opted_out(1), plain_send] }],
+    [model.Campaign { again: forever, steps: [:if_opted_out(none, 1), plain_send] }],
     [],
   )
   path = """
@@ -323,7 +330,11 @@ test "notices a path to a send that's checked" {
 }
 
 test "notices a loop that waits, skips a step, stays open or doesn't begin with a send" {
-  plan = Model([two_days], [model.Campaign { again: 0, steps: [plain_send, :check, :wait(1)] }], [])
+  plan = Model(
+    [two_days],
+    [model.Campaign { again: 0, steps: [plain_send, :check(none), :wait(1)] }],
+    [],
+  )
   has_loop = "`c0` has a sending loop with no wait, through lines"
   expect check_loop(plan, "line 4: {has_loop} 4 -> 6 -> 2 -> 4") succeeds
   route = each("4 -> 6 -> 8 -> 2 -> 4", "4 -> 2 -> 4", "4 -> 6 -> 2", "4", "6 -> 2 -> 4 -> 6")

@@ -2,21 +2,22 @@
 import graph { Network, ShortestPaths }
 import ./campaigns { Campaign, Edge, can_reach, is_cleared_after, is_path, step_after }
 
-// The search has two nodes for each step: one for a reader who is cleared to be sent a message, and
-// one for a reader who isn't.
-pub type Reach { paths: ShortestPaths, is_reached: List<Bool> }
+// The search has two nodes for each step: one for a reader who is cleared to be sent a message by
+// `channel`, and one for a reader who isn't. The channel has no bearing on which steps it has.
+pub type Reach { pub readonly channel: Text?, paths: ShortestPaths, is_reached: List<Bool> }
 
 fn node(step: Size, is_cleared: Bool) -> Size {
   2 * step + if is_cleared { 1 } else { 0 }
 }
 
-pub fn Reach.new(campaign: Campaign) -> Reach {
-  claim result.covers(campaign)
+pub fn Reach.new(campaign: Campaign, channel: Text? = none) -> Reach {
+  claim result.channel == channel and result.covers(campaign)
 
   var links = List<(Int, Int)>()
   for edge in campaign.edges {
     for is_cleared in [false, true] {
-      links.push((node(edge.from, is_cleared), node(edge.to, edge.leaves_cleared(is_cleared))))
+      to = node(edge.to, edge.leaves_cleared(channel, is_cleared))
+      links.push((node(edge.from, is_cleared), to))
     }
   }
 
@@ -24,6 +25,7 @@ pub fn Reach.new(campaign: Campaign) -> Reach {
     else panic("a campaign has fewer than 2^29 edges")
   paths = network.shortest_paths([node(0, false)], List.filled(links.size, u32(1)))
   reach = Reach {
+    channel,
     is_reached: List.filled_by(paths.node_count, to => paths.cost(to) is not none),
     paths,
   }
@@ -31,7 +33,7 @@ pub fn Reach.new(campaign: Campaign) -> Reach {
   if not reach.is_closed(campaign) { panic("the search missed a step that can be reached") }
 
   prove every path: [Edge] {
-    if is_path(campaign, path) { reach.has(step_after(path), is_cleared_after(path)) }
+    if is_path(campaign, path) { reach.has(step_after(path), is_cleared_after(path, channel)) }
   } by {
     closed_covers(reach, campaign, path)
   }
@@ -46,7 +48,7 @@ pub fn Reach.has(self, step: Size, is_cleared: Bool) -> Bool {
 // Whether it has the end of every path through the campaign.
 pub spec fn Reach.covers(self, campaign: Campaign) -> Bool {
   every path: [Edge] {
-    if is_path(campaign, path) { @has(step_after(path), is_cleared_after(path)) }
+    if is_path(campaign, path) { @has(step_after(path), is_cleared_after(path, @channel)) }
   }
 }
 
@@ -56,32 +58,37 @@ fn Reach.is_closed(self, campaign: Campaign) -> Bool {
 }
 
 fn Reach.follows(self, edge: Edge, is_cleared: Bool) -> Bool {
-  not @has(edge.from, is_cleared) or @has(edge.to, edge.leaves_cleared(is_cleared))
+  not @has(edge.from, is_cleared) or @has(edge.to, edge.leaves_cleared(@channel, is_cleared))
 }
 
 proof fn closed_covers(reach: Reach, campaign: Campaign, path: [Edge]) {
   require reach.is_closed(campaign), is_path(campaign, path)
-  claim reach.has(step_after(path), is_cleared_after(path))
+  claim reach.has(step_after(path), is_cleared_after(path, reach.channel))
 
   if path.size > 0 { closed_covers(reach, campaign, path[..path.size - 1]) }
 }
 
 pub fn Reach.path_to(self, campaign: Campaign, step: Size, is_cleared: Bool) -> List<Edge> {
   claim is_path(campaign, result)
-  claim step_after(result) == step and is_cleared_after(result) == is_cleared
+  claim step_after(result) == step and is_cleared_after(result, @channel) == is_cleared
 
   found = @paths.path(node(step, is_cleared)) else panic("the caller asked `has` first")
   path = found.edges.map(link => campaign.edges[link / 2])
-  if end_of(campaign, path) != (step, is_cleared) { panic("the path doesn't lead to its step") }
+  if end_of(campaign, path, @channel) != (step, is_cleared) {
+    panic("the path doesn't lead to its step")
+  }
+
   path
 }
 
 // Returns the step that the edges lead to from the start, and whether they leave the reader
-// cleared. It's none if they don't join up.
-fn end_of(campaign: Campaign, edges: [Edge]) -> (Size, Bool)? {
+// cleared for the channel. It's none if they don't join up.
+fn end_of(campaign: Campaign, edges: [Edge], channel: Text?) -> (Size, Bool)? {
   proved require every edge in edges { campaign.edges.has(edge) }
   claim if result is some((step, is_cleared)) {
-    is_path(campaign, edges) and step == step_after(edges) and is_cleared == is_cleared_after(edges)
+    is_path(campaign, edges)
+      and step == step_after(edges)
+      and is_cleared == is_cleared_after(edges, channel)
   }
 
   var step: Size = 0, is_cleared = false
@@ -90,7 +97,7 @@ fn end_of(campaign: Campaign, edges: [Edge]) -> (Size, Bool)? {
 
     if edge.from != step { return none }
     step = edge.to
-    is_cleared = edge.leaves_cleared(is_cleared)
+    is_cleared = edge.leaves_cleared(channel, is_cleared)
   }
 
   (step, is_cleared)

@@ -79,19 +79,24 @@ fn opt_out_summary(plan: Plan, analysis: Analysis) -> Text {
 }
 
 fn unchecked_send(plan: Plan, campaign: Size, found: UncheckedSend) -> Text {
-  cause = match found.path.last_where(edge => edge.action is :wait(_) | :check(_)) {
-    some(Edge { action: :wait(_), line, .. }) => "with no check since the wait on line {line}"
-    some(check) => "after the check on line {check.line} finds an opt-out"
-    none => "before any opt-out check"
-  }
-
   name = plan.campaigns[campaign].name
-  heading = "Line {found.send.line}: {name} {describe(found.send.action)} {cause}."
+  heading = "Line {found.send.line}: {name} {describe(found.send.action)} {cause(found)}."
   history = [Run { campaign, start: 0, path: found.path + [found.send] }]
 
   // Nothing is numbered in this path, so any limit will do.
   rows = rows_of(plan, history, Timeline(plan, plan.limits[0], history))
   "\n{printf.replace_control_chars(heading)}\n{unicode.format_table(rows, [])}"
+}
+
+// Checks of other channels have no bearing on the send, so they're passed over.
+fn cause(found: UncheckedSend) -> Text {
+  :send(Message { channel, .. }) = found.send.action else panic("only a send is flagged")
+  check = if channel is some(name) { "{name} check" } else { "check" }
+  match found.path.last_where(edge => edge.action is :wait(_) or edge.asks_about(channel)) {
+    some(Edge { action: :wait(_), line, .. }) => "with no {check} since the wait on line {line}"
+    some(edge) => "after the check on line {edge.line} finds an opt-out"
+    none => "before any {channel else "opt-out"} check"
+  }
 }
 
 fn unreachable_sends(plan: Plan, analysis: Analysis) -> Text {
@@ -129,8 +134,10 @@ fn describe(action: Action) -> Text {
   match action {
     :send(message) => describe_send(message)
     :wait(days) => "waits {days.with_noun("day")}"
-    :check(false) => "finds no opt-out"
-    :check(true) => "finds an opt-out"
+    :check(asked, is_opted_out) => {
+      finding = if is_opted_out { "finds an opt-out" } else { "finds no opt-out" }
+      if asked is some(channel) { "{finding} of {channel}" } else { finding }
+    }
     :answer(question, is_yes) => "{question}? {if is_yes { "yes" } else { "no" }}"
     :jump => "jumps"
   }
