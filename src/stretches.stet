@@ -2,7 +2,7 @@
 // Only one limit's messages are counted, and its window's days are numbered from 0.
 part proofs/stretches
 
-import ./campaigns { Campaign, Edge, days_taken, is_path, step_after }
+import ./campaigns { Campaign, Days, Edge, days_taken, is_path, step_after }
 import ./histories { sent_in_window }
 import ./plans { Limit, Window }
 import ./reach { Reach }
@@ -15,6 +15,17 @@ pub const under_way = -1
 
 // The busiest way to get to a step. It ends with the edge `last_edge`, on `day`.
 type Arrival { messages: Size, day: Size, last_edge: Size? }
+
+// All that the tables need of an edge. It's worked out once, since they try each edge many times.
+type Link { from: Size, to: Size, days: Days, messages: Size }
+
+fn links_of(campaign: Campaign, limit: Limit) -> List<Link> {
+  campaign.edges.map(edge => link_of(edge, limit))
+}
+
+fn link_of(edge: Edge, limit: Limit) -> Link {
+  Link { from: edge.from, to: edge.to, days: edge.days(), messages: limit.messages(edge) }
+}
 
 // Has an arrival for each step that a reader can get to within some number of days.
 type Row = List<Arrival?>
@@ -56,13 +67,14 @@ fn fill_table(campaign: Campaign, limit: Limit, can_begin: [Bool]) -> Table {
     if can_begin[step] { most_at(result.rows[0], step) >= 0 }
   }
 
+  links = links_of(campaign, limit)
   beginning = Arrival { messages: 0, day: 0, last_edge: none }
   var row: Row = can_begin.map(can => if can { beginning } else { none })
   var rows = List<Row>()
   for day in 0..limit.window {
     invariant rows.size == day and row.size == campaign.exit + 1
     invariant every d in 0..day { rows[d].size == row.size and is_below(rows[d], row) }
-    invariant every d in 0..day { is_settled(rows[d], rows[..d], campaign.edges, limit) }
+    invariant every d in 0..day { is_settled(rows[d], rows[..d], links) }
     invariant every b in 0..day {
       every a in 0..b { is_below(rows[a], rows[b]) }
     }
@@ -73,7 +85,7 @@ fn fill_table(campaign: Campaign, limit: Limit, can_begin: [Bool]) -> Table {
       }
     }
 
-    settle(edit row, rows, campaign.edges, limit)
+    settle(edit row, rows, links)
     rows.push(row)
   }
 
@@ -82,28 +94,28 @@ fn fill_table(campaign: Campaign, limit: Limit, can_begin: [Bool]) -> Table {
 
 // Turns the last row in `earlier` into the next day's. Steps are mostly written in the order that
 // they're taken, so this seldom needs more than a few passes.
-fn settle(edit row: Row, earlier: [Row], edges: [Edge], limit: Limit) {
-  claim is_below(old row, row) and is_settled(row, earlier, edges, limit)
+fn settle(edit row: Row, earlier: [Row], links: [Link]) {
+  claim is_below(old row, row) and is_settled(row, earlier, links)
 
   loop {
-    if not improve(edit row, earlier, edges, limit) { return }
+    if not improve(edit row, earlier, links) { return }
   }
 }
 
 // Tries every edge on the day after the rows in `earlier`, and returns whether any did better.
-fn improve(edit row: Row, earlier: [Row], edges: [Edge], limit: Limit) -> Bool {
+fn improve(edit row: Row, earlier: [Row], links: [Link]) -> Bool {
   claim is_below(old row, row)
-  claim result or is_settled(row, earlier, edges, limit)
+  claim result or is_settled(row, earlier, links)
 
   day = earlier.size
   var has_improved = false
-  for index, edge in edges {
-    if edge.days() > day { continue }
-    before = if edge.days() == 0 { row[edge.from] } else { earlier[day - edge.days()][edge.from] }
+  for index, link in links {
+    if link.days > day { continue }
+    before = if link.days == 0 { row[link.from] } else { earlier[day - link.days][link.from] }
     source = before else continue
-    messages = source.messages + limit.messages(edge)
-    if messages > messages_of(row[edge.to]) {
-      row[edge.to] = Arrival { messages, day, last_edge: index }
+    messages = source.messages + link.messages
+    if messages > messages_of(row[link.to]) {
+      row[link.to] = Arrival { messages, day, last_edge: index }
       has_improved = true
     }
   }

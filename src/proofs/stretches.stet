@@ -10,19 +10,19 @@ spec fn is_below(low: [Arrival?], high: [Arrival?]) -> Bool {
 }
 
 // `row` is for the day after the rows in `earlier`.
-spec fn gains_nothing(row: [Arrival?], earlier: [Row], edge: Edge, limit: Limit) -> Bool {
-  if edge.days() > earlier.size { return true }
-  before = if edge.days() == 0 {
-    most_at(row, edge.from)
+spec fn gains_nothing(row: [Arrival?], earlier: [Row], link: Link) -> Bool {
+  if link.days > earlier.size { return true }
+  before = if link.days == 0 {
+    most_at(row, link.from)
   } else {
-    most_at(earlier[earlier.size - edge.days()], edge.from)
+    most_at(earlier[earlier.size - link.days], link.from)
   }
 
-  before < 0 or before + limit.messages(edge) <= most_at(row, edge.to)
+  before < 0 or before + link.messages <= most_at(row, link.to)
 }
 
-spec fn is_settled(row: [Arrival?], earlier: [Row], edges: [Edge], limit: Limit) -> Bool {
-  every edge in edges { gains_nothing(row, earlier, edge, limit) }
+spec fn is_settled(row: [Arrival?], earlier: [Row], links: [Link]) -> Bool {
+  every link in links { gains_nothing(row, earlier, link) }
 }
 
 spec fn peak(table: Table, days: Int) -> Int {
@@ -35,7 +35,7 @@ spec fn is_filled(table: Table, campaign: Campaign, limit: Limit) -> Bool {
   window = limit.window
   rows.size == window
     and table.busiest_steps.size == window
-    and (every d in 0..window { is_settled(rows[d], rows[..d], campaign.edges, limit) })
+    and (every d in 0..window { is_settled(rows[d], rows[..d], links_of(campaign, limit)) })
     and (every b in 0..window {
       every a in 0..b { is_below(rows[a], rows[b]) }
     })
