@@ -6,15 +6,25 @@ import ./reach { Reach }
 // its channel.
 pub data UncheckedSend { path: List<Edge>, send: Edge }
 
-// Whether `found` has every marketing send that any path gets to without a fresh, clear check.
+// Whether `found` has every marketing send that any path gets to without a fresh, clear check of
+// its own channel.
 pub spec fn has_every_unchecked_send(campaign: Campaign, found: [UncheckedSend]) -> Bool {
+  every channel: Text? { has_every_unchecked_send_by(campaign, channel, found) }
+}
+
+pub spec fn has_every_unchecked_send_by(
+  campaign: Campaign,
+  channel: Text?,
+  found: [UncheckedSend],
+) -> Bool {
   every path: [Edge] {
     every send in campaign.edges {
       if send.action is :send(message)
           and not message.is_service
+          and message.channel == channel
           and is_path(campaign, path)
           and send.from == step_after(path)
-          and not is_cleared_after(path, message.channel) {
+          and not is_cleared_after(path, channel) {
         found.any(each => each.send == send)
       }
     }
@@ -34,24 +44,34 @@ pub fn find_unchecked_sends(campaign: Campaign) -> List<UncheckedSend> {
   claim has_every_unchecked_send(campaign, result)
   claim every found in result { is_unchecked(campaign, found) }
 
-  var found = List<UncheckedSend>()
-  for channel in marketing_channels(campaign) {
-    reach = Reach(campaign, channel)
-    for send in campaign.edges {
-      if send.action is :send(message)
-          and not message.is_service
-          and message.channel == channel
-          and reach.has(send.from, false) {
-        found.push(UncheckedSend { path: reach.path_to(campaign, send.from, false), send })
-      }
-    }
-  }
-
+  var found = marketing_channels(campaign).flat_map(channel => find_by_channel(campaign, channel))
   found.sort_by(each => each.send.from)
   found
 }
 
+fn find_by_channel(campaign: Campaign, channel: Text?) -> List<UncheckedSend> {
+  claim has_every_unchecked_send_by(campaign, channel, result)
+  claim every found in result { is_unchecked(campaign, found) }
+
+  reach = Reach(campaign, channel)
+  var found = List<UncheckedSend>()
+  for send in campaign.edges {
+    if send.action is :send(message)
+        and not message.is_service
+        and message.channel == channel
+        and reach.has(send.from, false) {
+      found.push(UncheckedSend { path: reach.path_to(campaign, send.from, false), send })
+    }
+  }
+
+  found
+}
+
 fn marketing_channels(campaign: Campaign) -> List<Text?> {
+  claim every edge in campaign.edges {
+    if edge.action is :send(message) and not message.is_service { result.has(message.channel) }
+  }
+
   var channels = List<Text?>()
   for edge in campaign.edges {
     if edge.action is :send(message) and not message.is_service {
