@@ -2,7 +2,7 @@
 import ./campaigns { Campaign, Edge, can_reach }
 import ./histories { Run, is_possible, messages_received }
 import ./loops { has_sending_loop, is_sending_loop }
-import ./opt_outs { UncheckedSend, has_every_unchecked_send, is_unchecked }
+import ./opt_outs { UncheckedSend, has_every_unchecked_send, is_unchecked, respects_opt_outs }
 import ./plans { Limit, Plan, Rejection }
 import ./reach { are_unreachable_sends }
 import ./search { Search, counts_every_run, opening_slot }
@@ -37,6 +37,11 @@ pub fn analyze(plan: Plan) -> Analysis {
     result.campaigns.size == plan.campaigns.size and every at, campaign in plan.campaigns {
       has_every_unchecked_send(campaign, result.campaigns[at].unchecked_sends)
     }
+  }
+
+  // A plan never passes if its marketing could reach a reader who has opted out of that channel.
+  claim if succeeds and result.passes() {
+    every campaign in plan.campaigns { respects_opt_outs(campaign) }
   }
 
   // No send is flagged without a path that gets to it unchecked.

@@ -39,13 +39,49 @@ pub spec fn is_unchecked(campaign: Campaign, found: UncheckedSend) -> Bool {
     and not is_cleared_after(found.path, message.channel)
 }
 
+// Whether the reader was asked about the channel and hadn't opted out, and has had no wait since in
+// which to change their mind. A check of another channel is no such thing.
+pub spec fn has_fresh_consent(path: [Edge], channel: Text?) -> Bool {
+  any at in 0..path.size {
+    (path[at].action == :check(none, false) or path[at].action == :check(channel, false))
+      and every later in at..path.size { path[later].action is not :wait(_) }
+  }
+}
+
+// Whether no reader gets any of the campaign's marketing without fresh consent for its channel.
+pub spec fn respects_opt_outs(campaign: Campaign) -> Bool {
+  every path: [Edge] {
+    every send in campaign.edges {
+      if send.action is :send(message)
+          and not message.is_service
+          and is_path(campaign, path)
+          and send.from == step_after(path) {
+        has_fresh_consent(path, message.channel)
+      }
+    }
+  }
+}
+
+proof fn cleared_has_consent(path: [Edge], channel: Text?) {
+  claim if is_cleared_after(path, channel) { has_fresh_consent(path, channel) }
+
+  if path.size > 0 { cleared_has_consent(path[..path.size - 1], channel) }
+}
+
 // Returns them in the order of their steps.
 pub fn find_unchecked_sends(campaign: Campaign) -> List<UncheckedSend> {
   claim has_every_unchecked_send(campaign, result)
+  claim if result.is_empty() { respects_opt_outs(campaign) }
   claim every found in result { is_unchecked(campaign, found) }
 
   var found = marketing_channels(campaign).flat_map(channel => find_by_channel(campaign, channel))
   found.sort_by(each => each.send.from)
+  prove every path: [Edge], channel: Text? {
+    if is_cleared_after(path, channel) { has_fresh_consent(path, channel) }
+  } by {
+    cleared_has_consent(path, channel)
+  }
+
   found
 }
 

@@ -15,6 +15,15 @@ pub data Limit {
 
 // Returns how many of the limit's messages a reader gets by taking the edge.
 pub fn Limit.messages(self, edge: Edge) -> Size {
+  // The claims about the bound count with this function, so they rest on these.
+  claim result <= 1 and if edge.action is not :send(_) { result == 0 }
+  claim if edge.action is :send(message) {
+    is_wrong_kind = message.is_service and @is_marketing_only
+    is_wrong_channel = @channels.size > 0
+      and every channel in @channels { message.channel != channel }
+    (result == 0) == (is_wrong_kind or is_wrong_channel)
+  }
+
   :send(message) = edge.action else return 0
   if @is_marketing_only and message.is_service { return 0 }
   if @channels.is_empty() { return 1 }
