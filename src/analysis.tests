@@ -138,9 +138,16 @@ test "the same sends are flagged however short the waits are" (seed: u64) {
     == unchecked_lines(text.replace("wait 0", "wait 1"))
 }
 
-// Changes one byte of a valid plan, or cuts the plan there.
 test "a damaged plan is analyzed or rejected" (seed: u64, position: u16, new_byte: u8?) {
-  var bytes = generate(seed, Shape { campaigns: 2, most_steps: 6 }).plan_text().into_bytes()
+  plain = Shape { campaigns: 2, most_steps: 6 }
+  for shape in [plain, Shape { ..plain, limits: 2, channels: three_channels }] {
+    try_damaged(generate(seed, shape).plan_text(), position, new_byte)
+  }
+}
+
+// Changes one byte of a valid plan, or cuts the plan there.
+fn try_damaged(text: Str, position: u16, new_byte: u8?) {
+  var bytes = copy text.bytes
   index = Int(position) % bytes.size
   if new_byte is some(byte) { bytes[index] = byte } else { bytes.truncate(index) }
   _ = tasks.isolated(limits: tasks.Limits { cpu: :total(5s), memory: 1 << 28 }, () => {

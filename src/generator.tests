@@ -17,13 +17,8 @@ pub fn generate(seed: u64, shape: Shape) -> Model {
   var rng = random.new(seed)
   campaigns = List.filled_by(shape.campaigns, _ => random_campaign(edit rng, shape))
   rules = random_rules(edit rng, shape)
-
-  // Few plans keep limits that miss a marketing send, since that's enough to reject them.
-  loop {
-    limits = List.filled_by(shape.limits, _ => random_limit(edit rng, shape))
-    plan = Model { ..Model(limits, campaigns, rules), channels: shape.channels }
-    if plan.uncounted_lines().is_empty() or rng.chance(0.5) { return plan }
-  }
+  limits = List.filled_by(shape.limits, _ => random_limit(edit rng, shape))
+  Model { ..Model(limits, campaigns, rules), channels: shape.channels }
 }
 
 fn random_limit(edit rng: random.Rng, shape: Shape) -> Limit {
@@ -31,7 +26,7 @@ fn random_limit(edit rng: random.Rng, shape: Shape) -> Limit {
   limit = Limit { most: rng.below(7), window }
   if shape.channels.is_empty() { return limit }
 
-  size = rng.below(shape.channels.size + 1)
+  size = min([0, 1, 1, 1, 2, 3][rng.below(6)], shape.channels.size)
   Limit { ..limit, is_marketing: rng.chance(0.5), channels: rng.sample(shape.channels, size) }
 }
 
@@ -144,4 +139,11 @@ test "the plans with channels use every statement about them" {
     "send 0 by push as service",
   ]
   expect statements.filter(statement => not text.contains("{statement}\n")) == []
+}
+
+test "most plans with channels get a report, and some miss a marketing send" {
+  shape = Shape { campaigns: 2, most_steps: 6, limits: 3, channels: three_channels }
+  plans = List.filled_by(200, seed => generate(u64(seed), shape))
+  expect plans.count(plan => not plan.is_rejected()) >= 120
+  expect plans.count(plan => not plan.has_sending_loop() and plan.is_rejected()) >= 5
 }

@@ -56,6 +56,25 @@ expect_ending() {
   grep -qF "$2" ending || { echo "expected '$2': $(tail -c 200 ending)"; exit 1; }
 }
 
+# 90,000 steps by 30 channels, each with a limit of its own. Only the last limit is broken.
+awk 'BEGIN {
+  printf "channels"
+  for (i = 0; i < 30; i++) printf " c" i
+  print "\ncampaign long once"
+  for (i = 0; i < 30000; i++) {
+    print "check opt-out of c" i % 30 "\nsend issue by c" i % 30 "\nwait 1 day"
+  }
+  for (i = 0; i < 30; i++) print "limit 1 marketing message in " (i < 29 ? 7 : 31) " days by c" i
+}' | expect_ending 1 'sends "issue" by c29 <- 2 Opt-outs: every send is checked.'
+[ "$(grep -c '^Limit certified' out)" = 29 ] || { echo "expected 29 certified limits"; exit 1; }
+
+# A text after 90,000 steps that only check the email list.
+awk 'BEGIN {
+  print "channels email text\nlimit 7 messages in 7 days\ncampaign long once"
+  for (i = 0; i < 30000; i++) print "wait 1 day\ncheck opt-out of email\nsend issue by email"
+  print "send goodbye by text"
+}' | expect_ending 1 'line 90004 sends "goodbye" by text'
+
 # A sending loop of 90,000 steps.
 awk 'BEGIN {
   print "limit 7 messages in 7 days\ncampaign long once\ntop:"
