@@ -1,16 +1,17 @@
 # at-worst
 
 Finds the most messages that a reader could get from a set of campaigns in any window of days. It
-certifies the limit that you've promised, or shows a day-by-day path that breaks it. It also flags
-each send that lacks an opt-out check or that no reader can reach, and rejects a sending loop with
-no wait.
+certifies each limit that you've promised, or shows a day-by-day path that breaks it. It also flags
+each marketing send that lacks an opt-out check and each send that no reader can reach, and rejects
+a sending loop with no wait.
 
     stet release -o out/at-worst    # builds it
     out/at-worst examples/desk.plan
     out/at-worst examples/desk.plan --limit 20 --days 30 --path
 
-`--limit` and `--days` replace the plan's numbers, and `--path` shows the busiest path even when it's
-within the limit. With no file, the plan is read from standard input. The first run above prints:
+`--limit` and `--days` replace the numbers in the plan's first limit, and `--path` shows every
+limit's busiest path even when it's within that limit. With no file, the plan is read from standard
+input. The first run above prints:
 
 ```
 Limit broken: a reader can get 5 messages in 7 days. The limit is 4.
@@ -35,14 +36,17 @@ Line 20: renewal sends "Thank you" with no check since the wait on line 15.
   ...
 ```
 
+If there are several limits, each gets its own verdict, figures and path, in the plan's order. The
+opt-outs follow once.
+
 A send that no reader can reach usually means a forgotten jump. It's neither counted nor flagged for
 opt-outs, and the report ends with a line for each:
 
     Line 8: renewal sends "Thank you", but no reader can get there.
 
-It exits with 0 if the limit is certified and every send is checked and can be reached, 1 if not, 2
-if the plan or an option is rejected, and 3 if the output couldn't be written. Any other code means
-that it didn't finish.
+It exits with 0 if every limit is certified, every marketing send is checked and every send can be
+reached, 1 if not, 2 if the plan or an option is rejected, and 3 if the output couldn't be written.
+Any other code means that it didn't finish.
 
 ## Writing a plan
 [examples/desk.plan](examples/desk.plan) is a whole plan. Each line has one statement, indentation
@@ -51,7 +55,7 @@ These can come in any order:
 
 | Statement | Meaning |
 |-|-|
-| `limit 4 messages in 7 days` | The promise, for any 7 days in a row. |
+| `limit 4 messages in 7 days` | A promise, for any 7 days in a row. A plan has one or more. |
 | `campaign NAME once` | Begins a campaign that a reader enters at most once. Its steps follow. |
 | `campaign NAME again after 90 days` | The same, but a reader can enter it again 90 days after leaving it. |
 | `exclusive A B C` | A reader is in at most one of these at a time. One can begin on the day that another ends. |
@@ -95,30 +99,61 @@ one with no wait, and is rejected.
 A reader only leaves a campaign by its steps. If they can be taken out early, say when they renew,
 write that as a branch, since leaving early can make room for another campaign's messages.
 
+### Channels and service messages
+Without a `channels` line, every send is marketing and none of this applies.
+[examples/channels.plan](examples/channels.plan) has one.
+
+| Line | Meaning |
+|-|-|
+| `channels email text push` | Declares the channels, once and anywhere in the plan. Each is a single word, and case matters. |
+| `send MESSAGE by email` | A marketing message. Every send has to end with one channel. |
+| `send MESSAGE by email as service` | A service message, such as a receipt. It needs no opt-out check. |
+| `limit 4 messages in 7 days` | Counts every message, service ones too. |
+| `limit 4 marketing messages in 7 days` | Leaves service messages out. |
+| `limit 1 message in 3 days by text or push` | Either kind of limit may end with channels, and then counts only those. |
+| `check opt-out of text`, `if opted-out of text goto LABEL`, `if not opted-out of text goto LABEL` | These ask about one channel. The plain forms ask about all at once. |
+
+A check that finds no opt-out covers the channels that it asks about until the next wait, and one
+that finds an opt-out ends their cover. Other channels stay as they were. A marketing send is flagged
+if a reader can get to it while its own channel is uncovered.
+
+An unquoted message can't hold `by`, just as it can't hold `send`, so write
+`send "Renew by Friday" by text`. A plan is also rejected if a line names a channel twice or one that
+isn't declared, or if no limit counts one of its marketing sends, even an unreachable one.
+
+Exclusions and cool-offs bind for every limit, and a path shows the sends that its limit doesn't
+count without numbers. A service send is still listed if it's unreachable, and can't be in a loop
+with no wait.
+
 ## What's proved and what's tested
 The proofs begin with the plan as it was read, and stop before the report is put into words. They
 use the meaning that src/histories.stet gives a plan, which includes the small definitions that it
 takes from src/campaigns.stet and src/plans.stet. None of them says that the program finishes.
 
 **Proved,** for every plan that gets a report:
-- No reader can get more messages in any window than the bound, or more from one campaign alone than
-  its figure.
-- The limit is certified only if no reader can go over it.
+- No reader can get more of a limit's messages in any of its windows than its bound, or more from one
+  campaign alone than that campaign's figure, whatever other limits the plan has.
+- A limit is certified only if no reader can go over it, and a plan only passes if that's so of
+  every limit.
+- Some limit counts each marketing send, even an unreachable one. A plan is only rejected for this
+  if there's such a send on the line that's named.
 - A possible path is laid out with each of its steps once, in order and on the right day. One
   campaign ends before an exclusive one begins, even on the same day.
 - The days that the busiest path counts are those of the window, and its numbered messages are
-  exactly the sends on those days.
+  exactly the sends that its limit counts on those days.
 
 **Checked on every run,** by checks that are proved to be enough. If one failed, the program would
 crash and give no report.
-- The search has found every step that a reader can reach. So every send that can be reached without
-  an opt-out check since the last wait, however short, is flagged. The first two proofs above rely
-  on this too.
-- The busiest path could really happen, and has exactly as many messages as the bound. So the bound
-  never counts exclusive campaigns as running together, or cuts a cooling-off period short.
+- The search has found every step that a reader can reach. So every marketing send that can be
+  reached with its own channel uncovered is flagged. In a plan that passes, each one follows a check
+  that found no opt-out of its channel, with no wait since, however short. The first two proofs above
+  rely on this too.
+- Each busiest path could really happen, and has exactly as many of its limit's messages as the
+  bound. So a bound never counts exclusive campaigns as running together, or cuts a cooling-off
+  period short.
 - Some reader could get as many messages from each campaign alone as its figure says.
-- The path to each flagged send could really happen, and gets there with no fresh opt-out check. So
-  no other send is flagged.
+- The path to each flagged send could really happen, and gets to a marketing send with its channel
+  uncovered. So no other send is flagged, and a service send never is.
 - Some reader can really get to each step that the search has found. So every send is either one
   that some reader can get or is listed as unreachable, and never both. A plan that has a listed
   send doesn't pass.
@@ -128,16 +163,18 @@ crash and give no report.
 **Only tested:**
 - Reading the plan and the options, and the exit codes.
 - Putting the results into words. That includes the names, days and line numbers as they're printed,
-  the cause that's given for an unchecked send, the order of the unreachable sends, and the list of
-  a rejected loop's lines.
+  what a verdict says is counted, the cause that's given for an unchecked send, the order of the
+  flagged and unreachable sends, that no send is flagged twice, and the list of a rejected loop's
+  lines.
 - That the program finishes, and that none of the checks above fails.
 - That a wait which runs longer than it says can't raise the count.
 
 Besides examples, the tests generate plans that use every statement. A slow model (src/model.tests)
 plays out every reader of up to four campaigns, with waits of up to 30 days and windows of up to 60
-for a single one. Some plans are also stretched over years. Each printed report or rejection is read
-back (src/proofreader.tests), and its paths are followed through the model a line at a time. That's
-done for plans of seven campaigns too, though not for the stretched ones.
+for a single one. It covers up to three limits and three channels, for up to three campaigns. Some
+plans are also stretched over years. Each printed report or rejection is read back
+(src/proofreader.tests), and its paths are followed through the model a line at a time. That's done
+for plans of seven campaigns too, though not for the stretched ones.
 
 ## Speed
 Thousands of campaigns, or a campaign with 90,000 steps, take about a second for a week's window.
@@ -153,6 +190,10 @@ link into one group. Deleting an exclusion can split a group, and never lowers t
 | 40 of those | 7 days | 90 s | 3 GB |
 | 20 mixed campaigns, all exclusive | 30 days | 140 s | 1.7 GB |
 | 6 of those | 365 days | 16 s | 800 MB |
+
+Each limit has a search of its own, and each channel that a campaign sends marketing by takes another
+pass over that campaign. One of 90,000 steps takes 0.1 s with three limits and three channels, 3 s
+with 1,000 channels, and 13 s with 1,000 limits.
 
 Two other costs grow with the square of a size:
 - Each unchecked send is shown with its whole path. A campaign of 365 unchecked daily sends prints

@@ -666,6 +666,17 @@ test "the example in README.md" with scenarios {
   })
 }
 
+const channels_example: [u8] = embed "../examples/channels.plan"
+
+test "the example with channels in README.md" with scenarios {
+  with_tool(() => {
+    write_file("channels.plan", channels_example)
+    result = run_command("channels.plan")
+    expect result.exit_code == 0
+    expect result.stdout.ends_with("Opt-outs: every marketing send is checked.\n")
+  })
+}
+
 test "--path shows the busiest path of a certified plan, if it has any messages" with scenarios {
   with_tool(() => {
     expect run_command("plan --path --days 1").stdout.contains("busiest path, counting day 1:")
