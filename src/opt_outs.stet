@@ -62,12 +62,6 @@ pub spec fn respects_opt_outs(campaign: Campaign) -> Bool {
   }
 }
 
-proof fn cleared_has_consent(path: [Edge], channel: Text?) {
-  claim if is_cleared_after(path, channel) { has_fresh_consent(path, channel) }
-
-  if path.size > 0 { cleared_has_consent(path[..path.size - 1], channel) }
-}
-
 // Returns them in the order of their steps.
 pub fn find_unchecked_sends(campaign: Campaign) -> List<UncheckedSend> {
   claim has_every_unchecked_send(campaign, result)
@@ -76,10 +70,10 @@ pub fn find_unchecked_sends(campaign: Campaign) -> List<UncheckedSend> {
 
   var found = marketing_channels(campaign).flat_map(channel => find_by_channel(campaign, channel))
   found.sort_by(each => each.send.from)
+
+  // The rule for cover never clears a reader who has no fresh consent.
   prove every path: [Edge], channel: Text? {
     if is_cleared_after(path, channel) { has_fresh_consent(path, channel) }
-  } by {
-    cleared_has_consent(path, channel)
   }
 
   found

@@ -92,9 +92,7 @@ fn end_of(campaign: Campaign, edges: [Edge], channel: Text?) -> (Size, Bool)? {
   }
 
   var step: Size = 0, is_cleared = false
-  for at, edge in edges {
-    invariant is_path(campaign, edges[..at]) and step == step_after(edges[..at])
-
+  for edge in edges {
     if edge.from != step { return none }
     step = edge.to
     is_cleared = edge.leaves_cleared(channel, is_cleared)

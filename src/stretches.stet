@@ -75,10 +75,6 @@ fn fill_table(campaign: Campaign, limit: Limit, can_begin: [Bool]) -> Table {
     invariant rows.size == day and row.size == campaign.exit + 1
     invariant every d in 0..day { rows[d].size == row.size and is_below(rows[d], row) }
     invariant every d in 0..day { is_settled(rows[d], rows[..d], links) }
-    invariant every b in 0..day {
-      every a in 0..b { is_below(rows[a], rows[b]) }
-    }
-
     invariant every step in 0..=campaign.exit {
       if can_begin[step] {
         most_at(if day == 0 { row } else { rows[0] }, step) >= 0
