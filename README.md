@@ -77,9 +77,9 @@ A reader may enter a campaign on any day that those rules allow, and then takes 
 | `LABEL:` | Names the next step. Every campaign has the label `end`. |
 | `end` | Ends the campaign, as does running out of steps. |
 
-A message or a question is in your own words. If it has `send`, `wait` or `goto` in it, in any mix of
-capitals and with no ASCII letter directly before or after, it's rejected as two steps on one line.
-Give each step its own line, or put the wording in quotes:
+A message or a question is in your own words. If it has `send`, `wait` or `goto` in it, in any mix
+of capitals and with no ASCII letter directly before or after, it's rejected as two steps on one
+line. Give each step its own line, or put the wording in quotes:
 
     send "Offer #2: don't wait"  # a comment
     if "asked us to send less" goto end
@@ -88,9 +88,9 @@ Wording that begins with `"` runs to the next `"` on its line. It may have any w
 blank. Only a question's `goto LABEL` and a comment can follow it. A quoted question is never an
 opt-out check, even `"opted-out"`.
 
-This can't catch a second step that's in other words, or inside the quotes. `send A, then resend it`,
-`send A and pause 2 days`, `send A; end` and `send "A; send B"` are each one message and nothing
-more.
+This can't catch a second step that's in other words, or inside the quotes.
+`send A, then resend it`, `send A and pause 2 days`, `send A; end` and `send "A; send B"` are each
+one message and nothing more.
 
 Write a wait of a few hours as `wait 0 days`, since writing it as 1 day could hide messages, and
 leaving it out could hide an unchecked send. A sending loop whose only waits are of 0 days counts as
@@ -114,12 +114,12 @@ Without a `channels` line, every send is marketing and none of this applies.
 | `check opt-out of text`, `if opted-out of text goto LABEL`, `if not opted-out of text goto LABEL` | These ask about one channel. The plain forms ask about all at once. |
 
 A check that finds no opt-out covers the channels that it asks about until the next wait, and one
-that finds an opt-out ends their cover. Other channels stay as they were. A marketing send is flagged
-if a reader can get to it while its own channel is uncovered.
+that finds an opt-out ends their cover. Other channels stay as they were. A marketing send is
+flagged if a reader can get to it while its own channel is uncovered.
 
 An unquoted message can't hold `by`, just as it can't hold `send`, so write
-`send "Renew by Friday" by text`. A plan is also rejected if a line names a channel twice or one that
-isn't declared, or if no limit counts one of its marketing sends, even an unreachable one.
+`send "Renew by Friday" by text`. A plan is also rejected if a line names a channel twice or one
+that isn't declared, or if no limit counts one of its marketing sends, even an unreachable one.
 
 Exclusions and cool-offs bind for every limit, and a path shows the sends that its limit doesn't
 count without numbers. A service send is still listed if it's unreachable, and can't be in a loop
@@ -131,8 +131,8 @@ use the meaning that src/histories.stet gives a plan, which includes the small d
 takes from src/campaigns.stet and src/plans.stet. None of them says that the program finishes.
 
 **Proved,** for every plan that gets a report:
-- No reader can get more of a limit's messages in any of its windows than its bound, or more from one
-  campaign alone than that campaign's figure, whatever other limits the plan has.
+- No reader can get more of a limit's messages in any of its windows than its bound, or more from
+  one campaign alone than that campaign's figure, whatever other limits the plan has.
 - A limit is certified only if no reader can go over it, and a plan only passes if that's so of
   every limit.
 - Some limit counts each marketing send, even an unreachable one. A plan is only rejected for this
@@ -146,8 +146,8 @@ takes from src/campaigns.stet and src/plans.stet. None of them says that the pro
 crash and give no report.
 - The search has found every step that a reader can reach. So every marketing send that can be
   reached with its own channel uncovered is flagged. In a plan that passes, each one follows a check
-  that found no opt-out of its channel, with no wait since, however short. The first two proofs above
-  rely on this too.
+  that found no opt-out of its channel, with no wait since, however short. The first two proofs
+  above rely on this too.
 - Each busiest path could really happen, and has exactly as many of its limit's messages as the
   bound. So a bound never counts exclusive campaigns as running together, or cuts a cooling-off
   period short.
@@ -191,9 +191,9 @@ link into one group. Deleting an exclusion can split a group, and never lowers t
 | 20 mixed campaigns, all exclusive | 30 days | 140 s | 1.7 GB |
 | 6 of those | 365 days | 16 s | 800 MB |
 
-Each limit has a search of its own, and each channel that a campaign sends marketing by takes another
-pass over that campaign. One of 90,000 steps takes 0.1 s with three limits and three channels, 3 s
-with 1,000 channels, and 13 s with 1,000 limits.
+Each limit has a search of its own, and each channel that a campaign sends marketing by takes
+another pass over that campaign. One of 90,000 steps takes 0.1 s with three limits and three
+channels, 3 s with 1,000 channels, and 13 s with 1,000 limits.
 
 Two other costs grow with the square of a size:
 - Each unchecked send is shown with its whole path. A campaign of 365 unchecked daily sends prints

@@ -112,7 +112,8 @@ pub fn Model.heading_line(self, campaign: Int) -> Int {
 pub fn Model.step_line(self, campaign: Int, at: Int) -> Int { @heading_line(campaign) + 2 * at + 2 }
 
 fn Limit.statement(self) -> Text {
-  "limit {@most} {if @is_marketing { "marketing " } else { "" }}messages in {@window} days{@ending()}"
+  noun = if @is_marketing { "marketing messages" } else { "messages" }
+  "limit {@most} {noun} in {@window} days{@ending()}"
 }
 
 fn Rule.statement(self) -> Text {

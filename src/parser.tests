@@ -299,8 +299,12 @@ test rejection_with_channels {
   "check opt-out of push"                     => "4: there's no channel named `push`"
   "if opted-out of push goto end"             => "4: there's no channel named `push`"
   "if not opted-out of push goto end"         => "4: there's no channel named `push`"
-  "check opt-out of text or email"            => "4: expected `check opt-out` or `check opt-out of CHANNEL`"
   "channels push"                             => "4: there's already a `channels` line"
+}
+
+test "rejects a check of several channels" {
+  expect rejection_with_channels("check opt-out of text or email")
+    == "4: expected `check opt-out` or `check opt-out of CHANNEL`"
 }
 
 test "a limit may count only marketing, or only some channels" {
