@@ -85,8 +85,8 @@ line. Give each step its own line, or put the wording in quotes:
     if "asked us to send less" goto end
 
 Wording that begins with `"` runs to the next `"` on its line. It may have any words, but can't be
-blank. Only a question's `goto LABEL` and a comment can follow it. A quoted question is never an
-opt-out check, even `"opted-out"`.
+blank. Only a question's `goto LABEL`, a send's `by CHANNEL` and `as service`, and a comment can
+follow it. A quoted question is never an opt-out check, even `"opted-out"`.
 
 This can't catch a second step that's in other words, or inside the quotes.
 `send A, then resend it`, `send A and pause 2 days`, `send A; end` and `send "A; send B"` are each
