@@ -11,16 +11,19 @@ None.
 3. Mutually exclusive campaigns are never counted as running together, and a cooling-off period is
    never cut short, whatever a limit counts.
 4. A sending loop with no wait of a day or more is rejected, whatever it sends, and the lines that
-   are named really form one.
+   are named really form one. The jump of a `wait … or until` can come at once, so it isn't one.
 5. A marketing send is flagged exactly when a reader can reach it with its own channel uncovered. A
-   service send is never flagged. Any wait, however short, ends every channel's cover. The path
-   that's shown gets there uncovered. In a plan with no channels, every send is marketing.
+   service send is never flagged. Any wait, however short and however it ends, ends every channel's
+   cover. The path that's shown gets there uncovered. In a plan with no channels, every send is
+   marketing.
 6. A limit is certified only if its bound is within it. Exit 0 needs every limit certified.
 7. A campaign's own figure for a limit is exactly the most of its messages that a reader who is in
    no other campaign can get.
 8. Every send in a plan that gets a report is either one that some reader can get or is listed as
    unreachable, and never both. A plan with a listed send doesn't get exit 0.
 9. A plan never passes with a marketing send that no limit counts.
+10. A reader leaves a `wait … or until` one way only: by its jump, on any day from the first to the
+    last, or by the next step when all its days have passed. Its question is never an opt-out check.
 
 ## Other rules
 - `exclusive` means not at the same time, so a window can hold the end of one campaign and the start
@@ -30,7 +33,10 @@ None.
 - An opt-out check covers the channels that it asks about until the next wait, or until a later
   check that asks about them finds an opt-out. A plain check that finds one ends all cover.
 - Each campaign says whether it repeats. A reader is never in the same campaign twice at once.
-- An early exit is written as a branch. Nothing takes a reader out in the middle of a wait.
+- An early exit is written as a branch or a `wait … or until`. Nothing takes a reader out in the
+  middle of a plain wait.
+- A path that takes the jump of a `wait … or until` shows it after 0 days, since a later jump never
+  gives a reader more messages.
 - The bound is exact, at the costs that README.md gives. The search never stops early.
 - Each unchecked send is shown with its whole path, however long.
 - A number of days is at most 36,500, which is a century. A window is at least 1 day.
@@ -39,7 +45,7 @@ None.
   them so.
 - A sending loop with no wait is rejected even if nobody can reach it, or if it only closes by
   `again after 0 days`. A loop that doesn't send is allowed. The error says "no wait" even if the
-  loop has waits of 0 days.
+  loop has waits of 0 days, or takes the jump of a `wait … or until`.
 - An unreachable send is left out of every count and of the search for unchecked sends. One that
   only goes to a reader who has opted out can be reached. Other unreachable steps get no line.
 - A line ends with LF or CR LF. Any other kind of line break between words is rejected, even in a
