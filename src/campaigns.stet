@@ -15,19 +15,22 @@ pub fn Pause.longer(self, other: Pause) -> Pause {
 // A message has a channel if its plan declares any. One that isn't a service message is marketing.
 pub data Message { wording: Text, channel: Text? = none, is_service: Bool = false }
 
+// The question that can end a wait early, and whether it did.
+pub data Until { question: Text, is_yes: Bool }
+
 pub type Action =
   | send(Message)
-  | wait(Days)
+  | wait(days: Days, until: Until?)
   | check(asked: Text?, is_opted_out: Bool)  // With no channel, it asks about them all.
   | answer(question: Text, is_yes: Bool)
   | jump
 
-// One way of taking the step on `line`. A branch or an opt-out check has two edges, and any other
-// step has one.
+// One way of taking the step on `line`. A branch, an opt-out check or a wait with a question has
+// two edges, and any other step has one.
 pub data Edge { from: Size, to: Size, line: Size, action: Action }
 
 pub fn Edge.days(self) -> Days {
-  if @action is :wait(days) { days } else { 0 }
+  if @action is :wait(days, _) { days } else { 0 }
 }
 
 pub fn Edge.is_send(self) -> Bool { @action is :send(_) }
@@ -41,7 +44,7 @@ pub fn Edge.asks_about(self, channel: Text?) -> Bool {
 pub fn Edge.leaves_cleared(self, channel: Text?, was_cleared: Bool) -> Bool {
   match @action {
     :check(_, is_opted_out) => if @asks_about(channel) { not is_opted_out } else { was_cleared }
-    :wait(_) => false
+    :wait(_, _) => false
     :send(_) | :answer(_, _) | :jump => was_cleared
   }
 }
@@ -84,7 +87,7 @@ pub spec fn is_cleared_after(path: [Edge], channel: Text?) -> Bool {
   last = path.last() else return false
   match last.action {
     :check(asked, is_opted_out) if asked is none or asked == channel => not is_opted_out
-    :wait(_) => false
+    :wait(_, _) => false
     else => is_cleared_after(path[..path.size - 1], channel)
   }
 }

@@ -21,7 +21,7 @@ pub spec fn is_instant_walk(campaign: Campaign, walk: [Edge]) -> Bool {
 
 pub spec fn is_instant(campaign: Campaign, edge: Edge) -> Bool {
   if campaign.edges.has(edge) {
-    return edge.action is not :wait(_) or edge.action is :wait(0)
+    return edge.action is not :wait(_, _) or edge.action is :wait(0, _)
   }
 
   campaign.again == :days(0)

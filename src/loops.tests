@@ -28,6 +28,15 @@ test "a wait of 0 days doesn't break a loop" {
   expect loop_in("top:; wait 0 days; if busy goto top; send a") is none
 }
 
+test "a wait with a question only breaks a loop by running out" {
+  expect loop_in("top:; send a; wait 14 days or until clicked goto top") == [3, 4]
+  expect loop_in("send a; wait 14 days or until renewed goto end", "again after 0 days")
+    == [2, 3, 1]
+  expect loop_in("top:; send a; wait 0 days or until paid goto end; goto top") == [3, 4, 5]
+  expect loop_in("top:; send a; wait 1 day or until paid goto end; goto top") is none
+  expect loop_in("top:; wait 1 day or until clicked goto top; send a") is none
+}
+
 test "allows a loop that waits, or that doesn't send" {
   expect loop_in("top:; send a; wait 1 day; goto top") is none
   expect loop_in("send a; top:; if busy goto top; send b") is none

@@ -44,7 +44,7 @@ pub spec fn is_unchecked(campaign: Campaign, found: UncheckedSend) -> Bool {
 pub spec fn has_fresh_consent(path: [Edge], channel: Text?) -> Bool {
   any at in 0..path.size {
     (path[at].action == :check(none, false) or path[at].action == :check(channel, false))
-      and every later in at..path.size { path[later].action is not :wait(_) }
+      and every later in at..path.size { path[later].action is not :wait(_, _) }
   }
 }
 

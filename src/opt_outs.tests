@@ -33,6 +33,11 @@ test "an ordinary branch isn't a check" {
   expect flagged("if unsubscribed goto end; send a") == [[2, 3]]
 }
 
+test "a wait with a question ends the cover, whichever way the reader leaves it" {
+  wait = "wait {each(0, 14)} days or until {each("paid", "opted-out", "not opted-out")} goto x"
+  expect flagged("check opt-out; {wait}; send a; end; x:; send b") == [[2, 3, 4], [2, 3, 7]]
+}
+
 test "doesn't flag a send that nobody can reach" { expect flagged("end; send a") == [] }
 
 fn flagged_lines(steps: Str) -> List<Size> {

@@ -1,5 +1,5 @@
 // Reads a plan from its text. README.md describes the format.
-import ./campaigns { Action, Campaign, Days, Edge, Message, Pause, max_days }
+import ./campaigns { Action, Campaign, Days, Edge, Message, Pause, Until, max_days }
 import ./plans { Count, Exclusions, Limit, Plan, Rejection, Window }
 
 // A line that isn't blank, without its comment. A quoted message or question is one word, which
@@ -260,7 +260,8 @@ fn parse_step(line: Line, channels: [Text]) -> List<(Action, Text?)> {
   has_channels = not channels.is_empty()
   match words {
     ["send", _, ..] => [(:send(parse_message(line, channels)), none)]
-    ["wait", days, "day" | "days"] => [(:wait(parse_wait_days(line, days)), none)]
+    ["wait", days, "day" | "days"] => [(:wait(parse_wait_days(line, days), none), none)]
+    ["wait", _, "day" | "days", ..] if words.has("until") => parse_wait_until(line)
     ["check", "opt-out"] => check_ways(none, "end", jumps_if_opted_out: true)
     ["if", "opted-out", "goto", label] => check_ways(none, label, jumps_if_opted_out: true)
     ["if", "not", "opted-out", "goto", label] => check_ways(none, label, jumps_if_opted_out: false)
@@ -306,6 +307,22 @@ fn parse_message(line: Line, channels: [Text]) -> Message {
     channel: parse_channel(line, words[words.size - 1], channels),
     is_service,
   }
+}
+
+// The jump can come at any moment. Its edge is for the soonest, which fits the most into a window
+// and is the one that could close a loop within a day.
+fn parse_wait_until(line: Line) -> List<(Action, Text?)> {
+  words = line.words
+  if words.size < 8 or words[3..5] != ["or", "until"] or words[words.size - 2] != "goto" {
+    fail line.rejection("expected `wait N days or until QUESTION goto LABEL`")
+  }
+
+  days = parse_wait_days(line, words[1])
+  question = parse_wording(line, "question", words[5..words.size - 2], step_words)
+  [
+    (:wait(days, Until { question, is_yes: false }), none),
+    (:wait(0, Until { question, is_yes: true }), words[words.size - 1]),
+  ]
 }
 
 fn parse_wait_days(line: Line, digits: Str) -> Days {

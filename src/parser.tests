@@ -11,6 +11,8 @@ fn edges_of(steps: Str) -> List<Text> {
 fn show(action: Action) -> Text {
   match action {
     :send(Message { wording, channel: none, is_service: false }) => "send(\"{wording}\")"
+    :wait(days, none) => "wait({days})"
+    :wait(days, some(until)) => "wait({days}, \"{until.question}\", {until.is_yes})"
     :check(none, is_opted_out) => "check({is_opted_out})"
     :check(some(channel), is_opted_out) => "check({channel}, {is_opted_out})"
     else => "{action}"
@@ -86,6 +88,7 @@ test "rejects a bad step or label" {
 const whole_steps: List<Text> = [
   "send hello",
   "wait 2 days",
+  "wait 2 days or until paid goto x",
   "check opt-out",
   "if opted-out goto x",
   "if not opted-out goto y",
@@ -127,9 +130,12 @@ test "a line is rejected, or else it has every send and wait that's written on i
     return
   }
 
-  edges = plan.campaigns[0].edges
+  // A wait with a question has a second edge, for its jump.
+  edges = plan.campaigns[0].edges.filter(
+    edge => edge.action is not :wait(_, some(Until { is_yes: true, .. }))
+  )
   expect edges.count(edge => edge.action is :send(_)) == line.lower_ascii().count("send")
-  expect edges.count(edge => edge.action is :wait(_)) == line.lower_ascii().count("wait")
+  expect edges.count(edge => edge.action is :wait(_, _)) == line.lower_ascii().count("wait")
 }
 
 test "`send`, `wait` and `goto` need quotes, unless an ASCII letter touches them" {
@@ -205,6 +211,50 @@ test rejection_of_step {
   `if "a" or b goto end`    => "3: unexpected `or b` after the closing quote"
   `if "a goto end"`         => "3: expected `if QUESTION goto LABEL`"
   `if "a" goto end; send b` => "3: expected `if QUESTION goto LABEL`"
+}
+
+test "a wait with a question leads on when its days run out, or to its label at once" {
+  (days, unit) = (each(0, 1, 14, 36500), each("day", "days"))
+  (label, step) = each(("top", 0), ("next", 1), ("end", 2))
+  expect edges_of("top:\nwait {days} {unit} or until has  paid goto {label} # note\nnext:\nend")
+    == ["0>1 wait({days}, \"has paid\", false)", "0>{step} wait(0, \"has paid\", true)", "1>2 jump"]
+}
+
+test "a wait's question is never an opt-out check, and may have `by`, `or` and `until`" {
+  question = each("opted-out", "not opted-out", "opted-out of text", "paid by card or until May")
+  expect edges_of("{each("", "channels text")}\nwait 2 days or until {question} goto end")
+    == ["0>1 wait(2, \"{question}\", false)", "0>1 wait(0, \"{question}\", true)"]
+}
+
+test "rejects a wait that lacks part of `or until QUESTION goto LABEL`" {
+  ending = each(
+    "or until",
+    "or until paid",
+    "or until goto end",
+    "or until paid goto",
+    "or until paid # goto end",
+    "or until paid goto end now",
+    "until he paid goto end",
+    "and until paid goto end",
+  )
+  expect rejection_of_step("wait 2 days {ending}")
+    == "3: expected `wait N days or until QUESTION goto LABEL`"
+}
+
+test "a wait with a question has the days of any wait" {
+  days = each("-1", "36501", "0.5")
+  expect rejection_of_step("wait {days} days or until paid goto end")
+    == rejection_of_step("wait {days} days")
+  expect rejection_of_step("wait 2 hours or until paid goto end")
+    == rejection_of_step("wait 2 hours")
+}
+
+test "a wait's question and label are rejected as a branch's are" {
+  ending =
+    each("a goto x", "a, Send b goto end", "a; wait 1 day goto end", "a goto x or b goto end")
+  rejection = rejection_of_step("if {ending}")
+  expect rejection.starts_with("3: ")
+  expect rejection_of_step("wait 2 days or until {ending}") == rejection
 }
 
 fn message_of(step: Str, channels: Str = "email text") -> Message {

@@ -2,7 +2,7 @@
 import printf
 import unicode
 import ./analysis { Analysis, LimitFindings }
-import ./campaigns { Action, Edge, Message }
+import ./campaigns { Action, Edge, Message, Until }
 import ./histories { Run }
 import ./opt_outs { UncheckedSend }
 import ./plans { Limit, Plan }
@@ -92,8 +92,8 @@ fn unchecked_send(plan: Plan, campaign: Size, found: UncheckedSend) -> Text {
 fn cause(found: UncheckedSend) -> Text {
   :send(Message { channel, .. }) = found.send.action else panic("only a send is flagged")
   check = if channel is some(name) { "{name} check" } else { "check" }
-  match found.path.last_where(edge => edge.action is :wait(_) or edge.asks_about(channel)) {
-    some(Edge { action: :wait(_), line, .. }) => "with no {check} since the wait on line {line}"
+  match found.path.last_where(edge => edge.action is :wait(_, _) or edge.asks_about(channel)) {
+    some(Edge { action: :wait(_, _), line, .. }) => "with no {check} since the wait on line {line}"
     some(edge) => "after the check on line {edge.line} finds an opt-out"
     none => "before any {channel else "opt-out"} check"
   }
@@ -133,7 +133,11 @@ fn rows_of(plan: Plan, history: [Run], timeline: Timeline) -> List<List<Text>> {
 fn describe(action: Action) -> Text {
   match action {
     :send(message) => describe_send(message)
-    :wait(days) => "waits {days.with_noun("day")}"
+    :wait(days, until) => {
+      waits = "waits {days.with_noun("day")}"
+      Until { question, is_yes } = until else return waits
+      "{waits}, {describe(:answer(question, is_yes))}"
+    }
     :check(asked, is_opted_out) => {
       finding = if is_opted_out { "finds an opt-out" } else { "finds no opt-out" }
       if asked is some(channel) { "{finding} of {channel}" } else { finding }

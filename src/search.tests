@@ -59,6 +59,12 @@ test "a cool-off still holds when another campaign comes between" {
     == 2
 }
 
+test "a reader who ends a wait early makes room for an exclusive campaign" {
+  rules = "campaign b once; send x; exclusive a b; cool-off forever from b to a"
+  expect bound("campaign a once; send x; wait 14 days; {rules}") == 1
+  expect bound("campaign a once; send x; wait 14 days or until paid goto end; {rules}") == 2
+}
+
 test "the busiest history has its runs in order" {
   var search = search_of("{two}; exclusive a b; cool-off 9 days from a to b")
   expect search.busiest_history(search.all_slots()).map(run => (run.campaign, run.start))
