@@ -709,6 +709,36 @@ test "shows a wait that runs out as one row" with scenarios {
   })
 }
 
+test "shows a wait's quoted question like any other, in a plan with channels" with scenarios {
+  plan = """
+    channels email text
+    limit 2 messages in 2 days
+    campaign card once
+      send Your card failed by email as service
+      wait 1 day or until "paid invoice #2, or asked us to wait" goto end  # one day's grace
+      send Please pay today by text as service
+    """
+  expected = """
+    Limit certified: a reader can get at most 2 messages in 2 days. The limit is 2.
+
+    The most from each campaign alone:
+      card  2
+
+    The busiest path, counting days 1 to 2:
+      day 1  card  line 3  begins
+             card  line 4  sends "Your card failed" by email as service           <- 1
+             card  line 5  waits 1 day, paid invoice #2, or asked us to wait? no
+      day 2  card  line 6  sends "Please pay today" by text as service            <- 2
+             card          ends
+
+    Opt-outs: every marketing send is checked.
+
+    """
+  with_tool(() => {
+    expect run_command("--path", input: plan) == CommandResult { stdout: expected }
+  })
+}
+
 test "a reader leaves a wait by its jump or by the next step, and never both" with scenarios {
   plan = """
     limit 1 message in 30 days

@@ -94,13 +94,11 @@ fn split_words(line: Line, written: Str) -> List<Text> {
   var words = List<Text>(), rest = written
 
   // A quote is an ordinary character anywhere but at the start of a message or a question.
-  if written.words().first() is some("send" | "if")
-      and written.words().get(1) is some(second)
-      and second.starts_with("\"") {
-    (keyword, some(opened)) = written.cut('"') else panic("the second word has a quote")
+  if written.cut('"') is (before, some(opened)) and leads_to_wording(before) {
     (wording, some(after)) =
       opened.cut('"') else fail line.rejection("the closing quote is missing")
-    words = [keyword.trim(), "\"{wording}\""]
+    words = before.words().map(word => "{word}")
+    words.push("\"{wording}\"")
     rest = after
   }
 
@@ -110,6 +108,12 @@ fn split_words(line: Line, written: Str) -> List<Text> {
   }
 
   words
+}
+
+// Whether a message or a question begins right after this part of a line.
+fn leads_to_wording(start: Str) -> Bool {
+  start.trim_end() != start
+    and start.words().list() is ["send" | "if"] | ["wait", _, "day" | "days", "or", "until"]
 }
 
 // Editors disagree on whether these begin a new line, so either guess could lose a step or make one

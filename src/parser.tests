@@ -166,6 +166,10 @@ test "a label or a comment may have any word" {
     == [:answer("late", false), :answer("late", true)]
 }
 
+fn two_days_or_until(question: Str) -> List<Action> {
+  [:wait(2, Until { question, is_yes: false }), :wait(0, Until { question, is_yes: true })]
+}
+
 const awkward_words: List<Text> = ["send", "Wait,", "goto end", "#2", "#", "opted-out", "é\\"]
 
 test "quoted wording may have any words, and its blank space is tidied" {
@@ -177,17 +181,22 @@ test "quoted wording may have any words, and its blank space is tidied" {
   expect actions_of("{blank}send {blank}{quoted}{comment}") == [:send(Message { wording })]
   expect actions_of("{blank}if {blank}{quoted} goto end{comment}")
     == [:answer(wording, false), :answer(wording, true)]
+  expect actions_of("{blank}wait 2 days {blank}or until {blank}{quoted} goto end{comment}")
+    == two_days_or_until(wording)
 }
 
 test "a closing quote needs no space after it" {
   expect actions_of(`send "a"# note`) == [:send(Message { wording: "a" })]
   expect actions_of(`if "a"goto end`) == [:answer("a", false), :answer("a", true)]
+  expect actions_of(`wait 2 day or until "a"goto end`) == two_days_or_until("a")
 }
 
 test "a quote that doesn't begin the wording is an ordinary character" {
   expect actions_of(`send Our 12" single`) == [:send(Message { wording: `Our 12" single` })]
   expect actions_of(`send The "big #2"`) == [:send(Message { wording: `The "big` })]
   expect parse("{limit}campaign \"a once").campaigns[0].name == `"a`
+  expect actions_of(`wait 2 days or until a "b goto end`) == two_days_or_until(`a "b`)
+  expect actions_of(`wait 2 days # or until "a`) == [:wait(2, none)]
 }
 
 test "a quoted question is never an opt-out check" {
@@ -234,6 +243,7 @@ test "rejects a wait that lacks part of `or until QUESTION goto LABEL`" {
     "or until paid goto",
     "or until paid # goto end",
     "or until paid goto end now",
+    `or until "paid goto end"`,
     "until he paid goto end",
     "and until paid goto end",
   )
@@ -247,6 +257,18 @@ test "a wait with a question has the days of any wait" {
     == rejection_of_step("wait {days} days")
   expect rejection_of_step("wait 2 hours or until paid goto end")
     == rejection_of_step("wait 2 hours")
+}
+
+test "a keyword needs a space before quoted wording" {
+  expect rejection_of_step(`send"a"`).starts_with("3: expected `send`, `wait`")
+  expect rejection_of_step(`wait 2 days or until"a" goto end`).starts_with("3: expected `wait")
+}
+
+test "a wait's quoted question is rejected as a branch's is" {
+  ending = each(`"a goto end`, `"" goto end`, `" " goto end`, `"a" or b goto end`, `"a"b goto end`)
+  rejection = rejection_of_step("if {ending}")
+  expect rejection.starts_with("3: ")
+  expect rejection_of_step("wait 2 days or until {ending}") == rejection
 }
 
 test "a wait's question and label are rejected as a branch's are" {
