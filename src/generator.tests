@@ -47,15 +47,16 @@ fn random_step(edit rng: random.Rng, shape: Shape, size: Int) -> Step {
   target = rng.below(size + 1)
 
   // It takes more checks to cover several channels.
-  match rng.below(if shape.channels.is_empty() { 24 } else { 33 }) {
+  match rng.below(if shape.channels.is_empty() { 27 } else { 36 }) {
     0..=7 => random_send(edit rng, shape)
     8..=13 => :wait(1 + rng.below(shape.longest_wait))
-    14 | 24..=26 => :check(random_asked(edit rng, shape))
-    15 | 27..=29 => :if_opted_out(random_asked(edit rng, shape), target)
-    16 | 30..=32 => :if_not_opted_out(random_asked(edit rng, shape), target)
+    14 | 27..=29 => :check(random_asked(edit rng, shape))
+    15 | 30..=32 => :if_opted_out(random_asked(edit rng, shape), target)
+    16 | 33..=35 => :if_not_opted_out(random_asked(edit rng, shape), target)
     17 | 18 => :branch(target)
     19 | 20 => :jump(target)
     21 | 22 => :wait(0)
+    23..=25 => :wait_until(rng.below(shape.longest_wait + 1), target)
     else => :end
   }
 }
@@ -113,6 +114,9 @@ test "the plans use every statement" {
     "send 0",
     "wait 0 days",
     "wait 10 days",
+    "wait 0 days or until paid goto end",
+    "wait 10 days or until paid goto end",
+    "days or until paid goto s0",
     "check opt-out",
     "if opted-out goto s0",
     "if not opted-out goto s0",

@@ -9,6 +9,7 @@ pub const forever = 1_000_000
 pub type Step =
   | send(channel: Text?, is_service: Bool)
   | wait(Int)
+  | wait_until(days: Int, target: Int)
   | check(channel: Text?)
   | if_opted_out(channel: Text?, target: Int)
   | if_not_opted_out(channel: Text?, target: Int)
@@ -71,6 +72,7 @@ pub fn Model.stretched(self, factor: Int) -> Model {
     if campaign.again != forever { campaign.again *= factor }
     for edit step in campaign.steps {
       if step is :wait(days) { step = :wait(days * factor) }
+      if step is :wait_until(days, target) { step = :wait_until(days * factor, target) }
     }
   }
 
@@ -132,6 +134,8 @@ fn Campaign.statement(self, at: Int) -> Text {
   match @steps[at] {
     :send(channel, is_service) => "send {at}{delivery(channel, is_service)}"
     :wait(days) => "wait {days} days"
+    :wait_until(days, target) if target == @steps.size => "wait {days} days or until paid goto end"
+    :wait_until(days, target) => "wait {days} days or until paid goto s{target}"
     :check(channel) => "check opt-out{of_channel(channel)}"
     :if_opted_out(channel, target) => "if opted-out{of_channel(channel)} goto s{target}"
     :if_not_opted_out(channel, target) => "if not opted-out{of_channel(channel)} goto s{target}"
@@ -152,12 +156,16 @@ pub fn of_channel(channel: Text?) -> Text {
   if channel is some(name) { " of {name}" } else { "" }
 }
 
-// `is_yes` answers a branch's question, or for a check, whether the reader has opted out.
+// `is_yes` answers the step's question, or for a check, whether the reader has opted out.
 pub fn Campaign.step_after(self, at: Int, is_yes: Bool) -> Int {
   match @steps[at] {
     :send(_, _) | :wait(_) => at + 1
     :check(_) => if is_yes { @steps.size } else { at + 1 }
-    :if_opted_out(_, target) | :branch(target) => if is_yes { target } else { at + 1 }
+    :if_opted_out(_, target) | :branch(target) | :wait_until(_, target) => if is_yes {
+      target
+    } else {
+      at + 1
+    }
     :if_not_opted_out(_, target) => if is_yes { at + 1 } else { target }
     :jump(target) => target
     :end => @steps.size
@@ -167,6 +175,15 @@ pub fn Campaign.step_after(self, at: Int, is_yes: Bool) -> Int {
 fn Campaign.next_steps(self, at: Int) -> List<Int> {
   (no, yes) = (@step_after(at, false), @step_after(at, true))
   if no == yes { [no] } else { [no, yes] }
+}
+
+// Returns each step that a reader can go to from this one, with the days that it may take them.
+fn Campaign.ways_on(self, at: Int) -> List<(Int, Int)> {
+  match @steps[at] {
+    :wait(days) => [(at + 1, days)]
+    :wait_until(days, target) => List.filled_by(days + 1, day => (target, day)) + [(at + 1, days)]
+    else => @next_steps(at).map(next => (next, 0))
+  }
 }
 
 // `steps` has none for each campaign that the reader isn't in. `waits` are the days until they can
@@ -196,9 +213,9 @@ fn Model.moves(self, limit: Limit, reader: Reader) -> List<(Reader, Int)> {
         continue
       }
 
-      if steps[at] is :wait(days) { next.waits[a] = days }
-      for target in campaign.next_steps(at) {
+      for (target, days) in campaign.ways_on(at) {
         next.steps[a] = target
+        next.waits[a] = days
         moves.push((next, if limit.counts(steps[at]) { 1 } else { 0 }))
       }
     } else if reader.cool_offs[a] == 0 {
@@ -253,11 +270,11 @@ pub fn Model.bounds(self) -> List<Int> { @limits.map(limit => @most_messages(lim
 
 // Returns where a reader can go next on the same day, from a step or from the campaign's end.
 pub fn Campaign.same_day_steps(self, at: Int) -> List<Int> {
-  match @steps.get(at) {
-    none => if @again == 0 { [0] } else { [] }
-    some(:wait(days)) if days > 0 => []
-    some(_) => @next_steps(at)
+  if at == @steps.size {
+    return if @again == 0 { [0] } else { [] }
   }
+
+  @ways_on(at).filter_map(((next, days)) => if days == 0 { next } else { none })
 }
 
 pub fn Model.is_rejected(self) -> Bool { @has_sending_loop() or not @uncounted_lines().is_empty() }
@@ -310,7 +327,7 @@ pub fn Campaign.sends_after_opting_out(self) -> List<Int> {
     if reached.has((at, opted_out)) { continue }
     reached.add((at, opted_out))
     match @steps.get(at) else continue {
-      :wait(_) => pending.push((at + 1, all))
+      :wait(_) | :wait_until(_, _) => for next in @next_steps(at) { pending.push((next, all)) }
       :check(asked) | :if_opted_out(asked, _) | :if_not_opted_out(asked, _) => {
         covered = if asked is none { all } else { [asked] }
         if_clear = opted_out.filter(channel => not covered.has(channel))

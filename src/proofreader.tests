@@ -42,11 +42,14 @@ fn read_rows(lines: [Str]) -> List<Row> {
   rows
 }
 
-fn wording(step: Step, at: Int, is_yes: Bool) -> Text {
+// `days_passed` is for a reader who leaves a wait by its jump.
+fn wording(step: Step, at: Int, is_yes: Bool, days_passed: Int = 0) -> Text {
   match step {
     :send(channel, is_service) => "sends \"{at}\"{delivery(channel, is_service)}"
     :wait(1) => "waits 1 day"
     :wait(days) => "waits {days} days"
+    :wait_until(_, _) if is_yes => "{wording(:wait(days_passed), at, false)}, paid? yes"
+    :wait_until(days, _) => "{wording(:wait(days), at, false)}, paid? no"
     :check(asked) | :if_opted_out(asked, _) | :if_not_opted_out(asked, _) => if is_yes {
       "finds an opt-out{of_channel(asked)}"
     } else {
@@ -91,13 +94,12 @@ fn follow(model: Model, rows: [Row]) {
 fn take_step(model: Model, row: Row, at: Int) -> Place {
   campaign = model.campaigns[row.campaign]
   step = campaign.steps[at]
-  is_yes = row.what == wording(step, at, true)
-  insist(row.what == wording(step, at, is_yes), "a step isn't the next one")
+  days = if row.what.words().list() is ["waits", digits, ..] { number(digits) } else { 0 }
+  is_yes = row.what == wording(step, at, true, days)
+  insist(row.what == wording(step, at, is_yes, days), "a step isn't the next one")
   insist(row.line == model.step_line(row.campaign, at), "a line is wrong")
-  Place {
-    step: campaign.step_after(at, is_yes),
-    day: row.day + if step is :wait(days) { days } else { 0 },
-  }
+  if step is :wait_until(most, _) { insist(0 <= days <= most, "a jump is outside its wait") }
+  Place { step: campaign.step_after(at, is_yes), day: row.day + days }
 }
 
 // Returns none for a row that begins or ends a campaign.
@@ -309,6 +311,28 @@ test "notices each kind of mistake in a path" {
   ] {
     expect mistake_in(handover.replace(right, wrong)) == mistake
   }
+}
+
+// The reader's wait is `wait 3 days or until paid`, and its jump skips the first of two sends.
+fn mistake_after(wait: Str, day: Int, send: Int) -> Text {
+  steps: List<Step> = [:wait_until(3, 2), plain_send, plain_send]
+  plan = Model([two_days], [model.Campaign { again: forever, steps }], [])
+  sends = "day {day} c0 line {plan.step_line(0, send)} sends \"{send}\""
+  follow(plan, read_rows(["day 1 c0 line 2 begins", "c0 line 4 {wait}", sends])) catch e {
+    return e.what
+  }
+
+  "none"
+}
+
+test "notices a wait that's left both ways, or on the wrong day" {
+  expect mistake_after("waits 3 days, paid? no", day: 4, send: 1) == "none"
+  expect mistake_after("waits 1 day, paid? yes", day: 2, send: 2) == "none"
+  expect mistake_after("waits 3 days, paid? no", day: 4, send: 2) == "a step isn't the next one"
+  expect mistake_after("waits 3 days, paid? yes", day: 4, send: 1) == "a step isn't the next one"
+  expect mistake_after("waits 2 days, paid? no", day: 3, send: 1) == "a step isn't the next one"
+  expect mistake_after("waits 1 day, paid? yes", day: 4, send: 2) == "a step is on the wrong day"
+  expect mistake_after("waits 4 days, paid? yes", day: 5, send: 2) == "a jump is outside its wait"
 }
 
 test "notices a path to a send that's checked" {
