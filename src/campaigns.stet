@@ -15,8 +15,8 @@ pub fn Pause.longer(self, other: Pause) -> Pause {
 // A message has a channel if its plan declares any. One that isn't a service message is marketing.
 pub data Message { wording: Text, channel: Text? = none, is_service: Bool = false }
 
-// The question that can end a wait early, and whether it did.
-pub data Until { question: Text, is_yes: Bool }
+// The question that can end a wait of `most_days` early, and whether it did.
+pub data Until { question: Text, is_yes: Bool, most_days: Days }
 
 pub type Action =
   | send(Message)
@@ -61,11 +61,25 @@ pub fn Campaign.has_edge(self, edge: Edge) -> Bool {
   @edges[@edges.partition_point(each => each.from < edge.from)..].has(edge)
 }
 
+// Whether a reader can take the step in this way. A campaign only lists the soonest jump out of a
+// wait, but a reader may take it on any of the wait's days.
+pub spec fn can_take(campaign: Campaign, edge: Edge) -> Bool {
+  campaign.edges.has(edge) or (is_jump_in_wait(edge) and campaign.edges.has(at_once(edge)))
+}
+
+pub spec fn is_jump_in_wait(edge: Edge) -> Bool {
+  edge.action is :wait(days, some(until)) and until.is_yes and days <= until.most_days
+}
+
+pub spec fn at_once(edge: Edge) -> Edge {
+  if edge.action is :wait(_, until) { Edge { ..edge, action: :wait(0, until) } } else { edge }
+}
+
 // A path begins at a campaign's first step, and may stop anywhere.
 pub spec fn is_path(campaign: Campaign, path: [Edge]) -> Bool {
   last = path.last() else return true
   before = path[..path.size - 1]
-  is_path(campaign, before) and campaign.edges.has(last) and last.from == step_after(before)
+  is_path(campaign, before) and can_take(campaign, last) and last.from == step_after(before)
 }
 
 pub spec fn step_after(path: [Edge]) -> Size { path.last()?.to else 0 }

@@ -324,8 +324,8 @@ fn parse_wait_until(line: Line) -> List<(Action, Text?)> {
   days = parse_wait_days(line, words[1])
   question = parse_wording(line, "question", words[5..words.size - 2], step_words)
   [
-    (:wait(days, Until { question, is_yes: false }), none),
-    (:wait(0, Until { question, is_yes: true }), words[words.size - 1]),
+    (:wait(days, Until { question, is_yes: false, most_days: days }), none),
+    (:wait(0, Until { question, is_yes: true, most_days: days }), words[words.size - 1]),
   ]
 }
 

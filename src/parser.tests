@@ -167,7 +167,8 @@ test "a label or a comment may have any word" {
 }
 
 fn two_days_or_until(question: Str) -> List<Action> {
-  [:wait(2, Until { question, is_yes: false }), :wait(0, Until { question, is_yes: true })]
+  until = Until { question, is_yes: false, most_days: 2 }
+  [:wait(2, until), :wait(0, Until { ..until, is_yes: true })]
 }
 
 const awkward_words: List<Text> = ["send", "Wait,", "goto end", "#2", "#", "opted-out", "é\\"]

@@ -135,7 +135,7 @@ fn describe(action: Action) -> Text {
     :send(message) => describe_send(message)
     :wait(days, until) => {
       waits = "waits {days.with_noun("day")}"
-      Until { question, is_yes } = until else return waits
+      Until { question, is_yes, .. } = until else return waits
       "{waits}, {describe(:answer(question, is_yes))}"
     }
     :check(asked, is_opted_out) => {
