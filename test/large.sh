@@ -15,6 +15,15 @@ awk 'BEGIN {
   for (i = 0; i < 30000; i++) print "check opt-out\nsend issue\nwait 1 day"
 }' | expect_bound 7
 
+# The same, with the longest waits, each of which the reader can end early.
+awk 'BEGIN {
+  print "limit 7 messages in 7 days\ncampaign long once"
+  for (i = 0; i < 30000; i++) {
+    print "check opt-out\nsend issue\nwait 36500 days or until \"paid #" i "\" goto thanks"
+  }
+  print "end\nthanks:\ncheck opt-out\nsend thanks"
+}' | expect_bound 2
+
 # 2,000 campaigns in exclusive pairs.
 awk 'BEGIN {
   print "limit 1000 messages in 7 days"
@@ -95,6 +104,15 @@ awk 'BEGIN {
   for (i = 0; i < 30000; i++) print "check opt-out\nsend issue\nwait 0 days"
   print "send goodbye"
 }' | expect_ending 1 'line 90002 waits 0 days long line 90003 sends "goodbye"'
+
+# An unchecked send for a reader who ends 30,000 of the longest waits at once.
+awk 'BEGIN {
+  print "limit 7 messages in 7 days\ncampaign long once"
+  for (i = 0; i < 30000; i++) {
+    print "wait 36500 days or until paid goto s" i "\nend\ns" i ":"
+  }
+  print "send goodbye"
+}' | expect_ending 1 'line 90000 waits 0 days, paid? yes long line 90003 sends "goodbye"'
 
 # 90,000 sends that no reader can reach.
 awk 'BEGIN {
