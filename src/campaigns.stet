@@ -15,8 +15,9 @@ pub fn Pause.longer(self, other: Pause) -> Pause {
 // A message has a channel if its plan declares any. One that isn't a service message is marketing.
 pub data Message { wording: Text, channel: Text? = none, is_service: Bool = false }
 
-// The question that can end a wait of `most_days` early, and whether it did.
-pub data Until { question: Text, is_yes: Bool, most_days: Days }
+// The question that can end a wait of `most_days` early, and whether it did. A `Days` here would
+// make every edge larger.
+pub data Until { question: Text, is_yes: Bool, most_days: u16 }
 
 pub type Action =
   | send(Message)

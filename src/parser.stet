@@ -97,7 +97,7 @@ fn split_words(line: Line, written: Str) -> List<Text> {
   if written.cut('"') is (before, some(opened)) and leads_to_wording(before) {
     (wording, some(after)) =
       opened.cut('"') else fail line.rejection("the closing quote is missing")
-    words = before.words().map(word => "{word}")
+    for word in before.words() { words.push(word) }
     words.push("\"{wording}\"")
     rest = after
   }
@@ -324,8 +324,8 @@ fn parse_wait_until(line: Line) -> List<(Action, Text?)> {
   days = parse_wait_days(line, words[1])
   question = parse_wording(line, "question", words[5..words.size - 2], step_words)
   [
-    (:wait(days, Until { question, is_yes: false, most_days: days }), none),
-    (:wait(0, Until { question, is_yes: true, most_days: days }), words[words.size - 1]),
+    (:wait(days, Until { question, is_yes: false, most_days: u16(days) }), none),
+    (:wait(0, Until { question, is_yes: true, most_days: u16(days) }), words[words.size - 1]),
   ]
 }
 
