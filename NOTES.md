@@ -22,8 +22,8 @@ None.
 8. Every send in a plan that gets a report is either one that some reader can get or is listed as
    unreachable, and never both. A plan with a listed send doesn't get exit 0.
 9. A plan never passes with a marketing send that no limit counts.
-10. A reader leaves a `wait … or until` one way only: by its jump, on any day from the first to the
-    last, or by the next step when all its days have passed. Its question is never an opt-out check.
+10. A reader leaves a `wait … or until` one way only: by its jump, after anything from none to all
+    of its days, or by the next step after all of them. Its question is never an opt-out check.
 
 ## Other rules
 - `exclusive` means not at the same time, so a window can hold the end of one campaign and the start
@@ -35,8 +35,6 @@ None.
 - Each campaign says whether it repeats. A reader is never in the same campaign twice at once.
 - An early exit is written as a branch or a `wait … or until`. Nothing takes a reader out in the
   middle of a plain wait.
-- A path that takes the jump of a `wait … or until` shows it after 0 days, since a later jump never
-  gives a reader more messages.
 - The bound is exact, at the costs that README.md gives. The search never stops early.
 - Each unchecked send is shown with its whole path, however long.
 - A number of days is at most 36,500, which is a century. A window is at least 1 day.
@@ -56,7 +54,7 @@ None.
 - Names and labels are single words, and case matters. A campaign can't be named `forever`. A
   channel can have any name, even `by`, `or` or `service`.
 - The `channels` line may stand among a campaign's steps, and doesn't end that campaign.
-- An unquoted question may have `by`. One that only resembles a check, such as
+- An unquoted question may have `by`, `or` and `until`. One that only resembles a check, such as
   `if opted-out of text or push goto end`, is an ordinary branch and covers nothing.
 - Limits may overlap or repeat, and each gets its own verdict. A service send needs no limit.
 - Any service send, even an unreachable one, makes the summary say "every marketing send".

@@ -68,8 +68,9 @@ A reader may enter a campaign on any day that those rules allow, and then takes 
 | Step | Meaning |
 |-|-|
 | `send MESSAGE` | Sends one message. |
-| `wait 3 days` | Moves on 3 days later. No other step takes any time. If a wait varies, write its shortest length, rounded down. |
+| `wait 3 days` | Moves on 3 days later. Only a wait takes any time. If a wait varies, write its shortest length, rounded down. |
 | `wait 0 days` | A wait that can be shorter than a day. The reader stays on the same day, but needs a new check after it. |
+| `wait 14 days or until QUESTION goto LABEL` | Jumps as soon as the answer turns to yes, which may be at any moment of the wait. If it never does, moves on 14 days later. |
 | `check opt-out` | Ends the campaign if the reader has opted out. It covers each send until the next wait. |
 | `if opted-out goto LABEL`, `if not opted-out goto LABEL` | The same check, but it jumps. |
 | `if QUESTION goto LABEL` | A branch on anything else, in your own words. Either answer may come at any time. |
@@ -96,8 +97,16 @@ Write a wait of a few hours as `wait 0 days`, since writing it as 1 day could hi
 leaving it out could hide an unchecked send. A sending loop whose only waits are of 0 days counts as
 one with no wait, and is rejected.
 
-A reader only leaves a campaign by its steps. If they can be taken out early, say when they renew,
-write that as a branch, since leaving early can make room for another campaign's messages.
+A reader only leaves a campaign by its steps, and nothing takes them out of a plain wait. If they
+can be taken out early, say when they renew, write that as a branch or as
+`wait 14 days or until renewed goto end`, since leaving early can make room for another campaign's
+messages.
+
+That step's question is never an opt-out check, even `opted-out`, and a send needs a new check
+whichever way the reader leaves the wait. The jump can come at once, so it counts as a wait of 0
+days in a sending loop. A path shows the step on the day that it begins, as
+`waits 14 days, renewed? no` or `waits 0 days, renewed? yes`. It always shows the soonest jump,
+since a later one never brings more messages.
 
 ### Channels and service messages
 Without a `channels` line, every send is marketing and none of this applies.
@@ -128,7 +137,8 @@ with no wait.
 ## What's proved and what's tested
 The proofs begin with the plan as it was read, and stop before the report is put into words. They
 use the meaning that src/histories.stet gives a plan, which includes the small definitions that it
-takes from src/campaigns.stet and src/plans.stet. None of them says that the program finishes.
+takes from src/campaigns.stet and src/plans.stet. That meaning lets a reader take the jump of a
+`wait … or until` on any of its days. None of the proofs says that the program finishes.
 
 **Proved,** for every plan that gets a report:
 - No reader can get more of a limit's messages in any of its windows than its bound, or more from
@@ -161,7 +171,8 @@ crash and give no report.
 - A rejected loop is a real one: its steps lead from a send back to it with no such wait.
 
 **Only tested:**
-- Reading the plan and the options, and the exit codes.
+- Reading the plan and the options, and the exit codes. That includes reading a `wait … or until` as
+  one step with two ways out, neither of which is a check.
 - Putting the results into words. That includes the names, days and line numbers as they're printed,
   what a verdict says is counted, the cause that's given for an unchecked send, the order of the
   flagged and unreachable sends, that no send is flagged twice, and the list of a rejected loop's
