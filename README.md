@@ -135,18 +135,21 @@ count without numbers. A service send is still listed if it's unreachable, and c
 with no wait.
 
 ## What's proved and what's tested
-The proofs begin with the plan as it was read, and stop before the report is put into words. They
-use the meaning that src/histories.stet gives a plan, which includes the small definitions that it
-takes from src/campaigns.stet and src/plans.stet. That meaning lets a reader take the jump of a
-`wait … or until` on any of its days. None of the proofs says that the program finishes.
+The proofs begin with the plan as it was read, and stop before the report is put into words. They're
+about the readers that the plan allows, as src/histories.stet defines them, with a few definitions
+from src/campaigns.stet and src/plans.stet:
+- A reader only leaves a campaign by its steps, and may take the jump of a `wait … or until` on any
+  of its days.
+- Any question or opt-out check may go either way, each time that it's asked. So a possible path,
+  which is one that the plan allows, may have a reader opt out and back in on the same day.
 
 **Proved,** for every plan that gets a report:
-- No reader can get more of a limit's messages in any of its windows than its bound, or more from
-  one campaign alone than that campaign's figure, whatever other limits the plan has.
+- No reader can get more of a limit's messages in any of its windows than its bound, whatever other
+  limits the plan has. A reader who is in just one campaign can't get more than its figure.
 - A limit is certified only if no reader can go over it, and a plan only passes if that's so of
   every limit.
-- Some limit counts each marketing send, even an unreachable one. A plan is only rejected for this
-  if there's such a send on the line that's named.
+- Some limit counts each marketing send, even an unreachable one. A plan that's rejected for an
+  uncounted send really has one, on the line that's named.
 - A possible path is laid out with each of its steps once, in order and on the right day. One
   campaign ends before an exclusive one begins, even on the same day.
 - The days that the busiest path counts are those of the window, and its numbered messages are
@@ -154,25 +157,26 @@ takes from src/campaigns.stet and src/plans.stet. That meaning lets a reader tak
 
 **Checked on every run,** by checks that are proved to be enough. If one failed, the program would
 crash and give no report.
-- The search has found every step that a reader can reach. So every marketing send that can be
-  reached with its own channel uncovered is flagged. In a plan that passes, each one follows a check
-  that found no opt-out of its channel, with no wait since, however short. The first two proofs
-  above rely on this too.
-- Each busiest path could really happen, and has exactly as many of its limit's messages as the
-  bound. So a bound never counts exclusive campaigns as running together, or cuts a cooling-off
-  period short.
+- No step that a reader can reach is missed. The proofs above about bounds and certified limits rely
+  on this.
+- Every marketing send that can be reached with its own channel uncovered is flagged. In a plan that
+  passes, every marketing send follows a check that found no opt-out of its channel, with no wait
+  since, however short.
+- Each busiest path is possible, and has exactly as many of its limit's messages as the bound. So a
+  bound never counts exclusive campaigns as running together, or cuts a cooling-off period short.
 - Some reader could get as many messages from each campaign alone as its figure says.
-- The path to each flagged send could really happen, and gets to a marketing send with its channel
+- The path to each flagged send is possible, and gets to a marketing send with its channel
   uncovered. So no other send is flagged, and a service send never is.
-- Some reader can really get to each step that the search has found. So every send is either one
-  that some reader can get or is listed as unreachable, and never both. A plan that has a listed
-  send doesn't pass.
-- No campaign in the report has a sending loop with no wait of a day or more.
-- A rejected loop is a real one: its steps lead from a send back to it with no such wait.
+- Every send is either one that some reader can get or is listed as unreachable, and never both. A
+  plan that has a listed send doesn't pass.
+- No campaign in the report has a sending loop that takes no days, and a loop that's rejected really
+  is one.
 
 **Only tested:**
-- Reading the plan and the options, and the exit codes. That includes reading a `wait … or until` as
-  one step with two ways out, neither of which is a check.
+- Reading the plan and the options, and the exit codes. That includes that `exclusive` binds both
+  ways, and that the longest of several cool-offs holds.
+- That a `wait … or until` is read as one step with two ways out, that neither is a check, and that
+  its jump can come at once.
 - Putting the results into words. That includes the names, days and line numbers as they're printed,
   what a verdict says is counted, the cause that's given for an unchecked send, the order of the
   flagged and unreachable sends, that no send is flagged twice, and the list of a rejected loop's
