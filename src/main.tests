@@ -183,6 +183,50 @@ test "shows quoted wording like any other" with scenarios {
   })
 }
 
+test "rejects a numbered message, and doesn't lose the rest of its line" with scenarios {
+  plan = """
+    limit 1 message in 7 days
+    campaign tips once
+      check opt-out
+      send Tip #1; send Tip #2
+    """
+  advice = "put the wording in straight quotes, or a space after the `#`"
+  with_tool(() => {
+    expect run_command("", input: plan)
+      == rejected("line 4: `#1;` may be wording or a comment, so {advice}")
+  })
+}
+
+test "a comment needs no space after its `#`, except after an unquoted message" with scenarios {
+  plan = """
+    limit 2 messages in 7 days #promised
+    campaign tips once
+      #\u{a0}two tips
+      check opt-out #first
+      send "Tip #1" #quoted
+      send Issue#2 # was #3; send it last
+    """
+  expected = """
+    Limit certified: a reader can get at most 2 messages in 7 days. The limit is 2.
+
+    The most from each campaign alone:
+      tips  2
+
+    The busiest path, counting days 1 to 7:
+      day 1  tips  line 2  begins
+             tips  line 4  finds no opt-out
+             tips  line 5  sends "Tip #1"    <- 1
+             tips  line 6  sends "Issue#2"   <- 2
+             tips          ends
+
+    Opt-outs: every send is checked.
+
+    """
+  with_tool(() => {
+    expect run_command("--path", input: plan) == CommandResult { stdout: expected }
+  })
+}
+
 test "rejects an unusual line break, and doesn't count two sends as one" with scenarios {
   (line_break, code) = each(("\r", "000D"), ("\u{2028}", "2028"))
   with_tool(() => {
