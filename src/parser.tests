@@ -186,6 +186,25 @@ test "quoted wording may have any words, and its blank space is tidied" {
     == two_days_or_until(wording)
 }
 
+// Only the author's lone `#` says that the words after it aren't meant.
+test "an unquoted message keeps every word up to a lone `#`, or is rejected" (picks: List<u8>) {
+  vocabulary: List<Text> = ["Tip", "No#2", "C#", "#", "#1", "##", "#\u{a0}a", "#\"a\"", "b\""]
+  words = ["Our"] + picks.map(pick => vocabulary[Int(pick) % vocabulary.size])
+  end = words.find("#") else words.size
+  (meant, comment) = (words[..end], words[end..])
+  for blank in [" ", "\t"] {
+    for (delivery, channels) in [("", ""), ("by text", "channels text")] {
+      steps = "{blank}send {meant.join(blank)} {delivery} {comment.join(blank)}\n{channels}"
+      if meant.any(word => word.starts_with("#")) {
+        rejection = rejection_of_step(steps)
+        expect rejection.starts_with("3: ") and rejection.contains("a space after the `#`")
+      } else {
+        expect actions_of(steps) is [:send(message)] and message.wording == meant.join(" ")
+      }
+    }
+  }
+}
+
 test "a closing quote needs no space after it" {
   expect actions_of(`send "a"# note`) == [:send(Message { wording: "a" })]
   expect actions_of(`if "a"goto end`) == [:answer("a", false), :answer("a", true)]
