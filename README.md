@@ -50,8 +50,9 @@ Any other code means that it didn't finish.
 
 ## Writing a plan
 [examples/desk.plan](examples/desk.plan) is a whole plan. Each line has one statement, indentation
-doesn't matter, and a word that begins with `#` starts a comment, unless it's in quoted wording.
-These can come in any order:
+doesn't matter, and a word that begins with `#` starts a comment, unless it's in quoted wording. On
+a `send` line whose message isn't quoted, that `#` has to stand alone. So `send Tip #1` is rejected,
+and you write `send "Tip #1"` or `send Tip # a comment`. These can come in any order:
 
 | Statement | Meaning |
 |-|-|

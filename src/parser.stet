@@ -103,11 +103,20 @@ fn split_words(line: Line, written: Str) -> List<Text> {
   }
 
   for word in rest.words() {
+    if word != "#" and word.starts_with("#") and is_unquoted_send(words) {
+      advice = "put the wording in straight quotes, or a space after the `#`"
+      fail line.rejection("`{word}` may be wording or a comment, so {advice}")
+    }
+
     if word.starts_with("#") { break }
     words.push(word)
   }
 
   words
+}
+
+fn is_unquoted_send(words: [Text]) -> Bool {
+  words.first() == "send" and not (words.get(1) is some(message) and message.starts_with("\""))
 }
 
 // Whether a message or a question begins right after this part of a line.

@@ -205,6 +205,11 @@ test "an unquoted message keeps every word up to a lone `#`, or is rejected" (pi
   }
 }
 
+test "a word that begins with `#` can't be a message's first, or follow its channel" {
+  step = each("send #1 tip by text", "send Tip by text #1", "send Tip by text as service #1")
+  expect rejection_with_channels(step).starts_with("4: `#1` may be wording or a comment")
+}
+
 test "a closing quote needs no space after it" {
   expect actions_of(`send "a"# note`) == [:send(Message { wording: "a" })]
   expect actions_of(`if "a"goto end`) == [:answer("a", false), :answer("a", true)]
@@ -213,7 +218,8 @@ test "a closing quote needs no space after it" {
 
 test "a quote that doesn't begin the wording is an ordinary character" {
   expect actions_of(`send Our 12" single`) == [:send(Message { wording: `Our 12" single` })]
-  expect actions_of(`send The "big #2"`) == [:send(Message { wording: `The "big` })]
+  expect actions_of(`send The "big # 2"`) == [:send(Message { wording: `The "big` })]
+  expect rejection_of_step(`send The "big #2"`).starts_with("3: `#2\"` may be wording")
   expect parse("{limit}campaign \"a once").campaigns[0].name == `"a`
   expect actions_of(`wait 2 days or until a "b goto end`) == two_days_or_until(`a "b`)
   expect actions_of(`wait 2 days # or until "a`) == [:wait(2, none)]
