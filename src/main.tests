@@ -235,6 +235,39 @@ test "rejects an unusual line break, and doesn't count two sends as one" with sc
   })
 }
 
+const odd_space = "isn't an ordinary space, so delete it or type one in its place"
+
+test "rejects a pasted space after `send`, and doesn't take the line for a label" with scenarios {
+  plan = """
+    limit 1 message in 7 days
+    campaign tips once
+      check opt-out
+      send Welcome
+      wait 1 day
+      send\u{a0}Reminder:
+    """
+  with_tool(() => {
+    expect run_command("", input: plan) == rejected("line 6: U+00A0 {odd_space}")
+  })
+}
+
+test "names the pasted space that indents a step" with scenarios {
+  plan =
+    "limit 1 message in 7 days\ncampaign tips once\ncheck opt-out\n\u{3000}\u{3000}send Welcome"
+  with_tool(() => {
+    expect run_command("", input: plan) == rejected("line 4: U+3000 {odd_space}")
+  })
+}
+
+test "asks for straight quotes in place of curly ones" with scenarios {
+  plan = "limit 1 message in 7 days\ncampaign tips once\ncheck opt-out\nsend “Don't wait”"
+  advice = "give each step its own line or put the wording in straight quotes"
+  with_tool(() => {
+    expect run_command("", input: plan)
+      == rejected("line 4: this message contains `wait`, so {advice}")
+  })
+}
+
 test "shows the path to each unchecked send, and exits with 1" with scenarios {
   plan = """
     limit 9 messages in 7 days
