@@ -509,3 +509,58 @@ test "however a line ends, the plan means the same or is rejected" (seed: u64, p
 test "a page break or a stray CR at either end of a line is blank space" {
   expect edges_of("\u{c}\nsend a\r\r\n\rsend b") == ["0>1 send(\"a\")", "1>2 send(\"b\")"]
 }
+
+// These are all of Unicode's white-space characters that aren't ASCII or a line break.
+const pasted_spaces: List<Char> = ['\u{a0}', '\u{1680}', '\u{202f}', '\u{205f}', '\u{3000}']
+  + List.filled_by(
+    11,
+    at => Char.of(u32(0x2000 + at)) else panic("U+2000 to U+200A are characters"),
+  )
+
+// Returns each campaign's graph, and which of its edges are sends.
+fn outline_of(text: Str) -> List<List<(Size, Size, Bool)>> {
+  parse(text).campaigns.map(each => each.edges.map(edge => (edge.from, edge.to, edge.is_send())))
+}
+
+// Every message ends with a colon, so it would be a label if its line were one word.
+test "whatever a line's spaces are, it keeps its step or is rejected" (seed: u64, position: u16) {
+  text = generate(seed, Shape { campaigns: 2, most_steps: 6 }).plan_text()
+  lines = text.lines().map(line => if line.starts_with("send") { "{line}:" } else { "{line}" })
+  at = Int(position) % lines.size
+  for space in pasted_spaces {
+    code = "U+{Int(space).hex(4).upper_ascii()}"
+    for line in ["{space}{lines[at]}", "{lines[at]} ".replace(" ", "{space}")] {
+      changed = (lines[..at] + [line] + lines[at + 1..]).join("\n")
+      outline = outline_of(changed) catch e {
+        expect e.line == at + 1 and e.reason.contains(code)
+        continue
+      }
+
+      expect outline == outline_of(lines.join("\n"))
+    }
+  }
+}
+
+test "the first pasted space in a first word is named, even in a label" {
+  line = each("a\u{2009}b\u{a0}:", "\u{2009}\u{a0}", "\u{2009}# note", "send\u{2009}\"a\u{a0}b\"")
+  expect rejection_of_step(line).starts_with("3: U+2009 isn't an ordinary space")
+}
+
+test "a pasted space may be in a comment or in wording" {
+  space = each(pasted_spaces)
+  wording = "a{space}b"
+  expect actions_of("#{space}c\nsend {wording} # {space}\nif \"{wording}\" goto end #{space}")
+    == [:send(Message { wording }), :answer(wording, false), :answer(wording, true)]
+}
+
+test "an unusual line break in a first word is still called one" {
+  line_break = each("\u{b}", "\u{85}", "\u{2028}", "\u{2029}")
+  expect rejection_of_step("send\u{a0}a{line_break}b:").contains("may be a line break")
+}
+
+test "wording in any other quotes is told to use straight ones" {
+  (open, close) = each(("“", "”"), ("‘", "’"), ("„", "“"), ("«", "»"), ("'", "'"))
+  (before, after) = each(("send", ""), ("if", "goto end"), ("wait 1 day or until", "goto end"))
+  wording = if before == "send" { each("Don't wait", "Tip #1") } else { "asked to send less" }
+  expect rejection_of_step("{before} {open}{wording}{close} {after}").contains("straight quotes")
+}
