@@ -25,6 +25,7 @@ None.
 10. A reader leaves a `wait … or until` one way only: by its jump, after anything from none to all
     of its days, or by the next step after all of them. Its question is never an opt-out check.
 11. An unquoted message keeps every word up to a `#` that stands alone, or its line is rejected.
+12. A line's first word never holds white space of any kind, so a step is never read as a label.
 
 ## Other rules
 - `exclusive` means not at the same time, so a window can hold the end of one campaign and the start

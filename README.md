@@ -81,7 +81,7 @@ A reader may enter a campaign on any day that those rules allow, and then takes 
 
 A message or a question is in your own words. If it has `send`, `wait` or `goto` in it, in any mix
 of capitals and with no ASCII letter directly before or after, it's rejected as two steps on one
-line. Give each step its own line, or put the wording in quotes:
+line. Give each step its own line, or put the wording in straight quotes:
 
     send "Offer #2: don't wait"  # a comment
     if "asked us to send less" goto end
@@ -93,6 +93,10 @@ follow it. A quoted question is never an opt-out check, even `"opted-out"`.
 This can't catch a second step that's in other words, or inside the quotes.
 `send A, then resend it`, `send A and pause 2 days`, `send A; end` and `send "A; send B"` are each
 one message and nothing more.
+
+Pasted text may have no-break, full-width or other Unicode spaces, which don't part words. They can
+be in wording and comments, but a line is rejected if it's indented with one or has one in its first
+word, even a label. The error names the character, as in `U+00A0`.
 
 Write a wait of a few hours as `wait 0 days`, since writing it as 1 day could hide messages, and
 leaving it out could hide an unchecked send. A sending loop whose only waits are of 0 days counts as

@@ -68,7 +68,7 @@ test "rejects a sending loop whose only wait is of 0 days" with scenarios {
   })
 }
 
-const own_line_or_quotes = "so give each step its own line or put the wording in quotes"
+const own_line_or_quotes = "so give each step its own line or put the wording in straight quotes"
 
 test "rejects a branch with two jumps, and doesn't certify just one of them" with scenarios {
   plan = """
@@ -261,10 +261,9 @@ test "names the pasted space that indents a step" with scenarios {
 
 test "asks for straight quotes in place of curly ones" with scenarios {
   plan = "limit 1 message in 7 days\ncampaign tips once\ncheck opt-out\nsend “Don't wait”"
-  advice = "give each step its own line or put the wording in straight quotes"
   with_tool(() => {
     expect run_command("", input: plan)
-      == rejected("line 4: this message contains `wait`, so {advice}")
+      == rejected("line 4: this message contains `wait`, {own_line_or_quotes}")
   })
 }
 

@@ -62,6 +62,7 @@ fn split_sections(text: Str) -> (List<Section>, List<Text>) {
     reject_unusual_line_break(line, written)
     line.words = split_words(line, written)
     if line.words.is_empty() { continue }
+    reject_unusual_space(line)
     if line.words[0] == "channels" {
       if not channels.is_empty() { fail line.rejection("there's already a `channels` line") }
       if line.words.size == 1 { fail line.rejection("`channels` needs at least one channel") }
@@ -130,11 +131,25 @@ fn leads_to_wording(start: Str) -> Bool {
 fn reject_unusual_line_break(line: Line, written: Str) {
   for c in written.trim().chars {
     if c is '\r' | '\u{b}' | '\u{c}' | '\u{85}' | '\u{2028}' | '\u{2029}' {
-      code = Int(c).hex(4).upper_ascii()
-      fail line.rejection("U+{code} may be a line break, but a line has to end with LF or CR LF")
+      fail line.rejection(
+        "{code_of(c)} may be a line break, but a line has to end with LF or CR LF"
+      )
     }
   }
 }
+
+// Only ASCII spaces part words. Any other in the first word would hide what the line is, and could
+// make a step into a label.
+fn reject_unusual_space(line: Line) {
+  for c in line.words[0].chars {
+    if c.is_space() {
+      advice = "delete it or type one in its place"
+      fail line.rejection("{code_of(c)} isn't an ordinary space, so {advice}")
+    }
+  }
+}
+
+fn code_of(c: Char) -> Text { "U+{Int(c).hex(4).upper_ascii()}" }
 
 fn parse_limit(line: Line, channels: [Text]) -> Limit {
   var words = copy line.words, counted = List<Text>(), is_marketing_only = false
@@ -354,7 +369,7 @@ fn parse_wording(line: Line, kind: Str, words: [Text], keywords: [Text]) -> Text
   wording = words.join(" ")
   for letters in wording.bytes.split_where(byte => not byte.is_letter()) {
     keyword = keywords.first_where(each => letters.equals_no_case_ascii(each)) else continue
-    advice = "give each step its own line or put the wording in quotes"
+    advice = "give each step its own line or put the wording in straight quotes"
     fail line.rejection("this {kind} contains `{keyword}`, so {advice}")
   }
 
