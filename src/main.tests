@@ -64,7 +64,35 @@ test "rejects a sending loop whose only wait is of 0 days" with scenarios {
   with_tool(() => {
     expect run_command("", input: plan) == rejected(
       "line 5: `a` has a sending loop with no wait, through lines 5 -> 6 -> 7 -> 4 -> 5"
+        + "; the wait on line 6 can end on the day that it begins"
     )
+  })
+}
+
+test "says why a wait with a question doesn't break a sending loop" with scenarios {
+  plan = """
+    limit 1 message in 7 days
+    campaign nudge once
+    top:
+      check opt-out
+      send Nudge
+      wait 7 days or until opened goto top
+    """
+  with_tool(() => {
+    expect run_command("", input: plan) == rejected(
+      "line 5: `nudge` has a sending loop with no wait, through lines 5 -> 6 -> 4 -> 5"
+        + "; the wait on line 6 can end on the day that it begins"
+    )
+  })
+}
+
+test "names the first wait that's listed for a loop, and not the first in the plan" with scenarios {
+  with_tool(() => {
+    expect run_command("", input: one_message + "top:\nwait 0 days\nsend a\nwait 0 days\ngoto top")
+      == rejected(
+        "line 7: `a` has a sending loop with no wait, through lines 7 -> 8 -> 9 -> 6 -> 7"
+          + "; the wait on line 8 can end on the day that it begins"
+      )
   })
 }
 
