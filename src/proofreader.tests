@@ -246,13 +246,15 @@ pub fn check_rejection(model: Model, message: Str) {
   insist(message == "line {line}: no limit counts this marketing send", "the message is wrong")
 }
 
-// The message has to name lines that lead from a send back to it, without a day passing.
+// The message has to name lines that lead from a send back to it, without a day passing, and to
+// explain the first of them that's a wait.
 fn check_loop(model: Model, message: Str) {
   campaign = number(message.split('`').list()[1].trim_prefix("c"))
-  route = message.split_text(" through lines ").list()[1]
+  (listing, explanation) = message.cut(';')
+  route = listing.split_text(" through lines ").list()[1]
   lines = route.split_text(" -> ").map(digits => number(digits))
   insist(
-    message
+    listing
       == "line {lines[0]}: `c{campaign}` has a sending loop with no wait, through lines {route}",
     "the message is wrong",
   )
@@ -270,6 +272,10 @@ fn check_loop(model: Model, message: Str) {
       "the loop is broken",
     )
   }
+
+  wait = walk.first_where(at => steps.get(at) is some(:wait(_) | :wait_until(_, _)))
+  expected = wait.map(at => " the wait on line {step_lines[at]} can end on the day that it begins")
+  insist(explanation.map(words => "{words}") == expected, "the first wait isn't the one explained")
 }
 
 const plain_send: Step = :send(none, false)
@@ -363,4 +369,13 @@ test "notices a loop that waits, skips a step, stays open or doesn't begin with 
   expect check_loop(plan, "line 4: {has_loop} 4 -> 6 -> 2 -> 4") succeeds
   route = each("4 -> 6 -> 8 -> 2 -> 4", "4 -> 2 -> 4", "4 -> 6 -> 2", "4", "6 -> 2 -> 4 -> 6")
   expect check_loop(plan, "line {route[..1]}: {has_loop} {route}") fails Mistake { .. }
+}
+
+test "notices a loop whose first wait isn't explained" {
+  plan =
+    Model([two_days], [model.Campaign { again: 0, steps: [plain_send, :wait(0), :wait(0)] }], [])
+  listing = "line 4: `c0` has a sending loop with no wait, through lines 4 -> 6 -> 8 -> 2 -> 4"
+  explained = "{listing}; the wait on line 6 can end on the day that it begins"
+  expect check_loop(plan, explained) succeeds
+  expect check_loop(plan, each(listing, explained.replace("line 6", "line 8"))) fails Mistake { .. }
 }
