@@ -44,8 +44,8 @@ None.
 - A cool-off between campaigns that aren't declared exclusive is rejected, and not assumed to make
   them so.
 - A sending loop with no wait is rejected even if nobody can reach it, or if it only closes by
-  `again after 0 days`. A loop that doesn't send is allowed. The error says "no wait" even if the
-  loop has waits of 0 days, or takes the jump of a `wait … or until`.
+  `again after 0 days`. A loop that doesn't send is allowed. The wait that the error explains is the
+  first in its list, which begins at a send, and may not be the first in the plan.
 - An unreachable send is left out of every count and of the search for unchecked sends. One that
   only goes to a reader who has opted out can be reached. Other unreachable steps get no line.
 - A line ends with LF or CR LF. Any other kind of line break between words is rejected, even in a

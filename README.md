@@ -100,7 +100,8 @@ word, even a label. The error names the character, as in `U+00A0`.
 
 Write a wait of a few hours as `wait 0 days`, since writing it as 1 day could hide messages, and
 leaving it out could hide an unchecked send. A sending loop whose only waits are of 0 days counts as
-one with no wait, and is rejected.
+one with no wait, and is rejected. The error lists the loop's lines, and says of the first wait among
+them that it can end on the day that it begins.
 
 A reader only leaves a campaign by its steps, and nothing takes them out of a plain wait. If they
 can be taken out early, say when they renew, write that as a branch or as

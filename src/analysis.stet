@@ -221,8 +221,10 @@ fn loop_rejection(campaign: Campaign, walk: [Edge]) -> Rejection {
   require walk.size > 0
 
   route = (walk + [walk[0]]).map(edge => "{edge.line}").join(" -> ")
-  Rejection {
-    line: walk[0].line,
-    reason: "`{campaign.name}` has a sending loop with no wait, through lines {route}",
+  var reason = "`{campaign.name}` has a sending loop with no wait, through lines {route}"
+  if walk.first_where(edge => edge.action is :wait(_, _)) is some(wait) {
+    reason.add("; the wait on line {wait.line} can end on the day that it begins")
   }
+
+  Rejection { line: walk[0].line, reason }
 }
