@@ -529,10 +529,11 @@ test "whatever a line's spaces are, it keeps its step or is rejected" (seed: u64
   at = Int(position) % lines.size
   for space in pasted_spaces {
     code = "U+{Int(space).hex(4).upper_ascii()}"
-    for line in ["{space}{lines[at]}", "{lines[at]} ".replace(" ", "{space}")] {
+    for line in ["{space}{lines[at]}", lines[at].replace(" ", "{space}"), "{lines[at]}{space}"] {
+      is_in_first_word = line.cut(' ').0.contains("{space}")
       changed = (lines[..at] + [line] + lines[at + 1..]).join("\n")
       outline = outline_of(changed) catch e {
-        expect e.line == at + 1 and e.reason.contains(code)
+        expect e.line == at + 1 and e.reason.contains(code) == is_in_first_word
         continue
       }
 
