@@ -45,6 +45,12 @@ campaign b again after 1 day
   wait 1 day
 PLAN
 
+# Four exclusive campaigns, each of which a reader can enter on every day of the longest window.
+awk 'BEGIN {
+  print "limit 146000 messages in 36500 days\nexclusive c0 c1 c2 c3"
+  for (i = 0; i < 4; i++) print "campaign c" i " again after 1 day\ncheck opt-out\nsend offer"
+}' | expect_bound 146,000
+
 # 15 linked campaigns. Each sends on days 1, 3 and 5, so the 14 that can overlap send 42 messages by
 # day 5 of the window, and the one that excludes them all then has time for 2.
 awk 'BEGIN {
