@@ -221,6 +221,3 @@ Two other costs grow with the square of a size:
   5 MB, and one of 2,000 prints 150 MB.
 - One daily newsletter that can be entered again takes 180 MB for a window of 3,650 days, and 1.4 GB
   for 10,000.
-
-The search runs out of stack, and says so, if one reader can enter campaigns well over 100,000 times
-in one window.

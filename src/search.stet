@@ -17,6 +17,9 @@ type Move { slot: Slot, stretch: Stretch }
 // `messages` is never too low. If it's exact, then `first_move` leads to it, or is none for 0.
 type Answer { messages: Size, is_exact: Bool, first_move: Move? }
 
+// A call of `solve_group` that was too deep in the recursion to be made there.
+type Postponed { group: List<Slot>, to_beat: Int }
+
 // A group is some slots that are linked by exclusions, directly or through each other.
 pub type Search {
   pub readonly plan: Plan,
@@ -68,13 +71,28 @@ pub spec fn admits(slot: Slot, run: Run) -> Bool {
 pub fn Search.most_messages(edit self, slots: [Slot]) -> Size {
   claim @is_about(old @plan, old @limit) and is_bound(@plan, @limit, slots, result)
 
-  @solve(slots, to_beat: -1)
+  // The search goes deeper with each run, and a window can hold more runs than the stack can. So a
+  // call that's too deep is made from here, and the search that needed it starts again. That finds
+  // the answer remembered, as it does those to all that it had finished.
+  var pending = List<Postponed>()
+  loop {
+    invariant @is_about(old @plan, old @limit)
+
+    {
+      call = pending.last() else return @solve(slots, to_beat: -1)
+      _ = @solve_group(call.group, call.to_beat)
+      pending.pop()
+    } catch deeper {
+      pending.push(deeper)
+    }
+  }
 }
 
 // Returns the most messages that the slots allow, if that's more than `to_beat`. If it isn't, the
 // exact number doesn't matter, and the result may be anything from there up to `to_beat`.
 fn Search.solve(edit self, slots: [Slot], to_beat: Int) -> Size {
-  claim @is_about(old @plan, old @limit) and is_bound(@plan, @limit, slots, result)
+  claim @is_about(old @plan, old @limit)
+  claim if succeeds { is_bound(@plan, @limit, slots, result) }
 
   var solved: Size = 0, rest = copy slots, ceiling = @ceiling(slots)
   while not rest.is_empty() and solved + ceiling > to_beat {
@@ -95,7 +113,8 @@ fn Search.solve(edit self, slots: [Slot], to_beat: Int) -> Size {
 
 // Adds up what each campaign could send if there were no exclusions.
 fn Search.ceiling(edit self, slots: [Slot]) -> Size {
-  claim @is_about(old @plan, old @limit) and is_bound(@plan, @limit, slots, result)
+  claim @is_about(old @plan, old @limit)
+  claim if succeeds { is_bound(@plan, @limit, slots, result) }
 
   var total: Size = 0
   for at, slot in slots {
@@ -107,13 +126,24 @@ fn Search.ceiling(edit self, slots: [Slot]) -> Size {
   total
 }
 
-// Like `solve`, but it tries each first move, and remembers the answer.
+// Like `solve`, but it remembers the answer.
 fn Search.solve_group(edit self, group: [Slot], to_beat: Int) -> Size {
-  claim @is_about(old @plan, old @limit) and is_bound(@plan, @limit, group, result)
+  claim @is_about(old @plan, old @limit)
+  claim if succeeds { is_bound(@plan, @limit, group, result) }
 
   if @answers_by_group.get(group) is some(known) and (known.is_exact or known.messages <= to_beat) {
     return known.messages
   }
+
+  answer = @try_moves(group, to_beat) catch TooDeep { fail Postponed { group, to_beat } }
+  @answers_by_group[group] = answer
+  answer.messages
+}
+
+fn Search.try_moves(edit self, group: [Slot], to_beat: Int) -> Answer {
+  max_depth 2000
+  claim @is_about(old @plan, old @limit)
+  claim if succeeds { is_bound(@plan, @limit, group, result.messages) }
 
   var most: Size = 0, first_move: Move? = none
   moves = @moves(group)
@@ -130,8 +160,7 @@ fn Search.solve_group(edit self, group: [Slot], to_beat: Int) -> Size {
   }
 
   proof best_move_bound(@plan, @limit, group, moves, most)
-  @answers_by_group[group] = Answer { messages: most, is_exact: most > to_beat, first_move }
-  most
+  Answer { messages: most, is_exact: most > to_beat, first_move }
 }
 
 // Early, dense stretches come first, since a good answer rules out more of the moves after it.
@@ -210,7 +239,7 @@ pub fn Search.busiest_history(edit self, slots: [Slot]) -> List<Run> {
     (group, others) = split_off_group(@plan, rest)
     pending.push(others)
 
-    _ = @solve_group(group, to_beat: -1)
+    _ = @most_messages(group)
     move = @answers_by_group[group].first_move else continue
     campaign = move.slot.campaign
     (start, path) = @profiles[campaign].trace(move.slot.ready_day, move.stretch)
