@@ -193,13 +193,20 @@ pub fn Profile.stretches(self, ready_day: ReadyDay) -> List<Stretch> {
 
 fn Table.stretches(self, exit: Size, window: Window, first_day: Size) -> List<Stretch> {
   require first_day < window, @rows.size == window, @busiest_steps.size == window
+  proved require every d in 0..window {
+    every sooner in 0..d { is_below(@rows[sooner], @rows[d]) }
+  }
+
   claim has_best_of(result, self, exit, window, first_day)
 
+  days = window - 1 - first_day
   var stretches = List<Stretch>(), most = 0
   for day in first_day..window {
     invariant most == 0
       or (stretches.last() is some(last) and last.messages == most and last.last_day < day)
 
+    // The rest of a long window has nothing to add to a short campaign.
+    if most >= messages_of(@rows[days][exit]) { break }
     messages = messages_of(@rows[day - first_day][exit])
     if messages > most {
       most = messages
@@ -207,7 +214,6 @@ fn Table.stretches(self, exit: Size, window: Window, first_day: Size) -> List<St
     }
   }
 
-  days = window - 1 - first_day
   step = @busiest_steps[days]
   messages = messages_of(@rows[days][step])
   if messages > most { stretches.push(Stretch { messages, last_day: window, step }) }
