@@ -950,6 +950,52 @@ test "rejects a wait with a missing label, no jump or a second step" with scenar
   })
 }
 
+fn newsletter(name: Str, days: Int) -> Text {
+  """
+    campaign {name} again after 0 days
+    top:
+      check opt-out
+      send News
+      wait {days} days
+      goto top
+    exclusive {name} win-back
+
+    """
+}
+
+const win_back = """
+  campaign win-back again after 90 days
+    check opt-out
+    send We miss you
+    wait 2 days
+    check opt-out
+    send Half price
+
+  """
+
+test "answers a year's limit for newsletters that a win-back excludes" with scenarios {
+  (monthly, most, figure): (Text, Int, Text) =
+    each(("", 419, ""), (newsletter("monthly", 30), 432, "  monthly    13\n"))
+  newsletters = newsletter("daily", 1) + newsletter("weekly", 7)
+  expected = """
+    Limit certified: a reader can get at most {most} messages in 365 days. The limit is 450.
+
+    The most from each campaign alone:
+      daily     365
+      weekly     53
+      win-back    8
+    {figure}
+    Opt-outs: every send is checked.
+
+    """
+  with_tool(() => {
+    expect run_command(
+      "",
+      input: "limit 450 messages in 365 days\n{newsletters}{win_back}{monthly}",
+    ) == CommandResult { stdout: expected }
+  })
+}
+
 const example: [u8] = embed "../examples/desk.plan"
 
 test "the example in README.md" with scenarios {
