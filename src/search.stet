@@ -2,7 +2,8 @@
 //
 // The search decides which campaign the reader enters next, and which of its stretches they take.
 // It's never better to enter later than necessary, so all that it has to remember is the day on
-// which each campaign can next be entered.
+// which each campaign can next be entered. And if the reader passes up that day, the only reason is
+// to let an exclusive campaign go first, so the campaign is held until one has.
 part proofs/search
 
 import ./histories { Run, is_possible, is_run, may_follow, messages_received, sent_in_window }
@@ -10,7 +11,8 @@ import ./plans { Limit, Plan }
 import ./stretches { Profile, ReadyDay, Stretch, beats, under_way }
 
 // A campaign that can still be entered in the window, and the first day on which it can.
-pub data Slot { campaign: Size, ready_day: ReadyDay }
+// If it's held, the reader has to be in a campaign that's exclusive with it first.
+pub data Slot { campaign: Size, ready_day: ReadyDay, is_held: Bool = false }
 
 type Move { slot: Slot, stretch: Stretch }
 
@@ -120,7 +122,7 @@ fn Search.ceiling(edit self, slots: [Slot]) -> Size {
   for at, slot in slots {
     invariant @is_about(old @plan, old @limit) and is_bound(@plan, @limit, slots[..at], total)
 
-    total += @solve_group([slot], to_beat: -1)
+    total += @solve_group([Slot { ..slot, is_held: false }], to_beat: -1)
   }
 
   total
@@ -171,6 +173,7 @@ fn Search.moves(self, slots: [Slot]) -> List<Move> {
   for at, slot in slots {
     invariant every i in 0..at { has_moves_for(@plan, @limit, slots[i], moves) }
 
+    if slot.is_held { continue }
     for stretch in @profiles[slot.campaign].stretches(slot.ready_day) {
       moves.push(Move { slot, stretch })
     }
@@ -182,7 +185,9 @@ fn Search.moves(self, slots: [Slot]) -> List<Move> {
 fn slots_after(plan: Plan, limit: Limit, slots: [Slot], move: Move) -> List<Slot> {
   claim leaves_room(plan, limit, slots, move, result)
 
-  slots.filter_map(slot => slot_after(plan, limit, slot, move))
+  rest = slots.filter_map(slot => slot_after(plan, limit, slot, move))
+  if rest.all(slot => not slot.is_held) { return rest }
+  rest.filter_map(slot => delayed(plan, limit, slot, rest))
 }
 
 // Returns none if the campaign can no longer be entered in the window.
@@ -197,13 +202,33 @@ fn slot_after(plan: Plan, limit: Limit, slot: Slot, move: Move) -> Slot? {
   }
 
   // Campaigns are entered in the order of their days, so time has moved on for every slot.
-  var ready_day = max(slot.ready_day, move.slot.ready_day)
+  var ready_day = max(slot.ready_day, move.slot.ready_day), is_held = false
   match plan.pause(move.slot.campaign, slot.campaign) {
     some(:forever) => return none
     some(:days(days)) => ready_day = max(ready_day, move.stretch.last_day + days)
-    none => {}
+    none => is_held = slot.is_held or slot.turn() < move.slot.turn()
   }
 
+  if ready_day < limit.window { Slot { ..slot, ready_day, is_held } } else { none }
+}
+
+// If campaigns don't exclude each other, it makes no difference which is entered first. So they
+// take turns, and one that passes up its turn is held.
+fn Slot.turn(self) -> (Int, Int) { (@ready_day, @campaign) }
+
+// A held campaign can't be entered any sooner than one that could release it. Saying so lowers the
+// ceiling, and makes many groups the same.
+fn delayed(plan: Plan, limit: Limit, slot: Slot, slots: [Slot]) -> Slot? {
+  if not slot.is_held { return slot }
+
+  var soonest: Int = limit.window
+  for other in slots {
+    if other != slot and plan.pause(other.campaign, slot.campaign) is some(:days(days)) {
+      soonest = min(soonest, max(other.ready_day, 0) + days)
+    }
+  }
+
+  ready_day = max(slot.ready_day, soonest)
   if ready_day < limit.window { Slot { ..slot, ready_day } } else { none }
 }
 

@@ -65,6 +65,12 @@ test "a reader who ends a wait early makes room for an exclusive campaign" {
   expect bound("campaign a once; send x; wait 14 days or until paid goto end; {rules}") == 2
 }
 
+test "a campaign may pass up its day, to let an exclusive one go first" {
+  late = "campaign a once; send x; wait 9 days; campaign b once; send x; wait 2 days; send x"
+  rules = "exclusive a c; exclusive b c; cool-off forever from a to c; cool-off 9 days from b to c"
+  expect bound("{late}; campaign c once; {daily}; {rules}") == 7
+}
+
 test "the busiest history has its runs in order" {
   var search = search_of("{two}; exclusive a b; cool-off 9 days from a to b")
   expect search.busiest_history(search.all_slots()).map(run => (run.campaign, run.start))
