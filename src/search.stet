@@ -14,7 +14,8 @@ import ./stretches { Profile, ReadyDay, Stretch, beats, under_way }
 // If it's held, the reader has to be in a campaign that's exclusive with it first.
 pub data Slot { campaign: Size, ready_day: ReadyDay, is_held: Bool = false }
 
-type Move { slot: Slot, stretch: Stretch }
+// If `rejoins`, the stretch has all of the campaign's runs until an exclusive one is entered.
+type Move { slot: Slot, stretch: Stretch, rejoins: Bool }
 
 // `messages` is never too low. If it's exact, then `first_move` leads to it, or is none for 0.
 type Answer { messages: Size, is_exact: Bool, first_move: Move? }
@@ -174,8 +175,9 @@ fn Search.moves(self, slots: [Slot]) -> List<Move> {
     invariant every i in 0..at { has_moves_for(@plan, @limit, slots[i], moves) }
 
     if slot.is_held { continue }
-    for stretch in @profiles[slot.campaign].stretches(slot.ready_day) {
-      moves.push(Move { slot, stretch })
+    profile = @profiles[slot.campaign]
+    for stretch in profile.stretches(slot.ready_day) {
+      moves.push(Move { slot, stretch, rejoins: profile.rejoins })
     }
   }
 
@@ -202,7 +204,8 @@ fn slot_after(plan: Plan, limit: Limit, slot: Slot, move: Move) -> Slot? {
   }
 
   // Campaigns are entered in the order of their days, so time has moved on for every slot.
-  var ready_day = max(slot.ready_day, move.slot.ready_day), is_held = false
+  var ready_day = max(slot.ready_day, move.slot.ready_day)
+  var is_held = move.rejoins and slot.campaign == move.slot.campaign
   match plan.pause(move.slot.campaign, slot.campaign) {
     some(:forever) => return none
     some(:days(days)) => ready_day = max(ready_day, move.stretch.last_day + days)
@@ -267,8 +270,10 @@ pub fn Search.busiest_history(edit self, slots: [Slot]) -> List<Run> {
     _ = @most_messages(group)
     move = @answers_by_group[group].first_move else continue
     campaign = move.slot.campaign
-    (start, path) = @profiles[campaign].trace(move.slot.ready_day, move.stretch)
-    history.push(Run { campaign, start, path })
+    for (start, path) in @profiles[campaign].trace(move.slot.ready_day, move.stretch) {
+      history.push(Run { campaign, start, path })
+    }
+
     pending.push(slots_after(@plan, @limit, group, move))
   }
 

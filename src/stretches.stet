@@ -13,14 +13,20 @@ pub type ReadyDay = Int where it >= under_way
 
 pub const under_way = -1
 
-// The busiest way to get to a step. It ends with the edge `last_edge`, on `day`.
-type Arrival { messages: Size, day: Size, last_edge: Size? }
+// The busiest way to get to a step. It ends with the link `last_link`, on `day`.
+type Arrival { messages: Size, day: Size, last_link: Size? }
 
 // All that the tables need of an edge. It's worked out once, since they try each edge many times.
 type Link { from: Size, to: Size, days: Days, messages: Size }
 
-fn links_of(campaign: Campaign, limit: Limit) -> List<Link> {
-  campaign.edges.map(edge => link_of(edge, limit))
+// There's a link for each edge, and then any for leaving the campaign and entering it again.
+fn links_of(campaign: Campaign, limit: Limit, rejoins: Bool) -> List<Link> {
+  var links = campaign.edges.map(edge => link_of(edge, limit))
+  if rejoins and campaign.again is :days(days) {
+    links.push(Link { from: campaign.exit, to: 0, days, messages: 0 })
+  }
+
+  links
 }
 
 fn link_of(edge: Edge, limit: Limit) -> Link {
@@ -34,18 +40,22 @@ type Row = List<Arrival?>
 type Table { rows: List<Row>, busiest_steps: List<Size> }
 
 // One table is for a reader who begins at the first step, and one for a reader who begins anywhere.
+// If `rejoins`, they may leave the campaign and enter it again, as often as its pause allows.
 pub type Profile {
   pub readonly campaign: Campaign,
   pub readonly limit: Limit,
+  pub readonly rejoins: Bool,
   reach: Reach,
   from_start: Table,
   from_anywhere: Table,
 }
-  claim is_filled(@from_start, @campaign, @limit) and most_at(@from_start.rows[0], 0) >= 0
-  claim is_filled(@from_anywhere, @campaign, @limit) and begins_anywhere(@from_anywhere, @campaign)
+  claim is_filled(@from_start, @campaign, @limit, @rejoins) and most_at(@from_start.rows[0], 0) >= 0
+  claim is_filled(@from_anywhere, @campaign, @limit, @rejoins)
+    and begins_anywhere(@from_anywhere, @campaign)
 
-// A part of one run that's worth trying. The reader leaves the campaign on `last_day`, or stays to
-// the end if that's past the window. `step` is where they've got to.
+// A part of one run that's worth trying, or of several if the reader rejoins. They leave the
+// campaign on `last_day`, or stay to the end if that's past the window. `step` is where they've got
+// to.
 pub data Stretch { messages: Size, last_day: Size, step: Size }
 
 // The campaign mustn't have a sending loop with no wait, or this won't end.
@@ -53,22 +63,38 @@ pub fn Profile.new(campaign: Campaign, limit: Limit) -> Profile {
   claim result.campaign == campaign and result.limit == limit
 
   reach = Reach(campaign)
-  from_start = fill_table(campaign, limit, List.filled_by(campaign.exit + 1, step => step == 0))
-  from_anywhere =
-    fill_table(campaign, limit, List.filled_by(campaign.exit + 1, step => reach.has_step(step)))
-
-  Profile { campaign, limit, reach, from_start, from_anywhere }
+  (rejoins, from_start) = fill_from_start(campaign, limit)
+  can_begin = List.filled_by(campaign.exit + 1, step => reach.has_step(step))
+  from_anywhere = fill_table(campaign, limit, rejoins, can_begin)
+  Profile { campaign, limit, rejoins, reach, from_start, from_anywhere }
 }
 
-fn fill_table(campaign: Campaign, limit: Limit, can_begin: [Bool]) -> Table {
+// Also returns whether the reader rejoins. The bound is the same either way. Rejoining saves the
+// search from trying every way to cut a newsletter into runs, but would give a short campaign a
+// stretch for each day of the window. So it's only used if it doesn't add many.
+fn fill_from_start(campaign: Campaign, limit: Limit) -> (Bool, Table) {
+  claim is_filled(result.1, campaign, limit, result.0) and most_at(result.1.rows[0], 0) >= 0
+
+  can_begin = List.filled_by(campaign.exit + 1, step => step == 0)
+  single = fill_table(campaign, limit, rejoins: false, can_begin)
+  if campaign.again is :days(days) and days < limit.window {
+    joined = fill_table(campaign, limit, rejoins: true, can_begin)
+    most = 3 * single.stretches(campaign.exit, limit.window, 0).size
+    if joined.stretches(campaign.exit, limit.window, 0).size <= most { return (true, joined) }
+  }
+
+  (false, single)
+}
+
+fn fill_table(campaign: Campaign, limit: Limit, rejoins: Bool, can_begin: [Bool]) -> Table {
   require can_begin.size == campaign.exit + 1
-  claim is_filled(result, campaign, limit)
+  claim is_filled(result, campaign, limit, rejoins)
   claim every step in 0..=campaign.exit {
     if can_begin[step] { most_at(result.rows[0], step) >= 0 }
   }
 
-  links = links_of(campaign, limit)
-  beginning = Arrival { messages: 0, day: 0, last_edge: none }
+  links = links_of(campaign, limit, rejoins)
+  beginning = Arrival { messages: 0, day: 0, last_link: none }
   var row: Row = can_begin.map(can => if can { beginning } else { none })
   var rows = List<Row>()
   for day in 0..limit.window {
@@ -111,7 +137,7 @@ fn improve(edit row: Row, earlier: [Row], links: [Link]) -> Bool {
     source = before else continue
     messages = source.messages + link.messages
     if messages > messages_of(row[link.to]) {
-      row[link.to] = Arrival { messages, day, last_edge: index }
+      row[link.to] = Arrival { messages, day, last_link: index }
       has_improved = true
     }
   }
@@ -182,6 +208,7 @@ pub fn Profile.stretches(self, ready_day: ReadyDay) -> List<Stretch> {
       @table_for(ready_day),
       @campaign,
       @limit,
+      @rejoins,
       max(ready_day, 0),
       start,
       path,
@@ -220,19 +247,27 @@ fn Table.stretches(self, exit: Size, window: Window, first_day: Size) -> List<St
   stretches
 }
 
-// Returns the day on which a reader enters the campaign to take the stretch, and their whole path.
-pub fn Profile.trace(self, ready_day: ReadyDay, stretch: Stretch) -> (Int, List<Edge>) {
+// Returns each day on which a reader enters the campaign to take the stretch, with that run's whole
+// path.
+pub fn Profile.trace(self, ready_day: ReadyDay, stretch: Stretch) -> List<(Int, List<Edge>)> {
   rows = @table_for(ready_day).rows
   first_day = max(ready_day, 0)
-  var path = List<Edge>(), step = stretch.step
+  var runs = List<(Int, List<Edge>)>(), path = List<Edge>(), step = stretch.step
   var days = min(stretch.last_day, @limit.window - 1) - first_day
-  while rows[days][step] is some(Arrival { day, last_edge: some(index), .. }) {
-    edge = @campaign.edges[index]
-    path.push(edge)
-    step = edge.from
-    days = day - edge.days()
+  while rows[days][step] is some(Arrival { day, last_link: some(index), .. }) {
+    if index == @campaign.edges.size and @campaign.again is :days(pause) {
+      runs.push((first_day + day, replace(edit path, []).reversed()))
+      step = @campaign.exit
+      days = day - pause
+    } else {
+      edge = @campaign.edges[index]
+      path.push(edge)
+      step = edge.from
+      days = day - edge.days()
+    }
   }
 
   lead_in = if ready_day == under_way { @reach.path_to_step(@campaign, step) } else { [] }
-  (first_day - lead_in.sum(edge => edge.days()), lead_in + path.reversed())
+  runs.push((first_day - lead_in.sum(edge => edge.days()), lead_in + path.reversed()))
+  runs.reversed()
 }

@@ -42,6 +42,22 @@ test "steps that nobody can reach aren't counted" {
 test "a stretch is traced back to the day on which the reader entered" {
   campaign = campaign_of(late_burst)
   profile = Profile(campaign, Limit { most: 0, window: 7 })
-  expect profile.trace(under_way, profile.stretches(under_way)[2]) == (-30, campaign.edges)
-  expect profile.trace(3, profile.stretches(3)[0]) == (3, campaign.edges[..1])
+  expect profile.trace(under_way, profile.stretches(under_way)[2]) == [(-30, campaign.edges)]
+  expect profile.trace(3, profile.stretches(3)[0]) == [(3, campaign.edges[..1])]
+}
+
+test "a reader may rejoin a newsletter within one stretch" {
+  steps = "send welcome; top:; wait 2 days; check opt-out; send news; goto top"
+  profile = Profile(campaign_of(steps, "again after 0 days"), Limit { most: 0, window: 7 })
+  stretches = profile.stretches(1)
+  expect stretches.map(stretch => (stretch.messages, stretch.last_day)) == [(1, 3), (2, 5), (3, 7)]
+  expect profile.rejoins
+
+  with_gift = Profile(campaign_of("send gift; {steps}", "again after 0 days"), profile.limit)
+  expect with_gift.trace(1, with_gift.stretches(1)[2]).map(run => run.0) == [1, 3, 5]
+}
+
+test "a short campaign has one run in each stretch" {
+  profile = Profile(campaign_of("send a", "again after 1 day"), Limit { most: 0, window: 30 })
+  expect not profile.rejoins and profile.stretches(0).size == 1
 }

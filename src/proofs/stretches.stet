@@ -30,12 +30,14 @@ spec fn peak(table: Table, days: Int) -> Int {
   most_at(table.rows[days], table.busiest_steps[days])
 }
 
-spec fn is_filled(table: Table, campaign: Campaign, limit: Limit) -> Bool {
+spec fn is_filled(table: Table, campaign: Campaign, limit: Limit, rejoins: Bool) -> Bool {
   rows = table.rows
   window = limit.window
   rows.size == window
     and table.busiest_steps.size == window
-    and (every d in 0..window { is_settled(rows[d], rows[..d], links_of(campaign, limit)) })
+    and (every d in 0..window {
+      is_settled(rows[d], rows[..d], links_of(campaign, limit, rejoins))
+    })
     and (every b in 0..window {
       every a in 0..b { is_below(rows[a], rows[b]) }
     })
@@ -82,11 +84,12 @@ proof fn within_table(
   table: Table,
   campaign: Campaign,
   limit: Limit,
+  rejoins: Bool,
   first_day: Int,
   start: Int,
   path: [Edge],
 ) {
-  require is_filled(table, campaign, limit), 0 <= first_day < limit.window
+  require is_filled(table, campaign, limit, rejoins), 0 <= first_day < limit.window
   require is_path(campaign, path), allows(table, campaign, first_day, start)
   require start + days_taken(path) < limit.window
   claim sent_in_window(limit, start, path)
@@ -94,7 +97,7 @@ proof fn within_table(
 
   if path.last() is some(last) {
     before = path[..path.size - 1]
-    within_table(table, campaign, limit, first_day, start, before)
+    within_table(table, campaign, limit, rejoins, first_day, start, before)
   }
 }
 
@@ -102,18 +105,19 @@ proof fn within_peak(
   table: Table,
   campaign: Campaign,
   limit: Limit,
+  rejoins: Bool,
   first_day: Int,
   start: Int,
   path: [Edge],
 ) {
-  require is_filled(table, campaign, limit), 0 <= first_day < limit.window
+  require is_filled(table, campaign, limit, rejoins), 0 <= first_day < limit.window
   require is_path(campaign, path), allows(table, campaign, first_day, start)
   claim sent_in_window(limit, start, path) <= max(peak(table, limit.window - 1 - first_day), 0)
 
   if start + days_taken(path) < limit.window {
-    within_table(table, campaign, limit, first_day, start, path)
+    within_table(table, campaign, limit, rejoins, first_day, start, path)
   } else if path.size > 0 {
-    within_peak(table, campaign, limit, first_day, start, path[..path.size - 1])
+    within_peak(table, campaign, limit, rejoins, first_day, start, path[..path.size - 1])
   }
 }
 
@@ -122,18 +126,19 @@ proof fn run_is_beaten(
   table: Table,
   campaign: Campaign,
   limit: Limit,
+  rejoins: Bool,
   first_day: Int,
   start: Int,
   path: [Edge],
 ) {
-  require is_filled(table, campaign, limit), 0 <= first_day < limit.window
+  require is_filled(table, campaign, limit, rejoins), 0 <= first_day < limit.window
   require has_best_of(stretches, table, campaign.exit, limit.window, first_day)
   require is_path(campaign, path), allows(table, campaign, first_day, start)
   require sent_in_window(limit, start, path) > 0
   claim any stretch in stretches { beats(stretch, campaign, limit, start, path) }
 
-  within_peak(table, campaign, limit, first_day, start, path)
+  within_peak(table, campaign, limit, rejoins, first_day, start, path)
   if start + days_taken(path) < limit.window {
-    within_table(table, campaign, limit, first_day, start, path)
+    within_table(table, campaign, limit, rejoins, first_day, start, path)
   }
 }
