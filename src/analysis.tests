@@ -1,5 +1,5 @@
 import tasks
-import ./generator { Shape, generate, three_channels }
+import ./generator { Shape, generate, generate_newsletters, three_channels }
 import ./model { Model }
 import ./parser
 import ./proofreader { check_rejection, check_report }
@@ -84,6 +84,17 @@ test "long waits and windows agree with the model" (seed: u64) {
     longest_wait: 10,
     longest_window: 30,
   }))
+}
+
+test "newsletters that a series interrupts agree with the model" {
+  set_time_limit(120s)
+  for seed in 0..150 {
+    expect_agreement(generate_newsletters(u64(seed), newsletters: 2, longest_window: 40))
+  }
+
+  for seed in 0..20 {
+    expect_agreement(generate_newsletters(u64(seed), newsletters: 3, longest_window: 20))
+  }
 }
 
 test "exclusions and cool-offs among three campaigns bind for every limit" {

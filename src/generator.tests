@@ -21,6 +21,25 @@ pub fn generate(seed: u64, shape: Shape) -> Model {
   Model { ..Model(limits, campaigns, rules), channels: shape.channels }
 }
 
+// The last campaign is a short series. It excludes each of the others, which loop.
+pub fn generate_newsletters(seed: u64, newsletters: Int, longest_window: Int) -> Model {
+  var rng = random.new(seed), campaigns = List<Campaign>(), rules = List<Rule>()
+  issue: List<Step> = [:check(none), :send(none, false)]
+  for at in 0..newsletters {
+    welcome: List<Step> = if rng.chance(0.3) { [:send(none, false), :wait(1)] } else { [] }
+    steps = welcome + issue + [:wait(1 + rng.below(4)), :jump(welcome.size)]
+    campaigns.push(Campaign { again: rng.below(4), steps })
+    rules.push(:exclusive([at, newsletters], false))
+    if rng.chance(0.3) { rules.push(:cool_off(at, newsletters, rng.below(3))) }
+    if rng.chance(0.3) { rules.push(:cool_off(newsletters, at, rng.below(3))) }
+  }
+
+  burst = List<Step>.filled(1 + rng.below(3), :send(none, false))
+  steps = issue + [:wait(rng.below(3))] + burst
+  campaigns.push(Campaign { again: 1 + rng.below(6), steps })
+  Model([Limit { most: 0, window: 1 + rng.below(longest_window) }], campaigns, rules)
+}
+
 fn random_limit(edit rng: random.Rng, shape: Shape) -> Limit {
   window = 1 + rng.below(shape.longest_window)
   limit = Limit { most: rng.below(7), window }

@@ -10,6 +10,9 @@ import ./histories { Run, is_possible, is_run, may_follow, messages_received, se
 import ./plans { Limit, Plan }
 import ./stretches { Profile, ReadyDay, Stretch, beats, under_way }
 
+// So few are quicker to try one by one.
+const few_stretches = 3
+
 // A campaign that can still be entered in the window, and the first day on which it can.
 // If it's held, the reader has to be in a campaign that's exclusive with it first.
 pub data Slot { campaign: Size, ready_day: ReadyDay, is_held: Bool = false }
@@ -138,50 +141,74 @@ fn Search.solve_group(edit self, group: [Slot], to_beat: Int) -> Size {
     return known.messages
   }
 
-  answer = @try_moves(group, to_beat) catch TooDeep { fail Postponed { group, to_beat } }
+  answer = @search_group(group, to_beat) catch TooDeep { fail Postponed { group, to_beat } }
   @answers_by_group[group] = answer
   answer.messages
 }
 
-fn Search.try_moves(edit self, group: [Slot], to_beat: Int) -> Answer {
+fn Search.search_group(edit self, group: [Slot], to_beat: Int) -> Answer {
   max_depth 2000
   claim @is_about(old @plan, old @limit)
   claim if succeeds { is_bound(@plan, @limit, group, result.messages) }
 
-  var most: Size = 0, first_move: Move? = none
-  moves = @moves(group)
-  for at, move in moves {
-    invariant every i in 0..at { is_bound_after(@plan, @limit, group, moves[i], most) }
-
-    sent = move.stretch.messages
-    rest = slots_after(@plan, @limit, group, move)
-    messages = sent + @solve(rest, max(most, to_beat) - sent)
-    if messages > most {
-      most = messages
-      first_move = move
-    }
+  // Early moves come first, since a good answer rules out more of the moves after it.
+  var best = Answer { messages: 0, is_exact: to_beat < 0, first_move: none }
+  for slot in group.sorted_by(each => each.turn()) {
+    if slot.is_held { continue }
+    stretches = @profiles[slot.campaign].stretches(slot.ready_day)
+    @try_stretches(group, slot, stretches, to_beat, edit best)
   }
 
-  proof best_move_bound(@plan, @limit, group, moves, most)
-  Answer { messages: most, is_exact: most > to_beat, first_move }
+  best
 }
 
-// Early, dense stretches come first, since a good answer rules out more of the moves after it.
-fn Search.moves(self, slots: [Slot]) -> List<Move> {
-  claim every slot in slots { has_moves_for(@plan, @limit, slot, result) }
-
-  var moves = List<Move>()
-  for at, slot in slots {
-    invariant every i in 0..at { has_moves_for(@plan, @limit, slots[i], moves) }
-
-    if slot.is_held { continue }
-    profile = @profiles[slot.campaign]
-    for stretch in profile.stretches(slot.ready_day) {
-      moves.push(Move { slot, stretch, rejoins: profile.rejoins })
+// Raises `best` to cover the readers who begin with one of the slot's stretches.
+fn Search.try_stretches(
+  edit self,
+  group: [Slot],
+  slot: Slot,
+  stretches: [Stretch],
+  to_beat: Int,
+  edit best: Answer,
+) {
+  rejoins = @profiles[slot.campaign].rejoins
+  goal = max(best.messages, to_beat)
+  if stretches is [stretch] {
+    move = Move { slot, stretch, rejoins }
+    rest = slots_after(@plan, @limit, group, move)
+    messages = stretch.messages + @solve(rest, goal - stretch.messages)
+    if messages > best.messages {
+      best = Answer { messages, is_exact: messages > to_beat, first_move: move }
     }
   }
 
-  moves.sorted_by(move => (move.slot.ready_day, move.stretch.last_day - move.stretch.messages))
+  if stretches.size <= 1 { return }
+
+  // A newsletter has hundreds of stretches in a year, and most can be ruled out together.
+  if stretches.size > few_stretches {
+    ideal = Move { slot, stretch: best_of_all(stretches), rejoins }
+    messages = ideal.stretch.messages + @ceiling(slots_after(@plan, @limit, group, ideal))
+    if messages <= goal {
+      best.messages = max(best.messages, messages)
+      return
+    }
+  }
+
+  // Short stretches are mostly the densest, but a newsletter is seldom worth cutting short.
+  (shorter, longer) = (stretches[..stretches.size / 2], stretches[stretches.size / 2..])
+  @try_stretches(group, slot, if rejoins { longer } else { shorter }, to_beat, edit best)
+  @try_stretches(group, slot, if rejoins { shorter } else { longer }, to_beat, edit best)
+}
+
+// Makes up a stretch that has as many messages as any of these, and is over as soon as any.
+fn best_of_all(stretches: [Stretch]) -> Stretch {
+  var ideal = stretches[0]
+  for stretch in stretches {
+    ideal.messages = max(ideal.messages, stretch.messages)
+    ideal.last_day = min(ideal.last_day, stretch.last_day)
+  }
+
+  ideal
 }
 
 fn slots_after(plan: Plan, limit: Limit, slots: [Slot], move: Move) -> List<Slot> {
