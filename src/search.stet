@@ -27,10 +27,12 @@ type Answer { messages: Size, is_exact: Bool, first_move: Move? }
 type Postponed { group: List<Slot>, to_beat: Int }
 
 // A group is some slots that are linked by exclusions, directly or through each other.
+// `rival_counts` has how many others each campaign excludes.
 pub type Search {
   pub readonly plan: Plan,
   pub readonly limit: Limit,
   profiles: List<Profile>,
+  rival_counts: List<Size>,
   answers_by_group: Map<List<Slot>, Answer> = Map(),
 }
   claim @profiles.size == @plan.campaigns.size and every at, profile in @profiles {
@@ -41,7 +43,10 @@ pub type Search {
 pub fn Search.new(plan: Plan, limit: Limit) -> Search {
   claim result.is_about(plan, limit)
 
-  Search { plan, limit, profiles: plan.campaigns.map(campaign => Profile(campaign, limit)) }
+  var rival_counts = List<Size>.filled(plan.campaigns.size, 0)
+  for (campaign, _), _ in plan.exclusions { rival_counts[campaign] += 1 }
+  profiles = plan.campaigns.map(campaign => Profile(campaign, limit))
+  Search { plan, limit, profiles, rival_counts }
 }
 
 pub spec fn Search.is_about(self, plan: Plan, limit: Limit) -> Bool {
@@ -151,6 +156,17 @@ fn Search.search_group(edit self, group: [Slot], to_beat: Int) -> Answer {
   claim @is_about(old @plan, old @limit)
   claim if succeeds { is_bound(@plan, @limit, group, result.messages) }
 
+  // It's far quicker to search the group without one campaign, and that may be enough to show that
+  // it can't beat the number.
+  if to_beat > 0 and @quietest(group) is some(quiet) {
+    alone = @ceiling([quiet])
+    others = group.filter(slot => slot != quiet)
+    messages = alone + @solve(apart_from(@plan, others, [quiet]), to_beat - alone)
+    if messages <= to_beat {
+      return Answer { messages, is_exact: false, first_move: none }
+    }
+  }
+
   // Early moves come first, since a good answer rules out more of the moves after it.
   var best = Answer { messages: 0, is_exact: to_beat < 0, first_move: none }
   for slot in group.sorted_by(each => each.turn()) {
@@ -160,6 +176,24 @@ fn Search.search_group(edit self, group: [Slot], to_beat: Int) -> Answer {
   }
 
   best
+}
+
+// Returns the slot that could send the least. One that may exclude all the others is passed over,
+// since it makes too much of a difference.
+fn Search.quietest(edit self, group: [Slot]) -> Slot? {
+  claim @is_about(old @plan, old @limit)
+
+  var quietest: Slot? = none, least = Int.max_value()
+  for slot in group {
+    if @rival_counts[slot.campaign] >= group.size - 1 { continue }
+    alone = @ceiling([slot])
+    if alone < least {
+      least = alone
+      quietest = slot
+    }
+  }
+
+  quietest
 }
 
 // Raises `best` to cover the readers who begin with one of the slot's stretches.
@@ -260,6 +294,15 @@ fn delayed(plan: Plan, limit: Limit, slot: Slot, slots: [Slot]) -> Slot? {
 
   ready_day = max(slot.ready_day, soonest)
   if ready_day < limit.window { Slot { ..slot, ready_day } } else { none }
+}
+
+// Returns the slots as they are without `others`, which can no longer release any that are held.
+fn apart_from(plan: Plan, slots: [Slot], others: [Slot]) -> List<Slot> {
+  slots.map(slot => Slot {
+    ..slot,
+    is_held: slot.is_held
+      and others.all(other => plan.pause(other.campaign, slot.campaign) is none),
+  })
 }
 
 // Returns the first slot's group and the other slots, which can't get in its way.
