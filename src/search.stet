@@ -27,12 +27,14 @@ type Answer { messages: Size, is_exact: Bool, first_move: Move? }
 type Postponed { group: List<Slot>, to_beat: Int }
 
 // A group is some slots that are linked by exclusions, directly or through each other.
-// `rival_counts` has how many others each campaign excludes.
+// `rival_counts` has how many others each campaign excludes. `most_alone[campaign][ready_day + 1]`
+// repeats the answer for a group of one slot, which is wanted so often that a Map is too slow.
 pub type Search {
   pub readonly plan: Plan,
   pub readonly limit: Limit,
   profiles: List<Profile>,
   rival_counts: List<Size>,
+  most_alone: List<List<Size?>>,
   answers_by_group: Map<List<Slot>, Answer> = Map(),
 }
   claim @profiles.size == @plan.campaigns.size and every at, profile in @profiles {
@@ -46,7 +48,8 @@ pub fn Search.new(plan: Plan, limit: Limit) -> Search {
   var rival_counts = List<Size>.filled(plan.campaigns.size, 0)
   for (campaign, _), _ in plan.exclusions { rival_counts[campaign] += 1 }
   profiles = plan.campaigns.map(campaign => Profile(campaign, limit))
-  Search { plan, limit, profiles, rival_counts }
+  most_alone = List.filled(plan.campaigns.size, List<Size?>.filled(limit.window + 1, none))
+  Search { plan, limit, profiles, rival_counts, most_alone }
 }
 
 pub spec fn Search.is_about(self, plan: Plan, limit: Limit) -> Bool {
@@ -131,10 +134,19 @@ fn Search.ceiling(edit self, slots: [Slot]) -> Size {
   for at, slot in slots {
     invariant @is_about(old @plan, old @limit) and is_bound(@plan, @limit, slots[..at], total)
 
-    total += @solve_group([Slot { ..slot, is_held: false }], to_beat: -1)
+    total += @solve_alone(slot)
   }
 
   total
+}
+
+// No other campaign could release the slot, so this takes it as not held.
+fn Search.solve_alone(edit self, slot: Slot) -> Size {
+  if @most_alone[slot.campaign][slot.ready_day + 1] is some(known) { return known }
+
+  most = @solve_group([Slot { ..slot, is_held: false }], to_beat: -1)
+  @most_alone[slot.campaign][slot.ready_day + 1] = most
+  most
 }
 
 // Like `solve`, but it remembers the answer.
@@ -159,7 +171,7 @@ fn Search.search_group(edit self, group: [Slot], to_beat: Int) -> Answer {
   // It's far quicker to search the group without one campaign, and that may be enough to show that
   // it can't beat the number.
   if to_beat > 0 and @quietest(group) is some(quiet) {
-    alone = @ceiling([quiet])
+    alone = @solve_alone(quiet)
     others = group.filter(slot => slot != quiet)
     messages = alone + @solve(apart_from(@plan, others, [quiet]), to_beat - alone)
     if messages <= to_beat {
@@ -186,7 +198,7 @@ fn Search.quietest(edit self, group: [Slot]) -> Slot? {
   var quietest: Slot? = none, least = Int.max_value()
   for slot in group {
     if @rival_counts[slot.campaign] >= group.size - 1 { continue }
-    alone = @ceiling([slot])
+    alone = @solve_alone(slot)
     if alone < least {
       least = alone
       quietest = slot
