@@ -185,6 +185,9 @@ fn Search.search_group(edit self, group: [Slot], to_beat: Int) -> Answer {
     if slot.is_held { continue }
     stretches = @profiles[slot.campaign].stretches(slot.ready_day)
     @try_stretches(group, slot, stretches, to_beat, edit best)
+
+    // No move can beat the ceiling. For a single slot, it's this search that finds that.
+    if group.size > 1 and best.messages >= @ceiling(group) { return best }
   }
 
   best
