@@ -5,7 +5,7 @@ import ./loops { has_sending_loop, is_sending_loop }
 import ./opt_outs { UncheckedSend, has_every_unchecked_send, is_unchecked, respects_opt_outs }
 import ./plans { Limit, Plan, Rejection }
 import ./reach { are_unreachable_sends }
-import ./search { Search, counts_every_run, opening_slot }
+import ./search { Search, keeps_to, opening_slot }
 
 // `busiest_history` has `bound` messages in its window. `bounds_alone` has each campaign's bound
 // for a reader who is in no other.
@@ -143,7 +143,8 @@ fn analyze_limit(plan: Plan, limit: Limit) -> LimitFindings {
   prove every history: [Run] {
     if is_possible(plan, history) { messages_received(limit, history) <= bound }
   } by {
-    counts_every_run(plan, limit, slots, history)
+    prove every run in history { slots[run.campaign] == opening_slot(run.campaign) }
+    prove keeps_to(slots, history)
   }
 
   busiest_history = search.busiest_history(slots)

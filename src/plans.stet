@@ -33,6 +33,7 @@ pub fn Limit.messages(self, edge: Edge) -> Size {
 pub type Limits = List<Limit> where it.size > 0
 
 pub data Plan { limits: Limits, campaigns: List<Campaign>, exclusions: Exclusions }
+  where every pair, _ in exclusions { exclusions.has((pair.1, pair.0)) }
 
 // For two exclusive campaigns, given by their positions, this has the pause between leaving the
 // first and entering the second. Each pair is there in both orders.

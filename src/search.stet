@@ -6,9 +6,10 @@
 // to let an exclusive campaign go first, so the campaign is held until one has.
 part proofs/search
 
+import ./campaigns { days_taken }
 import ./histories { Run, is_possible, is_run, may_follow, messages_received, sent_in_window }
 import ./plans { Limit, Plan }
-import ./stretches { Profile, ReadyDay, Stretch, beats, under_way }
+import ./stretches { Profile, ReadyDay, Stretch, beats, beats_every_spell, is_spell, under_way }
 
 // So few are quicker to try one by one.
 const few_stretches = 3
@@ -41,6 +42,13 @@ pub type Search {
     profile.campaign == @plan.campaigns[at] and profile.limit == @limit
   }
   claim every group, answer in @answers_by_group { is_bound(@plan, @limit, group, answer.messages) }
+  claim every campaign, row in @most_alone {
+    every at, known in row {
+      if known is some(most) {
+        is_bound(@plan, @limit, [Slot { campaign, ready_day: at - 1 }], most)
+      }
+    }
+  }
 
 pub fn Search.new(plan: Plan, limit: Limit) -> Search {
   claim result.is_about(plan, limit)
@@ -59,31 +67,22 @@ pub spec fn Search.is_about(self, plan: Plan, limit: Limit) -> Bool {
 // Before the window opens, a reader may be anywhere in any campaign.
 pub fn opening_slot(campaign: Size) -> Slot { Slot { campaign, ready_day: under_way } }
 
-// Whether no reader can get more than `bound` messages in the window from the slots' campaigns.
-pub spec fn is_bound(plan: Plan, limit: Limit, slots: [Slot], bound: Int) -> Bool {
+// Whether no reader who keeps to the campaigns of these opening slots can get more than `bound`
+// messages in the window.
+pub spec fn is_bound_for(plan: Plan, limit: Limit, slots: [Slot], bound: Int) -> Bool {
   every history: [Run] {
-    if is_possible(plan, history) { messages_from(limit, slots, history) <= bound }
+    if is_possible(plan, history) and keeps_to(slots, history) {
+      messages_received(limit, history) <= bound
+    }
   }
 }
 
-pub spec fn messages_from(limit: Limit, slots: [Slot], history: [Run]) -> Int {
-  history.sum(run => counted(limit, slots, run))
-}
-
-pub spec fn counted(limit: Limit, slots: [Slot], run: Run) -> Int {
-  if any slot in slots { admits(slot, run) } {
-    sent_in_window(limit, run.start, run.path)
-  } else {
-    0
-  }
-}
-
-pub spec fn admits(slot: Slot, run: Run) -> Bool {
-  slot.campaign == run.campaign and (slot.ready_day == under_way or run.start >= slot.ready_day)
+pub spec fn keeps_to(slots: [Slot], history: [Run]) -> Bool {
+  every run in history { slots.has(opening_slot(run.campaign)) }
 }
 
 pub fn Search.most_messages(edit self, slots: [Slot]) -> Size {
-  claim @is_about(old @plan, old @limit) and is_bound(@plan, @limit, slots, result)
+  claim @is_about(old @plan, old @limit) and is_bound_for(@plan, @limit, slots, result)
 
   // The search goes deeper with each run, and a window can hold more runs than the stack can. So a
   // call that's too deep is made from here, and the search that needed it starts again. That finds
@@ -93,7 +92,12 @@ pub fn Search.most_messages(edit self, slots: [Slot]) -> Size {
     invariant @is_about(old @plan, old @limit)
 
     {
-      call = pending.last() else return @solve(slots, to_beat: -1)
+      call = pending.last() else {
+        most = @solve(slots, to_beat: -1)
+        proof opening_bound(@plan, @limit, slots, most)
+        return most
+      }
+
       _ = @solve_group(call.group, call.to_beat)
       pending.pop()
     } catch deeper {
@@ -117,7 +121,12 @@ fn Search.solve(edit self, slots: [Slot], to_beat: Int) -> Size {
     (group, others) = split_off_group(@plan, rest)
     ceiling = @ceiling(others)
     in_group = @solve_group(group, to_beat - solved - ceiling)
-    proof split_bound(@plan, @limit, rest, group, others, in_group)
+    prove every bound: Int {
+      if is_bound(@plan, @limit, others, bound) { is_bound(@plan, @limit, rest, in_group + bound) }
+    } by {
+      split_bound(@plan, @limit, rest, group, others, group, others, in_group, bound)
+    }
+
     solved += in_group
     rest = others
   }
@@ -132,16 +141,25 @@ fn Search.ceiling(edit self, slots: [Slot]) -> Size {
 
   var total: Size = 0
   for at, slot in slots {
-    invariant @is_about(old @plan, old @limit) and is_bound(@plan, @limit, slots[..at], total)
+    invariant @is_about(old @plan, old @limit)
+      and is_bound(@plan, @limit, released(slots[..at]), total)
 
-    total += @solve_alone(slot)
+    alone = @solve_alone(slot)
+    proof add_alone(@plan, @limit, slots[..=at], total, alone)
+    total += alone
   }
 
+  proof released_bound(@plan, @limit, slots, total)
   total
 }
 
 // No other campaign could release the slot, so this takes it as not held.
 fn Search.solve_alone(edit self, slot: Slot) -> Size {
+  claim @is_about(old @plan, old @limit)
+  claim if succeeds {
+    is_bound(@plan, @limit, [Slot { ..slot, is_held: false }], result)
+  }
+
   if @most_alone[slot.campaign][slot.ready_day + 1] is some(known) { return known }
 
   most = @solve_group([Slot { ..slot, is_held: false }], to_beat: -1)
@@ -173,7 +191,19 @@ fn Search.search_group(edit self, group: [Slot], to_beat: Int) -> Answer {
   if to_beat > 0 and @quietest(group) is some(quiet) {
     alone = @solve_alone(quiet)
     others = group.filter(slot => slot != quiet)
-    messages = alone + @solve(apart_from(@plan, others, [quiet]), to_beat - alone)
+    apart = apart_from(@plan, others, [quiet])
+    messages = alone + @solve(apart, to_beat - alone)
+    proof split_bound(
+      @plan,
+      @limit,
+      group,
+      [quiet],
+      others,
+      [Slot { ..quiet, is_held: false }],
+      apart,
+      alone,
+      messages - alone,
+    )
     if messages <= to_beat {
       return Answer { messages, is_exact: false, first_move: none }
     }
@@ -181,15 +211,24 @@ fn Search.search_group(edit self, group: [Slot], to_beat: Int) -> Answer {
 
   // Early moves come first, since a good answer rules out more of the moves after it.
   var best = Answer { messages: 0, is_exact: to_beat < 0, first_move: none }
-  for slot in group.sorted_by(each => each.turn()) {
+  in_turn = group.sorted_by(slot => slot.turn())
+  for at, slot in in_turn {
+    invariant @is_about(old @plan, old @limit)
+    invariant every i in 0..at {
+      is_bound_from(@plan, @limit, group, in_turn[i], best.messages)
+    }
+
     if slot.is_held { continue }
+    rejoins = @profiles[slot.campaign].rejoins
     stretches = @profiles[slot.campaign].stretches(slot.ready_day)
-    @try_stretches(group, slot, stretches, to_beat, edit best)
+    @try_stretches(group, slot, rejoins, stretches, to_beat, edit best)
+    proof best_stretch_bound(@plan, @limit, group, slot, rejoins, stretches, best.messages)
 
     // No move can beat the ceiling. For a single slot, it's this search that finds that.
     if group.size > 1 and best.messages >= @ceiling(group) { return best }
   }
 
+  proof best_slot_bound(@plan, @limit, group, best.messages)
   best
 }
 
@@ -200,6 +239,8 @@ fn Search.quietest(edit self, group: [Slot]) -> Slot? {
 
   var quietest: Slot? = none, least = Int.max_value()
   for slot in group {
+    invariant @is_about(old @plan, old @limit)
+
     if @rival_counts[slot.campaign] >= group.size - 1 { continue }
     alone = @solve_alone(slot)
     if alone < least {
@@ -216,16 +257,24 @@ fn Search.try_stretches(
   edit self,
   group: [Slot],
   slot: Slot,
+  rejoins: Bool,
   stretches: [Stretch],
   to_beat: Int,
   edit best: Answer,
 ) {
-  rejoins = @profiles[slot.campaign].rejoins
+  claim @is_about(old @plan, old @limit) and best.messages >= old best.messages
+  claim if succeeds {
+    every stretch in stretches {
+      is_bound_after(@plan, @limit, group, Move { slot, stretch, rejoins }, best.messages)
+    }
+  }
+
   goal = max(best.messages, to_beat)
   if stretches is [stretch] {
     move = Move { slot, stretch, rejoins }
     rest = slots_after(@plan, @limit, group, move)
     messages = stretch.messages + @solve(rest, goal - stretch.messages)
+    proof move_bound(@plan, @limit, group, move, rest, messages)
     if messages > best.messages {
       best = Answer { messages, is_exact: messages > to_beat, first_move: move }
     }
@@ -236,7 +285,9 @@ fn Search.try_stretches(
   // A newsletter has hundreds of stretches in a year, and most can be ruled out together.
   if stretches.size > few_stretches {
     ideal = Move { slot, stretch: best_of_all(stretches), rejoins }
-    messages = ideal.stretch.messages + @ceiling(slots_after(@plan, @limit, group, ideal))
+    rest = slots_after(@plan, @limit, group, ideal)
+    messages = ideal.stretch.messages + @ceiling(rest)
+    proof move_bound(@plan, @limit, group, ideal, rest, messages)
     if messages <= goal {
       best.messages = max(best.messages, messages)
       return
@@ -245,12 +296,16 @@ fn Search.try_stretches(
 
   // Short stretches are mostly the densest, but a newsletter is seldom worth cutting short.
   (shorter, longer) = (stretches[..stretches.size / 2], stretches[stretches.size / 2..])
-  @try_stretches(group, slot, if rejoins { longer } else { shorter }, to_beat, edit best)
-  @try_stretches(group, slot, if rejoins { shorter } else { longer }, to_beat, edit best)
+  @try_stretches(group, slot, rejoins, if rejoins { longer } else { shorter }, to_beat, edit best)
+  @try_stretches(group, slot, rejoins, if rejoins { shorter } else { longer }, to_beat, edit best)
 }
 
 // Makes up a stretch that has as many messages as any of these, and is over as soon as any.
 fn best_of_all(stretches: [Stretch]) -> Stretch {
+  claim every stretch in stretches {
+    result.messages >= stretch.messages and result.last_day <= stretch.last_day
+  }
+
   var ideal = stretches[0]
   for stretch in stretches {
     ideal.messages = max(ideal.messages, stretch.messages)
@@ -264,20 +319,28 @@ fn slots_after(plan: Plan, limit: Limit, slots: [Slot], move: Move) -> List<Slot
   claim leaves_room(plan, limit, slots, move, result)
 
   rest = slots.filter_map(slot => slot_after(plan, limit, slot, move))
+  proof carried_leaves_room(plan, limit, slots, move, rest)
   if rest.all(slot => not slot.is_held) { return rest }
-  rest.filter_map(slot => delayed(plan, limit, slot, rest))
+
+  later = rest.filter_map(slot => delayed(plan, limit, slot, rest))
+  prove every history: [Run] {
+    if fits(plan, limit, rest, history) { fits(plan, limit, later, history) }
+  } by {
+    fits_delayed(plan, limit, rest, later, history)
+  }
+
+  later
 }
 
 // Returns none if the campaign can no longer be entered in the window.
 fn slot_after(plan: Plan, limit: Limit, slot: Slot, move: Move) -> Slot? {
-  claim every first: Run, later: Run {
-    if stands_for(plan, limit, move, first)
-        and may_follow(plan, first, later)
-        and admits(slot, later)
-        and later.start < limit.window {
-      result is some(next) and admits(next, later)
+  claim every run: Run {
+    if admits(slot, run) and can_come_after(plan, move, run) and run.start < limit.window {
+      result is some(next) and admits(next, run)
     }
   }
+
+  claim if result is some(next) and next.is_held { may_be_held(plan, move, slot) }
 
   // Campaigns are entered in the order of their days, so time has moved on for every slot.
   var ready_day = max(slot.ready_day, move.slot.ready_day)
@@ -298,6 +361,14 @@ fn Slot.turn(self) -> (Int, Int) { (@ready_day, @campaign) }
 // A held campaign can't be entered any sooner than one that could release it. Saying so lowers the
 // ceiling, and makes many groups the same.
 fn delayed(plan: Plan, limit: Limit, slot: Slot, slots: [Slot]) -> Slot? {
+  claim every run: Run {
+    if admits(slot, run)
+        and can_be_released(plan, slots, slot, run.start)
+        and run.start < limit.window {
+      result is some(next) and admits(next, run) and next.is_held == slot.is_held
+    }
+  }
+
   if not slot.is_held { return slot }
 
   var soonest: Int = limit.window
@@ -313,6 +384,8 @@ fn delayed(plan: Plan, limit: Limit, slot: Slot, slots: [Slot]) -> Slot? {
 
 // Returns the slots as they are without `others`, which can no longer release any that are held.
 fn apart_from(plan: Plan, slots: [Slot], others: [Slot]) -> List<Slot> {
+  claim is_apart(plan, slots, others, result)
+
   slots.map(slot => Slot {
     ..slot,
     is_held: slot.is_held
@@ -323,11 +396,29 @@ fn apart_from(plan: Plan, slots: [Slot], others: [Slot]) -> List<Slot> {
 // Returns the first slot's group and the other slots, which can't get in its way.
 fn split_off_group(plan: Plan, slots: [Slot]) -> (List<Slot>, List<Slot>) {
   claim every slot in slots { result.0.has(slot) or result.1.has(slot) }
+  claim every member in result.0 {
+    every other in result.1 { plan.pause(member.campaign, other.campaign) is none }
+  }
 
   var is_linked = List.filled(slots.size, false), pending: List<Size> = [0]
   is_linked[0] = true
   while pending.pop() is some(member) {
+    invariant is_linked.size == slots.size
+    invariant every i in 0..slots.size {
+      if is_linked[i] {
+        pending.has(i) or has_links_of(plan, slots, is_linked, slots[i])
+      }
+    }
+
     for at, slot in slots {
+      invariant is_linked.size == slots.size
+        and has_links_of(plan, slots[..at], is_linked, slots[member])
+      invariant every i in 0..slots.size {
+        if is_linked[i] and i != member {
+          pending.has(i) or has_links_of(plan, slots, is_linked, slots[i])
+        }
+      }
+
       if not is_linked[at] and plan.pause(slots[member].campaign, slot.campaign) is not none {
         is_linked[at] = true
         pending.push(at)
@@ -337,6 +428,13 @@ fn split_off_group(plan: Plan, slots: [Slot]) -> (List<Slot>, List<Slot>) {
 
   var group = List<Slot>(), others = List<Slot>()
   for at, slot in slots {
+    invariant every member in group { has_links_of(plan, slots, is_linked, member) }
+    invariant every other in others {
+      any i in 0..at { slots[i] == other and not is_linked[i] }
+    }
+
+    invariant every i in 0..at { group.has(slots[i]) or others.has(slots[i]) }
+
     if is_linked[at] { group.push(slot) } else { others.push(slot) }
   }
 

@@ -3,7 +3,7 @@
 part proofs/stretches
 
 import ./campaigns { Campaign, Days, Edge, days_taken, is_path, step_after }
-import ./histories { sent_in_window }
+import ./histories { Run, messages_received, sent_in_window }
 import ./plans { Limit, Window }
 import ./reach { Reach }
 
@@ -19,14 +19,14 @@ type Arrival { messages: Size, day: Size, last_link: Size? }
 // All that the tables need of an edge. It's worked out once, since they try each edge many times.
 type Link { from: Size, to: Size, days: Days, messages: Size }
 
-// There's a link for each edge, and then any for leaving the campaign and entering it again.
-fn links_of(campaign: Campaign, limit: Limit, rejoins: Bool) -> List<Link> {
-  var links = campaign.edges.map(edge => link_of(edge, limit))
-  if rejoins and campaign.again is :days(days) {
-    links.push(Link { from: campaign.exit, to: 0, days, messages: 0 })
-  }
+fn links_of(campaign: Campaign, limit: Limit) -> List<Link> {
+  campaign.edges.map(edge => link_of(edge, limit))
+}
 
-  links
+// Stands for leaving the campaign and entering it again.
+fn rejoining_link(campaign: Campaign) -> Link? {
+  :days(days) = campaign.again else return none
+  Link { from: campaign.exit, to: 0, days, messages: 0 }
 }
 
 fn link_of(edge: Edge, limit: Limit) -> Link {
@@ -93,7 +93,9 @@ fn fill_table(campaign: Campaign, limit: Limit, rejoins: Bool, can_begin: [Bool]
     if can_begin[step] { most_at(result.rows[0], step) >= 0 }
   }
 
-  links = links_of(campaign, limit, rejoins)
+  var links = links_of(campaign, limit)
+  if rejoins and rejoining_link(campaign) is some(link) { links.push(link) }
+
   beginning = Arrival { messages: 0, day: 0, last_link: none }
   var row: Row = can_begin.map(can => if can { beginning } else { none })
   var rows = List<Row>()
@@ -158,61 +160,62 @@ fn Profile.table_for(self, ready_day: ReadyDay) -> read Table {
   if ready_day == under_way { @from_anywhere } else { @from_start }
 }
 
-// Whether every run that begins no sooner than the ready day is beaten by one of the stretches.
-pub spec fn beats_every_run(
+// A spell is what one stretch stands for. It's a run that sends in the window, or if the reader
+// rejoins, any number of those in a row.
+pub spec fn is_spell(campaign: Campaign, limit: Limit, rejoins: Bool, runs: [Run]) -> Bool {
+  last = runs.last() else return false
+  if not is_path(campaign, last.path) or sent_in_window(limit, last.start, last.path) == 0 {
+    return false
+  }
+
+  before = runs[..runs.size - 1]
+  previous = before.last() else return true
+  rejoins
+    and is_spell(campaign, limit, rejoins, before)
+    and step_after(previous.path) == campaign.exit
+    and campaign.again is :days(days)
+    and previous.start + days_taken(previous.path) + days <= last.start
+}
+
+// Whether every spell that begins no sooner than the ready day is beaten by one of the stretches.
+pub spec fn beats_every_spell(
   stretches: [Stretch],
   campaign: Campaign,
   limit: Limit,
+  rejoins: Bool,
   ready_day: Int,
 ) -> Bool {
-  every start: Int {
-    every path: [Edge] {
-      if is_path(campaign, path)
-          and (ready_day == under_way or start >= ready_day)
-          and sent_in_window(limit, start, path) > 0 {
-        any stretch in stretches { beats(stretch, campaign, limit, start, path) }
-      }
+  every runs: [Run] {
+    if is_spell(campaign, limit, rejoins, runs)
+        and (ready_day == under_way or runs[0].start >= ready_day) {
+      any stretch in stretches { beats(stretch, campaign, limit, runs) }
     }
   }
 }
 
-// A stretch beats a run if it sends at least as much in the window, and is over at least as soon.
-pub spec fn beats(
-  stretch: Stretch,
-  campaign: Campaign,
-  limit: Limit,
-  start: Int,
-  path: [Edge],
-) -> Bool {
-  stretch.messages >= sent_in_window(limit, start, path)
-    and (step_after(path) != campaign.exit or stretch.last_day <= start + days_taken(path))
+// A stretch beats a spell if it sends at least as much in the window, and is over at least as soon.
+pub spec fn beats(stretch: Stretch, campaign: Campaign, limit: Limit, runs: [Run]) -> Bool {
+  last = runs.last() else return false
+  stretch.messages >= messages_received(limit, runs)
+    and (step_after(last.path) != campaign.exit
+      or stretch.last_day <= last.start + days_taken(last.path))
 }
 
 // Lists the stretches that begin on the ready day, each longer and busier than the one before.
 pub fn Profile.stretches(self, ready_day: ReadyDay) -> List<Stretch> {
   require ready_day < @limit.window
-  claim beats_every_run(result, @campaign, @limit, ready_day)
+  claim beats_every_spell(result, @campaign, @limit, @rejoins, ready_day)
 
-  stretches = @table_for(ready_day).stretches(@campaign.exit, @limit.window, max(ready_day, 0))
-  prove every start: Int {
-    every path: [Edge] {
-      if is_path(@campaign, path)
-          and (ready_day == under_way or start >= ready_day)
-          and sent_in_window(@limit, start, path) > 0 {
-        any stretch in stretches { beats(stretch, @campaign, @limit, start, path) }
-      }
+  table = @table_for(ready_day)
+  first_day = max(ready_day, 0)
+  stretches = table.stretches(@campaign.exit, @limit.window, first_day)
+  prove every runs: [Run] {
+    if is_spell(@campaign, @limit, @rejoins, runs)
+        and (ready_day == under_way or runs[0].start >= ready_day) {
+      any stretch in stretches { beats(stretch, @campaign, @limit, runs) }
     }
   } by {
-    run_is_beaten(
-      stretches,
-      @table_for(ready_day),
-      @campaign,
-      @limit,
-      @rejoins,
-      max(ready_day, 0),
-      start,
-      path,
-    )
+    spell_is_beaten(stretches, table, @campaign, @limit, @rejoins, first_day, runs)
   }
 
   stretches

@@ -1,4 +1,4 @@
-// Why no path through a campaign sends more than its table says.
+// Why no spell in a campaign sends more than its table says.
 part of stretches
 
 spec fn most_at(row: [Arrival?], step: Int) -> Int {
@@ -35,8 +35,11 @@ spec fn is_filled(table: Table, campaign: Campaign, limit: Limit, rejoins: Bool)
   window = limit.window
   rows.size == window
     and table.busiest_steps.size == window
-    and (every d in 0..window {
-      is_settled(rows[d], rows[..d], links_of(campaign, limit, rejoins))
+    and (every d in 0..window { is_settled(rows[d], rows[..d], links_of(campaign, limit)) })
+    and (if rejoins and rejoining_link(campaign) is some(link) {
+      every d in 0..window { gains_nothing(rows[d], rows[..d], link) }
+    } else {
+      true
     })
     and (every b in 0..window {
       every a in 0..b { is_below(rows[a], rows[b]) }
@@ -52,10 +55,12 @@ spec fn begins_anywhere(table: Table, campaign: Campaign) -> Bool {
   }
 }
 
-// Whether the table allows for a run that begins on `start`, if its first row is for `first_day`.
-spec fn allows(table: Table, campaign: Campaign, first_day: Int, start: Int) -> Bool {
-  (first_day == 0 and begins_anywhere(table, campaign))
-    or (start >= first_day and table.rows.size > 0 and most_at(table.rows[0], 0) >= 0)
+// Whether the table allows for a run that begins on `start`, after earlier runs have sent `earlier`
+// messages, if its first row is for `first_day`.
+spec fn allows(table: Table, campaign: Campaign, first_day: Int, start: Int, earlier: Int) -> Bool {
+  (earlier == 0 and first_day == 0 and begins_anywhere(table, campaign))
+    or (0 <= start - first_day < table.rows.size
+      and 0 <= earlier <= most_at(table.rows[start - first_day], 0))
 }
 
 spec fn has_stretch(stretches: [Stretch], messages: Int, last_day: Int) -> Bool {
@@ -86,18 +91,19 @@ proof fn within_table(
   limit: Limit,
   rejoins: Bool,
   first_day: Int,
+  earlier: Int,
   start: Int,
   path: [Edge],
 ) {
   require is_filled(table, campaign, limit, rejoins), 0 <= first_day < limit.window
-  require is_path(campaign, path), allows(table, campaign, first_day, start)
+  require is_path(campaign, path), allows(table, campaign, first_day, start, earlier)
   require start + days_taken(path) < limit.window
-  claim sent_in_window(limit, start, path)
+  claim earlier + sent_in_window(limit, start, path)
     <= most_at(table.rows[max(start + days_taken(path) - first_day, 0)], step_after(path))
 
   if path.last() is some(last) {
     before = path[..path.size - 1]
-    within_table(table, campaign, limit, rejoins, first_day, start, before)
+    within_table(table, campaign, limit, rejoins, first_day, earlier, start, before)
   }
 }
 
@@ -107,38 +113,89 @@ proof fn within_peak(
   limit: Limit,
   rejoins: Bool,
   first_day: Int,
+  earlier: Int,
   start: Int,
   path: [Edge],
 ) {
   require is_filled(table, campaign, limit, rejoins), 0 <= first_day < limit.window
-  require is_path(campaign, path), allows(table, campaign, first_day, start)
-  claim sent_in_window(limit, start, path) <= max(peak(table, limit.window - 1 - first_day), 0)
+  require is_path(campaign, path), allows(table, campaign, first_day, start, earlier)
+  require start < limit.window
+  claim earlier + sent_in_window(limit, start, path) <= peak(table, limit.window - 1 - first_day)
 
   if start + days_taken(path) < limit.window {
-    within_table(table, campaign, limit, rejoins, first_day, start, path)
+    within_table(table, campaign, limit, rejoins, first_day, earlier, start, path)
   } else if path.size > 0 {
-    within_peak(table, campaign, limit, rejoins, first_day, start, path[..path.size - 1])
+    before = path[..path.size - 1]
+    within_peak(table, campaign, limit, rejoins, first_day, earlier, start, before)
+
+    // The last edge is a wait or is past the window, so it adds nothing.
+    prove sent_in_window(limit, start, path) == sent_in_window(limit, start, before)
   }
 }
 
-proof fn run_is_beaten(
+// Whether the table allows for a spell whose first run begins on `start`.
+spec fn allows_spell(table: Table, campaign: Campaign, first_day: Int, start: Int) -> Bool {
+  (first_day == 0 and begins_anywhere(table, campaign))
+    or (start >= first_day and table.rows.size > 0 and most_at(table.rows[0], 0) >= 0)
+}
+
+// The link from the exit to the first step carries each run's messages into the next.
+proof fn allows_last_run(
+  table: Table,
+  campaign: Campaign,
+  limit: Limit,
+  rejoins: Bool,
+  first_day: Int,
+  runs: [Run],
+) {
+  require is_filled(table, campaign, limit, rejoins), 0 <= first_day < limit.window
+  require is_spell(campaign, limit, rejoins, runs)
+  require allows_spell(table, campaign, first_day, runs[0].start)
+  claim runs[runs.size - 1].start >= runs[0].start
+  claim allows(
+    table,
+    campaign,
+    first_day,
+    runs[runs.size - 1].start,
+    messages_received(limit, runs[..runs.size - 1]),
+  )
+
+  before = runs[..runs.size - 1]
+  if before.last() is some(previous) and campaign.again is :days(days) {
+    allows_last_run(table, campaign, limit, rejoins, first_day, before)
+    earlier = messages_received(limit, before[..before.size - 1])
+    within_table(table, campaign, limit, rejoins, first_day, earlier, previous.start, previous.path)
+    day = runs[runs.size - 1].start - first_day
+    prove messages_received(limit, before) <= most_at(table.rows[day - days], campaign.exit)
+    prove gains_nothing(table.rows[day], table.rows[..day], Link {
+      from: campaign.exit,
+      to: 0,
+      days,
+      messages: 0,
+    })
+  }
+}
+
+proof fn spell_is_beaten(
   stretches: [Stretch],
   table: Table,
   campaign: Campaign,
   limit: Limit,
   rejoins: Bool,
   first_day: Int,
-  start: Int,
-  path: [Edge],
+  runs: [Run],
 ) {
   require is_filled(table, campaign, limit, rejoins), 0 <= first_day < limit.window
   require has_best_of(stretches, table, campaign.exit, limit.window, first_day)
-  require is_path(campaign, path), allows(table, campaign, first_day, start)
-  require sent_in_window(limit, start, path) > 0
-  claim any stretch in stretches { beats(stretch, campaign, limit, start, path) }
+  require is_spell(campaign, limit, rejoins, runs)
+  require allows_spell(table, campaign, first_day, runs[0].start)
+  claim any stretch in stretches { beats(stretch, campaign, limit, runs) }
 
-  within_peak(table, campaign, limit, rejoins, first_day, start, path)
-  if start + days_taken(path) < limit.window {
-    within_table(table, campaign, limit, rejoins, first_day, start, path)
+  allows_last_run(table, campaign, limit, rejoins, first_day, runs)
+  last = runs[runs.size - 1]
+  earlier = messages_received(limit, runs[..runs.size - 1])
+  within_peak(table, campaign, limit, rejoins, first_day, earlier, last.start, last.path)
+  if last.start + days_taken(last.path) < limit.window {
+    within_table(table, campaign, limit, rejoins, first_day, earlier, last.start, last.path)
   }
 }
