@@ -144,7 +144,6 @@ fn analyze_limit(plan: Plan, limit: Limit) -> LimitFindings {
     if is_possible(plan, history) { messages_received(limit, history) <= bound }
   } by {
     prove every run in history { slots[run.campaign] == opening_slot(run.campaign) }
-    prove keeps_to(slots, history)
   }
 
   busiest_history = search.busiest_history(slots)

@@ -6,7 +6,6 @@
 // to let an exclusive campaign go first, so the campaign is held until one has.
 part proofs/search
 
-import ./campaigns { days_taken }
 import ./histories { Run, is_possible, is_run, may_follow, messages_received, sent_in_window }
 import ./plans { Limit, Plan }
 import ./stretches { Profile, ReadyDay, Stretch, beats, beats_every_spell, is_spell, under_way }
@@ -89,8 +88,6 @@ pub fn Search.most_messages(edit self, slots: [Slot]) -> Size {
   // the answer remembered, as it does those to all that it had finished.
   var pending = List<Postponed>()
   loop {
-    invariant @is_about(old @plan, old @limit)
-
     {
       call = pending.last() else {
         most = @solve(slots, to_beat: -1)
@@ -141,8 +138,8 @@ fn Search.ceiling(edit self, slots: [Slot]) -> Size {
 
   var total: Size = 0
   for at, slot in slots {
-    invariant @is_about(old @plan, old @limit)
-      and is_bound(@plan, @limit, released(slots[..at]), total)
+    // The total holds even if no slot is held.
+    invariant is_bound(@plan, @limit, released(slots[..at]), total)
 
     alone = @solve_alone(slot)
     proof add_alone(@plan, @limit, slots[..=at], total, alone)
@@ -213,7 +210,6 @@ fn Search.search_group(edit self, group: [Slot], to_beat: Int) -> Answer {
   var best = Answer { messages: 0, is_exact: to_beat < 0, first_move: none }
   in_turn = group.sorted_by(slot => slot.turn())
   for at, slot in in_turn {
-    invariant @is_about(old @plan, old @limit)
     invariant every i in 0..at {
       is_bound_from(@plan, @limit, group, in_turn[i], best.messages)
     }
@@ -239,8 +235,6 @@ fn Search.quietest(edit self, group: [Slot]) -> Slot? {
 
   var quietest: Slot? = none, least = Int.max_value()
   for slot in group {
-    invariant @is_about(old @plan, old @limit)
-
     if @rival_counts[slot.campaign] >= group.size - 1 { continue }
     alone = @solve_alone(slot)
     if alone < least {
@@ -403,7 +397,6 @@ fn split_off_group(plan: Plan, slots: [Slot]) -> (List<Slot>, List<Slot>) {
   var is_linked = List.filled(slots.size, false), pending: List<Size> = [0]
   is_linked[0] = true
   while pending.pop() is some(member) {
-    invariant is_linked.size == slots.size
     invariant every i in 0..slots.size {
       if is_linked[i] {
         pending.has(i) or has_links_of(plan, slots, is_linked, slots[i])
@@ -432,8 +425,6 @@ fn split_off_group(plan: Plan, slots: [Slot]) -> (List<Slot>, List<Slot>) {
     invariant every other in others {
       any i in 0..at { slots[i] == other and not is_linked[i] }
     }
-
-    invariant every i in 0..at { group.has(slots[i]) or others.has(slots[i]) }
 
     if is_linked[at] { group.push(slot) } else { others.push(slot) }
   }

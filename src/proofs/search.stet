@@ -233,19 +233,12 @@ proof fn some_slot_opens(plan: Plan, limit: Limit, slots: [Slot], history: [Run]
   }
 }
 
-proof fn held_never_opens(plan: Plan, slot: Slot, history: [Run]) {
-  claim not (slot.is_held and opens(plan, slot, history))
-
-  if history.size > 0 { held_never_opens(plan, slot, history[..history.size - 1]) }
-}
-
 proof fn some_slot_opens_first(plan: Plan, slots: [Slot], history: [Run]) {
   claim (every slot in slots { not opens(plan, slot, history) })
     or any slot in slots { opens_first(plan, slots, slot, history) }
 
   if slots.last() is some(last) {
     some_slot_opens_first(plan, slots[..slots.size - 1], history)
-    held_never_opens(plan, last, history)
   }
 }
 
@@ -256,7 +249,6 @@ proof fn time_moves_on(plan: Plan, limit: Limit, slots: [Slot], slot: Slot, hist
 
   if history.size > 0 {
     time_moves_on(plan, limit, slots, slot, history[..history.size - 1])
-    if history.size > 1 { prove history[0].start <= history[history.size - 1].start }
   }
 }
 
@@ -324,10 +316,6 @@ proof fn opens_with_spell(
   if history.last() is some(last) {
     before = history[..history.size - 1]
     opens_with_spell(plan, limit, slots, slot, rejoins, before)
-    if spell_of(plan, slot.campaign, rejoins, before).last() is some(previous) {
-      prove before.has(previous) and may_follow(plan, previous, last)
-      prove has_rival(plan, before, slot.campaign)
-    }
   }
 }
 
@@ -476,9 +464,6 @@ proof fn released_by_another(
   before = history[..history.size - 1]
   if has_rival(plan, before, slot.campaign) {
     released_by_another(plan, limit, slots, slot, before, later)
-  } else {
-    last = history[history.size - 1]
-    prove may_follow(plan, last, later) and last.start + days_taken(last.path) >= max(last.start, 0)
   }
 }
 
@@ -499,6 +484,8 @@ proof fn fits_delayed(plan: Plan, limit: Limit, slots: [Slot], later: [Slot], hi
   if history.last() is some(last) {
     before = history[..history.size - 1]
     fits_delayed(plan, limit, slots, later, before)
+
+    // The prover can do without this step, but it's the reason that a delay loses no run.
     prove every slot in slots {
       if slot.is_held and lets_in(plan, slot, before, last) {
         can_be_released(plan, slots, slot, last.start)
@@ -506,8 +493,6 @@ proof fn fits_delayed(plan: Plan, limit: Limit, slots: [Slot], later: [Slot], hi
     } by {
       released_by_another(plan, limit, slots, slot, before, last)
     }
-
-    prove any next in later { lets_in(plan, next, before, last) }
   }
 }
 
@@ -568,9 +553,6 @@ proof fn best_stretch_bound(
     }
   } by {
     opens_with_spell(plan, limit, slots, slot, rejoins, history)
-    prove any stretch in stretches {
-      stands_for(plan, limit, slots, Move { slot, stretch, rejoins }, history)
-    }
   }
 }
 

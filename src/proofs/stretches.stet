@@ -165,14 +165,6 @@ proof fn allows_last_run(
     allows_last_run(table, campaign, limit, rejoins, first_day, before)
     earlier = messages_received(limit, before[..before.size - 1])
     within_table(table, campaign, limit, rejoins, first_day, earlier, previous.start, previous.path)
-    day = runs[runs.size - 1].start - first_day
-    prove messages_received(limit, before) <= most_at(table.rows[day - days], campaign.exit)
-    prove gains_nothing(table.rows[day], table.rows[..day], Link {
-      from: campaign.exit,
-      to: 0,
-      days,
-      messages: 0,
-    })
   }
 }
 
