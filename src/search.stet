@@ -280,7 +280,8 @@ fn Search.try_stretches(
   if stretches.size > few_stretches {
     ideal = Move { slot, stretch: best_of_all(stretches), rejoins }
     rest = slots_after(@plan, @limit, group, ideal)
-    messages = ideal.stretch.messages + @ceiling(rest)
+    most_after = @answers_by_group.get(rest)?.messages else @ceiling(rest)
+    messages = ideal.stretch.messages + most_after
     proof move_bound(@plan, @limit, group, ideal, rest, messages)
     if messages <= goal {
       best.messages = max(best.messages, messages)
