@@ -50,6 +50,9 @@ None.
   only goes to a reader who has opted out can be reached. Other unreachable steps get no line.
 - A line ends with LF or CR LF. Any other kind of line break between words is rejected, even in a
   comment, since editors disagree on whether it begins a new line.
+- A `#` with only a no-break or other Unicode space after it doesn't stand alone, so on an unquoted
+  `send` line it's rejected. An invisible character that isn't white space, such as U+200B, is an
+  ordinary one.
 - A `"` only begins quoted wording at the start of a message or a question, and is an ordinary
   character elsewhere. A closing quote needs no space before the `goto` or the comment after it.
 - Quoted wording is blank if it has only spaces of any kind, such as no-break ones.

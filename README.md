@@ -100,8 +100,8 @@ word, even a label. The error names the character, as in `U+00A0`.
 
 Write a wait of a few hours as `wait 0 days`, since writing it as 1 day could hide messages, and
 leaving it out could hide an unchecked send. A sending loop whose only waits are of 0 days counts as
-one with no wait, and is rejected. The error lists the loop's lines, and says of the first wait among
-them that it can end on the day that it begins.
+one with no wait, and is rejected. The error lists the loop's lines, and says of the first wait
+among them that it can end on the day that it begins.
 
 A reader only leaves a campaign by its steps, and nothing takes them out of a plain wait. If they
 can be taken out early, say when they renew, write that as a branch or as
@@ -179,15 +179,16 @@ crash and give no report.
   is one.
 
 **Only tested:**
-- Reading the plan and the options, and the exit codes. That includes that `exclusive` binds both
-  ways, and that the longest of several cool-offs holds.
+- Reading the plan and the options, and the exit codes. That includes what's taken for a comment or
+  a label, that `exclusive` binds both ways, and that the longest of several cool-offs holds.
 - That a `wait … or until` is read as one step with two ways out, that neither is a check, and that
   its jump can come at once.
 - Putting the results into words. That includes the names, days and line numbers as they're printed,
   what a verdict says is counted, the cause that's given for an unchecked send, the order of the
   flagged and unreachable sends, that no send is flagged twice, and the list of a rejected loop's
-  lines.
-- That the program finishes, and that none of the checks above fails.
+  lines, with the wait that it explains.
+- That the program finishes, how long it takes, that it doesn't run out of stack, and that none of
+  the checks above fails.
 - That a wait which runs longer than it says can't raise the count.
 
 Besides examples, the tests generate plans that use every statement. A slow model (src/model.tests)
@@ -195,29 +196,45 @@ plays out every reader of up to four campaigns, with waits of up to 30 days and 
 for a single one. It covers up to three limits and three channels, for up to three campaigns. Some
 plans are also stretched over years. Each printed report or rejection is read back
 (src/proofreader.tests), and its paths are followed through the model a line at a time. That's done
-for plans of seven campaigns too, though not for the stretched ones.
+for plans of seven campaigns too, though not for the stretched ones. Drawn plans of newsletters and
+a win-back are compared with the model for windows of up to 40 days, and timed for a year.
 
 ## Speed
-Thousands of campaigns, or a campaign with 90,000 steps, take about a second for a week's window.
-But the bound is exact, so its cost grows exponentially with the number of campaigns that exclusions
-link into one group. Deleting an exclusion can split a group, and never lowers the bound.
+Thousands of campaigns, or a campaign with 90,000 steps, usually take under a second for a week's
+window. But the bound is exact, so its cost grows exponentially with the number of campaigns that
+exclusions link into one group, and most of all if they all exclude each other. Deleting an
+exclusion can split a group, and never lowers the bound. No search is refused for its length.
 
-| Group | Window | Time | Memory |
+Plans of one size differ widely, so a row for drawn plans has the middle one's time and the slowest
+one's. Mixed campaigns are series, reminders and newsletters. Linked ones have just enough
+exclusions to make one group, and some cool-offs.
+
+| Group | Window | Time | Most memory |
 |-|-|-|-|
-| 45 mixed campaigns, with 14-day cool-offs | 7 days | 0.1 s | under 15 MB |
-| 20 campaigns, of which one excludes each of the others | 7 days | 1 s | 30 MB |
-| 25 of those | 7 days | 55 s | 1 GB |
-| 30 one-day promotions, all exclusive | 7 days | 8 s | 400 MB |
-| 40 of those | 7 days | 90 s | 3 GB |
-| 20 mixed campaigns, all exclusive | 30 days | 140 s | 1.7 GB |
-| 6 of those | 365 days | 16 s | 800 MB |
+| A daily, a weekly and a monthly newsletter, and a win-back that excludes them | 365 days | under 0.1 s | 2 MB |
+| Two to four newsletters and a win-back, with other waits and pauses (500 drawn) | 365 days | under 0.1 s, up to 6 s | 160 MB |
+| 5 mixed campaigns, linked (60 drawn) | 365 days | under 0.1 s, up to 17 s | 700 MB |
+| 15 of those (60 drawn) | 30 days | under 0.1 s, up to 1 s | 35 MB |
+| 45 of those (9 drawn) | 7 days | 0.4 s, up to 8 s | 330 MB |
+| 100 short series, of which one excludes each of the others | 7 days | 1 s | 7 MB |
+| 45 mixed campaigns, all exclusive, with 14-day cool-offs between all | 7 days | under 0.1 s | 2 MB |
+| 15 mixed campaigns, all exclusive (9 drawn) | 30 days | 3 s, up to 56 s | 1.2 GB |
+| 6 of those (9 drawn) | 365 days | 2 s at best, and most over 2 minutes | over 5 GB |
+| 30 one-day promotions, all exclusive | 7 days | 13 s | 440 MB |
+| 40 of those | 7 days | 140 s | 3.7 GB |
+| 24 campaigns with `wait … or until`, all exclusive, with a 14-day cool-off each way between two | 7 days | 50 s | 1.5 GB |
+| 26 of those | 7 days | 230 s | 6.2 GB |
+| The same, with no cool-off | 7 days | under 0.1 s | 2 MB |
+| 4 exclusive campaigns that a reader can each enter daily | 36,500 days | 0.5 s | 130 MB |
+| examples/desk.plan | 3,650 days | under 0.1 s | 8 MB |
+| The same | 36,500 days | over 5 minutes | over 200 MB |
 
 Each limit has a search of its own, and each channel that a campaign sends marketing by takes
-another pass over that campaign. One of 90,000 steps takes 0.1 s with three limits and three
-channels, 3 s with 1,000 channels, and 13 s with 1,000 limits.
+another pass over that campaign. One of 90,000 steps takes 0.2 s with three limits and three
+channels, 4 s with 1,000 channels, and 40 s with 1,000 limits.
 
 Two other costs grow with the square of a size:
 - Each unchecked send is shown with its whole path. A campaign of 365 unchecked daily sends prints
   5 MB, and one of 2,000 prints 150 MB.
-- One daily newsletter that can be entered again takes 180 MB for a window of 3,650 days, and 1.4 GB
-  for 10,000.
+- A campaign of 90,000 steps takes 12 s if its stages are written last to first, and joined by the
+  jumps of `wait … or until`.

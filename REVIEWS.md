@@ -1,4 +1,5 @@
 # Reviews
+The owner has answered every point below. README.md and NOTES.md say what holds today.
 
 ## 2027-01-08, at 14b8de4
 **One bug, of speed.** No wrong answer was found.

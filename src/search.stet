@@ -3,7 +3,8 @@
 // The search decides which campaign the reader enters next, and which of its stretches they take.
 // It's never better to enter later than necessary, so all that it has to remember is the day on
 // which each campaign can next be entered. And if the reader passes up that day, the only reason is
-// to let an exclusive campaign go first, so the campaign is held until one has.
+// to let an exclusive campaign go first, so the campaign is held until one has. A newsletter's
+// stretch covers each time that the reader rejoins it, so it's held after that too.
 part proofs/search
 
 import ./histories { Run, is_possible, is_run, may_follow, messages_received, sent_in_window }
