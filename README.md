@@ -64,6 +64,8 @@ and you write `send "Tip #1"` or `send Tip # a comment`. These can come in any o
 | `cool-off 14 days from A to B` | B can't begin until 14 days after A ends. The two have to be `exclusive`. |
 | `cool-off forever from A to B` | B can never follow A. |
 
+If several rules give a pause between the same two campaigns, the longest holds.
+
 A reader may enter a campaign on any day that those rules allow, and then takes its steps in order:
 
 | Step | Meaning |
@@ -96,7 +98,9 @@ one message and nothing more.
 
 Pasted text may have no-break, full-width or other Unicode spaces, which don't part words. They can
 be in wording and comments, but a line is rejected if it's indented with one or has one in its first
-word, even a label. The error names the character, as in `U+00A0`.
+word, even a label. The error names the character, as in `U+00A0`. A `#` before such a space doesn't
+stand alone. Invisible characters that aren't white space, such as U+200B, are ordinary ones and
+aren't caught.
 
 Write a wait of a few hours as `wait 0 days`, since writing it as 1 day could hide messages, and
 leaving it out could hide an unchecked send. A sending loop whose only waits are of 0 days counts as
