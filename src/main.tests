@@ -1,8 +1,10 @@
 // These tests run the real main on a simulated machine.
-import server/scenarios { CommandResult, run_command, start_command, write_file }
+import server/scenarios { CommandResult, run_command, start_command }
 import ./generator { Shape, generate, three_channels }
 import ./model { Model }
 import ./proofreader { check_rejection, check_report }
+
+with scenarios
 
 const one_message = "limit 3 messages in 7 days\ncampaign a once\ncheck opt-out\nsend hello\n"
 
@@ -16,42 +18,52 @@ const certified = """
 
   """
 
-fn with_tool(scene: fn()) {
-  scenarios.run(main, autostart: false, files: [("plan", one_message)], scene)
+// Each run has a new machine.
+fn run_tool(arguments: Str, input: Str = "", files: [(Str, [u8])] = []) -> CommandResult {
+  var result = CommandResult {}
+  scenarios.run(main, autostart: false, files: files, () => {
+    result = run_command(arguments, input: input)
+  })
+
+  result
 }
+
+// Gives the tool the plan on its standard input.
+fn run_plan(plan: Str, options: Str = "") -> CommandResult { run_tool(options, plan) }
+
+// Saves the plan, and gives the tool the file's name.
+fn run_file(plan: [u8], options: Str = "") -> CommandResult {
+  run_tool("desk.plan {options}", files: [("desk.plan", plan)])
+}
+
+fn passed(report: Str) -> CommandResult { CommandResult { exit_code: 0, stdout: report } }
+
+fn failed(report: Str) -> CommandResult { CommandResult { exit_code: 1, stdout: report } }
 
 fn rejected(message: Str) -> CommandResult {
   CommandResult { exit_code: 2, stderr: "at-worst: {message}\n" }
 }
 
-test "reads a file or standard input" with scenarios {
-  with_tool(() => {
-    from_file = run_command("plan")
-    expect from_file == CommandResult { stdout: certified }
-    expect run_command("", input: one_message) == from_file
-    expect run_command("-", input: one_message) == from_file
-  })
+test "reads a file or standard input" {
+  expect run_file(one_message) == passed(certified)
+  expect run_plan(one_message) == passed(certified)
+  expect run_plan(one_message, "-") == passed(certified)
 }
 
-test "exits with 2 for a plan that can't be read" with scenarios {
-  with_tool(() => {
-    write_file("latin1", [0xe9])
-    expect run_command("latin1") == rejected("the plan isn't UTF-8")
-    expect run_command("missing") == rejected("\"missing\": no such file or folder")
-    expect run_command("", input: "") == rejected("there's no `limit` line")
-    expect run_command("", input: one_message + "wait")
-      == rejected("line 5: expected `wait N days`; round down to whole days")
-  })
+test "exits with 2 for a plan that can't be read" {
+  expect run_file([0xe9]) == rejected("the plan isn't UTF-8")
+  expect run_tool("missing") == rejected("\"missing\": no such file or folder")
+  expect run_plan("") == rejected("there's no `limit` line")
+  expect run_plan(one_message + "wait")
+    == rejected("line 5: expected `wait N days`; round down to whole days")
 }
 
-test "rejects a sending loop with no wait" with scenarios {
-  with_tool(() => {
-    expect run_command("", input: one_message + "top:\nsend again\ngoto top")
-      == rejected("line 6: `a` has a sending loop with no wait, through lines 6 -> 7 -> 6")
-  })
+test "rejects a sending loop with no wait" {
+  expect run_plan(one_message + "top:\nsend again\ngoto top")
+    == rejected("line 6: `a` has a sending loop with no wait, through lines 6 -> 7 -> 6")
 }
 
-test "rejects a sending loop whose only wait is of 0 days" with scenarios {
+test "rejects a sending loop whose only wait is of 0 days" {
   plan = """
     limit 2 messages in 7 days
     campaign a once
@@ -61,15 +73,13 @@ test "rejects a sending loop whose only wait is of 0 days" with scenarios {
       wait 0 days
       if unpaid goto top
     """
-  with_tool(() => {
-    expect run_command("", input: plan) == rejected(
-      "line 5: `a` has a sending loop with no wait, through lines 5 -> 6 -> 7 -> 4 -> 5"
-        + "; the wait on line 6 can end on the day that it begins"
-    )
-  })
+  expect run_plan(plan) == rejected(
+    "line 5: `a` has a sending loop with no wait, through lines 5 -> 6 -> 7 -> 4 -> 5"
+      + "; the wait on line 6 can end on the day that it begins"
+  )
 }
 
-test "says why a wait with a question doesn't break a sending loop" with scenarios {
+test "says why a wait with a question doesn't break a sending loop" {
   plan = """
     limit 1 message in 7 days
     campaign nudge once
@@ -78,27 +88,22 @@ test "says why a wait with a question doesn't break a sending loop" with scenari
       send Nudge
       wait 7 days or until opened goto top
     """
-  with_tool(() => {
-    expect run_command("", input: plan) == rejected(
-      "line 5: `nudge` has a sending loop with no wait, through lines 5 -> 6 -> 4 -> 5"
-        + "; the wait on line 6 can end on the day that it begins"
-    )
-  })
+  expect run_plan(plan) == rejected(
+    "line 5: `nudge` has a sending loop with no wait, through lines 5 -> 6 -> 4 -> 5"
+      + "; the wait on line 6 can end on the day that it begins"
+  )
 }
 
-test "names the first wait that's listed for a loop, and not the first in the plan" with scenarios {
-  with_tool(() => {
-    expect run_command("", input: one_message + "top:\nwait 0 days\nsend a\nwait 0 days\ngoto top")
-      == rejected(
-        "line 7: `a` has a sending loop with no wait, through lines 7 -> 8 -> 9 -> 6 -> 7"
-          + "; the wait on line 8 can end on the day that it begins"
-      )
-  })
+test "names the first wait that's listed for a loop, and not the first in the plan" {
+  expect run_plan(one_message + "top:\nwait 0 days\nsend a\nwait 0 days\ngoto top") == rejected(
+    "line 7: `a` has a sending loop with no wait, through lines 7 -> 8 -> 9 -> 6 -> 7"
+      + "; the wait on line 8 can end on the day that it begins"
+  )
 }
 
 const own_line_or_quotes = "so give each step its own line or put the wording in straight quotes"
 
-test "rejects a branch with two jumps, and doesn't certify just one of them" with scenarios {
+test "rejects a branch with two jumps, and doesn't certify just one of them" {
   plan = """
     limit 1 message in 7 days
     campaign a once
@@ -112,33 +117,25 @@ test "rejects a branch with two jumps, and doesn't certify just one of them" wit
       send Thanks
       send Gift
     """
-  with_tool(() => {
-    expect run_command("", input: plan)
-      == rejected("line 4: this question contains `goto`, {own_line_or_quotes}")
-  })
+  expect run_plan(plan) == rejected("line 4: this question contains `goto`, {own_line_or_quotes}")
 }
 
-test "rejects a jump on the same line as a send, which could hide a loop" with scenarios {
-  with_tool(() => {
-    expect run_command("", input: one_message + "top:\nsend again, then goto top")
-      == rejected("line 6: this message contains `goto`, {own_line_or_quotes}")
-  })
+test "rejects a jump on the same line as a send, which could hide a loop" {
+  expect run_plan(one_message + "top:\nsend again, then goto top")
+    == rejected("line 6: this message contains `goto`, {own_line_or_quotes}")
 }
 
-test "rejects two sends on one line, and doesn't count them as one" with scenarios {
+test "rejects two sends on one line, and doesn't count them as one" {
   plan = """
     limit 1 message in 7 days
     campaign welcome once
       check opt-out
       send Welcome; send Get the app
     """
-  with_tool(() => {
-    expect run_command("", input: plan)
-      == rejected("line 4: this message contains `send`, {own_line_or_quotes}")
-  })
+  expect run_plan(plan) == rejected("line 4: this message contains `send`, {own_line_or_quotes}")
 }
 
-test "rejects a send inside a branch, and doesn't leave it out of the count" with scenarios {
+test "rejects a send inside a branch, and doesn't leave it out of the count" {
   plan = """
     limit 1 message in 7 days
     campaign billing once
@@ -147,13 +144,10 @@ test "rejects a send inside a branch, and doesn't leave it out of the count" wit
       wait 3 days
       if unpaid send Reminder and goto end
     """
-  with_tool(() => {
-    expect run_command("", input: plan)
-      == rejected("line 6: this question contains `send`, {own_line_or_quotes}")
-  })
+  expect run_plan(plan) == rejected("line 6: this question contains `send`, {own_line_or_quotes}")
 }
 
-test "rejects a wait on a send's line, which could hide an unchecked send" with scenarios {
+test "rejects a wait on a send's line, which could hide an unchecked send" {
   plan = """
     limit 2 messages in 7 days
     campaign welcome once
@@ -161,26 +155,21 @@ test "rejects a wait on a send's line, which could hide an unchecked send" with 
       send Welcome,{each(" then wait", "Wait")} 2 days
       send Get the app
     """
-  with_tool(() => {
-    expect run_command("", input: plan)
-      == rejected("line 4: this message contains `wait`, {own_line_or_quotes}")
-  })
+  expect run_plan(plan) == rejected("line 4: this message contains `wait`, {own_line_or_quotes}")
 }
 
-test "rejects a second step after a quoted message" with scenarios {
+test "rejects a second step after a quoted message" {
   plan = """
     limit 1 message in 7 days
     campaign a once
       check opt-out
       send "Welcome"; send "Get the app"
     """
-  with_tool(() => {
-    expect run_command("", input: plan)
-      == rejected("line 4: unexpected `; send \"Get the app\"` after the closing quote")
-  })
+  expect run_plan(plan)
+    == rejected("line 4: unexpected `; send \"Get the app\"` after the closing quote")
 }
 
-test "shows quoted wording like any other" with scenarios {
+test "shows quoted wording like any other" {
   plan = """
     limit 2 messages in 7 days
     campaign a once
@@ -206,12 +195,10 @@ test "shows quoted wording like any other" with scenarios {
     Opt-outs: every send is checked.
 
     """
-  with_tool(() => {
-    expect run_command("--path", input: plan) == CommandResult { stdout: expected }
-  })
+  expect run_plan(plan, "--path") == passed(expected)
 }
 
-test "rejects a numbered message, and doesn't lose the rest of its line" with scenarios {
+test "rejects a numbered message, and doesn't lose the rest of its line" {
   plan = """
     limit 1 message in 7 days
     campaign tips once
@@ -219,13 +206,10 @@ test "rejects a numbered message, and doesn't lose the rest of its line" with sc
       send Tip #1; send Tip #2
     """
   advice = "put the wording in straight quotes, or a space after the `#`"
-  with_tool(() => {
-    expect run_command("", input: plan)
-      == rejected("line 4: `#1;` may be wording or a comment, so {advice}")
-  })
+  expect run_plan(plan) == rejected("line 4: `#1;` may be wording or a comment, so {advice}")
 }
 
-test "a comment needs no space after its `#`, except after an unquoted message" with scenarios {
+test "a comment needs no space after its `#`, except after an unquoted message" {
   plan = """
     limit 2 messages in 7 days #promised
     campaign tips once
@@ -250,22 +234,18 @@ test "a comment needs no space after its `#`, except after an unquoted message" 
     Opt-outs: every send is checked.
 
     """
-  with_tool(() => {
-    expect run_command("--path", input: plan) == CommandResult { stdout: expected }
-  })
+  expect run_plan(plan, "--path") == passed(expected)
 }
 
-test "rejects an unusual line break, and doesn't count two sends as one" with scenarios {
+test "rejects an unusual line break, and doesn't count two sends as one" {
   (line_break, code) = each(("\r", "000D"), ("\u{2028}", "2028"))
-  with_tool(() => {
-    expect run_command("--limit 2", input: "{one_message}send a{line_break}send b")
-      == rejected("line 5: U+{code} may be a line break, but a line has to end with LF or CR LF")
-  })
+  expect run_plan("{one_message}send a{line_break}send b", "--limit 2")
+    == rejected("line 5: U+{code} may be a line break, but a line has to end with LF or CR LF")
 }
 
 const odd_space = "isn't an ordinary space, so delete it or type one in its place"
 
-test "rejects a pasted space after `send`, and doesn't take the line for a label" with scenarios {
+test "rejects a pasted space after `send`, and doesn't take the line for a label" {
   plan = """
     limit 1 message in 7 days
     campaign tips once
@@ -274,28 +254,21 @@ test "rejects a pasted space after `send`, and doesn't take the line for a label
       wait 1 day
       send\u{a0}Reminder:
     """
-  with_tool(() => {
-    expect run_command("", input: plan) == rejected("line 6: U+00A0 {odd_space}")
-  })
+  expect run_plan(plan) == rejected("line 6: U+00A0 {odd_space}")
 }
 
-test "names the pasted space that indents a step" with scenarios {
+test "names the pasted space that indents a step" {
   plan =
     "limit 1 message in 7 days\ncampaign tips once\ncheck opt-out\n\u{3000}\u{3000}send Welcome"
-  with_tool(() => {
-    expect run_command("", input: plan) == rejected("line 4: U+3000 {odd_space}")
-  })
+  expect run_plan(plan) == rejected("line 4: U+3000 {odd_space}")
 }
 
-test "asks for straight quotes in place of curly ones" with scenarios {
+test "asks for straight quotes in place of curly ones" {
   plan = "limit 1 message in 7 days\ncampaign tips once\ncheck opt-out\nsend “Don't wait”"
-  with_tool(() => {
-    expect run_command("", input: plan)
-      == rejected("line 4: this message contains `wait`, {own_line_or_quotes}")
-  })
+  expect run_plan(plan) == rejected("line 4: this message contains `wait`, {own_line_or_quotes}")
 }
 
-test "shows the path to each unchecked send, and exits with 1" with scenarios {
+test "shows the path to each unchecked send, and exits with 1" {
   plan = """
     limit 9 messages in 7 days
     campaign a once
@@ -334,12 +307,10 @@ test "shows the path to each unchecked send, and exits with 1" with scenarios {
              a          ends
 
     """
-  with_tool(() => {
-    expect run_command("", input: plan) == CommandResult { exit_code: 1, stdout: expected }
-  })
+  expect run_plan(plan) == failed(expected)
 }
 
-test "flags a send after a wait that's shorter than a day" with scenarios {
+test "flags a send after a wait that's shorter than a day" {
   plan = """
     limit 2 messages in 1 day
     campaign a once
@@ -365,12 +336,10 @@ test "flags a send after a wait that's shorter than a day" with scenarios {
              a          ends
 
     """
-  with_tool(() => {
-    expect run_command("", input: plan) == CommandResult { exit_code: 1, stdout: expected }
-  })
+  expect run_plan(plan) == failed(expected)
 }
 
-test "lists each send that a forgotten jump hides, and exits with 1" with scenarios {
+test "lists each send that a forgotten jump hides, and exits with 1" {
   plan = """
     limit 1 message in 7 days
     campaign renewal once
@@ -395,12 +364,10 @@ test "lists each send that a forgotten jump hides, and exits with 1" with scenar
     Line 10: renewal sends "Your gift", but no reader can get there.
 
     """
-  with_tool(() => {
-    expect run_command("", input: plan) == CommandResult { exit_code: 1, stdout: expected }
-  })
+  expect run_plan(plan) == failed(expected)
 }
 
-test "shows a day-by-day path that breaks the limit, and exits with 1" with scenarios {
+test "shows a day-by-day path that breaks the limit, and exits with 1" {
   plan = """
     limit 2 messages in 7 days
     exclusive renewal win-back
@@ -447,14 +414,12 @@ test "shows a day-by-day path that breaks the limit, and exits with 1" with scen
     Opt-outs: every send is checked.
 
     """
-  with_tool(() => {
-    expect run_command("", input: plan) == CommandResult { exit_code: 1, stdout: expected }
-    expect run_command("--limit 3", input: plan).exit_code == 0
-    expect run_command("--days 6", input: plan).exit_code == 0
-  })
+  expect run_plan(plan) == failed(expected)
+  expect run_plan(plan, "--limit 3").exit_code == 0
+  expect run_plan(plan, "--days 6").exit_code == 0
 }
 
-test "gives each limit its own verdict, and exits with 1 if any is broken" with scenarios {
+test "gives each limit its own verdict, and exits with 1 if any is broken" {
   plan = """
     limit 3 messages in 7 days
     limit 1 message in 1 day
@@ -486,12 +451,10 @@ test "gives each limit its own verdict, and exits with 1 if any is broken" with 
     Opt-outs: every send is checked.
 
     """
-  with_tool(() => {
-    expect run_command("", input: plan) == CommandResult { exit_code: 1, stdout: expected }
-  })
+  expect run_plan(plan) == failed(expected)
 }
 
-test "rejects a send by two channels, and doesn't count it as one" with scenarios {
+test "rejects a send by two channels, and doesn't count it as one" {
   plan = """
     channels email text
     limit 1 message in 7 days
@@ -499,13 +462,10 @@ test "rejects a send by two channels, and doesn't count it as one" with scenario
       check opt-out
       send Offer by email and by text
     """
-  with_tool(() => {
-    expect run_command("", input: plan)
-      == rejected("line 5: this message contains `by`, {own_line_or_quotes}")
-  })
+  expect run_plan(plan) == rejected("line 5: this message contains `by`, {own_line_or_quotes}")
 }
 
-test "rejects a loop of service messages, though no limit counts them" with scenarios {
+test "rejects a loop of service messages, though no limit counts them" {
   plan = """
     channels email
     limit 4 marketing messages in 7 days
@@ -514,13 +474,11 @@ test "rejects a loop of service messages, though no limit counts them" with scen
       send Payment failed by email as service
       if unpaid goto top
     """
-  with_tool(() => {
-    expect run_command("", input: plan)
-      == rejected("line 5: `billing` has a sending loop with no wait, through lines 5 -> 6 -> 5")
-  })
+  expect run_plan(plan)
+    == rejected("line 5: `billing` has a sending loop with no wait, through lines 5 -> 6 -> 5")
 }
 
-test "rejects a marketing send that no limit counts" with scenarios {
+test "rejects a marketing send that no limit counts" {
   plan = """
     channels email text push
     limit 4 messages in 7 days by email
@@ -530,21 +488,17 @@ test "rejects a marketing send that no limit counts" with scenarios {
       send Code by text as service
       send Breaking news by push
     """
-  with_tool(() => {
-    expect run_command("", input: plan) == rejected("line 7: no limit counts this marketing send")
-  })
+  expect run_plan(plan) == rejected("line 7: no limit counts this marketing send")
 }
 
-test "even an unreachable marketing send needs a limit, but no service send does" with scenarios {
+test "even an unreachable marketing send needs a limit, but no service send does" {
   plan = "channels email text\nlimit 1 message in 7 days by email\ncampaign a once\n"
-  with_tool(() => {
-    expect run_command("", input: plan + "end\nsend Offer by text")
-      == rejected("line 5: no limit counts this marketing send")
-    expect run_command("", input: plan + "send Code by text as service").exit_code == 0
-  })
+  expect run_plan(plan + "end\nsend Offer by text")
+    == rejected("line 5: no limit counts this marketing send")
+  expect run_plan(plan + "send Code by text as service").exit_code == 0
 }
 
-test "shows a path for each limit, and only numbers the sends that it counts" with scenarios {
+test "shows a path for each limit, and only numbers the sends that it counts" {
   plan = """
     channels email text
     limit 3 messages in 3 days
@@ -591,12 +545,10 @@ test "shows a path for each limit, and only numbers the sends that it counts" wi
     Opt-outs: every send is checked.
 
     """
-  with_tool(() => {
-    expect run_command("--path", input: plan) == CommandResult { exit_code: 1, stdout: expected }
-  })
+  expect run_plan(plan, "--path") == failed(expected)
 }
 
-test "lets a receipt reach a reader who has opted out" with scenarios {
+test "lets a receipt reach a reader who has opted out" {
   plan = """
     limit 1 marketing message in 7 days
     limit 2 messages in 7 days
@@ -628,12 +580,10 @@ test "lets a receipt reach a reader who has opted out" with scenarios {
     Opt-outs: every marketing send is checked.
 
     """
-  with_tool(() => {
-    expect run_command("", input: plan) == CommandResult { stdout: expected }
-  })
+  expect run_plan(plan) == passed(expected)
 }
 
-test "flags each marketing send whose own channel is uncovered" with scenarios {
+test "flags each marketing send whose own channel is uncovered" {
   plan = """
     channels email text
     limit 9 messages in 7 days
@@ -684,12 +634,10 @@ test "flags each marketing send whose own channel is uncovered" with scenarios {
     Line 15: b sends "Receipt" by email as service, but no reader can get there.
 
     """
-  with_tool(() => {
-    expect run_command("", input: plan) == CommandResult { exit_code: 1, stdout: expected }
-  })
+  expect run_plan(plan) == failed(expected)
 }
 
-test "--limit and --days change only the first limit" with scenarios {
+test "--limit and --days change only the first limit" {
   plan = """
     channels email text push
     limit 5 marketing messages in 7 days by push or text
@@ -734,13 +682,10 @@ test "--limit and --days change only the first limit" with scenarios {
     Opt-outs: every marketing send is checked.
 
     """
-  with_tool(() => {
-    expect run_command("--limit 1 --days 4", input: plan)
-      == CommandResult { exit_code: 1, stdout: expected }
-  })
+  expect run_plan(plan, "--limit 1 --days 4") == failed(expected)
 }
 
-test "the busiest path stops after the last send that its limit counts" with scenarios {
+test "the busiest path stops after the last send that its limit counts" {
   plan = """
     channels email text
     limit 0 messages in 7 days by text
@@ -749,14 +694,12 @@ test "the busiest path stops after the last send that its limit counts" with sce
       send Code by text as service
       send Receipt by email as service
     """
-  with_tool(() => {
-    result = run_command("", input: plan)
-    expect result.exit_code == 1
-    expect result.stdout.contains("sends \"Code\" by text as service  <- 1\n\nLimit certified")
-  })
+  result = run_plan(plan)
+  expect result.exit_code == 1
+  expect result.stdout.contains("sends \"Code\" by text as service  <- 1\n\nLimit certified")
 }
 
-test "a reader who doesn't act waits all of the days" with scenarios {
+test "a reader who doesn't act waits all of the days" {
   plan = """
     limit 1 message in 7 days
     campaign renewal once
@@ -775,12 +718,10 @@ test "a reader who doesn't act waits all of the days" with scenarios {
     Opt-outs: every send is checked.
 
     """
-  with_tool(() => {
-    expect run_command("", input: plan) == CommandResult { stdout: expected }
-  })
+  expect run_plan(plan) == passed(expected)
 }
 
-test "shows a wait that runs out as one row" with scenarios {
+test "shows a wait that runs out as one row" {
   plan = """
     limit 1 message in 7 days
     campaign renewal once
@@ -808,12 +749,10 @@ test "shows a wait that runs out as one row" with scenarios {
     Opt-outs: every send is checked.
 
     """
-  with_tool(() => {
-    expect run_command("", input: plan) == CommandResult { exit_code: 1, stdout: expected }
-  })
+  expect run_plan(plan) == failed(expected)
 }
 
-test "shows a wait's quoted question like any other, in a plan with channels" with scenarios {
+test "shows a wait's quoted question like any other, in a plan with channels" {
   plan = """
     channels email text
     limit 2 messages in 2 days
@@ -838,12 +777,10 @@ test "shows a wait's quoted question like any other, in a plan with channels" wi
     Opt-outs: every marketing send is checked.
 
     """
-  with_tool(() => {
-    expect run_command("--path", input: plan) == CommandResult { stdout: expected }
-  })
+  expect run_plan(plan, "--path") == passed(expected)
 }
 
-test "a reader leaves a wait by its jump or by the next step, and never both" with scenarios {
+test "a reader leaves a wait by its jump or by the next step, and never both" {
   plan = """
     limit 1 message in 30 days
     campaign trial once
@@ -864,12 +801,10 @@ test "a reader leaves a wait by its jump or by the next step, and never both" wi
     Opt-outs: every send is checked.
 
     """
-  with_tool(() => {
-    expect run_command("", input: plan) == CommandResult { stdout: expected }
-  })
+  expect run_plan(plan) == passed(expected)
 }
 
-test "waiting until the reader opts out isn't a check" with scenarios {
+test "waiting until the reader opts out isn't a check" {
   plan = """
     limit 1 message in 7 days
     campaign win-back once
@@ -891,12 +826,10 @@ test "waiting until the reader opts out isn't a check" with scenarios {
              win-back          ends
 
     """
-  with_tool(() => {
-    expect run_command("", input: plan) == CommandResult { exit_code: 1, stdout: expected }
-  })
+  expect run_plan(plan) == failed(expected)
 }
 
-test "a reader who acts at once gets the next message on the same day, unchecked" with scenarios {
+test "a reader who acts at once gets the next message on the same day, unchecked" {
   plan = """
     limit 1 message in 7 days
     campaign renewal once
@@ -932,22 +865,18 @@ test "a reader who acts at once gets the next message on the same day, unchecked
              renewal          ends
 
     """
-  with_tool(() => {
-    expect run_command("", input: plan) == CommandResult { exit_code: 1, stdout: expected }
-  })
+  expect run_plan(plan) == failed(expected)
 }
 
-test "rejects a wait with a missing label, no jump or a second step" with scenarios {
+test "rejects a wait with a missing label, no jump or a second step" {
   start = "limit 1 message in 7 days\ncampaign renewal once\ncheck opt-out\nsend Time to renew"
   (ending, reason): (Text, Text) = each(
     ("goto thanks", "this campaign has no label `thanks`"),
     ("", "expected `wait N days or until QUESTION goto LABEL`"),
     ("then send Thanks goto end", "this question contains `send`, {own_line_or_quotes}"),
   )
-  with_tool(() => {
-    expect run_command("", input: "{start}\nwait 14 days or until renewed {ending}\n")
-      == rejected("line 5: {reason}")
-  })
+  expect run_plan("{start}\nwait 14 days or until renewed {ending}\n")
+    == rejected("line 5: {reason}")
 }
 
 fn newsletter(name: Str, days: Int) -> Text {
@@ -973,7 +902,7 @@ const win_back = """
 
   """
 
-test "answers a year's limit for newsletters that a win-back excludes" with scenarios {
+test "answers a year's limit for newsletters that a win-back excludes" {
   (monthly, most, figure): (Text, Int, Text) =
     each(("", 419, ""), (newsletter("monthly", 30), 432, "  monthly    13\n"))
   newsletters = newsletter("daily", 1) + newsletter("weekly", 7)
@@ -988,51 +917,37 @@ test "answers a year's limit for newsletters that a win-back excludes" with scen
     Opt-outs: every send is checked.
 
     """
-  with_tool(() => {
-    expect run_command(
-      "",
-      input: "limit 450 messages in 365 days\n{newsletters}{win_back}{monthly}",
-    ) == CommandResult { stdout: expected }
-  })
+  expect run_plan("limit 450 messages in 365 days\n{newsletters}{win_back}{monthly}")
+    == passed(expected)
 }
 
 const example: [u8] = embed "../examples/desk.plan"
 
-test "the example in README.md" with scenarios {
-  with_tool(() => {
-    write_file("desk.plan", example)
-    result = run_command("desk.plan")
-    expect result.exit_code == 1
-    expect result.stdout.starts_with("Limit broken: a reader can get 5 messages in 7 days.")
-    expect result.stdout.contains(
-      "Line 20: renewal sends \"Thank you\" with no check since the wait"
-    )
-  })
+test "the example in README.md" {
+  result = run_file(example)
+  expect result.exit_code == 1
+  expect result.stdout.starts_with("Limit broken: a reader can get 5 messages in 7 days.")
+  expect result.stdout.contains("Line 20: renewal sends \"Thank you\" with no check since the wait")
 }
 
 const channels_example: [u8] = embed "../examples/channels.plan"
 
-test "the example with channels in README.md" with scenarios {
-  with_tool(() => {
-    write_file("channels.plan", channels_example)
-    result = run_command("channels.plan")
-    expect result.exit_code == 0
-    expect result.stdout.ends_with("Opt-outs: every marketing send is checked.\n")
-  })
+test "the example with channels in README.md" {
+  result = run_file(channels_example)
+  expect result.exit_code == 0
+  expect result.stdout.ends_with("Opt-outs: every marketing send is checked.\n")
 }
 
-test "--path shows the busiest path of a certified plan, if it has any messages" with scenarios {
-  with_tool(() => {
-    expect run_command("plan --path --days 1").stdout.contains("busiest path, counting day 1:")
-    silent = run_command("--path", input: "limit 0 messages in 7 days\ncampaign a once")
-    expect silent.exit_code == 0 and not silent.stdout.contains("busiest path")
-  })
+test "--path shows the busiest path of a certified plan, if it has any messages" {
+  expect run_file(one_message, "--path --days 1").stdout.contains("busiest path, counting day 1:")
+  silent = run_plan("limit 0 messages in 7 days\ncampaign a once", "--path")
+  expect silent.exit_code == 0 and not silent.stdout.contains("busiest path")
 }
 
 // Tries the first limit on each side of its bound, as written in the plan and as given by options.
 fn expect_agreement(expected: Model) {
   if expected.is_rejected() {
-    result = run_command("", input: expected.plan_text())
+    result = run_plan(expected.plan_text())
     expect result.exit_code == 2 and result.stdout == ""
     expect check_rejection(
       expected,
@@ -1053,8 +968,8 @@ fn expect_agreement(expected: Model) {
       if bounds[at] > limit.most { passes = false }
     }
 
-    written = run_command("", input: tried.plan_text())
-    given = run_command("--limit {most} --days {window} --path", input: overridden)
+    written = run_plan(tried.plan_text())
+    given = run_plan(overridden, "--limit {most} --days {window} --path")
     for (result, wants_path) in [(written, false), (given, true)] {
       expect result.exit_code == if passes { 0 } else { 1 }
       expect result.stderr == ""
@@ -1063,48 +978,37 @@ fn expect_agreement(expected: Model) {
   }
 }
 
-test "the report and the exit code agree with the model" with scenarios {
+test "the report and the exit code agree with the model" {
   set_time_limit(120s)
-  with_tool(
-    () => for seed in 0..60 {
-      expect_agreement(generate(u64(seed), Shape {
-        campaigns: 2,
-        most_steps: 5,
-        longest_window: 10,
-      }))
-    }
-  )
+  shape = Shape { campaigns: 2, most_steps: 5, longest_window: 10 }
+  for seed in 0..60 { expect_agreement(generate(u64(seed), shape)) }
 }
 
-test "the report and the exit code for several limits agree with the model" with scenarios {
+test "the report and the exit code for several limits agree with the model" {
   set_time_limit(120s)
   shape = Shape { campaigns: 2, most_steps: 4, limits: 3, channels: each([], three_channels) }
-  with_tool(() => for seed in 0..60 { expect_agreement(generate(u64(seed), shape)) })
+  for seed in 0..60 { expect_agreement(generate(u64(seed), shape)) }
 }
 
-test "refuses an option that's out of range" with scenarios {
+test "refuses an option that's out of range" {
   options = each("--days 0", "--days 36501", "--limit -1")
-  with_tool(() => { expect run_command("plan {options}").exit_code == 2 })
+  expect run_file(one_message, options).exit_code == 2
 }
 
-test "a name can't put control characters on the terminal" with scenarios {
+test "a campaign's name or wording can't put control characters on the terminal" {
   plan = "limit 0 messages in 7 days\ncampaign \u{1b}a once\nif \u{1b} goto end\nsend \u{1b}"
-  with_tool(() => {
-    result = run_command("", input: plan + each("", "\nend\nsend \"\u{1b}\""))
-    expect result.exit_code == 1 and not result.stdout.contains("\u{1b}")
-  })
+  result = run_plan(plan + each("", "\nend\nsend \"\u{1b}\""))
+  expect result.exit_code == 1 and not result.stdout.contains("\u{1b}")
 }
 
-test "nor can a channel's name" with scenarios {
+test "a channel's name can't put control characters on the terminal" {
   plan = "channels \u{1b}\nlimit 0 messages in 7 days by \u{1b}\ncampaign a once"
-  with_tool(() => {
-    result = run_command("", input: "{plan}\nsend a by \u{1b}\nend\nsend b by \u{1b}")
-    expect result.exit_code == 1 and not result.stdout.contains("\u{1b}")
-  })
+  result = run_plan("{plan}\nsend a by \u{1b}\nend\nsend b by \u{1b}")
+  expect result.exit_code == 1 and not result.stdout.contains("\u{1b}")
 }
 
-test "a reader that goes away ends the tool with 141" with scenarios {
-  with_tool(() => {
+test "exits with 141 if the pipe that it prints to is closed" {
+  scenarios.run(main, autostart: false, files: [("plan", one_message)], () => {
     process = start_command("plan")
     process.close_output()
     expect process.wait_for_exit(1m) == 141
