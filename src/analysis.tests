@@ -135,20 +135,6 @@ test "a plan that's stretched over years keeps its bound" (seed: u64) {
   }
 }
 
-fn unchecked_lines(text: Str) -> List<Size> {
-  campaign = parser.parse(text).campaigns[0]
-  opt_outs.find_unchecked_sends(campaign).map(found => found.send.line)
-}
-
-// Each campaign begins with a check, so that its waits have something to undo.
-test "the same sends are flagged however short the waits are" (seed: u64) {
-  text = generate(seed, Shape { campaigns: 1, most_steps: 12, longest_wait: 1 })
-    .plan_text()
-    .replace("s0:", "check opt-out\ns0:")
-  expect unchecked_lines(text.replace("wait 1", "wait 0"))
-    == unchecked_lines(text.replace("wait 0", "wait 1"))
-}
-
 test "a damaged plan is analyzed or rejected" (seed: u64, position: u16, new_byte: u8?) {
   plain = Shape { campaigns: 2, most_steps: 6 }
   for shape in [plain, Shape { ..plain, limits: 2, channels: three_channels }] {

@@ -11,7 +11,6 @@ test "the check of a path follows its edges, and refuses those that don't join u
   expect end_of(campaign, [opted_out, send], none) is none
 }
 
-// Steps begin on line 2.
 fn unreachable_lines(steps: Str) -> List<Size> {
   find_unreachable_sends(campaign_of(steps)).map(send => send.line)
 }

@@ -1,17 +1,12 @@
-import ./parser
-
-// Lines are separated by semicolons.
-fn search_of(lines: Str, window: Int = 7) -> Search {
-  plan = parser.parse("limit 0 messages in {window} days\n{lines.replace("; ", "\n")}")
-  Search(plan, plan.limits[0])
-}
+import ./helpers { plan_of }
 
 fn Search.all_slots(self) -> List<Slot> {
   List.filled_by(@plan.campaigns.size, campaign => opening_slot(campaign))
 }
 
 fn bound(lines: Str, window: Int = 7) -> Int {
-  var search = search_of(lines, window)
+  plan = plan_of(lines, window)
+  var search = Search(plan, plan.limits[0])
   search.most_messages(search.all_slots())
 }
 
@@ -72,7 +67,8 @@ test "a campaign may pass up its day, to let an exclusive one go first" {
 }
 
 test "the busiest history has its runs in order" {
-  var search = search_of("{two}; exclusive a b; cool-off 9 days from a to b")
+  plan = plan_of("{two}; exclusive a b; cool-off 9 days from a to b")
+  var search = Search(plan, plan.limits[0])
   expect search.busiest_history(search.all_slots()).map(run => (run.campaign, run.start))
     == [(1, 0), (0, 3)]
 }
