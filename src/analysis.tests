@@ -5,7 +5,9 @@ import ./parser
 import ./proofreader { check_rejection, check_report }
 import ./report
 
-fn expect_agreement(expected: Model) {
+// Compares the findings and their report. It's quick enough for thousands of plans, since it leaves
+// the options and the exit code to command/generated.tests.
+fn expect_findings_agree(expected: Model) {
   plan = parser.parse(expected.plan_text())
   if expected.is_rejected() {
     expect analyze(plan) fails Rejection { .. }
@@ -34,22 +36,22 @@ fn expect_agreement(expected: Model) {
 }
 
 test "one long campaign agrees with the model" (seed: u64) {
-  expect_agreement(generate(seed, Shape { campaigns: 1, most_steps: 16 }))
+  expect_findings_agree(generate(seed, Shape { campaigns: 1, most_steps: 16 }))
 }
 
 test "two campaigns agree with the model" (seed: u64) {
-  expect_agreement(generate(seed, Shape { campaigns: 2, most_steps: 8 }))
+  expect_findings_agree(generate(seed, Shape { campaigns: 2, most_steps: 8 }))
 }
 
 test "several limits agree with the model" (seed: u64) {
   set_time_limit(120s)
-  expect_agreement(generate(seed, Shape { campaigns: 2, most_steps: 6, limits: 3 }))
+  expect_findings_agree(generate(seed, Shape { campaigns: 2, most_steps: 6, limits: 3 }))
 }
 
 test "campaigns with channels agree with the model" (seed: u64) {
   set_time_limit(120s)
   for (campaigns, most_steps) in [(1, 16), (2, 6)] {
-    expect_agreement(generate(seed, Shape {
+    expect_findings_agree(generate(seed, Shape {
       campaigns,
       most_steps,
       limits: 3,
@@ -61,24 +63,24 @@ test "campaigns with channels agree with the model" (seed: u64) {
 test "three or four short campaigns agree with the model" {
   set_time_limit(120s)
   for seed in 0..600 {
-    expect_agreement(generate(u64(seed), Shape { campaigns: 3, most_steps: 5 }))
+    expect_findings_agree(generate(u64(seed), Shape { campaigns: 3, most_steps: 5 }))
   }
 
   for seed in 0..150 {
-    expect_agreement(generate(u64(seed), Shape { campaigns: 4, most_steps: 3 }))
+    expect_findings_agree(generate(u64(seed), Shape { campaigns: 4, most_steps: 3 }))
   }
 }
 
 test "long waits and windows agree with the model" (seed: u64) {
   set_time_limit(120s)
-  expect_agreement(generate(seed, Shape {
+  expect_findings_agree(generate(seed, Shape {
     campaigns: 1,
     most_steps: 12,
     longest_wait: 30,
     longest_window: 60,
   }))
 
-  expect_agreement(generate(seed, Shape {
+  expect_findings_agree(generate(seed, Shape {
     campaigns: 2,
     most_steps: 6,
     longest_wait: 10,
@@ -89,18 +91,18 @@ test "long waits and windows agree with the model" (seed: u64) {
 test "newsletters that a series interrupts agree with the model" {
   set_time_limit(120s)
   for seed in 0..150 {
-    expect_agreement(generate_newsletters(u64(seed), newsletters: 2, longest_window: 40))
+    expect_findings_agree(generate_newsletters(u64(seed), newsletters: 2, longest_window: 40))
   }
 
   for seed in 0..20 {
-    expect_agreement(generate_newsletters(u64(seed), newsletters: 3, longest_window: 20))
+    expect_findings_agree(generate_newsletters(u64(seed), newsletters: 3, longest_window: 20))
   }
 }
 
 test "exclusions and cool-offs among three campaigns bind for every limit" {
   set_time_limit(120s)
   shape = Shape { campaigns: 3, most_steps: 4, limits: 2, channels: three_channels }
-  for seed in 0..200 { expect_agreement(generate(u64(seed), shape)) }
+  for seed in 0..200 { expect_findings_agree(generate(u64(seed), shape)) }
 }
 
 // The model is too slow to find these bounds. But they're proved not to be too low, so a path that
