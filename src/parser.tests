@@ -2,27 +2,26 @@ import ./generator { Shape, generate }
 
 const limit = "limit 3 messages in 7 days\n"
 
-// Lists a campaign's edges as "from>to action".
-fn edges_of(steps: Str) -> List<Text> {
+// Returns the step that each edge leads from, the one that it leads to, and its action.
+fn edges_of(steps: Str) -> List<(Size, Size, Action)> {
   plan = parse("{limit}campaign a once\n{steps}")
-  plan.campaigns[0].edges.map(edge => "{edge.from}>{edge.to} {show(edge.action)}")
+  plan.campaigns[0].edges.map(edge => (edge.from, edge.to, edge.action))
 }
 
-fn show(action: Action) -> Text {
-  match action {
-    :send(Message { wording, channel: none, is_service: false }) => "send(\"{wording}\")"
-    :wait(days, none) => "wait({days})"
-    :wait(days, some(until)) => "wait({days}, \"{until.question}\", {until.is_yes})"
-    :check(none, is_opted_out) => "check({is_opted_out})"
-    :check(some(channel), is_opted_out) => "check({channel}, {is_opted_out})"
-    else => "{action}"
-  }
+fn actions_of(steps: Str) -> List<Action> { edges_of(steps).map(((_, _, action)) => action) }
+
+// Returns the two ways out of a wait with a question: when its days run out, and by its jump.
+fn wait_or_until(days: Days, question: Str) -> List<Action> {
+  until = Until { question, is_yes: false, most_days: u16(days) }
+  [:wait(days, until), :wait(0, Until { ..until, is_yes: true })]
 }
 
 fn rejection_of(text: Str) -> Text {
   _ = parse(text) catch e { return "{e.line else 0}: {e.reason}" }
   "accepted"
 }
+
+fn rejection_of_step(step: Str) -> Text { rejection_of("{limit}campaign a once\n{step}") }
 
 test "reads the limit and each campaign's heading" {
   plan = parse("# Ours\r\ncampaign a once\r\n\r\n{limit}campaign b again after 1 day # yearly")
@@ -37,16 +36,23 @@ test "keeps every limit in order, even one that's repeated" {
 }
 
 test "turns each step into edges" {
-  expect edges_of("send issue#1  today # note\nwait 2 days\nend\nwait 1 day")
-    == ["0>1 send(\"issue#1 today\")", "1>2 wait(2)", "2>4 jump", "3>4 wait(1)"]
+  expect edges_of("send issue#1  today # note\nwait 2 days\nend\nwait 1 day") == [
+    (0, 1, :send(Message { wording: "issue#1 today" })),
+    (1, 2, :wait(2, none)),
+    (2, 4, :jump),
+    (3, 4, :wait(1, none)),
+  ]
   expect edges_of("top:\nif has paid goto last\ngoto top\nlast:")
-    == ["0>1 answer(\"has paid\", false)", "0>2 answer(\"has paid\", true)", "1>0 jump"]
+    == [(0, 1, :answer("has paid", false)), (0, 2, :answer("has paid", true)), (1, 0, :jump)]
 }
 
 test "knows the three ways to check for an opt-out" {
-  expect edges_of("check opt-out\nend") == ["0>1 check(false)", "0>2 check(true)", "1>2 jump"]
-  expect edges_of("a:\nif opted-out goto a") == ["0>1 check(false)", "0>0 check(true)"]
-  expect edges_of("a:\nif not opted-out goto a") == ["0>0 check(false)", "0>1 check(true)"]
+  expect edges_of("check opt-out\nend")
+    == [(0, 1, :check(none, false)), (0, 2, :check(none, true)), (1, 2, :jump)]
+  expect edges_of("a:\nif opted-out goto a")
+    == [(0, 1, :check(none, false)), (0, 0, :check(none, true))]
+  expect edges_of("a:\nif not opted-out goto a")
+    == [(0, 0, :check(none, false)), (0, 1, :check(none, true))]
 }
 
 test "rejects a plan with a missing or repeated part" {
@@ -66,7 +72,7 @@ test "rejects a number that's out of range" {
 }
 
 test "a wait may be 0 days, and a badly formed one has to be rounded down" {
-  expect edges_of("wait 0 days\nwait 0 day") == ["0>1 wait(0)", "1>2 wait(0)"]
+  expect edges_of("wait 0 days\nwait 0 day") == [(0, 1, :wait(0, none)), (1, 2, :wait(0, none))]
   days = each("-1", "36501", "0.5", "1.5", "99999999999999999999")
   expect rejection_of("campaign a once\nwait {days} days")
     == "2: expected a number of days from 0 to 36500, and found `{days}`; round down to whole days"
@@ -153,22 +159,13 @@ test "`send`, `wait` and `goto` need quotes, unless an ASCII letter touches them
 
 test "a message or a question may have any other word of the format" {
   wording = "go to our go-to gotos or resend, await 2 days and check opt-out if the limit may end"
-  expect edges_of("send {wording}") == ["0>1 send(\"{wording}\")"]
-  expect edges_of("if {wording} goto end")[1] == "0>1 answer(\"{wording}\", true)"
-}
-
-fn actions_of(steps: Str) -> List<Action> {
-  parse("{limit}campaign a once\n{steps}").campaigns[0].edges.map(edge => edge.action)
+  expect edges_of("send {wording}") == [(0, 1, :send(Message { wording }))]
+  expect edges_of("if {wording} goto end")[1] == (0, 1, :answer(wording, true))
 }
 
 test "a label or a comment may have any word" {
   expect actions_of("send:\nif late goto send # then wait")
     == [:answer("late", false), :answer("late", true)]
-}
-
-fn two_days_or_until(question: Str) -> List<Action> {
-  until = Until { question, is_yes: false, most_days: 2 }
-  [:wait(2, until), :wait(0, Until { ..until, is_yes: true })]
 }
 
 const awkward_words: List<Text> = ["send", "Wait,", "goto end", "#2", "#", "opted-out", "é\\"]
@@ -183,7 +180,7 @@ test "quoted wording may have any words, and its blank space is tidied" {
   expect actions_of("{blank}if {blank}{quoted} goto end{comment}")
     == [:answer(wording, false), :answer(wording, true)]
   expect actions_of("{blank}wait 2 days {blank}or until {blank}{quoted} goto end{comment}")
-    == two_days_or_until(wording)
+    == wait_or_until(2, wording)
 }
 
 // Only the author's lone `#` says that the words after it aren't meant.
@@ -213,7 +210,7 @@ test "a word that begins with `#` can't be a message's first, or follow its chan
 test "a closing quote needs no space after it" {
   expect actions_of(`send "a"# note`) == [:send(Message { wording: "a" })]
   expect actions_of(`if "a"goto end`) == [:answer("a", false), :answer("a", true)]
-  expect actions_of(`wait 2 day or until "a"goto end`) == two_days_or_until("a")
+  expect actions_of(`wait 2 day or until "a"goto end`) == wait_or_until(2, "a")
 }
 
 test "a quote that doesn't begin the wording is an ordinary character" {
@@ -221,7 +218,7 @@ test "a quote that doesn't begin the wording is an ordinary character" {
   expect actions_of(`send The "big # 2"`) == [:send(Message { wording: `The "big` })]
   expect rejection_of_step(`send The "big #2"`).starts_with("3: `#2\"` may be wording")
   expect parse("{limit}campaign \"a once").campaigns[0].name == `"a`
-  expect actions_of(`wait 2 days or until a "b goto end`) == two_days_or_until(`a "b`)
+  expect actions_of(`wait 2 days or until a "b goto end`) == wait_or_until(2, `a "b`)
   expect actions_of(`wait 2 days # or until "a`) == [:wait(2, none)]
 }
 
@@ -230,8 +227,6 @@ test "a quoted question is never an opt-out check" {
   expect actions_of("if \"{question}\" goto end")
     == [:answer(question, false), :answer(question, true)]
 }
-
-fn rejection_of_step(step: Str) -> Text { rejection_of("{limit}campaign a once\n{step}") }
 
 test rejection_of_step {
   `send "`                  => "3: the closing quote is missing"
@@ -251,14 +246,16 @@ test rejection_of_step {
 test "a wait with a question leads on when its days run out, or to its label at once" {
   (days, unit) = (each(0, 1, 14, 36500), each("day", "days"))
   (label, step) = each(("top", 0), ("next", 1), ("end", 2))
+  ways = wait_or_until(days, "has paid")
   expect edges_of("top:\nwait {days} {unit} or until has  paid goto {label} # note\nnext:\nend")
-    == ["0>1 wait({days}, \"has paid\", false)", "0>{step} wait(0, \"has paid\", true)", "1>2 jump"]
+    == [(0, 1, ways[0]), (0, step, ways[1]), (1, 2, :jump)]
 }
 
 test "a wait's question is never an opt-out check, and may have `by`, `or` and `until`" {
   question = each("opted-out", "not opted-out", "opted-out of text", "paid by card or until May")
+  ways = wait_or_until(2, question)
   expect edges_of("{each("", "channels text")}\nwait 2 days or until {question} goto end")
-    == ["0>1 wait(2, \"{question}\", false)", "0>1 wait(0, \"{question}\", true)"]
+    == [(0, 1, ways[0]), (0, 1, ways[1])]
 }
 
 test "rejects a wait that lacks part of `or until QUESTION goto LABEL`" {
@@ -342,12 +339,12 @@ test "only a message in a plan with channels can't hold `by`" {
 }
 
 test "each way to check can ask about one channel" {
-  (clear, opted_out) = ("check(text, false)", "check(text, true)")
+  (clear, opted_out) = (Action.check("text", false), Action.check("text", true))
   start = "channels text\na:\n"
   expect edges_of("{start}check opt-out of text\nend")
-    == ["0>1 {clear}", "0>2 {opted_out}", "1>2 jump"]
-  expect edges_of("{start}if opted-out of text goto a") == ["0>1 {clear}", "0>0 {opted_out}"]
-  expect edges_of("{start}if not opted-out of text goto a") == ["0>0 {clear}", "0>1 {opted_out}"]
+    == [(0, 1, clear), (0, 2, opted_out), (1, 2, :jump)]
+  expect edges_of("{start}if opted-out of text goto a") == [(0, 1, clear), (0, 0, opted_out)]
+  expect edges_of("{start}if not opted-out of text goto a") == [(0, 0, clear), (0, 1, opted_out)]
 }
 
 test "a question about a channel is no check if it's quoted, reworded or the plan has no channels" {
@@ -507,7 +504,8 @@ test "however a line ends, the plan means the same or is rejected" (seed: u64, p
 }
 
 test "a page break or a stray CR at either end of a line is blank space" {
-  expect edges_of("\u{c}\nsend a\r\r\n\rsend b") == ["0>1 send(\"a\")", "1>2 send(\"b\")"]
+  expect edges_of("\u{c}\nsend a\r\r\n\rsend b")
+    == [(0, 1, :send(Message { wording: "a" })), (1, 2, :send(Message { wording: "b" }))]
 }
 
 // These are all of Unicode's white-space characters that aren't ASCII or a line break.
