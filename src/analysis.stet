@@ -1,7 +1,7 @@
 // Runs every check on a plan.
 import ./campaigns { Campaign, Edge, can_reach }
 import ./histories { Run, is_possible, messages_received }
-import ./loops { has_sending_loop, is_sending_loop }
+import ./loops { has_sending_loop, names_a_loop }
 import ./opt_outs { UncheckedSend, has_every_unchecked_send, is_unchecked, respects_opt_outs }
 import ./plans { Limit, Plan, Rejection }
 import ./reach { are_unreachable_sends }
@@ -93,7 +93,7 @@ pub fn analyze(plan: Plan) -> Analysis {
     }
   }
 
-  for campaign in plan.campaigns { reject_sending_loop(campaign) }
+  for campaign in plan.campaigns { loops.reject_sending_loop(campaign) }
   for campaign in plan.campaigns {
     if campaign.edges.first_where(edge => plan.overlooks(edge)) is some(send) {
       fail Rejection { line: send.line, reason: "no limit counts this marketing send" }
@@ -202,29 +202,4 @@ pub fn Analysis.passes(self) -> Bool {
 
 pub fn Analysis.unchecked_send_count(self) -> Int {
   @campaigns.sum(findings => findings.unchecked_sends.size)
-}
-
-pub spec fn names_a_loop(rejection: Rejection, campaign: Campaign) -> Bool {
-  any walk: [Edge] {
-    is_sending_loop(campaign, walk) and rejection == loop_rejection(campaign, walk)
-  }
-}
-
-fn reject_sending_loop(campaign: Campaign) {
-  claim fails == has_sending_loop(campaign)
-  claim if fails Rejection(rejection) { names_a_loop(rejection, campaign) }
-
-  if loops.find_sending_loop(campaign) is some(walk) { fail loop_rejection(campaign, walk) }
-}
-
-fn loop_rejection(campaign: Campaign, walk: [Edge]) -> Rejection {
-  require walk.size > 0
-
-  route = (walk + [walk[0]]).map(edge => "{edge.line}").join(" -> ")
-  var reason = "`{campaign.name}` has a sending loop with no wait, through lines {route}"
-  if walk.first_where(edge => edge.action is :wait(_, _)) is some(wait) {
-    reason.add("; the wait on line {wait.line} can end on the day that it begins")
-  }
-
-  Rejection { line: walk[0].line, reason }
 }

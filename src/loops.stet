@@ -1,6 +1,7 @@
-// Finds a loop that could send without end on a single day.
+// Finds and rejects a loop that could send without end on a single day.
 import graph { Graph }
 import ./campaigns { Campaign, Edge }
+import ./plans { Rejection }
 
 pub spec fn has_sending_loop(campaign: Campaign) -> Bool {
   any walk: [Edge] { is_sending_loop(campaign, walk) }
@@ -41,7 +42,7 @@ fn instant_edges(campaign: Campaign) -> List<Edge> {
   edges
 }
 
-pub fn find_sending_loop(campaign: Campaign) -> List<Edge>? {
+fn find_sending_loop(campaign: Campaign) -> List<Edge>? {
   claim if result is none { not has_sending_loop(campaign) }
   claim if result is some(walk) { is_sending_loop(campaign, walk) }
 
@@ -80,4 +81,29 @@ fn returns_to_send(walk: [Edge]) -> Bool {
   }
 
   send.is_send() and walk[walk.size - 1].to == send.from
+}
+
+pub spec fn names_a_loop(rejection: Rejection, campaign: Campaign) -> Bool {
+  any walk: [Edge] {
+    is_sending_loop(campaign, walk) and rejection == loop_rejection(campaign, walk)
+  }
+}
+
+pub fn reject_sending_loop(campaign: Campaign) {
+  claim fails == has_sending_loop(campaign)
+  claim if fails Rejection(rejection) { names_a_loop(rejection, campaign) }
+
+  if find_sending_loop(campaign) is some(walk) { fail loop_rejection(campaign, walk) }
+}
+
+fn loop_rejection(campaign: Campaign, walk: [Edge]) -> Rejection {
+  require walk.size > 0
+
+  route = (walk + [walk[0]]).map(edge => "{edge.line}").join(" -> ")
+  var reason = "`{campaign.name}` has a sending loop with no wait, through lines {route}"
+  if walk.first_where(edge => edge.action is :wait(_, _)) is some(wait) {
+    reason.add("; the wait on line {wait.line} can end on the day that it begins")
+  }
+
+  Rejection { line: walk[0].line, reason }
 }
