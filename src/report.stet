@@ -6,7 +6,7 @@ import ./campaigns { Action, Edge, Message, Until }
 import ./histories { Run }
 import ./opt_outs { UncheckedSend }
 import ./plans { Limit, Plan }
-import ./timelines { Timeline }
+import ./timelines { DayRange, Timeline }
 
 // A limit's busiest path is always shown if it breaks that limit, and otherwise if `wants_path`.
 pub fn render(plan: Plan, analysis: Analysis, wants_path: Bool) -> Text {
@@ -54,11 +54,11 @@ fn bounds_alone(plan: Plan, findings: LimitFindings) -> Text {
 }
 
 fn busiest_path(plan: Plan, limit: Limit, history: [Run]) -> Text {
-  timeline = Timeline(plan, limit, history)
-  (first, last) = (timeline.window.first, timeline.window.last)
+  timeline = Timeline(plan, history)
+  DayRange { first, last } = timeline.window(limit)
   days = if first == last { "day {first}" } else { "days {first} to {last}" }
   var rows = rows_of(plan, history, timeline)
-  for at, number in timeline.message_numbers() {
+  for at, number in timeline.message_numbers(limit) {
     if number is some(count) { rows[at].push("<- {count}") }
   }
 
@@ -82,9 +82,7 @@ fn unchecked_send(plan: Plan, campaign: Size, found: UncheckedSend) -> Text {
   name = plan.campaigns[campaign].name
   heading = "Line {found.send.line}: {name} {describe(found.send.action)} {cause(found)}."
   history = [Run { campaign, start: 0, path: found.path + [found.send] }]
-
-  // Nothing is numbered in this path, so any limit will do.
-  rows = rows_of(plan, history, Timeline(plan, plan.limits[0], history))
+  rows = rows_of(plan, history, Timeline(plan, history))
   "\n{printf.replace_control_chars(heading)}\n{unicode.format_table(rows, [])}"
 }
 

@@ -11,7 +11,9 @@ pub type EventKind = begins | step(Edge) | ends
 // `run` is a position in the history, and `position` is how many of that run's events come earlier.
 pub data Event { day: Int, run: Size, position: Size, kind: EventKind }
 
-pub data Timeline { events: List<Event>, limit: Limit, window: DayRange }
+// `opening_day` is the history's day 0, on which a window opens.
+pub data Timeline { events: List<Event>, opening_day: Int }
+
 pub data DayRange { first: Int, last: Int }
 
 // A run begins, takes each step of its path, and ends if that leads to the exit.
@@ -20,9 +22,9 @@ pub spec fn event_count(plan: Plan, run: Run) -> Int {
   1 + run.path.size + if has_ended { 1 } else { 0 }
 }
 
-// Whether the event is in the run, on the right day, if the window opens on `first_day`.
-pub spec fn is_event_of(plan: Plan, run: Run, first_day: Int, event: Event) -> Bool {
-  start = first_day + run.start
+// Whether the event is in the run, on the right day, if the window opens on `opening_day`.
+pub spec fn is_event_of(plan: Plan, run: Run, opening_day: Int, event: Event) -> Bool {
+  start = opening_day + run.start
   event.position < event_count(plan, run) and match event.kind {
     :begins => event.position == 0 and event.day == start
     :step(edge) => run.path.get(event.position - 1) == edge
@@ -46,14 +48,13 @@ pub spec fn may_precede(plan: Plan, history: [Run], earlier: Event, later: Event
     or plan.pause(history[later.run].campaign, history[earlier.run].campaign) is none
 }
 
-pub fn Timeline.new(plan: Plan, limit: Limit, history: [Run]) -> Timeline {
+pub fn Timeline.new(plan: Plan, history: [Run]) -> Timeline {
   require history.size > 0
-  claim result.limit == limit and result.window.first + history[0].start == 1
-  claim result.window.last - result.window.first + 1 == limit.window
+  claim result.opening_day + history[0].start == 1
 
   // Nothing is made up, and nothing is left out.
   claim every event in result.events {
-    event.run < history.size and is_event_of(plan, history[event.run], result.window.first, event)
+    event.run < history.size and is_event_of(plan, history[event.run], result.opening_day, event)
   }
 
   claim every at, run in history {
@@ -61,23 +62,28 @@ pub fn Timeline.new(plan: Plan, limit: Limit, history: [Run]) -> Timeline {
   }
 
   claim if is_possible(plan, history) { is_in_order(plan, history, result.events) }
-  claim result.events.count(event => event.is_counted(limit, result.window))
-    == messages_received(limit, history)
 
-  first = 1 - history[0].start
-  window = DayRange { first, last: first + limit.window - 1 }
+  // Whichever limit numbers the events, it finds all of its messages and no others.
+  claim every limit: Limit {
+    count_messages(result.events, limit, result.opening_day) == messages_received(limit, history)
+  }
+
+  opening_day = 1 - history[0].start
   var events = List<Event>()
   for at, run in history {
     invariant has_no_repeats(events) and every event in events { event.run < at }
+    invariant every limit: Limit {
+      count_messages(events, limit, opening_day) == messages_received(limit, history[..at])
+    }
 
-    events.append(events_of(plan, limit, run, at, window))
+    events.append(events_of(plan, run, at, opening_day))
   }
 
   spec unsorted = events
   events.sort_by(event => (event.day, event.run, event.position))
   proof permutation_all_pairs(unsorted, events, (a, b) => are_distinct(a, b))
   prove every event in events {
-    event.run < history.size and is_event_of(plan, history[event.run], first, event)
+    event.run < history.size and is_event_of(plan, history[event.run], opening_day, event)
   }
 
   prove every j in 0..events.size {
@@ -85,34 +91,33 @@ pub fn Timeline.new(plan: Plan, limit: Limit, history: [Run]) -> Timeline {
       if is_possible(plan, history) { may_precede(plan, history, events[i], events[j]) }
     }
   } by {
-    sorted_pair(plan, history, first, events[i], events[j])
+    sorted_pair(plan, history, opening_day, events[i], events[j])
   }
 
-  Timeline { events, limit, window }
+  Timeline { events, opening_day }
 }
 
 pub spec fn has_event(events: [Event], run: Int, position: Int) -> Bool {
   any event in events { event.run == run and event.position == position }
 }
 
-fn events_of(plan: Plan, limit: Limit, run: Run, index: Size, window: DayRange) -> List<Event> {
-  proved require window.last == window.first + limit.window - 1
+fn events_of(plan: Plan, run: Run, index: Size, opening_day: Int) -> List<Event> {
   claim result.size == event_count(plan, run)
   claim every position, event in result {
-    event.run == index
-      and event.position == position
-      and is_event_of(plan, run, window.first, event)
+    event.run == index and event.position == position and is_event_of(plan, run, opening_day, event)
   }
 
-  claim result.count(event => event.is_counted(limit, window))
-    == sent_in_window(limit, run.start, run.path)
+  claim every limit: Limit {
+    count_messages(result, limit, opening_day) == sent_in_window(limit, run.start, run.path)
+  }
 
-  var day = window.first + run.start
+  var day = opening_day + run.start
   var events: List<Event> = [Event { day, run: index, position: 0, kind: :begins }]
   for at, edge in run.path {
-    invariant events.size == at + 1 and day == window.first + run.start + days_taken(run.path[..at])
-    invariant events.count(event => event.is_counted(limit, window))
-      == sent_in_window(limit, run.start, run.path[..at])
+    invariant events.size == at + 1 and day == opening_day + run.start + days_taken(run.path[..at])
+    invariant every limit: Limit {
+      count_messages(events, limit, opening_day) == sent_in_window(limit, run.start, run.path[..at])
+    }
 
     events.push(Event { day, run: index, position: events.size, kind: :step(edge) })
     day += edge.days()
@@ -125,24 +130,39 @@ fn events_of(plan: Plan, limit: Limit, run: Run, index: Size, window: DayRange) 
   events
 }
 
-pub fn Event.is_counted(self, limit: Limit, window: DayRange) -> Bool {
-  @kind is :step(edge) and limit.messages(edge) > 0 and window.first <= @day <= window.last
+// Whether the event is one of the limit's messages, on a day in its window.
+pub spec fn is_counted(event: Event, limit: Limit, opening_day: Int) -> Bool {
+  event.kind is :step(edge)
+    and limit.messages(edge) > 0
+    and opening_day <= event.day < opening_day + limit.window
+}
+
+pub spec fn count_messages(events: [Event], limit: Limit, opening_day: Int) -> Int {
+  events.count(event => is_counted(event, limit, opening_day))
+}
+
+pub fn Timeline.window(self, limit: Limit) -> DayRange {
+  claim result.first == @opening_day and result.last - result.first + 1 == limit.window
+
+  DayRange { first: @opening_day, last: @opening_day + limit.window - 1 }
 }
 
 // Returns a number for each of the limit's messages in the window, counting from 1.
-pub fn Timeline.message_numbers(self) -> List<Size?> {
+pub fn Timeline.message_numbers(self, limit: Limit) -> List<Size?> {
   claim result.size == @events.size and every at, event in @events {
-    if event.is_counted(@limit, @window) {
+    if is_counted(event, limit, @opening_day) {
       result[at] is some(number)
-        and number == 1 + @events[..at].count(each => each.is_counted(@limit, @window))
+        and number == 1 + count_messages(@events[..at], limit, @opening_day)
     } else {
       result[at] is none
     }
   }
 
+  window = @window(limit)
   var numbers = List<Size?>(), count: Size = 0
   for event in @events {
-    if event.is_counted(@limit, @window) {
+    is_in_window = window.first <= event.day <= window.last
+    if is_in_window and event.kind is :step(edge) and limit.messages(edge) > 0 {
       count += 1
       numbers.push(count)
     } else {

@@ -11,10 +11,10 @@ spec fn has_no_repeats(events: [Event]) -> Bool {
 
 // A run's days never go back, and it ends no later than the day on which an exclusive run begins.
 // The rest of the sort key settles a tie.
-proof fn sorted_pair(plan: Plan, history: [Run], first_day: Int, earlier: Event, later: Event) {
+proof fn sorted_pair(plan: Plan, history: [Run], opening_day: Int, earlier: Event, later: Event) {
   require is_possible(plan, history)
-  require earlier.run < history.size, is_event_of(plan, history[earlier.run], first_day, earlier)
-  require later.run < history.size, is_event_of(plan, history[later.run], first_day, later)
+  require earlier.run < history.size, is_event_of(plan, history[earlier.run], opening_day, earlier)
+  require later.run < history.size, is_event_of(plan, history[later.run], opening_day, later)
   require (earlier.day, earlier.run, earlier.position) < (later.day, later.run, later.position)
   claim may_precede(plan, history, earlier, later)
 }
