@@ -1,16 +1,17 @@
 // Reads a plan from its text. README.md describes the format.
+part parser/lines
+
 import ./campaigns { Action, Campaign, Days, Edge, Message, Pause, Until, max_days }
 import ./plans { Count, Exclusions, Limit, Plan, Rejection, Window }
-
-// A line that isn't blank, without its comment. A quoted message or question is one word, which
-// keeps its quotes so that it's never taken for a word of the format.
-type Line { number: Size, words: List<Text> }
 
 // A line that stands by itself, with the steps and labels below it if it begins a campaign.
 type Section { heading: Line, body: List<Line> }
 
+// A plan's lines, sorted into sections. `channels` is empty if it declares none.
+type Outline { sections: List<Section> = [], channels: List<Text> = [] }
+
 pub fn parse(text: Str) -> Plan {
-  (sections, channels) = split_sections(text)
+  Outline { sections, channels } = read_outline(text)
   var limits = List<Limit>(), campaigns = List<Campaign>()
   for section in sections {
     line = section.heading
@@ -51,33 +52,38 @@ pub fn parse(text: Str) -> Plan {
   Plan { limits, campaigns, exclusions }
 }
 
-fn Line.rejection(self, reason: Str) -> Rejection { Rejection { line: @number, reason } }
-
-// Also returns the plan's channels, if it has any. Their line can stand anywhere, even among a
-// campaign's steps, so it doesn't begin a section.
-fn split_sections(text: Str) -> (List<Section>, List<Text>) {
-  var sections = List<Section>(), channels = List<Text>()
+// Each line is placed before the next is read, so that the first of their faults is the one
+// reported.
+fn read_outline(text: Str) -> Outline {
+  var outline = Outline {}
   for index, written in text.lines() {
-    var line = Line { number: index + 1, words: [] }
-    reject_unusual_line_break(line, written)
-    line.words = split_words(line, written)
-    if line.words.is_empty() { continue }
-    reject_unusual_space(line)
-    if line.words[0] == "channels" {
-      if not channels.is_empty() { fail line.rejection("there's already a `channels` line") }
-      if line.words.size == 1 { fail line.rejection("`channels` needs at least one channel") }
-      reject_repeats(line, line.words[1..])
-      channels = line.words[1..]
-    } else if line.words[0] is "limit" | "campaign" | "exclusive" | "cool-off" {
-      sections.push(Section { heading: line, body: [] })
-    } else if sections.last() is some(last) and last.heading.words[0] == "campaign" {
-      sections[sections.size - 1].body.push(line)
-    } else {
-      fail line.rejection("expected `limit`, `channels`, `campaign`, `exclusive` or `cool-off`")
+    line = read_line(index + 1, written) else continue
+    match line.words[0] {
+      "channels" => outline.declare_channels(line)
+      "limit" | "campaign" | "exclusive" | "cool-off" =>
+        outline.sections.push(Section { heading: line, body: [] })
+      else => outline.add_to_campaign(line)
     }
   }
 
-  (sections, channels)
+  outline
+}
+
+// This line can stand anywhere, even among a campaign's steps, so it doesn't begin a section.
+fn Outline.declare_channels(edit self, line: Line) {
+  if not @channels.is_empty() { fail line.rejection("there's already a `channels` line") }
+  names = line.words[1..]
+  if names.is_empty() { fail line.rejection("`channels` needs at least one channel") }
+  reject_repeats(line, names)
+  @channels = names
+}
+
+fn Outline.add_to_campaign(edit self, take line: Line) {
+  if not (@sections.last() is some(last) and last.heading.words[0] == "campaign") {
+    fail line.rejection("expected `limit`, `channels`, `campaign`, `exclusive` or `cool-off`")
+  }
+
+  @sections[@sections.size - 1].body.push(line)
 }
 
 fn reject_repeats(line: Line, names: [Text]) {
@@ -90,66 +96,6 @@ fn parse_channel(line: Line, name: Str, channels: [Text]) -> Text {
   if not channels.has(name) { fail line.rejection("there's no channel named `{name}`") }
   name
 }
-
-fn split_words(line: Line, written: Str) -> List<Text> {
-  var words = List<Text>(), rest = written
-
-  // A quote is an ordinary character anywhere but at the start of a message or a question.
-  if written.cut('"') is (before, some(opened)) and leads_to_wording(before) {
-    (wording, some(after)) =
-      opened.cut('"') else fail line.rejection("the closing quote is missing")
-    for word in before.words() { words.push(word) }
-    words.push("\"{wording}\"")
-    rest = after
-  }
-
-  for word in rest.words() {
-    if word != "#" and word.starts_with("#") and is_unquoted_send(words) {
-      advice = "put the wording in straight quotes, or a space after the `#`"
-      fail line.rejection("`{word}` may be wording or a comment, so {advice}")
-    }
-
-    if word.starts_with("#") { break }
-    words.push(word)
-  }
-
-  words
-}
-
-fn is_unquoted_send(words: [Text]) -> Bool {
-  words.first() == "send" and not (words.get(1) is some(message) and message.starts_with("\""))
-}
-
-// Whether a message or a question begins right after this part of a line.
-fn leads_to_wording(start: Str) -> Bool {
-  start.trim_end() != start
-    and start.words().list() is ["send" | "if"] | ["wait", _, "day" | "days", "or", "until"]
-}
-
-// Editors disagree on whether these begin a new line, so either guess could lose a step or make one
-// up. One that's only blank space at an end of the line does no harm.
-fn reject_unusual_line_break(line: Line, written: Str) {
-  for c in written.trim().chars {
-    if c is '\r' | '\u{b}' | '\u{c}' | '\u{85}' | '\u{2028}' | '\u{2029}' {
-      fail line.rejection(
-        "{code_of(c)} may be a line break, but a line has to end with LF or CR LF"
-      )
-    }
-  }
-}
-
-// Only ASCII spaces part words. Any other in the first word would hide what the line is, and could
-// make a step into a label.
-fn reject_unusual_space(line: Line) {
-  for c in line.words[0].chars {
-    if c.is_space() {
-      advice = "delete it or type one in its place"
-      fail line.rejection("{code_of(c)} isn't an ordinary space, so {advice}")
-    }
-  }
-}
-
-fn code_of(c: Char) -> Text { "U+{Int(c).hex(4).upper_ascii()}" }
 
 fn parse_limit(line: Line, channels: [Text]) -> Limit {
   var words = copy line.words, counted = List<Text>(), is_marketing_only = false

@@ -64,6 +64,12 @@ test "rejects a plan with a missing or repeated part" {
   expect rejection_of("{limit}campaign a").starts_with("2: expected `campaign NAME once`")
 }
 
+test "of two lines that can't be read or placed, the first is rejected" {
+  faults: List<Text> = ["channels", "wait 1 day", "send \"a", "send a #1", "\u{a0}end", "a\u{b}b"]
+  (first, second) = (each(faults), each(faults))
+  expect rejection_of("{first}\n{second}").starts_with("1: ")
+}
+
 test "rejects a number that's out of range" {
   expect rejection_of("limit -1 messages in 7 days") == "1: `-1` isn't a count"
   days = each("0", "36501", "1.5", "99999999999999999999")
