@@ -1,5 +1,5 @@
 // Reads a plan from its text. README.md describes the format.
-part parser/lines
+part parser/lines, parser/steps
 
 import ./campaigns { Action, Campaign, Days, Edge, Message, Pause, Until, max_days }
 import ./plans { Count, Exclusions, Limit, Plan, Rejection, Window }
@@ -194,7 +194,7 @@ fn parse_campaign(section: Section, channels: [Text]) -> Campaign {
   labels = find_labels(section.body)
   var edges = List<Edge>()
   for from, line in steps {
-    for (action, label) in parse_step(line, channels) {
+    for Way { action, label } in parse_step(line, channels) {
       to = if label is some(name) {
         labels.get(name) else fail line.rejection("this campaign has no label `{name}`")
       } else {
@@ -226,117 +226,4 @@ fn find_labels(body: [Line]) -> Map<Text, Size> {
 
   labels["end"] = step
   labels
-}
-
-// Returns each way of taking a step, with the label that it leads to, or none for the next step.
-fn parse_step(line: Line, channels: [Text]) -> List<(Action, Text?)> {
-  words = line.words
-  has_channels = not channels.is_empty()
-  match words {
-    ["send", _, ..] => [(:send(parse_message(line, channels)), none)]
-    ["wait", days, "day" | "days"] => [(:wait(parse_wait_days(line, days), none), none)]
-    ["wait", _, "day" | "days", ..] if words.has("until") => parse_wait_until(line)
-    ["check", "opt-out"] => check_ways(none, "end", jumps_if_opted_out: true)
-    ["if", "opted-out", "goto", label] => check_ways(none, label, jumps_if_opted_out: true)
-    ["if", "not", "opted-out", "goto", label] => check_ways(none, label, jumps_if_opted_out: false)
-    ["check", "opt-out", "of", name] if has_channels =>
-      check_ways(parse_channel(line, name, channels), "end", jumps_if_opted_out: true)
-    ["if", "opted-out", "of", name, "goto", label] if has_channels =>
-      check_ways(parse_channel(line, name, channels), label, jumps_if_opted_out: true)
-    ["if", "not", "opted-out", "of", name, "goto", label] if has_channels =>
-      check_ways(parse_channel(line, name, channels), label, jumps_if_opted_out: false)
-    ["if", _, _, _, ..] if words[words.size - 2] == "goto" => {
-      question = parse_wording(line, "question", words[1..words.size - 2], step_words)
-      [(:answer(question, false), none), (:answer(question, true), words[words.size - 1])]
-    }
-    ["goto", label] => [(:jump, label)]
-    ["end"] => [(:jump, "end")]
-    ["check", ..] if has_channels =>
-      fail line.rejection("expected `check opt-out` or `check opt-out of CHANNEL`")
-    else => fail line.rejection("expected {expected_form(words[0])}")
-  }
-}
-
-fn check_ways(asked: Text?, label: Text, jumps_if_opted_out: Bool) -> List<(Action, Text?)> {
-  if jumps_if_opted_out {
-    [(:check(asked, false), none), (:check(asked, true), label)]
-  } else {
-    [(:check(asked, false), label), (:check(asked, true), none)]
-  }
-}
-
-fn parse_message(line: Line, channels: [Text]) -> Message {
-  if channels.is_empty() {
-    return Message { wording: parse_wording(line, "message", line.words[1..], step_words) }
-  }
-
-  is_service = line.words.last_items(2) == ["as", "service"]
-  words = line.words[1..line.words.size - if is_service { 2 } else { 0 }]
-  if words.size < 3 or words[words.size - 2] != "by" {
-    fail line.rejection("expected `send MESSAGE by CHANNEL`, which `as service` may follow")
-  }
-
-  Message {
-    wording: parse_wording(line, "message", words[..words.size - 2], step_words + ["by"]),
-    channel: parse_channel(line, words[words.size - 1], channels),
-    is_service,
-  }
-}
-
-// The jump can come at any moment. Its edge is for the soonest, which fits the most into a window
-// and is the one that could close a loop within a day.
-fn parse_wait_until(line: Line) -> List<(Action, Text?)> {
-  words = line.words
-  if words.size < 8 or words[3..5] != ["or", "until"] or words[words.size - 2] != "goto" {
-    fail line.rejection("expected `wait N days or until QUESTION goto LABEL`")
-  }
-
-  days = parse_wait_days(line, words[1])
-  question = parse_wording(line, "question", words[5..words.size - 2], step_words)
-  [
-    (:wait(days, Until { question, is_yes: false, most_days: u16(days) }), none),
-    (:wait(0, Until { question, is_yes: true, most_days: u16(days) }), words[words.size - 1]),
-  ]
-}
-
-fn parse_wait_days(line: Line, digits: Str) -> Days {
-  parse_days(line, digits, least: 0) catch e {
-    fail line.rejection("{e.reason}; round down to whole days")
-  }
-}
-
-const step_words: List<Text> = ["send", "wait", "goto"]
-
-// A message or a question is in the author's own words. Unless they're quoted, a keyword among them
-// was probably meant as a step or a channel, and leaving that out could pass a faulty plan.
-fn parse_wording(line: Line, kind: Str, words: [Text], keywords: [Text]) -> Text {
-  if words[0].starts_with("\"") { return parse_quoted(line, kind, words) }
-
-  wording = words.join(" ")
-  for letters in wording.bytes.split_where(byte => not byte.is_letter()) {
-    keyword = keywords.first_where(each => letters.equals_no_case_ascii(each)) else continue
-    advice = "give each step its own line or put the wording in straight quotes"
-    fail line.rejection("this {kind} contains `{keyword}`, so {advice}")
-  }
-
-  wording
-}
-
-fn parse_quoted(line: Line, kind: Str, words: [Text]) -> Text {
-  if words.size > 1 {
-    fail line.rejection("unexpected `{words[1..].join(" ")}` after the closing quote")
-  }
-
-  wording = words[0].trim_chars("\"")
-  if wording.is_blank() { fail line.rejection("a {kind} can't be blank") }
-  wording.words().list().join(" ")
-}
-
-table expected_form(first_word: Str) -> Str {
-  "send"  => "`send MESSAGE`"
-  "wait"  => "`wait N days`; round down to whole days"
-  "check" => "`check opt-out`"
-  "if"    => "`if QUESTION goto LABEL`"
-  "goto"  => "`goto LABEL`"
-  else    => "`send`, `wait`, `check`, `if`, `goto`, `end` or `LABEL:` on a line of its own"
 }
