@@ -97,18 +97,24 @@ fn parse_channel(line: Line, name: Str, channels: [Text]) -> Text {
   name
 }
 
+// A limit is `limit N [marketing] messages in N days [by CHANNEL or CHANNEL]`. The parts in
+// brackets are only for a plan with channels.
 fn parse_limit(line: Line, channels: [Text]) -> Limit {
-  var words = copy line.words, counted = List<Text>(), is_marketing_only = false
-  if not channels.is_empty() {
-    is_marketing_only = words.get(2) == "marketing"
-    if is_marketing_only { words.remove(2) }
-    if words.get(6) == "by" {
-      counted = parse_channel_list(line, words.split_off(6), channels)
-    }
+  has_channels = not channels.is_empty()
+  expected = "expected `limit N messages in N days`"
+  (count, is_marketing_only, rest) = match line.words {
+    ["limit", digits, "marketing", ..] if has_channels => (digits, true, line.words[3..])
+    ["limit", digits, ..] => (digits, false, line.words[2..])
+    else => fail line.rejection(expected)
   }
 
-  ["limit", count, "message" | "messages", "in", days, "day" | "days"] =
-    words else fail line.rejection("expected `limit N messages in N days`")
+  (period, counted): ([Text], List<Text>) = match rest {
+    [_, _, _, _, "by", ..] if has_channels =>
+      (rest[..4], parse_channel_list(line, rest[4..], channels))
+    else => (rest, [])
+  }
+
+  ["message" | "messages", "in", days, "day" | "days"] = period else fail line.rejection(expected)
   most = Count.of(count.parse_digits(10) else fail line.rejection("`{count}` isn't a count"))
     else panic("digits have no sign")
   window = Window(parse_days(line, days, least: 1))
