@@ -9,7 +9,10 @@ part proofs/search
 
 import ./histories { Run, is_possible, is_run, may_follow, messages_received, sent_in_window }
 import ./plans { Limit, Plan }
-import ./stretches { Profile, ReadyDay, Stretch, beats, beats_every_spell, is_spell, under_way }
+import ./stretches {
+  Profile, ReadyDay, Stretch, agree_on_rejoining, are_rejoining, beats, beats_every_spell, is_spell,
+  under_way,
+}
 
 // So few are quicker to try one by one.
 const few_stretches = 3
@@ -18,8 +21,8 @@ const few_stretches = 3
 // If it's held, the reader has to be in a campaign that's exclusive with it first.
 pub data Slot { campaign: Size, ready_day: ReadyDay, is_held: Bool = false }
 
-// If `rejoins`, the stretch has all of the campaign's runs until an exclusive one is entered.
-type Move { slot: Slot, stretch: Stretch, rejoins: Bool }
+// The reader enters the slot's campaign on its ready day, and takes the stretch.
+type Move { slot: Slot, stretch: Stretch }
 
 // `messages` is never too low. If it's exact, then `first_move` leads to it, or is none for 0.
 type Answer { messages: Size, is_exact: Bool, first_move: Move? }
@@ -216,10 +219,9 @@ fn Search.search_group(edit self, group: [Slot], to_beat: Int) -> Answer {
     }
 
     if slot.is_held { continue }
-    rejoins = @profiles[slot.campaign].rejoins
     stretches = @profiles[slot.campaign].stretches(slot.ready_day)
-    @try_stretches(group, slot, rejoins, stretches, to_beat, edit best)
-    proof best_stretch_bound(@plan, @limit, group, slot, rejoins, stretches, best.messages)
+    @try_stretches(group, slot, stretches, to_beat, edit best)
+    proof best_stretch_bound(@plan, @limit, group, slot, stretches, best.messages)
 
     // No move can beat the ceiling. For a single slot, it's this search that finds that.
     if group.size > 1 and best.messages >= @ceiling(group) { return best }
@@ -252,21 +254,21 @@ fn Search.try_stretches(
   edit self,
   group: [Slot],
   slot: Slot,
-  rejoins: Bool,
   stretches: [Stretch],
   to_beat: Int,
   edit best: Answer,
 ) {
+  proved require agree_on_rejoining(stretches)
   claim @is_about(old @plan, old @limit) and best.messages >= old best.messages
   claim if succeeds {
     every stretch in stretches {
-      is_bound_after(@plan, @limit, group, Move { slot, stretch, rejoins }, best.messages)
+      is_bound_after(@plan, @limit, group, Move { slot, stretch }, best.messages)
     }
   }
 
   goal = max(best.messages, to_beat)
   if stretches is [stretch] {
-    move = Move { slot, stretch, rejoins }
+    move = Move { slot, stretch }
     rest = slots_after(@plan, @limit, group, move)
     messages = stretch.messages + @solve(rest, goal - stretch.messages)
     proof move_bound(@plan, @limit, group, move, rest, messages)
@@ -279,7 +281,7 @@ fn Search.try_stretches(
 
   // A newsletter has hundreds of stretches in a year, and most can be ruled out together.
   if stretches.size > few_stretches {
-    ideal = Move { slot, stretch: best_of_all(stretches), rejoins }
+    ideal = Move { slot, stretch: best_of_all(stretches) }
     rest = slots_after(@plan, @limit, group, ideal)
     most_after = @answers_by_group.get(rest)?.messages else @ceiling(rest)
     messages = ideal.stretch.messages + most_after
@@ -292,12 +294,25 @@ fn Search.try_stretches(
 
   // Short stretches are mostly the densest, but a newsletter is seldom worth cutting short.
   (shorter, longer) = (stretches[..stretches.size / 2], stretches[stretches.size / 2..])
-  @try_stretches(group, slot, rejoins, if rejoins { longer } else { shorter }, to_beat, edit best)
-  @try_stretches(group, slot, rejoins, if rejoins { shorter } else { longer }, to_beat, edit best)
+  @try_stretches(
+    group,
+    slot,
+    if stretches[0].rejoins { longer } else { shorter },
+    to_beat,
+    edit best,
+  )
+  @try_stretches(
+    group,
+    slot,
+    if stretches[0].rejoins { shorter } else { longer },
+    to_beat,
+    edit best,
+  )
 }
 
 // Makes up a stretch that has as many messages as any of these, and is over as soon as any.
 fn best_of_all(stretches: [Stretch]) -> Stretch {
+  claim result.rejoins == stretches[0].rejoins
   claim every stretch in stretches {
     result.messages >= stretch.messages and result.last_day <= stretch.last_day
   }
@@ -340,7 +355,7 @@ fn slot_after(plan: Plan, limit: Limit, slot: Slot, move: Move) -> Slot? {
 
   // Campaigns are entered in the order of their days, so time has moved on for every slot.
   var ready_day = max(slot.ready_day, move.slot.ready_day)
-  var is_held = move.rejoins and slot.campaign == move.slot.campaign
+  var is_held = move.stretch.rejoins and slot.campaign == move.slot.campaign
   match plan.pause(move.slot.campaign, slot.campaign) {
     some(:forever) => return none
     some(:days(days)) => ready_day = max(ready_day, move.stretch.last_day + days)

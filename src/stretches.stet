@@ -13,88 +13,96 @@ pub type ReadyDay = Int where it >= under_way
 
 pub const under_way = -1
 
-// The busiest way to get to a step. It ends with the link `last_link`, on `day`.
+// The busiest way to get to a step. It ends on `day`, by the link at the position `last_link`.
 type Arrival { messages: Size, day: Size, last_link: Size? }
 
-// All that the tables need of an edge. It's worked out once, since they try each edge many times.
-type Link { from: Size, to: Size, days: Days, messages: Size }
+// A way from one step to another, with all that the tables need of it. It's worked out once, since
+// they try each link many times.
+type Link { kind: LinkKind, from: Size, to: Size, days: Days, messages: Size }
 
-fn links_of(campaign: Campaign, limit: Limit) -> List<Link> {
-  campaign.edges.map(edge => link_of(edge, limit))
+// A reader takes the edge at some position in the campaign, or leaves it and enters it again.
+type LinkKind = edge(Size) | rejoining
+
+fn edge_links(campaign: Campaign, limit: Limit) -> List<Link> {
+  List.filled_by(campaign.edges.size, at => edge_link(campaign.edges[at], at, limit))
 }
 
-// Stands for leaving the campaign and entering it again.
+fn edge_link(edge: Edge, at: Size, limit: Limit) -> Link {
+  messages = limit.messages(edge)
+  Link { kind: :edge(at), from: edge.from, to: edge.to, days: edge.days(), messages }
+}
+
 fn rejoining_link(campaign: Campaign) -> Link? {
   :days(days) = campaign.again else return none
-  Link { from: campaign.exit, to: 0, days, messages: 0 }
-}
-
-fn link_of(edge: Edge, limit: Limit) -> Link {
-  Link { from: edge.from, to: edge.to, days: edge.days(), messages: limit.messages(edge) }
+  Link { kind: :rejoining, from: campaign.exit, to: 0, days, messages: 0 }
 }
 
 // Has an arrival for each step that a reader can get to within some number of days.
 type Row = List<Arrival?>
 
-// `rows[d]` is for d days, and `busiest_steps[d]` is a step with the most messages in it.
-type Table { rows: List<Row>, busiest_steps: List<Size> }
+// `rows[d]` is for d days, and `busiest_steps[d]` is a step with the most messages in it. If
+// `rejoins`, the reader may leave the campaign and enter it again, as often as its pause allows.
+type Table { rows: List<Row>, busiest_steps: List<Size>, rejoins: Bool }
 
 // One table is for a reader who begins at the first step, and one for a reader who begins anywhere.
-// If `rejoins`, they may leave the campaign and enter it again, as often as its pause allows.
+// Both follow `links`.
 pub type Profile {
   pub readonly campaign: Campaign,
   pub readonly limit: Limit,
-  pub readonly rejoins: Bool,
   reach: Reach,
+  links: List<Link>,
   from_start: Table,
   from_anywhere: Table,
 }
-  claim is_filled(@from_start, @campaign, @limit, @rejoins) and most_at(@from_start.rows[0], 0) >= 0
-  claim is_filled(@from_anywhere, @campaign, @limit, @rejoins)
-    and begins_anywhere(@from_anywhere, @campaign)
+  claim is_filled(@from_start, @campaign, @limit) and most_at(@from_start.rows[0], 0) >= 0
+  claim is_filled(@from_anywhere, @campaign, @limit) and begins_anywhere(@from_anywhere, @campaign)
 
-// A part of one run that's worth trying, or of several if the reader rejoins. They leave the
-// campaign on `last_day`, or stay to the end if that's past the window. `step` is where they've got
-// to.
-pub data Stretch { messages: Size, last_day: Size, step: Size }
+// A part of one run that's worth trying. If `rejoins`, it has all of the campaign's runs until the
+// reader enters an exclusive one. They leave the campaign on `last_day`, or stay to the end if
+// that's past the window. `step` is where they've got to.
+pub data Stretch { messages: Size, last_day: Size, step: Size, rejoins: Bool }
 
 // The campaign mustn't have a sending loop with no wait, or this won't end.
 pub fn Profile.new(campaign: Campaign, limit: Limit) -> Profile {
   claim result.campaign == campaign and result.limit == limit
 
-  reach = Reach(campaign)
-  (rejoins, from_start) = fill_from_start(campaign, limit)
-  can_begin = List.filled_by(campaign.exit + 1, step => reach.has_step(step))
-  from_anywhere = fill_table(campaign, limit, rejoins, can_begin)
-  Profile { campaign, limit, rejoins, reach, from_start, from_anywhere }
-}
-
-// Also returns whether the reader rejoins. The bound is the same either way. Rejoining saves the
-// search from trying every way to cut a newsletter into runs, but would give a short campaign a
-// stretch for each day of the window. So it's only used if it doesn't add many.
-fn fill_from_start(campaign: Campaign, limit: Limit) -> (Bool, Table) {
-  claim is_filled(result.1, campaign, limit, result.0) and most_at(result.1.rows[0], 0) >= 0
-
-  can_begin = List.filled_by(campaign.exit + 1, step => step == 0)
-  single = fill_table(campaign, limit, rejoins: false, can_begin)
-  if campaign.again is :days(days) and days < limit.window {
-    joined = fill_table(campaign, limit, rejoins: true, can_begin)
-    most = 3 * single.stretches(campaign.exit, limit.window, 0).size
-    if joined.stretches(campaign.exit, limit.window, 0).size <= most { return (true, joined) }
+  at_start = List.filled_by(campaign.exit + 1, step => step == 0)
+  var links = edge_links(campaign, limit)
+  var from_start = fill_table(campaign, limit, links, at_start)
+  if rejoining_link(campaign) is some(link) and link.days < limit.window {
+    rejoined = fill_table(campaign, limit, links + [link], at_start)
+    if is_worth_rejoining(from_start, rejoined, campaign.exit, limit.window) {
+      links.push(link)
+      from_start = rejoined
+    }
   }
 
-  (false, single)
+  reach = Reach(campaign)
+  anywhere = List.filled_by(campaign.exit + 1, step => reach.has_step(step))
+  from_anywhere = fill_table(campaign, limit, links, anywhere)
+  Profile { campaign, limit, reach, links, from_start, from_anywhere }
 }
 
-fn fill_table(campaign: Campaign, limit: Limit, rejoins: Bool, can_begin: [Bool]) -> Table {
+// This is a rule of thumb. A newsletter has about one stretch for each issue whether or not the
+// reader rejoins, while a short campaign goes from a few to one for each run that fits the window.
+const max_stretch_growth = 3
+
+// Rejoining within a stretch saves the search from trying every way to cut a newsletter into runs,
+// but only pays if it doesn't multiply the stretches. The bound is the same either way.
+fn is_worth_rejoining(single: Table, rejoined: Table, exit: Size, window: Window) -> Bool {
+  proved require never_falls(single.rows), never_falls(rejoined.rows)
+
+  most = max_stretch_growth * single.stretches(exit, window, first_day: 0).size
+  rejoined.stretches(exit, window, first_day: 0).size <= most
+}
+
+fn fill_table(campaign: Campaign, limit: Limit, links: [Link], can_begin: [Bool]) -> Table {
   require can_begin.size == campaign.exit + 1
-  claim is_filled(result, campaign, limit, rejoins)
+  proved require are_links_of(links, campaign, limit)
+  claim is_filled(result, campaign, limit)
   claim every step in 0..=campaign.exit {
     if can_begin[step] { most_at(result.rows[0], step) >= 0 }
   }
-
-  var links = links_of(campaign, limit)
-  if rejoins and rejoining_link(campaign) is some(link) { links.push(link) }
 
   beginning = Arrival { messages: 0, day: 0, last_link: none }
   var row: Row = can_begin.map(can => if can { beginning } else { none })
@@ -113,7 +121,8 @@ fn fill_table(campaign: Campaign, limit: Limit, rejoins: Bool, can_begin: [Bool]
     rows.push(row)
   }
 
-  Table { busiest_steps: rows.map(each => busiest_step(each)), rows }
+  rejoins = links.any(link => link.kind is :rejoining)
+  Table { busiest_steps: rows.map(each => busiest_step(each)), rows, rejoins }
 }
 
 // Turns the last row in `earlier` into the next day's. Steps are mostly written in the order that
@@ -126,7 +135,7 @@ fn settle(edit row: Row, earlier: [Row], links: [Link]) {
   }
 }
 
-// Tries every edge on the day after the rows in `earlier`, and returns whether any did better.
+// Tries every link on the day after the rows in `earlier`, and returns whether any did better.
 fn improve(edit row: Row, earlier: [Row], links: [Link]) -> Bool {
   claim is_below(old row, row)
   claim result or is_settled(row, earlier, links)
@@ -177,16 +186,22 @@ pub spec fn is_spell(campaign: Campaign, limit: Limit, rejoins: Bool, runs: [Run
     and previous.start + days_taken(previous.path) + days <= last.start
 }
 
+// Whether the stretches stand for spells in which the reader rejoins.
+pub spec fn are_rejoining(stretches: [Stretch]) -> Bool { stretches.first()?.rejoins else false }
+
+pub spec fn agree_on_rejoining(stretches: [Stretch]) -> Bool {
+  every stretch in stretches { stretch.rejoins == are_rejoining(stretches) }
+}
+
 // Whether every spell that begins no sooner than the ready day is beaten by one of the stretches.
 pub spec fn beats_every_spell(
   stretches: [Stretch],
   campaign: Campaign,
   limit: Limit,
-  rejoins: Bool,
   ready_day: Int,
 ) -> Bool {
   every runs: [Run] {
-    if is_spell(campaign, limit, rejoins, runs)
+    if is_spell(campaign, limit, are_rejoining(stretches), runs)
         and (ready_day == under_way or runs[0].start >= ready_day) {
       any stretch in stretches { beats(stretch, campaign, limit, runs) }
     }
@@ -204,18 +219,18 @@ pub spec fn beats(stretch: Stretch, campaign: Campaign, limit: Limit, runs: [Run
 // Lists the stretches that begin on the ready day, each longer and busier than the one before.
 pub fn Profile.stretches(self, ready_day: ReadyDay) -> List<Stretch> {
   require ready_day < @limit.window
-  claim beats_every_spell(result, @campaign, @limit, @rejoins, ready_day)
+  claim beats_every_spell(result, @campaign, @limit, ready_day) and agree_on_rejoining(result)
 
   table = @table_for(ready_day)
   first_day = max(ready_day, 0)
   stretches = table.stretches(@campaign.exit, @limit.window, first_day)
   prove every runs: [Run] {
-    if is_spell(@campaign, @limit, @rejoins, runs)
+    if is_spell(@campaign, @limit, are_rejoining(stretches), runs)
         and (ready_day == under_way or runs[0].start >= ready_day) {
       any stretch in stretches { beats(stretch, @campaign, @limit, runs) }
     }
   } by {
-    spell_is_beaten(stretches, table, @campaign, @limit, @rejoins, first_day, runs)
+    spell_is_beaten(stretches, table, @campaign, @limit, first_day, runs)
   }
 
   stretches
@@ -223,10 +238,7 @@ pub fn Profile.stretches(self, ready_day: ReadyDay) -> List<Stretch> {
 
 fn Table.stretches(self, exit: Size, window: Window, first_day: Size) -> List<Stretch> {
   require first_day < window, @rows.size == window, @busiest_steps.size == window
-  proved require every d in 0..window {
-    every sooner in 0..d { is_below(@rows[sooner], @rows[d]) }
-  }
-
+  proved require never_falls(@rows)
   claim has_best_of(result, self, exit, window, first_day)
 
   days = window - 1 - first_day
@@ -240,13 +252,16 @@ fn Table.stretches(self, exit: Size, window: Window, first_day: Size) -> List<St
     messages = messages_of(@rows[day - first_day][exit])
     if messages > most {
       most = messages
-      stretches.push(Stretch { messages, last_day: day, step: exit })
+      stretches.push(Stretch { messages, last_day: day, step: exit, rejoins: @rejoins })
     }
   }
 
   step = @busiest_steps[days]
   messages = messages_of(@rows[days][step])
-  if messages > most { stretches.push(Stretch { messages, last_day: window, step }) }
+  if messages > most {
+    stretches.push(Stretch { messages, last_day: window, step, rejoins: @rejoins })
+  }
+
   stretches
 }
 
@@ -258,16 +273,14 @@ pub fn Profile.trace(self, ready_day: ReadyDay, stretch: Stretch) -> List<(Int, 
   var runs = List<(Int, List<Edge>)>(), path = List<Edge>(), step = stretch.step
   var days = min(stretch.last_day, @limit.window - 1) - first_day
   while rows[days][step] is some(Arrival { day, last_link: some(index), .. }) {
-    if index == @campaign.edges.size and @campaign.again is :days(pause) {
-      runs.push((first_day + day, replace(edit path, []).reversed()))
-      step = @campaign.exit
-      days = day - pause
-    } else {
-      edge = @campaign.edges[index]
-      path.push(edge)
-      step = edge.from
-      days = day - edge.days()
+    link = @links[index]
+    match link.kind {
+      :edge(at) => path.push(@campaign.edges[at])
+      :rejoining => runs.push((first_day + day, replace(edit path, []).reversed()))
     }
+
+    step = link.from
+    days = day - link.days
   }
 
   lead_in = if ready_day == under_way { @reach.path_to_step(@campaign, step) } else { [] }

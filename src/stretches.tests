@@ -51,7 +51,7 @@ test "a reader may rejoin a newsletter within one stretch" {
   profile = Profile(campaign_of(steps, "again after 0 days"), Limit { most: 0, window: 7 })
   stretches = profile.stretches(1)
   expect stretches.map(stretch => (stretch.messages, stretch.last_day)) == [(1, 3), (2, 5), (3, 7)]
-  expect profile.rejoins
+  expect stretches.all(stretch => stretch.rejoins)
 
   with_gift = Profile(campaign_of("send gift; {steps}", "again after 0 days"), profile.limit)
   expect with_gift.trace(1, with_gift.stretches(1)[2]).map(run => run.0) == [1, 3, 5]
@@ -59,5 +59,5 @@ test "a reader may rejoin a newsletter within one stretch" {
 
 test "a short campaign has one run in each stretch" {
   profile = Profile(campaign_of("send a", "again after 1 day"), Limit { most: 0, window: 30 })
-  expect not profile.rejoins and profile.stretches(0).size == 1
+  expect profile.stretches(0) is [Stretch { rejoins: false, .. }]
 }

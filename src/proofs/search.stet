@@ -345,7 +345,7 @@ proof fn rivals_follow_spell(
 // Whether the search can try the move in place of the history's first spell, and lose nothing.
 spec fn stands_for(plan: Plan, limit: Limit, slots: [Slot], move: Move, history: [Run]) -> Bool {
   campaign = move.slot.campaign
-  spell = spell_of(plan, campaign, move.rejoins, history)
+  spell = spell_of(plan, campaign, move.stretch.rejoins, history)
   fits(plan, limit, slots, history)
     and opens_first(plan, slots, move.slot, history)
     and campaign < plan.campaigns.size
@@ -355,7 +355,12 @@ spec fn stands_for(plan: Plan, limit: Limit, slots: [Slot], move: Move, history:
 spec fn leaves_room(plan: Plan, limit: Limit, slots: [Slot], move: Move, rest: [Slot]) -> Bool {
   every history: [Run] {
     if stands_for(plan, limit, slots, move, history) {
-      fits(plan, limit, rest, without_spell(plan, move.slot.campaign, move.rejoins, history))
+      fits(
+        plan,
+        limit,
+        rest,
+        without_spell(plan, move.slot.campaign, move.stretch.rejoins, history),
+      )
     }
   }
 }
@@ -373,7 +378,7 @@ spec fn may_be_held(plan: Plan, move: Move, slot: Slot) -> Bool {
   if plan.pause(move.slot.campaign, slot.campaign) is none {
     slot.is_held or goes_before(slot, move.slot)
   } else {
-    move.rejoins and slot.campaign == move.slot.campaign
+    move.stretch.rejoins and slot.campaign == move.slot.campaign
   }
 }
 
@@ -400,18 +405,23 @@ proof fn fits_carried(
 ) {
   require fits(plan, limit, slots, history), is_carried(plan, limit, slots, move, rest)
   require none_opens_before(plan, slots, move.slot, history)
-  require every run in without_spell(plan, move.slot.campaign, move.rejoins, history) {
+  require every run in without_spell(plan, move.slot.campaign, move.stretch.rejoins, history) {
     can_come_after(plan, move, run)
   }
 
-  claim fits(plan, limit, rest, without_spell(plan, move.slot.campaign, move.rejoins, history))
+  claim fits(
+    plan,
+    limit,
+    rest,
+    without_spell(plan, move.slot.campaign, move.stretch.rejoins, history),
+  )
 
   if history.last() is some(last) {
     before = history[..history.size - 1]
     campaign = move.slot.campaign
     fits_carried(plan, limit, slots, move, rest, before)
-    if last.campaign != campaign or not is_in_spell(plan, campaign, move.rejoins, before) {
-      kept = without_spell(plan, campaign, move.rejoins, before)
+    if last.campaign != campaign or not is_in_spell(plan, campaign, move.stretch.rejoins, before) {
+      kept = without_spell(plan, campaign, move.stretch.rejoins, before)
       prove can_come_after(plan, move, last) and last.start < limit.window
       prove every slot in slots {
         if lets_in(plan, slot, before, last) and may_be_held(plan, move, slot) {
@@ -430,11 +440,16 @@ proof fn carried_leaves_room(plan: Plan, limit: Limit, slots: [Slot], move: Move
 
   prove every history: [Run] {
     if stands_for(plan, limit, slots, move, history) {
-      fits(plan, limit, rest, without_spell(plan, move.slot.campaign, move.rejoins, history))
+      fits(
+        plan,
+        limit,
+        rest,
+        without_spell(plan, move.slot.campaign, move.stretch.rejoins, history),
+      )
     }
   } by {
     time_moves_on(plan, limit, slots, move.slot, history)
-    rivals_follow_spell(plan, limit, slots, move.slot.campaign, move.rejoins, history)
+    rivals_follow_spell(plan, limit, slots, move.slot.campaign, move.stretch.rejoins, history)
     fits_carried(plan, limit, slots, move, rest, history)
   }
 }
@@ -520,7 +535,7 @@ proof fn move_bound(plan: Plan, limit: Limit, slots: [Slot], move: Move, rest: [
   prove every history: [Run] {
     if stands_for(plan, limit, slots, move, history) { messages_received(limit, history) <= bound }
   } by {
-    spell_adds_up(plan, limit, move.slot.campaign, move.rejoins, history)
+    spell_adds_up(plan, limit, move.slot.campaign, move.stretch.rejoins, history)
   }
 }
 
@@ -529,20 +544,13 @@ proof fn best_stretch_bound(
   limit: Limit,
   slots: [Slot],
   slot: Slot,
-  rejoins: Bool,
   stretches: [Stretch],
   bound: Int,
 ) {
-  require slot.campaign < plan.campaigns.size
-  require beats_every_spell(
-    stretches,
-    plan.campaigns[slot.campaign],
-    limit,
-    rejoins,
-    slot.ready_day,
-  )
+  require slot.campaign < plan.campaigns.size, agree_on_rejoining(stretches)
+  require beats_every_spell(stretches, plan.campaigns[slot.campaign], limit, slot.ready_day)
   require every stretch in stretches {
-    is_bound_after(plan, limit, slots, Move { slot, stretch, rejoins }, bound)
+    is_bound_after(plan, limit, slots, Move { slot, stretch }, bound)
   }
 
   claim is_bound_from(plan, limit, slots, slot, bound)
@@ -552,7 +560,7 @@ proof fn best_stretch_bound(
       messages_received(limit, history) <= bound
     }
   } by {
-    opens_with_spell(plan, limit, slots, slot, rejoins, history)
+    opens_with_spell(plan, limit, slots, slot, are_rejoining(stretches), history)
   }
 }
 

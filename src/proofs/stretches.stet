@@ -9,6 +9,19 @@ spec fn is_below(low: [Arrival?], high: [Arrival?]) -> Bool {
   low.size == high.size and every step in 0..low.size { most_at(low, step) <= most_at(high, step) }
 }
 
+spec fn never_falls(rows: [Row]) -> Bool {
+  every later in 0..rows.size {
+    every sooner in 0..later { is_below(rows[sooner], rows[later]) }
+  }
+}
+
+// Whether there's a link for each edge, and any link for rejoining is the campaign's own.
+spec fn are_links_of(links: [Link], campaign: Campaign, limit: Limit) -> Bool {
+  (every link in edge_links(campaign, limit) { links.has(link) }) and every link in links {
+    link.kind is not :rejoining or rejoining_link(campaign) == link
+  }
+}
+
 // `row` is for the day after the rows in `earlier`.
 spec fn gains_nothing(row: [Arrival?], earlier: [Row], link: Link) -> Bool {
   if link.days > earlier.size { return true }
@@ -30,20 +43,18 @@ spec fn peak(table: Table, days: Int) -> Int {
   most_at(table.rows[days], table.busiest_steps[days])
 }
 
-spec fn is_filled(table: Table, campaign: Campaign, limit: Limit, rejoins: Bool) -> Bool {
+spec fn is_filled(table: Table, campaign: Campaign, limit: Limit) -> Bool {
   rows = table.rows
   window = limit.window
   rows.size == window
     and table.busiest_steps.size == window
-    and (every d in 0..window { is_settled(rows[d], rows[..d], links_of(campaign, limit)) })
-    and (if rejoins and rejoining_link(campaign) is some(link) {
+    and (every d in 0..window { is_settled(rows[d], rows[..d], edge_links(campaign, limit)) })
+    and (if table.rejoins and rejoining_link(campaign) is some(link) {
       every d in 0..window { gains_nothing(rows[d], rows[..d], link) }
     } else {
       true
     })
-    and (every b in 0..window {
-      every a in 0..b { is_below(rows[a], rows[b]) }
-    })
+    and never_falls(rows)
     and every d in 0..window {
       every step in 0..rows[d].size { most_at(rows[d], step) <= peak(table, d) }
     }
@@ -89,13 +100,12 @@ proof fn within_table(
   table: Table,
   campaign: Campaign,
   limit: Limit,
-  rejoins: Bool,
   first_day: Int,
   earlier: Int,
   start: Int,
   path: [Edge],
 ) {
-  require is_filled(table, campaign, limit, rejoins), 0 <= first_day < limit.window
+  require is_filled(table, campaign, limit), 0 <= first_day < limit.window
   require is_path(campaign, path), allows(table, campaign, first_day, start, earlier)
   require start + days_taken(path) < limit.window
   claim earlier + sent_in_window(limit, start, path)
@@ -103,7 +113,7 @@ proof fn within_table(
 
   if path.last() is some(last) {
     before = path[..path.size - 1]
-    within_table(table, campaign, limit, rejoins, first_day, earlier, start, before)
+    within_table(table, campaign, limit, first_day, earlier, start, before)
   }
 }
 
@@ -111,22 +121,21 @@ proof fn within_peak(
   table: Table,
   campaign: Campaign,
   limit: Limit,
-  rejoins: Bool,
   first_day: Int,
   earlier: Int,
   start: Int,
   path: [Edge],
 ) {
-  require is_filled(table, campaign, limit, rejoins), 0 <= first_day < limit.window
+  require is_filled(table, campaign, limit), 0 <= first_day < limit.window
   require is_path(campaign, path), allows(table, campaign, first_day, start, earlier)
   require start < limit.window
   claim earlier + sent_in_window(limit, start, path) <= peak(table, limit.window - 1 - first_day)
 
   if start + days_taken(path) < limit.window {
-    within_table(table, campaign, limit, rejoins, first_day, earlier, start, path)
+    within_table(table, campaign, limit, first_day, earlier, start, path)
   } else if path.size > 0 {
     before = path[..path.size - 1]
-    within_peak(table, campaign, limit, rejoins, first_day, earlier, start, before)
+    within_peak(table, campaign, limit, first_day, earlier, start, before)
 
     // The last edge is a wait or is past the window, so it adds nothing.
     prove sent_in_window(limit, start, path) == sent_in_window(limit, start, before)
@@ -144,12 +153,11 @@ proof fn allows_last_run(
   table: Table,
   campaign: Campaign,
   limit: Limit,
-  rejoins: Bool,
   first_day: Int,
   runs: [Run],
 ) {
-  require is_filled(table, campaign, limit, rejoins), 0 <= first_day < limit.window
-  require is_spell(campaign, limit, rejoins, runs)
+  require is_filled(table, campaign, limit), 0 <= first_day < limit.window
+  require is_spell(campaign, limit, table.rejoins, runs)
   require allows_spell(table, campaign, first_day, runs[0].start)
   claim runs[runs.size - 1].start >= runs[0].start
   claim allows(
@@ -162,9 +170,9 @@ proof fn allows_last_run(
 
   before = runs[..runs.size - 1]
   if before.last() is some(previous) and campaign.again is :days(days) {
-    allows_last_run(table, campaign, limit, rejoins, first_day, before)
+    allows_last_run(table, campaign, limit, first_day, before)
     earlier = messages_received(limit, before[..before.size - 1])
-    within_table(table, campaign, limit, rejoins, first_day, earlier, previous.start, previous.path)
+    within_table(table, campaign, limit, first_day, earlier, previous.start, previous.path)
   }
 }
 
@@ -173,21 +181,20 @@ proof fn spell_is_beaten(
   table: Table,
   campaign: Campaign,
   limit: Limit,
-  rejoins: Bool,
   first_day: Int,
   runs: [Run],
 ) {
-  require is_filled(table, campaign, limit, rejoins), 0 <= first_day < limit.window
+  require is_filled(table, campaign, limit), 0 <= first_day < limit.window
   require has_best_of(stretches, table, campaign.exit, limit.window, first_day)
-  require is_spell(campaign, limit, rejoins, runs)
+  require is_spell(campaign, limit, table.rejoins, runs)
   require allows_spell(table, campaign, first_day, runs[0].start)
   claim any stretch in stretches { beats(stretch, campaign, limit, runs) }
 
-  allows_last_run(table, campaign, limit, rejoins, first_day, runs)
+  allows_last_run(table, campaign, limit, first_day, runs)
   last = runs[runs.size - 1]
   earlier = messages_received(limit, runs[..runs.size - 1])
-  within_peak(table, campaign, limit, rejoins, first_day, earlier, last.start, last.path)
+  within_peak(table, campaign, limit, first_day, earlier, last.start, last.path)
   if last.start + days_taken(last.path) < limit.window {
-    within_table(table, campaign, limit, rejoins, first_day, earlier, last.start, last.path)
+    within_table(table, campaign, limit, first_day, earlier, last.start, last.path)
   }
 }
