@@ -5,7 +5,7 @@
 // which each campaign can next be entered. And if the reader passes up that day, the only reason is
 // to let an exclusive campaign go first, so the campaign is held until one has. A newsletter's
 // stretch covers each time that the reader rejoins it, so it's held after that too.
-part proofs/search
+part search/slots, search/groups, search/stack, search/history, proofs/search
 
 import ./histories { Run, is_possible, is_run, may_follow, messages_received, sent_in_window }
 import ./plans { Limit, Plan }
@@ -17,20 +17,9 @@ import ./stretches {
 // So few are quicker to try one by one.
 const few_stretches = 3
 
-// A campaign that can still be entered in the window, and the first day on which it can.
-// If it's held, the reader has to be in a campaign that's exclusive with it first.
-pub data Slot { campaign: Size, ready_day: ReadyDay, is_held: Bool = false }
-
-// The reader enters the slot's campaign on its ready day, and takes the stretch.
-type Move { slot: Slot, stretch: Stretch }
-
 // `messages` is never too low. If it's exact, then `first_move` leads to it, or is none for 0.
 type Answer { messages: Size, is_exact: Bool, first_move: Move? }
 
-// A call of `solve_group` that was too deep in the recursion to be made there.
-type Postponed { group: List<Slot>, to_beat: Int }
-
-// A group is some slots that are linked by exclusions, directly or through each other.
 // `rival_counts` has how many others each campaign excludes. `most_alone[campaign][ready_day + 1]`
 // repeats the answer for a group of one slot, which is wanted so often that a Map is too slow.
 pub type Search {
@@ -67,9 +56,6 @@ pub spec fn Search.is_about(self, plan: Plan, limit: Limit) -> Bool {
   identical(@plan, plan) and @limit == limit
 }
 
-// Before the window opens, a reader may be anywhere in any campaign.
-pub fn opening_slot(campaign: Size) -> Slot { Slot { campaign, ready_day: under_way } }
-
 // Whether no reader who keeps to the campaigns of these opening slots can get more than `bound`
 // messages in the window.
 pub spec fn is_bound_for(plan: Plan, limit: Limit, slots: [Slot], bound: Int) -> Bool {
@@ -87,24 +73,9 @@ pub spec fn keeps_to(slots: [Slot], history: [Run]) -> Bool {
 pub fn Search.most_messages(edit self, slots: [Slot]) -> Size {
   claim @is_about(old @plan, old @limit) and is_bound_for(@plan, @limit, slots, result)
 
-  // The search goes deeper with each run, and a window can hold more runs than the stack can. So a
-  // call that's too deep is made from here, and the search that needed it starts again. That finds
-  // the answer remembered, as it does those to all that it had finished.
-  var pending = List<Postponed>()
-  loop {
-    {
-      call = pending.last() else {
-        most = @solve(slots, to_beat: -1)
-        proof opening_bound(@plan, @limit, slots, most)
-        return most
-      }
-
-      _ = @solve_group(call.group, call.to_beat)
-      pending.pop()
-    } catch deeper {
-      pending.push(deeper)
-    }
-  }
+  most = @search_within_stack(slots)
+  proof opening_bound(@plan, @limit, slots, most)
+  most
 }
 
 // Returns the most messages that the slots allow, if that's more than `to_beat`. If it isn't, the
@@ -324,163 +295,4 @@ fn best_of_all(stretches: [Stretch]) -> Stretch {
   }
 
   ideal
-}
-
-fn slots_after(plan: Plan, limit: Limit, slots: [Slot], move: Move) -> List<Slot> {
-  claim leaves_room(plan, limit, slots, move, result)
-
-  rest = slots.filter_map(slot => slot_after(plan, limit, slot, move))
-  proof carried_leaves_room(plan, limit, slots, move, rest)
-  if rest.all(slot => not slot.is_held) { return rest }
-
-  later = rest.filter_map(slot => delayed(plan, limit, slot, rest))
-  prove every history: [Run] {
-    if fits(plan, limit, rest, history) { fits(plan, limit, later, history) }
-  } by {
-    fits_delayed(plan, limit, rest, later, history)
-  }
-
-  later
-}
-
-// Returns none if the campaign can no longer be entered in the window.
-fn slot_after(plan: Plan, limit: Limit, slot: Slot, move: Move) -> Slot? {
-  claim every run: Run {
-    if admits(slot, run) and can_come_after(plan, move, run) and run.start < limit.window {
-      result is some(next) and admits(next, run)
-    }
-  }
-
-  claim if result is some(next) and next.is_held { may_be_held(plan, move, slot) }
-
-  // Campaigns are entered in the order of their days, so time has moved on for every slot.
-  var ready_day = max(slot.ready_day, move.slot.ready_day)
-  var is_held = move.stretch.rejoins and slot.campaign == move.slot.campaign
-  match plan.pause(move.slot.campaign, slot.campaign) {
-    some(:forever) => return none
-    some(:days(days)) => ready_day = max(ready_day, move.stretch.last_day + days)
-    none => is_held = slot.is_held or slot.turn() < move.slot.turn()
-  }
-
-  if ready_day < limit.window { Slot { ..slot, ready_day, is_held } } else { none }
-}
-
-// If campaigns don't exclude each other, it makes no difference which is entered first. So they
-// take turns, and one that passes up its turn is held.
-fn Slot.turn(self) -> (Int, Int) { (@ready_day, @campaign) }
-
-// A held campaign can't be entered any sooner than one that could release it. Saying so lowers the
-// ceiling, and makes many groups the same.
-fn delayed(plan: Plan, limit: Limit, slot: Slot, slots: [Slot]) -> Slot? {
-  claim every run: Run {
-    if admits(slot, run)
-        and can_be_released(plan, slots, slot, run.start)
-        and run.start < limit.window {
-      result is some(next) and admits(next, run) and next.is_held == slot.is_held
-    }
-  }
-
-  if not slot.is_held { return slot }
-
-  var soonest: Int = limit.window
-  for other in slots {
-    if other != slot and plan.pause(other.campaign, slot.campaign) is some(:days(days)) {
-      soonest = min(soonest, max(other.ready_day, 0) + days)
-    }
-  }
-
-  ready_day = max(slot.ready_day, soonest)
-  if ready_day < limit.window { Slot { ..slot, ready_day } } else { none }
-}
-
-// Returns the slots as they are without `others`, which can no longer release any that are held.
-fn apart_from(plan: Plan, slots: [Slot], others: [Slot]) -> List<Slot> {
-  claim is_apart(plan, slots, others, result)
-
-  slots.map(slot => Slot {
-    ..slot,
-    is_held: slot.is_held
-      and others.all(other => plan.pause(other.campaign, slot.campaign) is none),
-  })
-}
-
-// Returns the first slot's group and the other slots, which can't get in its way.
-fn split_off_group(plan: Plan, slots: [Slot]) -> (List<Slot>, List<Slot>) {
-  claim every slot in slots { result.0.has(slot) or result.1.has(slot) }
-  claim every member in result.0 {
-    every other in result.1 { plan.pause(member.campaign, other.campaign) is none }
-  }
-
-  var is_linked = List.filled(slots.size, false), pending: List<Size> = [0]
-  is_linked[0] = true
-  while pending.pop() is some(member) {
-    invariant every i in 0..slots.size {
-      if is_linked[i] {
-        pending.has(i) or has_links_of(plan, slots, is_linked, slots[i])
-      }
-    }
-
-    for at, slot in slots {
-      invariant is_linked.size == slots.size
-        and has_links_of(plan, slots[..at], is_linked, slots[member])
-      invariant every i in 0..slots.size {
-        if is_linked[i] and i != member {
-          pending.has(i) or has_links_of(plan, slots, is_linked, slots[i])
-        }
-      }
-
-      if not is_linked[at] and plan.pause(slots[member].campaign, slot.campaign) is not none {
-        is_linked[at] = true
-        pending.push(at)
-      }
-    }
-  }
-
-  var group = List<Slot>(), others = List<Slot>()
-  for at, slot in slots {
-    invariant every member in group { has_links_of(plan, slots, is_linked, member) }
-    invariant every other in others {
-      any i in 0..at { slots[i] == other and not is_linked[i] }
-    }
-
-    if is_linked[at] { group.push(slot) } else { others.push(slot) }
-  }
-
-  (group, others)
-}
-
-// Returns a history with as many messages as `most_messages` says, in the order that its runs
-// begin.
-pub fn Search.busiest_history(edit self, slots: [Slot]) -> List<Run> {
-  var history = List<Run>(), pending: List<List<Slot>> = [slots]
-  while pending.pop() is some(rest) {
-    if rest.is_empty() { continue }
-    (group, others) = split_off_group(@plan, rest)
-    pending.push(others)
-
-    _ = @most_messages(group)
-    move = @answers_by_group[group].first_move else continue
-    campaign = move.slot.campaign
-    for (start, path) in @profiles[campaign].trace(move.slot.ready_day, move.stretch) {
-      history.push(Run { campaign, start, path })
-    }
-
-    pending.push(slots_after(@plan, @limit, group, move))
-  }
-
-  // The sort is stable, so a handover within one day stays in order.
-  history.sort_by(run => run.start)
-  drop_needless_endings(@plan, @limit, edit history)
-  history
-}
-
-// The quickest way out of a campaign is often to opt out. That would only distract from the path,
-// unless it makes room for a later run.
-fn drop_needless_endings(plan: Plan, limit: Limit, edit history: [Run]) {
-  for at in 0..history.size {
-    campaign = history[at].campaign
-    if history[at + 1..].any(later => plan.pause(campaign, later.campaign) is not none) { continue }
-    edit path = history[at].path
-    while path.last() is some(edge) and limit.messages(edge) == 0 { path.pop() }
-  }
 }
