@@ -5,6 +5,10 @@
 // which each campaign can next be entered. And if the reader passes up that day, the only reason is
 // to let an exclusive campaign go first, so the campaign is held until one has. A newsletter's
 // stretch covers each time that the reader rejoins it, so it's held after that too.
+//
+// Most calls are given a number `to_beat`. Their answer is exact if it's more than that. If it
+// isn't, the exact number doesn't matter, and the answer may be anything from there up to
+// `to_beat`.
 part search/slots, search/groups, search/stack, search/history, proofs/search
 
 import ./histories { Run, is_possible, is_run, may_follow, messages_received, sent_in_window }
@@ -14,30 +18,36 @@ import ./stretches {
   under_way,
 }
 
+// Every answer beats this number, so passing it as `to_beat` asks for an exact one.
+const want_exact = -1
+
 // So few are quicker to try one by one.
 const few_stretches = 3
 
 // `messages` is never too low. If it's exact, then `first_move` leads to it, or is none for 0.
 type Answer { messages: Size, is_exact: Bool, first_move: Move? }
 
-// `rival_counts` has how many others each campaign excludes. `most_alone[campaign][ready_day + 1]`
-// repeats the answer for a group of one slot, which is wanted so often that a Map is too slow.
+// `rival_counts` has how many others each campaign excludes.
+// `slot_ceilings[campaign][ready_day + 1]` repeats the answer for a group of one slot, which is
+// wanted so often that a Map is too slow.
 pub type Search {
   pub readonly plan: Plan,
   pub readonly limit: Limit,
   profiles: List<Profile>,
   rival_counts: List<Size>,
-  most_alone: List<List<Size?>>,
+  slot_ceilings: List<List<Size?>>,
   answers_by_group: Map<List<Slot>, Answer> = Map(),
 }
   claim @profiles.size == @plan.campaigns.size and every at, profile in @profiles {
     profile.campaign == @plan.campaigns[at] and profile.limit == @limit
   }
-  claim every group, answer in @answers_by_group { is_bound(@plan, @limit, group, answer.messages) }
-  claim every campaign, row in @most_alone {
+  claim every group, answer in @answers_by_group {
+    bounds_all_fitting(@plan, @limit, group, answer.messages)
+  }
+  claim every campaign, row in @slot_ceilings {
     every at, known in row {
       if known is some(most) {
-        is_bound(@plan, @limit, [Slot { campaign, ready_day: at - 1 }], most)
+        bounds_all_fitting(@plan, @limit, [Slot { campaign, ready_day: at - 1 }], most)
       }
     }
   }
@@ -49,7 +59,7 @@ pub fn Search.new(plan: Plan, limit: Limit) -> Search {
   for (campaign, _), _ in plan.exclusions { rival_counts[campaign] += 1 }
   profiles = plan.campaigns.map(campaign => Profile(campaign, limit))
   most_alone = List.filled(plan.campaigns.size, List<Size?>.filled(limit.window + 1, none))
-  Search { plan, limit, profiles, rival_counts, most_alone }
+  Search { plan, limit, profiles, rival_counts, slot_ceilings: most_alone }
 }
 
 pub spec fn Search.is_about(self, plan: Plan, limit: Limit) -> Bool {
@@ -58,7 +68,7 @@ pub spec fn Search.is_about(self, plan: Plan, limit: Limit) -> Bool {
 
 // Whether no reader who keeps to the campaigns of these opening slots can get more than `bound`
 // messages in the window.
-pub spec fn is_bound_for(plan: Plan, limit: Limit, slots: [Slot], bound: Int) -> Bool {
+pub spec fn bounds_all_possible(plan: Plan, limit: Limit, slots: [Slot], bound: Int) -> Bool {
   every history: [Run] {
     if is_possible(plan, history) and keeps_to(slots, history) {
       messages_received(limit, history) <= bound
@@ -70,31 +80,33 @@ pub spec fn keeps_to(slots: [Slot], history: [Run]) -> Bool {
   every run in history { slots.has(opening_slot(run.campaign)) }
 }
 
+// Returns exactly the most messages that a reader can get from the slots. A search begins here.
 pub fn Search.most_messages(edit self, slots: [Slot]) -> Size {
-  claim @is_about(old @plan, old @limit) and is_bound_for(@plan, @limit, slots, result)
+  claim @is_about(old @plan, old @limit) and bounds_all_possible(@plan, @limit, slots, result)
 
   most = @search_within_stack(slots)
   proof opening_bound(@plan, @limit, slots, most)
   most
 }
 
-// Returns the most messages that the slots allow, if that's more than `to_beat`. If it isn't, the
-// exact number doesn't matter, and the result may be anything from there up to `to_beat`.
-fn Search.solve(edit self, slots: [Slot], to_beat: Int) -> Size {
+// Splits the slots into groups, and adds up their answers.
+fn Search.add_up_groups(edit self, slots: [Slot], to_beat: Int) -> Size {
   claim @is_about(old @plan, old @limit)
-  claim if succeeds { is_bound(@plan, @limit, slots, result) }
+  claim if succeeds { bounds_all_fitting(@plan, @limit, slots, result) }
 
   var solved: Size = 0, rest = copy slots, ceiling = @ceiling(slots)
   while not rest.is_empty() and solved + ceiling > to_beat {
     // `solved` covers the groups that have been split off, and `ceiling` covers the rest.
-    invariant @is_about(old @plan, old @limit) and is_bound(@plan, @limit, rest, ceiling)
+    invariant @is_about(old @plan, old @limit) and bounds_all_fitting(@plan, @limit, rest, ceiling)
     invariant exceeds_by_at_most(@plan, @limit, slots, rest, solved)
 
     (group, others) = split_off_group(@plan, rest)
     ceiling = @ceiling(others)
-    in_group = @solve_group(group, to_beat - solved - ceiling)
+    in_group = @recall_or_search(group, to_beat - solved - ceiling)
     prove every bound: Int {
-      if is_bound(@plan, @limit, others, bound) { is_bound(@plan, @limit, rest, in_group + bound) }
+      if bounds_all_fitting(@plan, @limit, others, bound) {
+        bounds_all_fitting(@plan, @limit, rest, in_group + bound)
+      }
     } by {
       split_bound(@plan, @limit, rest, group, others, group, others, in_group, bound)
     }
@@ -109,14 +121,14 @@ fn Search.solve(edit self, slots: [Slot], to_beat: Int) -> Size {
 // Adds up what each campaign could send if there were no exclusions.
 fn Search.ceiling(edit self, slots: [Slot]) -> Size {
   claim @is_about(old @plan, old @limit)
-  claim if succeeds { is_bound(@plan, @limit, slots, result) }
+  claim if succeeds { bounds_all_fitting(@plan, @limit, slots, result) }
 
   var total: Size = 0
   for at, slot in slots {
     // The total holds even if no slot is held.
-    invariant is_bound(@plan, @limit, released(slots[..at]), total)
+    invariant bounds_all_fitting(@plan, @limit, released(slots[..at]), total)
 
-    alone = @solve_alone(slot)
+    alone = @slot_ceiling(slot)
     proof add_alone(@plan, @limit, slots[..=at], total, alone)
     total += alone
   }
@@ -125,46 +137,48 @@ fn Search.ceiling(edit self, slots: [Slot]) -> Size {
   total
 }
 
-// No other campaign could release the slot, so this takes it as not held.
-fn Search.solve_alone(edit self, slot: Slot) -> Size {
+// Returns the most that the slot's campaign could send by itself. No other campaign could then
+// release the slot, so this takes it as not held.
+fn Search.slot_ceiling(edit self, slot: Slot) -> Size {
   claim @is_about(old @plan, old @limit)
   claim if succeeds {
-    is_bound(@plan, @limit, [Slot { ..slot, is_held: false }], result)
+    bounds_all_fitting(@plan, @limit, [Slot { ..slot, is_held: false }], result)
   }
 
-  if @most_alone[slot.campaign][slot.ready_day + 1] is some(known) { return known }
+  if @slot_ceilings[slot.campaign][slot.ready_day + 1] is some(known) { return known }
 
-  most = @solve_group([Slot { ..slot, is_held: false }], to_beat: -1)
-  @most_alone[slot.campaign][slot.ready_day + 1] = most
+  most = @recall_or_search([Slot { ..slot, is_held: false }], want_exact)
+  @slot_ceilings[slot.campaign][slot.ready_day + 1] = most
   most
 }
 
-// Like `solve`, but it remembers the answer.
-fn Search.solve_group(edit self, group: [Slot], to_beat: Int) -> Size {
+// Returns the group's remembered answer if that's good enough, and otherwise finds and remembers
+// one.
+fn Search.recall_or_search(edit self, group: [Slot], to_beat: Int) -> Size {
   claim @is_about(old @plan, old @limit)
-  claim if succeeds { is_bound(@plan, @limit, group, result) }
+  claim if succeeds { bounds_all_fitting(@plan, @limit, group, result) }
 
   if @answers_by_group.get(group) is some(known) and (known.is_exact or known.messages <= to_beat) {
     return known.messages
   }
 
-  answer = @search_group(group, to_beat) catch TooDeep { fail Postponed { group, to_beat } }
+  answer = @search_afresh(group, to_beat) catch TooDeep { fail Postponed { group, to_beat } }
   @answers_by_group[group] = answer
   answer.messages
 }
 
-fn Search.search_group(edit self, group: [Slot], to_beat: Int) -> Answer {
+fn Search.search_afresh(edit self, group: [Slot], to_beat: Int) -> Answer {
   max_depth 2000
   claim @is_about(old @plan, old @limit)
-  claim if succeeds { is_bound(@plan, @limit, group, result.messages) }
+  claim if succeeds { bounds_all_fitting(@plan, @limit, group, result.messages) }
 
   // It's far quicker to search the group without one campaign, and that may be enough to show that
   // it can't beat the number.
   if to_beat > 0 and @quietest(group) is some(quiet) {
-    alone = @solve_alone(quiet)
+    alone = @slot_ceiling(quiet)
     others = group.filter(slot => slot != quiet)
     apart = apart_from(@plan, others, [quiet])
-    messages = alone + @solve(apart, to_beat - alone)
+    messages = alone + @add_up_groups(apart, to_beat - alone)
     proof split_bound(
       @plan,
       @limit,
@@ -186,7 +200,7 @@ fn Search.search_group(edit self, group: [Slot], to_beat: Int) -> Answer {
   in_turn = group.sorted_by(slot => slot.turn())
   for at, slot in in_turn {
     invariant every i in 0..at {
-      is_bound_from(@plan, @limit, group, in_turn[i], best.messages)
+      bounds_when_slot_first(@plan, @limit, group, in_turn[i], best.messages)
     }
 
     if slot.is_held { continue }
@@ -210,7 +224,7 @@ fn Search.quietest(edit self, group: [Slot]) -> Slot? {
   var quietest: Slot? = none, least = Int.max_value()
   for slot in group {
     if @rival_counts[slot.campaign] >= group.size - 1 { continue }
-    alone = @solve_alone(slot)
+    alone = @slot_ceiling(slot)
     if alone < least {
       least = alone
       quietest = slot
@@ -233,7 +247,7 @@ fn Search.try_stretches(
   claim @is_about(old @plan, old @limit) and best.messages >= old best.messages
   claim if succeeds {
     every stretch in stretches {
-      is_bound_after(@plan, @limit, group, Move { slot, stretch }, best.messages)
+      bounds_when_move_first(@plan, @limit, group, Move { slot, stretch }, best.messages)
     }
   }
 
@@ -241,7 +255,7 @@ fn Search.try_stretches(
   if stretches is [stretch] {
     move = Move { slot, stretch }
     rest = slots_after(@plan, @limit, group, move)
-    messages = stretch.messages + @solve(rest, goal - stretch.messages)
+    messages = stretch.messages + @add_up_groups(rest, goal - stretch.messages)
     proof move_bound(@plan, @limit, group, move, rest, messages)
     if messages > best.messages {
       best = Answer { messages, is_exact: messages > to_beat, first_move: move }

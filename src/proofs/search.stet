@@ -5,7 +5,8 @@
 // the rest of it fits the slots after that move.
 part of search
 
-spec fn is_bound(plan: Plan, limit: Limit, slots: [Slot], bound: Int) -> Bool {
+// Whether no history that fits the slots has more than `bound` messages.
+spec fn bounds_all_fitting(plan: Plan, limit: Limit, slots: [Slot], bound: Int) -> Bool {
   every history: [Run] {
     if fits(plan, limit, slots, history) { messages_received(limit, history) <= bound }
   }
@@ -67,8 +68,8 @@ proof fn fits_opening(plan: Plan, limit: Limit, slots: [Slot], history: [Run]) {
 }
 
 proof fn opening_bound(plan: Plan, limit: Limit, slots: [Slot], bound: Int) {
-  require is_bound(plan, limit, slots, bound)
-  claim is_bound_for(plan, limit, slots, bound)
+  require bounds_all_fitting(plan, limit, slots, bound)
+  claim bounds_all_possible(plan, limit, slots, bound)
 
   prove every history: [Run] {
     if is_possible(plan, history) and keeps_to(slots, history) {
@@ -91,7 +92,9 @@ spec fn exceeds_by_at_most(
   extra: Int,
 ) -> Bool {
   every bound: Int {
-    if is_bound(plan, limit, rest, bound) { is_bound(plan, limit, slots, extra + bound) }
+    if bounds_all_fitting(plan, limit, rest, bound) {
+      bounds_all_fitting(plan, limit, slots, extra + bound)
+    }
   }
 }
 
@@ -168,9 +171,9 @@ proof fn split_bound(
 ) {
   require every slot in slots { first.has(slot) or second.has(slot) }
   require is_apart(plan, first, second, first_apart), is_apart(plan, second, first, second_apart)
-  require is_bound(plan, limit, first_apart, first_bound)
-  require is_bound(plan, limit, second_apart, second_bound)
-  claim is_bound(plan, limit, slots, first_bound + second_bound)
+  require bounds_all_fitting(plan, limit, first_apart, first_bound)
+  require bounds_all_fitting(plan, limit, second_apart, second_bound)
+  claim bounds_all_fitting(plan, limit, slots, first_bound + second_bound)
 
   prove every history: [Run] {
     if fits(plan, limit, slots, history) {
@@ -184,9 +187,9 @@ proof fn split_bound(
 spec fn released(slots: [Slot]) -> [Slot] { slots.map(slot => Slot { ..slot, is_held: false }) }
 
 proof fn add_alone(plan: Plan, limit: Limit, slots: [Slot], total: Int, alone: Int) {
-  require slots.size > 0, is_bound(plan, limit, released(slots[..slots.size - 1]), total)
-  require is_bound(plan, limit, [Slot { ..slots[slots.size - 1], is_held: false }], alone)
-  claim is_bound(plan, limit, released(slots), total + alone)
+  require slots.size > 0, bounds_all_fitting(plan, limit, released(slots[..slots.size - 1]), total)
+  require bounds_all_fitting(plan, limit, [Slot { ..slots[slots.size - 1], is_held: false }], alone)
+  claim bounds_all_fitting(plan, limit, released(slots), total + alone)
 
   before = released(slots[..slots.size - 1])
   last = Slot { ..slots[slots.size - 1], is_held: false }
@@ -194,8 +197,8 @@ proof fn add_alone(plan: Plan, limit: Limit, slots: [Slot], total: Int, alone: I
 }
 
 proof fn released_bound(plan: Plan, limit: Limit, slots: [Slot], bound: Int) {
-  require is_bound(plan, limit, released(slots), bound)
-  claim is_bound(plan, limit, slots, bound)
+  require bounds_all_fitting(plan, limit, released(slots), bound)
+  claim bounds_all_fitting(plan, limit, slots, bound)
 
   split_bound(plan, limit, slots, slots, [], released(slots), [], bound, 0)
 }
@@ -511,15 +514,27 @@ proof fn fits_delayed(plan: Plan, limit: Limit, slots: [Slot], later: [Slot], hi
   }
 }
 
-// Like `is_bound`, for just the histories that begin with the move.
-spec fn is_bound_after(plan: Plan, limit: Limit, slots: [Slot], move: Move, bound: Int) -> Bool {
+// Like `bounds_all_fitting`, for just the histories that begin with the move.
+spec fn bounds_when_move_first(
+  plan: Plan,
+  limit: Limit,
+  slots: [Slot],
+  move: Move,
+  bound: Int,
+) -> Bool {
   every history: [Run] {
     if stands_for(plan, limit, slots, move, history) { messages_received(limit, history) <= bound }
   }
 }
 
 // The same, for those in which the slot opens first.
-spec fn is_bound_from(plan: Plan, limit: Limit, slots: [Slot], slot: Slot, bound: Int) -> Bool {
+spec fn bounds_when_slot_first(
+  plan: Plan,
+  limit: Limit,
+  slots: [Slot],
+  slot: Slot,
+  bound: Int,
+) -> Bool {
   every history: [Run] {
     if fits(plan, limit, slots, history) and opens_first(plan, slots, slot, history) {
       messages_received(limit, history) <= bound
@@ -529,8 +544,8 @@ spec fn is_bound_from(plan: Plan, limit: Limit, slots: [Slot], slot: Slot, bound
 
 proof fn move_bound(plan: Plan, limit: Limit, slots: [Slot], move: Move, rest: [Slot], bound: Int) {
   require leaves_room(plan, limit, slots, move, rest)
-  require is_bound(plan, limit, rest, bound - move.stretch.messages)
-  claim is_bound_after(plan, limit, slots, move, bound)
+  require bounds_all_fitting(plan, limit, rest, bound - move.stretch.messages)
+  claim bounds_when_move_first(plan, limit, slots, move, bound)
 
   prove every history: [Run] {
     if stands_for(plan, limit, slots, move, history) { messages_received(limit, history) <= bound }
@@ -550,10 +565,10 @@ proof fn best_stretch_bound(
   require slot.campaign < plan.campaigns.size, agree_on_rejoining(stretches)
   require beats_every_spell(stretches, plan.campaigns[slot.campaign], limit, slot.ready_day)
   require every stretch in stretches {
-    is_bound_after(plan, limit, slots, Move { slot, stretch }, bound)
+    bounds_when_move_first(plan, limit, slots, Move { slot, stretch }, bound)
   }
 
-  claim is_bound_from(plan, limit, slots, slot, bound)
+  claim bounds_when_slot_first(plan, limit, slots, slot, bound)
 
   prove every history: [Run] {
     if fits(plan, limit, slots, history) and opens_first(plan, slots, slot, history) {
@@ -565,8 +580,9 @@ proof fn best_stretch_bound(
 }
 
 proof fn best_slot_bound(plan: Plan, limit: Limit, slots: [Slot], bound: Int) {
-  require bound >= 0, every slot in slots { is_bound_from(plan, limit, slots, slot, bound) }
-  claim is_bound(plan, limit, slots, bound)
+  require bound >= 0,
+    every slot in slots { bounds_when_slot_first(plan, limit, slots, slot, bound) }
+  claim bounds_all_fitting(plan, limit, slots, bound)
 
   prove every history: [Run] {
     if fits(plan, limit, slots, history) and history.size > 0 {

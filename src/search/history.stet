@@ -10,8 +10,7 @@ pub fn Search.busiest_history(edit self, slots: [Slot]) -> List<Run> {
     (group, others) = split_off_group(@plan, rest)
     pending.push(others)
 
-    _ = @most_messages(group)
-    move = @answers_by_group[group].first_move else continue
+    move = @best_first_move(group) else continue
     campaign = move.slot.campaign
     for (start, path) in @profiles[campaign].trace(move.slot.ready_day, move.stretch) {
       history.push(Run { campaign, start, path })
@@ -24,6 +23,14 @@ pub fn Search.busiest_history(edit self, slots: [Slot]) -> List<Run> {
   history.sort_by(run => run.start)
   drop_needless_endings(@plan, @limit, edit history)
   history
+}
+
+// Returns none if the group can't send anything.
+fn Search.best_first_move(edit self, group: [Slot]) -> Move? {
+  // Only an exact answer's move can be followed. Asking for the number makes sure that one is
+  // remembered, and costs little if it is already.
+  _ = @most_messages(group)
+  @answers_by_group[group].first_move
 }
 
 // The quickest way out of a campaign is often to opt out. That would only distract from the path,
