@@ -9,7 +9,7 @@
 // Most calls are given a number `to_beat`. Their answer is exact if it's more than that. If it
 // isn't, the exact number doesn't matter, and the answer may be anything from there up to
 // `to_beat`.
-part search/slots, search/groups, search/stack, search/history, proofs/search
+part search/slots, search/groups, search/ceilings, search/stack, search/history, proofs/search
 
 import ./histories { Run, is_possible, is_run, may_follow, messages_received, sent_in_window }
 import ./plans { Limit, Plan }
@@ -58,8 +58,8 @@ pub fn Search.new(plan: Plan, limit: Limit) -> Search {
   var rival_counts = List<Size>.filled(plan.campaigns.size, 0)
   for (campaign, _), _ in plan.exclusions { rival_counts[campaign] += 1 }
   profiles = plan.campaigns.map(campaign => Profile(campaign, limit))
-  most_alone = List.filled(plan.campaigns.size, List<Size?>.filled(limit.window + 1, none))
-  Search { plan, limit, profiles, rival_counts, slot_ceilings: most_alone }
+  slot_ceilings = List.filled(plan.campaigns.size, List<Size?>.filled(limit.window + 1, none))
+  Search { plan, limit, profiles, rival_counts, slot_ceilings }
 }
 
 pub spec fn Search.is_about(self, plan: Plan, limit: Limit) -> Bool {
@@ -118,40 +118,6 @@ fn Search.add_up_groups(edit self, slots: [Slot], to_beat: Int) -> Size {
   solved + ceiling
 }
 
-// Adds up what each campaign could send if there were no exclusions.
-fn Search.ceiling(edit self, slots: [Slot]) -> Size {
-  claim @is_about(old @plan, old @limit)
-  claim if succeeds { bounds_all_fitting(@plan, @limit, slots, result) }
-
-  var total: Size = 0
-  for at, slot in slots {
-    // The total holds even if no slot is held.
-    invariant bounds_all_fitting(@plan, @limit, released(slots[..at]), total)
-
-    alone = @slot_ceiling(slot)
-    proof add_alone(@plan, @limit, slots[..=at], total, alone)
-    total += alone
-  }
-
-  proof released_bound(@plan, @limit, slots, total)
-  total
-}
-
-// Returns the most that the slot's campaign could send by itself. No other campaign could then
-// release the slot, so this takes it as not held.
-fn Search.slot_ceiling(edit self, slot: Slot) -> Size {
-  claim @is_about(old @plan, old @limit)
-  claim if succeeds {
-    bounds_all_fitting(@plan, @limit, [Slot { ..slot, is_held: false }], result)
-  }
-
-  if @slot_ceilings[slot.campaign][slot.ready_day + 1] is some(known) { return known }
-
-  most = @recall_or_search([Slot { ..slot, is_held: false }], want_exact)
-  @slot_ceilings[slot.campaign][slot.ready_day + 1] = most
-  most
-}
-
 // Returns the group's remembered answer if that's good enough, and otherwise finds and remembers
 // one.
 fn Search.recall_or_search(edit self, group: [Slot], to_beat: Int) -> Size {
@@ -167,33 +133,23 @@ fn Search.recall_or_search(edit self, group: [Slot], to_beat: Int) -> Size {
   answer.messages
 }
 
+// Every cycle of the recursion comes through here, so this is where its depth is limited.
 fn Search.search_afresh(edit self, group: [Slot], to_beat: Int) -> Answer {
   max_depth 2000
   claim @is_about(old @plan, old @limit)
   claim if succeeds { bounds_all_fitting(@plan, @limit, group, result.messages) }
 
-  // It's far quicker to search the group without one campaign, and that may be enough to show that
-  // it can't beat the number.
-  if to_beat > 0 and @quietest(group) is some(quiet) {
-    alone = @slot_ceiling(quiet)
-    others = group.filter(slot => slot != quiet)
-    apart = apart_from(@plan, others, [quiet])
-    messages = alone + @add_up_groups(apart, to_beat - alone)
-    proof split_bound(
-      @plan,
-      @limit,
-      group,
-      [quiet],
-      others,
-      [Slot { ..quiet, is_held: false }],
-      apart,
-      alone,
-      messages - alone,
-    )
-    if messages <= to_beat {
-      return Answer { messages, is_exact: false, first_move: none }
-    }
+  if @rule_out(group, to_beat) is some(messages) {
+    return Answer { messages, is_exact: false, first_move: none }
   }
+
+  @try_slots(group, to_beat)
+}
+
+// Tries each slot as the one that the reader enters first.
+fn Search.try_slots(edit self, group: [Slot], to_beat: Int) -> Answer {
+  claim @is_about(old @plan, old @limit)
+  claim if succeeds { bounds_all_fitting(@plan, @limit, group, result.messages) }
 
   // Early moves come first, since a good answer rules out more of the moves after it.
   var best = Answer { messages: 0, is_exact: to_beat < 0, first_move: none }
@@ -216,24 +172,6 @@ fn Search.search_afresh(edit self, group: [Slot], to_beat: Int) -> Answer {
   best
 }
 
-// Returns the slot that could send the least. One that may exclude all the others is passed over,
-// since it makes too much of a difference.
-fn Search.quietest(edit self, group: [Slot]) -> Slot? {
-  claim @is_about(old @plan, old @limit)
-
-  var quietest: Slot? = none, least = Int.max_value()
-  for slot in group {
-    if @rival_counts[slot.campaign] >= group.size - 1 { continue }
-    alone = @slot_ceiling(slot)
-    if alone < least {
-      least = alone
-      quietest = slot
-    }
-  }
-
-  quietest
-}
-
 // Raises `best` to cover the readers who begin with one of the slot's stretches.
 fn Search.try_stretches(
   edit self,
@@ -251,62 +189,39 @@ fn Search.try_stretches(
     }
   }
 
-  goal = max(best.messages, to_beat)
+  if stretches.is_empty() { return }
   if stretches is [stretch] {
-    move = Move { slot, stretch }
-    rest = slots_after(@plan, @limit, group, move)
-    messages = stretch.messages + @add_up_groups(rest, goal - stretch.messages)
-    proof move_bound(@plan, @limit, group, move, rest, messages)
-    if messages > best.messages {
-      best = Answer { messages, is_exact: messages > to_beat, first_move: move }
-    }
+    return @try_move(group, Move { slot, stretch }, to_beat, edit best)
   }
-
-  if stretches.size <= 1 { return }
 
   // A newsletter has hundreds of stretches in a year, and most can be ruled out together.
   if stretches.size > few_stretches {
-    ideal = Move { slot, stretch: best_of_all(stretches) }
-    rest = slots_after(@plan, @limit, group, ideal)
-    most_after = @answers_by_group.get(rest)?.messages else @ceiling(rest)
-    messages = ideal.stretch.messages + most_after
-    proof move_bound(@plan, @limit, group, ideal, rest, messages)
-    if messages <= goal {
-      best.messages = max(best.messages, messages)
+    ceiling = @move_ceiling(group, Move { slot, stretch: best_of_all(stretches) })
+    if ceiling <= max(best.messages, to_beat) {
+      best.messages = max(best.messages, ceiling)
       return
     }
   }
 
   // Short stretches are mostly the densest, but a newsletter is seldom worth cutting short.
   (shorter, longer) = (stretches[..stretches.size / 2], stretches[stretches.size / 2..])
-  @try_stretches(
-    group,
-    slot,
-    if stretches[0].rejoins { longer } else { shorter },
-    to_beat,
-    edit best,
-  )
-  @try_stretches(
-    group,
-    slot,
-    if stretches[0].rejoins { shorter } else { longer },
-    to_beat,
-    edit best,
-  )
+  (first, second) = if stretches[0].rejoins { (longer, shorter) } else { (shorter, longer) }
+  @try_stretches(group, slot, first, to_beat, edit best)
+  @try_stretches(group, slot, second, to_beat, edit best)
 }
 
-// Makes up a stretch that has as many messages as any of these, and is over as soon as any.
-fn best_of_all(stretches: [Stretch]) -> Stretch {
-  claim result.rejoins == stretches[0].rejoins
-  claim every stretch in stretches {
-    result.messages >= stretch.messages and result.last_day <= stretch.last_day
+// Raises `best` to cover the readers who begin with the move, by searching what's left after it.
+fn Search.try_move(edit self, group: [Slot], move: Move, to_beat: Int, edit best: Answer) {
+  claim @is_about(old @plan, old @limit) and best.messages >= old best.messages
+  claim if succeeds {
+    bounds_when_move_first(@plan, @limit, group, move, best.messages)
   }
 
-  var ideal = stretches[0]
-  for stretch in stretches {
-    ideal.messages = max(ideal.messages, stretch.messages)
-    ideal.last_day = min(ideal.last_day, stretch.last_day)
+  rest = slots_after(@plan, @limit, group, move)
+  sent = move.stretch.messages
+  messages = sent + @add_up_groups(rest, max(best.messages, to_beat) - sent)
+  proof move_bound(@plan, @limit, group, move, rest, messages)
+  if messages > best.messages {
+    best = Answer { messages, is_exact: messages > to_beat, first_move: move }
   }
-
-  ideal
 }
