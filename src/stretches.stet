@@ -2,7 +2,7 @@
 // Only one limit's messages are counted, and its window's days are numbered from 0.
 part proofs/stretches
 
-import ./campaigns { Campaign, Days, Edge, days_taken, is_path, step_after }
+import ./campaigns { Campaign, Edge, days_taken, is_path, step_after }
 import ./histories { Run, messages_received, sent_in_window }
 import ./plans { Limit, Window }
 import ./reach { Reach }
@@ -17,8 +17,9 @@ pub const under_way = -1
 type Arrival { messages: Size, day: Size, last_link: Size? }
 
 // A way from one step to another, with all that the tables need of it. It's worked out once, since
-// they try each link many times.
-type Link { kind: LinkKind, from: Size, to: Size, days: Days, messages: Size }
+// they try each link many times. Its last two fields are narrow, since a campaign may have many
+// links.
+type Link { kind: LinkKind, from: Size, to: Size, days: u16, messages: u8 }
 
 // A reader takes the edge at some position in the campaign, or leaves it and enters it again.
 type LinkKind = edge(Size) | rejoining
@@ -28,13 +29,13 @@ fn edge_links(campaign: Campaign, limit: Limit) -> List<Link> {
 }
 
 fn edge_link(edge: Edge, at: Size, limit: Limit) -> Link {
-  messages = limit.messages(edge)
-  Link { kind: :edge(at), from: edge.from, to: edge.to, days: edge.days(), messages }
+  messages = u8(limit.messages(edge))
+  Link { kind: :edge(at), from: edge.from, to: edge.to, days: u16(edge.days()), messages }
 }
 
 fn rejoining_link(campaign: Campaign) -> Link? {
   :days(days) = campaign.again else return none
-  Link { kind: :rejoining, from: campaign.exit, to: 0, days, messages: 0 }
+  Link { kind: :rejoining, from: campaign.exit, to: 0, days: u16(days), messages: 0 }
 }
 
 // Has an arrival for each step that a reader can get to within some number of days.
@@ -66,6 +67,7 @@ pub data Stretch { messages: Size, last_day: Size, step: Size, rejoins: Bool }
 pub fn Profile.new(campaign: Campaign, limit: Limit) -> Profile {
   claim result.campaign == campaign and result.limit == limit
 
+  reach = Reach(campaign)
   at_start = List.filled_by(campaign.exit + 1, step => step == 0)
   var links = edge_links(campaign, limit)
   var from_start = fill_table(campaign, limit, links, at_start)
@@ -77,7 +79,6 @@ pub fn Profile.new(campaign: Campaign, limit: Limit) -> Profile {
     }
   }
 
-  reach = Reach(campaign)
   anywhere = List.filled_by(campaign.exit + 1, step => reach.has_step(step))
   from_anywhere = fill_table(campaign, limit, links, anywhere)
   Profile { campaign, limit, reach, links, from_start, from_anywhere }
