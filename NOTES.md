@@ -14,7 +14,8 @@ None.
 4. **Loops.** A sending loop with no wait of a day or more is rejected, whatever it sends, even if
    nobody can reach it or it only closes by `again after 0 days`. The jump of a `wait … or until`
    can come at once, so it isn't such a wait. The lines that are named really form the loop. They
-   begin at a send, and the campaign's heading stands for leaving it and entering it again.
+   begin at a send, and the campaign's heading stands for leaving it and entering it again. A loop
+   that doesn't send is allowed.
 5. **Cover.** A check that finds no opt-out covers the channels that it asks about. One that finds
    an opt-out ends their cover, and any wait, however short and however it ends, ends every
    channel's. A marketing send is flagged exactly when a reader can reach it with its own channel
@@ -48,7 +49,6 @@ Reading a plan:
 
 Judging it:
 - Limits may overlap or repeat. A service send needs no limit.
-- A loop that doesn't send is allowed.
 - A sending loop is reported ahead of a marketing send that no limit counts. Of several such sends,
   the first is named.
 - A send that only goes to a reader who has opted out can be reached. An unreachable step that isn't

@@ -1,40 +1,78 @@
 # at-worst
 
-Finds the most messages that a reader could get from a set of campaigns in any window of days. It
-certifies each limit that you've promised, or shows a day-by-day path that breaks it. It also flags
-each marketing send that lacks an opt-out check and each send that no reader can reach, and rejects
-a sending loop with no wait.
+at-worst is a command for a subscriptions desk that promises its readers a limit on messages. It
+reads a plan of the desk's campaigns, and finds the most messages that one reader could get in any
+window of days. It then certifies the limit, or shows a day-by-day path that breaks it. It also
+flags each marketing send that lacks an opt-out check, lists each send that no reader can reach, and
+rejects a sending loop with no wait.
 
-    stet release -o out/at-worst    # builds it
-    out/at-worst examples/desk.plan
-    out/at-worst examples/desk.plan --limit 20 --days 30 --path
-
-`--limit` and `--days` replace the numbers in the plan's first limit, and `--path` shows every
-limit's busiest path even when it's within that limit. With no file, the plan is read from standard
-input. The first run above prints:
+## A first run
+The plan in [examples/welcome.plan](examples/welcome.plan) has a limit and two campaigns:
 
 ```
-Limit broken: a reader can get 5 messages in 7 days. The limit is 4.
+limit 2 messages in 7 days
+
+campaign welcome once
+  check opt-out
+  send Welcome
+  wait 3 days
+  send Get the app
+
+campaign offer once
+  check opt-out
+  send Half price
+```
+
+From the top of the project, build the program and give it that plan:
+
+    stet release -o out/at-worst
+    out/at-worst examples/welcome.plan
+
+The second command prints this report, and exits with 1:
+
+```
+Limit broken: a reader can get 3 messages in 7 days. The limit is 2.
 
 The most from each campaign alone:
-  welcome   2
-  renewal   3
-  win-back  2
+  welcome  2
+  offer    1
 
 The busiest path, counting days 1 to 7:
   day 1  welcome  line 3   begins
          welcome  line 4   finds no opt-out
-         welcome  line 5   sends "Welcome"        <- 1
-  ...
-  day 7  renewal  line 16  renewed? yes
-         renewal  line 20  sends "Thank you"      <- 5
-         renewal           ends
+         welcome  line 5   sends "Welcome"      <- 1
+         welcome  line 6   waits 3 days
+         offer    line 9   begins
+         offer    line 10  finds no opt-out
+         offer    line 11  sends "Half price"   <- 2
+         offer             ends
+  day 4  welcome  line 7   sends "Get the app"  <- 3
+         welcome           ends
 
 Opt-outs: 1 send can reach a reader who has opted out.
 
-Line 20: renewal sends "Thank you" with no check since the wait on line 15.
-  ...
+Line 7: welcome sends "Get the app" with no check since the wait on line 6.
+  day 1  welcome  line 3  begins
+         welcome  line 4  finds no opt-out
+         welcome  line 5  sends "Welcome"
+         welcome  line 6  waits 3 days
+  day 4  welcome  line 7  sends "Get the app"
+         welcome          ends
 ```
+
+Each campaign keeps to the limit by itself, but a reader can be in both at once, and the arrows
+number the three messages that they then get. A reader could also opt out during the wait and still
+be sent "Get the app". The plan passes if you put `check opt-out` before that send, and add the line
+`exclusive welcome offer forever` at the end.
+
+## Running it
+    out/at-worst [FILE] [--limit N] [--days N] [--path]
+
+With no file, or with `-`, the plan is read from standard input. `--limit` and `--days` replace the
+numbers in the plan's first limit, and `--path` shows every limit's busiest path even when it's
+within that limit. This tries a larger plan against a limit of 20 messages in 30 days:
+
+    out/at-worst examples/desk.plan --limit 20 --days 30 --path
 
 If there are several limits, each gets its own verdict, figures and path, in the plan's order. The
 opt-outs follow once.
@@ -44,15 +82,16 @@ opt-outs, and the report ends with a line for each:
 
     Line 8: renewal sends "Thank you", but no reader can get there.
 
-It exits with 0 if every limit is certified, every marketing send is checked and every send can be
-reached, 1 if not, 2 if the plan or an option is rejected, and 3 if the output couldn't be written.
-Any other code means that it didn't finish.
+The program exits with 0 if every limit is certified, every marketing send is checked and every send
+can be reached, and with 1 if not. It exits with 2 if the plan or an option is rejected, and with 3
+if the output couldn't be written. Any other code means that it didn't finish.
 
 ## Writing a plan
-[examples/desk.plan](examples/desk.plan) is a whole plan. Each line has one statement, indentation
-doesn't matter, and a word that begins with `#` starts a comment, unless it's in quoted wording. On
-a `send` line whose message isn't quoted, that `#` has to stand alone. So `send Tip #1` is rejected,
-and you write `send "Tip #1"` or `send Tip # a comment`. These can come in any order:
+Each line of a plan has one statement. Indentation doesn't matter, and `#` begins a comment.
+[examples/desk.plan](examples/desk.plan) is a plan with branches, exclusions and cool-offs.
+
+### Statements and steps
+These statements can come in any order:
 
 | Statement | Meaning |
 |-|-|
@@ -61,7 +100,7 @@ and you write `send "Tip #1"` or `send Tip # a comment`. These can come in any o
 | `campaign NAME again after 90 days` | The same, but a reader can enter it again 90 days after leaving it. |
 | `exclusive A B C` | A reader is in at most one of these at a time. One can begin on the day that another ends. |
 | `exclusive A B C forever` | A reader is only ever in one of these. |
-| `cool-off 14 days from A to B` | B can't begin until 14 days after A ends. The two have to be `exclusive`. |
+| `cool-off 14 days from A to B` | B can't begin until 14 days after A ends. The plan is rejected unless the two are `exclusive`. |
 | `cool-off forever from A to B` | B can never follow A. |
 
 If several rules give a pause between the same two campaigns, the longest holds.
@@ -81,27 +120,7 @@ A reader may enter a campaign on any day that those rules allow, and then takes 
 | `LABEL:` | Names the next step. Every campaign has the label `end`. |
 | `end` | Ends the campaign, as does running out of steps. |
 
-A message or a question is in your own words. If it has `send`, `wait` or `goto` in it, in any mix
-of capitals and with no ASCII letter directly before or after, it's rejected as two steps on one
-line. Give each step its own line, or put the wording in straight quotes:
-
-    send "Offer #2: don't wait"  # a comment
-    if "asked us to send less" goto end
-
-Wording that begins with `"` runs to the next `"` on its line. It may have any words, but can't be
-blank. Only a question's `goto LABEL`, a send's `by CHANNEL` and `as service`, and a comment can
-follow it. A quoted question is never an opt-out check, even `"opted-out"`.
-
-This can't catch a second step that's in other words, or inside the quotes.
-`send A, then resend it`, `send A and pause 2 days`, `send A; end` and `send "A; send B"` are each
-one message and nothing more.
-
-Pasted text may have no-break, full-width or other Unicode spaces, which don't part words. They can
-be in wording and comments, but a line is rejected if it's indented with one or has one in its first
-word, even a label. The error names the character, as in `U+00A0`. A `#` before such a space doesn't
-stand alone. Invisible characters that aren't white space, such as U+200B, are ordinary ones and
-aren't caught.
-
+### Waits and loops
 Write a wait of a few hours as `wait 0 days`, since writing it as 1 day could hide messages, and
 leaving it out could hide an unchecked send. A sending loop whose only waits are of 0 days counts as
 one with no wait, and is rejected. The error lists the loop's lines, and says of the first wait
@@ -110,9 +129,10 @@ among them that it can end on the day that it begins.
 A reader only leaves a campaign by its steps, and nothing takes them out of a plain wait. If they
 can be taken out early, say when they renew, write that as a branch or as
 `wait 14 days or until renewed goto end`, since leaving early can make room for another campaign's
-messages.
+messages. A reader may also leave one campaign by opting out, and then opt back in and get the next
+one's messages, so the count never assumes that an opt-out lasts.
 
-That step's question is never an opt-out check, even `opted-out`, and a send needs a new check
+The question of a `wait … or until` is never an opt-out check, even `opted-out`, and a send needs a new check
 whichever way the reader leaves the wait. The jump can come at once, so it counts as a wait of 0
 days in a sending loop. A path shows the step on the day that it begins, as
 `waits 14 days, renewed? no` or `waits 0 days, renewed? yes`. It always shows the soonest jump,
@@ -136,13 +156,45 @@ A check that finds no opt-out covers the channels that it asks about until the n
 that finds an opt-out ends their cover. Other channels stay as they were. A marketing send is
 flagged if a reader can get to it while its own channel is uncovered.
 
-An unquoted message can't hold `by`, just as it can't hold `send`, so write
-`send "Renew by Friday" by text`. A plan is also rejected if a line names a channel twice or one
-that isn't declared, or if no limit counts one of its marketing sends, even an unreachable one.
+A plan is rejected if a line names a channel twice or one that isn't declared, or if no limit counts
+one of its marketing sends, even an unreachable one.
 
 Exclusions and cool-offs bind for every limit, and a path shows the sends that its limit doesn't
 count without numbers. A service send is still listed if it's unreachable, and can't be in a loop
 with no wait.
+
+### Comments, quotes and pasted spaces
+These rules keep a slip of the keyboard from hiding a step.
+
+**Comments.** A word that begins with `#` starts a comment, unless it's in quoted wording. On a
+`send` line whose message isn't quoted, that `#` has to stand alone. So `send Tip #1` is rejected,
+and you write `send "Tip #1"` or `send Tip # a comment`.
+
+**Quotes.** A message or a question is in your own words. If it has `send`, `wait` or `goto` in it,
+in any mix of capitals and with no ASCII letter directly before or after, it's rejected as two steps
+on one line. In a plan with channels, a message can't have `by` either. Give each step its own line,
+or put the wording in straight quotes:
+
+    send "Offer #2: don't wait"  # a comment
+    send "Renew by Friday" by text
+    if "asked us to send less" goto end
+
+Wording that begins with `"` runs to the next `"` on its line. It may have any words, but can't be
+blank. Only a question's `goto LABEL`, a send's `by CHANNEL` and `as service`, and a comment can
+follow it. A quoted question is never an opt-out check, even `"opted-out"`.
+
+The program can't catch a second step that's in other words, or inside the quotes.
+`send A, then resend it`, `send A and pause 2 days`, `send A; end` and `send "A; send B"` are each
+one message and nothing more.
+
+**Pasted spaces.** Pasted text may have no-break, full-width or other Unicode spaces, which don't
+part words. So a `#` before one doesn't stand alone. They can be in wording and comments, but a line
+is rejected if it's indented with one or has one in its first word, even a label. The error names
+the character, as in `U+00A0`.
+
+An invisible character that isn't white space, such as the zero-width space U+200B, is an ordinary
+character and isn't caught. If one takes the place of the space in `send Reminder:`, that line is
+read as a label, and its message isn't counted.
 
 ## What's proved and what's tested
 The proofs begin with the plan as it was read, and stop before the report is put into words. They're
@@ -153,7 +205,7 @@ from src/campaigns.stet and src/plans.stet:
 - Any question or opt-out check may go either way, each time that it's asked. So a possible path,
   which is one that the plan allows, may have a reader opt out and back in on the same day.
 
-**Proved,** for every plan that gets a report:
+**These are proved,** for every plan that gets a report:
 - No reader can get more of a limit's messages in any of its windows than its bound, whatever other
   limits the plan has. A reader who is in just one campaign can't get more than its figure.
 - A limit is certified only if no reader can go over it, and a plan only passes if that's so of
@@ -165,8 +217,10 @@ from src/campaigns.stet and src/plans.stet:
 - The days that the busiest path counts are those of the window, and its numbered messages are
   exactly the sends that its limit counts on those days.
 
-**Checked on every run,** by checks that are proved to be enough. If one failed, the program would
-crash and give no report.
+**These are checked on every run,** by checks that are proved to be enough. If one failed, the
+program would crash and give no report.
+- `exclusive` binds both ways. The type `Plan` requires that if A excludes B then B excludes A, and
+  the proofs rely on that.
 - No step that a reader can reach is missed. The proofs above about bounds and certified limits rely
   on this.
 - Every marketing send that can be reached with its own channel uncovered is flagged. In a plan that
@@ -182,9 +236,10 @@ crash and give no report.
 - No campaign in the report has a sending loop that takes no days, and a loop that's rejected really
   is one.
 
-**Only tested:**
+**These are only tested:**
 - Reading the plan and the options, and the exit codes. That includes what's taken for a comment or
-  a label, that `exclusive` binds both ways, and that the longest of several cool-offs holds.
+  a label, which campaigns a rule is about, and the pause that it gives them. So it's only tested
+  that `exclusive … forever` is forever in each direction, and that the longest pause holds.
 - That a `wait … or until` is read as one step with two ways out, that neither is a check, and that
   its jump can come at once.
 - Putting the results into words. That includes the names, days and line numbers as they're printed,
@@ -242,3 +297,17 @@ Two other costs grow with the square of a size:
   5 MB, and one of 2,000 prints 150 MB.
 - A campaign of 90,000 steps takes 12 s if its stages are written last to first, and joined by the
   jumps of `wait … or until`.
+
+## Finding your way in the code
+A plan goes through the modules in src/ in this order:
+1. parser.stet reads it, with its lines and steps in parser/. The result's types are in plans.stet
+   and campaigns.stet.
+2. analysis.stet runs every check. It asks loops.stet about sending loops, opt_outs.stet about
+   unchecked sends, and reach.stet about unreachable ones.
+3. For each limit, stretches.stet finds each campaign's busiest stretches, and search.stet combines
+   them, with its parts in search/. histories.stet checks the path that they find.
+4. timelines.stet lays out each path, and report.stet puts the results into words.
+
+The longer proofs are in src/proofs/. A module's tests are beside it. Those of the whole command are
+in src/main.tests and src/command/, and the scripts in test/ try the built program on large plans.
+To check a change, run `stet prove --thorough` and then `stet test --thorough --scripts`.
