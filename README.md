@@ -132,9 +132,9 @@ can be taken out early, say when they renew, write that as a branch or as
 messages. A reader may also leave one campaign by opting out, and then opt back in and get the next
 one's messages, so the count never assumes that an opt-out lasts.
 
-The question of a `wait … or until` is never an opt-out check, even `opted-out`, and a send needs a new check
-whichever way the reader leaves the wait. The jump can come at once, so it counts as a wait of 0
-days in a sending loop. A path shows the step on the day that it begins, as
+The question of a `wait … or until` is never an opt-out check, even `opted-out`, and a send needs a
+new check whichever way the reader leaves the wait. The jump can come at once, so it counts as a
+wait of 0 days in a sending loop. A path shows the step on the day that it begins, as
 `waits 14 days, renewed? no` or `waits 0 days, renewed? yes`. It always shows the soonest jump,
 since a later one never brings more messages.
 

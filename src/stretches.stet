@@ -111,6 +111,8 @@ fn fill_table(campaign: Campaign, limit: Limit, links: [Link], can_begin: [Bool]
   for day in 0..limit.window {
     invariant rows.size == day and row.size == campaign.exit + 1
     invariant every d in 0..day { rows[d].size == row.size and is_below(rows[d], row) }
+
+    // No link can improve a finished row, which is why the table is never too low.
     invariant every d in 0..day { is_settled(rows[d], rows[..d], links) }
     invariant every step in 0..=campaign.exit {
       if can_begin[step] {

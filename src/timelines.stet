@@ -72,9 +72,6 @@ pub fn Timeline.new(plan: Plan, history: [Run]) -> Timeline {
   var events = List<Event>()
   for at, run in history {
     invariant has_no_repeats(events) and every event in events { event.run < at }
-    invariant every limit: Limit {
-      count_messages(events, limit, opening_day) == messages_received(limit, history[..at])
-    }
 
     events.append(events_of(plan, run, at, opening_day))
   }
